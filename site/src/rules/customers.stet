@@ -1,18 +1,29 @@
 // The forty regulars, and the way that each of them tends to get things wrong.
 import ./sentence { Slot }
 
-// A habit only ever changes one slot. `proneness` is the chance in a hundred that it does so under
-// the quietest dryer.
-pub table Habit | slot: Slot | proneness: Int | label: Str {
-  things        | :what      | 17             | "Mishears things"
-  names         | :who       | 13             | "Mishears who did it"
-  deeds         | :deed      | 11             | "Mishears what was done"
-  numbers       | :amount    | 12             | "Exaggerates numbers"
-  sizes         | :stature   | 9              | "Exaggerates sizes"
-  speeds        | :pace      | 9              | "Exaggerates speeds"
-  riches        | :finery    | 6              | "Exaggerates luxury"
-  stickler      | :what      | 2              | "Hardly ever mishears"
-  shameless     | :amount    | 100            | "The worst exaggerator in town"
+// `proneness` is the chance in a hundred of a change, under the quietest dryer.
+pub table Habit | proneness: Int | label: Str {
+  things        | 17             | "Mishears things"
+  names         | 13             | "Mishears who did it"
+  deeds         | 11             | "Mishears what was done"
+  numbers       | 12             | "Exaggerates numbers"
+  sizes         | 9              | "Exaggerates sizes"
+  speeds        | 9              | "Exaggerates speeds"
+  riches        | 6              | "Exaggerates luxury"
+  stickler      | 2              | "Hardly ever mishears"
+  shameless     | 100            | "The worst exaggerator in town"
+}
+
+// The parts of a sentence that a habit can change.
+pub table Habit.slots(self) -> List<Slot> {
+  :things or :stickler => [:what]
+  :names               => [:who]
+  :deeds               => [:deed]
+  :numbers             => [:amount]
+  :sizes               => [:stature]
+  :speeds              => [:pace]
+  :riches              => [:finery]
+  :shameless           => [:amount, :stature, :pace, :finery]
 }
 
 pub table Customer | title: Str       | habit: Habit | about: Str {

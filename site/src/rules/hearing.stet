@@ -1,0 +1,70 @@
+// What one customer makes of what her neighbour says.
+import random
+import ./customers { Habit }
+import ./salon { Dryer }
+import ./sentence { Sentence, Slot, differ_at, is_single_step }
+
+pub type Roll = Int where 0 <= it < 100
+
+// All the luck in one hearing: whether it goes wrong, in which slot, and into which word.
+pub data Dice { slip: Roll, slot: Roll = 0, word: Roll = 0 }
+
+pub fn Dice.roll(edit luck: random.Rng) -> Dice {
+  Dice { slip: luck.below(100), slot: luck.below(100), word: luck.below(100) }
+}
+
+pub data Listener { habit: Habit, dryer: Dryer, has_last_word: Bool = false }
+
+fn Listener.slips(self, dice: Dice) -> Bool {
+  not @dryer.is_lifted and dice.slip < @habit.proneness * @dryer.blast.loudness
+}
+
+// `earlier` has the versions that the story has already been through.
+pub fn Listener.hear(self, said: Sentence, earlier: [Sentence], dice: Dice) -> Sentence {
+  claim result == said or is_single_step(said, result)
+  claim if @dryer.is_lifted { result == said }
+
+  if not @slips(dice) { return said }
+  open_slots = @habit.slots().filter(slot => not said.steps(slot).is_empty())
+  if open_slots.is_empty() { return said }
+
+  slot = open_slots[dice.slot % open_slots.size]
+  if slot is :who | :deed | :what {
+    mishear(said, slot, earlier, dice.word)
+  } else {
+    exaggerate(said, slot, @has_last_word)
+  }
+}
+
+// A word that the story hasn't had yet is preferred, so that a goat seldom turns back into a coat.
+fn mishear(said: Sentence, slot: Slot, earlier: [Sentence], roll: Roll) -> Sentence {
+  claim result == said or is_single_step(said, result)
+
+  steps = said.steps(slot)
+  fresh = steps.filter(next => earlier.all(version => differ_at(version, next, slot)))
+  choices = if fresh.is_empty() { steps } else { fresh }
+  if choices.is_empty() { said } else { choices[roll % choices.size] }
+}
+
+// An exaggeration goes up one rung. But nobody can contradict the last chair, so there it goes
+// straight to the top.
+fn exaggerate(said: Sentence, slot: Slot, has_last_word: Bool) -> Sentence {
+  claim result == said or is_single_step(said, result)
+
+  steps = said.steps(slot)
+  (if has_last_word { steps.last() } else { steps.first() }) else said
+}
+
+// With the same luck, whatever goes wrong under one dryer goes just as wrong under a louder one.
+pub proof fn turning_up_never_helps(
+  quiet: Listener,
+  loud: Listener,
+  said: Sentence,
+  earlier: [Sentence],
+  dice: Dice,
+) {
+  require loud == Listener { ..quiet, dryer: Dryer { ..quiet.dryer, blast: loud.dryer.blast } }
+  require Int(loud.dryer.blast) >= Int(quiet.dryer.blast)
+  claim quiet.hear(said, earlier, dice) == said
+    or loud.hear(said, earlier, dice) == quiet.hear(said, earlier, dice)
+}
