@@ -1,0 +1,127 @@
+// A piece of gossip with its whole history, and the trace that leads back through it.
+import ./customers { Customer }
+import ./hearing { Dice, Listener }
+import ./salon { Chair, Salon, chair_count, last_chair }
+import ./sentence { Sentence, Slot, differ_at, is_single_step }
+
+pub data Telling { teller: Customer, said: Sentence }
+
+// A story has one telling for each chair that it has reached. After the last chair it goes on from
+// the first, whose customer has seen it come true.
+pub type Story { pub readonly tellings: List<Telling> }
+  claim @tellings.size >= 1 and @tellings[0].said.is_dull()
+  claim every at in 1..@tellings.size { follows(@tellings[at - 1].said, @tellings[at].said) }
+
+fn follows(before: Sentence, after: Sentence) -> Bool {
+  after == before or is_single_step(before, after)
+}
+
+pub fn Story.new(truth: Sentence, teller: Customer) -> Story {
+  require truth.is_dull()
+
+  Story { tellings: [Telling { teller, said: truth }] }
+}
+
+pub fn Story.truth(self) -> Sentence { @tellings[0].said }
+pub fn Story.latest(self) -> Telling { @tellings[@tellings.size - 1] }
+
+// The chair that it has got to.
+pub fn Story.chair(self) -> Chair { (@tellings.size - 1) % chair_count }
+
+// Which trip along the row it's on, counting from 1.
+pub fn Story.trip(self) -> Int { (@tellings.size - 1) / chair_count + 1 }
+
+// Tells it to whoever is in the next chair now.
+pub fn Story.pass_on(edit self, salon: Salon, dice: Dice) {
+  claim @tellings == old @tellings + [@latest()]
+  claim @latest().teller == salon.seating[@chair()]
+  claim if salon.dryers[@chair()].is_lifted or @chair() == 0 {
+    @latest().said == old @latest().said
+  }
+
+  chair = @tellings.size % chair_count
+  teller = salon.seating[chair]
+  listener = Listener {
+    habit: teller.habit,
+    dryer: salon.dryers[chair],
+    has_last_word: chair == last_chair,
+  }
+
+  news = @latest().said
+
+  // The first chair sees the news through the window, so there's nothing for her to mishear.
+  said = if chair == 0 {
+    news
+  } else {
+    listener.hear(news, @tellings.map(telling => telling.said), dice)
+  }
+
+  @tellings.push(Telling { teller, said })
+}
+
+// One telling, beside what its teller was told. `at` is its position in the story.
+pub data Link { key at: Size, teller: Customer, told: Sentence, said: Sentence }
+
+pub fn Story.link(self, at: Size) -> Link {
+  require at < @tellings.size
+
+  Link {
+    at,
+    teller: @tellings[at].teller,
+    told: @tellings[max(at - 1, 0)].said,
+    said: @tellings[at].said,
+  }
+}
+
+pub fn Story.latest_link(self) -> Link { @link(@tellings.size - 1) }
+
+pub fn Link.chair(self) -> Chair { @at % chair_count }
+
+// The slot that this teller changed, or none if she got it right.
+pub fn Link.changed_slot(self) -> Slot? {
+  Slot.all.first_where(slot => differ_at(@told, @said, slot))
+}
+
+// The tellings that matter, newest first: each change, and the start of each trip.
+pub fn Story.trace(self) -> List<Link> {
+  // It runs from the latest version to the dull truth, with no gap.
+  claim result.size >= 1 and result[0].said == @latest().said
+  claim result[result.size - 1].at == 0 and result[result.size - 1].said.is_dull()
+  claim every i in 1..result.size { result[i - 1].told == result[i].said }
+
+  // Nobody is blamed for more than a single step, or for something that she didn't say.
+  claim every link in result { follows(link.told, link.said) }
+  claim every link in result {
+    link.at < @tellings.size
+      and @tellings[link.at] == Telling { teller: link.teller, said: link.said }
+      and (link.at == 0 or link.told == @tellings[link.at - 1].said)
+  }
+
+  var links = List<Link>()
+  for at in reverse 0..@tellings.size {
+    invariant if links.is_empty() {
+      at > 0 and @tellings[at - 1].said == @latest().said
+    } else {
+      links[0].said == @latest().said
+        and links[links.size - 1].told == @tellings[max(at - 1, 0)].said
+    }
+
+    invariant at > 0 or links[links.size - 1].at == 0
+
+    link = @link(at)
+    if link.told != link.said or link.chair() == 0 { links.push(link) }
+  }
+
+  links
+}
+
+// Those who went on to repeat this link's version faithfully, in the order that they did so.
+pub fn Story.repeaters(self, link: Link) -> List<Customer> {
+  var repeaters = List<Customer>()
+  for at in link.at + 1..@tellings.size {
+    if at % chair_count == 0 or @tellings[at].said != link.said { break }
+    repeaters.push(@tellings[at].teller)
+  }
+
+  repeaters
+}
