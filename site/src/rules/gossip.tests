@@ -1,0 +1,51 @@
+import ./salon { Blast, Chair, chair_count }
+
+fn Gossip.advance_by(edit self, chairs: Int, edit luck: random.Rng) {
+  for _ in 0..chairs { @advance(edit luck) }
+}
+
+test "with every hood lifted, the dull truth comes true" (seed: Int) {
+  var luck = random.new(seed), gossip = Gossip(Salon(), Town())
+  for chair in 0..chair_count { gossip.salon.set_lifted(chair, true) }
+  gossip.advance_by(38, edit luck)
+  expect gossip.town.happenings.is_empty()
+  gossip.advance(edit luck)
+  expect gossip.town.happenings.map(it => it.sentence().text()) == ["The mayor has bought a coat."]
+}
+
+test "what comes true is talked about, until it has been round three times" (seed: Int) {
+  var luck = random.new(seed), gossip = Gossip(Salon(), Town())
+  gossip.advance_by(40, edit luck)
+  expect gossip.story.trip() == 2
+  expect gossip.story.latest().said == gossip.town.happenings[0].sentence()
+  gossip.advance_by(80, edit luck)
+  expect gossip.town.happenings.size == 3 and gossip.story.tellings.size == 1
+}
+
+test "old news can be pointed out, and keeps its history" (seed: Int) {
+  var luck = random.new(seed), gossip = Gossip(Salon(), Town())
+  gossip.advance_by(125, edit luck)
+  gossip.point_out(gossip.town.happenings[2].story)
+  expect gossip.story.trip() == 4 and gossip.story.truth() == first_truth
+}
+
+type Meddling = swap(Chair, Chair) | lift(Chair, Bool) | turn(Chair, Blast) | wait(Chair)
+
+test "meddling never rewrites what has already come true" (seed: Int, meddlings: List<Meddling>) {
+  var luck = random.new(seed), gossip = Gossip(Salon(), Town())
+  gossip.advance_by(39, edit luck)
+  first = copy gossip.town.happenings[0]
+  for meddling in meddlings {
+    match meddling {
+      :swap(a, b) => gossip.salon.swap(a, b)
+      :lift(chair, is_lifted) => gossip.salon.set_lifted(chair, is_lifted)
+      :turn(chair, blast) => gossip.salon.set_blast(chair, blast)
+      :wait(chairs) => gossip.advance_by(chairs, edit luck)
+    }
+
+    expect gossip.town.happenings[0] == first
+
+    // The sky has seven plots, so one more arrival might push the first out of town.
+    if gossip.town.happenings.size == 7 { return }
+  }
+}

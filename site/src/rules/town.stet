@@ -1,0 +1,64 @@
+// The town outside, where everything that has come true takes up a plot.
+import ./salon { last_chair }
+import ./sentence { Sentence }
+import ./story { Story }
+
+// The first plots are on the ground, and the rest are in the sky.
+pub const ground_plots = 15
+pub const plot_count = 22
+
+pub type Plot = Int where 0 <= it < plot_count
+
+// A happening is nothing but a story that reached the last chair, so it can't differ from what was
+// heard there, or be parted from its history.
+pub data Happening { key plot: Plot, story: Story }
+
+pub fn Happening.sentence(self) -> Sentence { @story.latest().said }
+
+// The oldest happening comes first.
+pub type Town { pub readonly happenings: List<Happening> }
+  claim every happening in @happenings { happening.story.chair() == last_chair }
+  claim every later in 0..@happenings.size {
+    every earlier in 0..later { @happenings[earlier].plot != @happenings[later].plot }
+  }
+
+pub fn Town.new() -> Town { Town { happenings: [] } }
+
+pub fn Town.is_taken(self, plot: Int) -> Bool {
+  @happenings.any(happening => happening.plot == plot)
+}
+
+fn suits(plot: Int, sentence: Sentence) -> Bool { (plot >= ground_plots) == sentence.is_airborne() }
+
+// The first free plot of the right kind, or else the one that has been taken for longest.
+fn Town.plot_for(self, sentence: Sentence) -> Plot {
+  claim suits(result, sentence)
+  claim if @is_taken(result) { @is_full_for(sentence) }
+
+  for plot in 0..plot_count {
+    if suits(plot, sentence) and not @is_taken(plot) { return plot }
+  }
+
+  oldest = @happenings.find_where(happening => suits(happening.plot, sentence))
+  @happenings[oldest else panic("a full town isn't empty")].plot
+}
+
+spec fn Town.is_full_for(self, sentence: Sentence) -> Bool {
+  every plot in 0..plot_count { not suits(plot, sentence) or @is_taken(plot) }
+}
+
+pub fn Town.welcome(edit self, story: Story) {
+  proved require story.chair() == last_chair
+  claim @happenings.size >= 1 and @happenings[@happenings.size - 1].story == story
+
+  // Nothing leaves town unless there's no room left, and the newcomer needs its very plot.
+  claim every happening in old @happenings {
+    @happenings.has(happening)
+      or ((old self).is_full_for(story.latest().said)
+        and happening.plot == @happenings[@happenings.size - 1].plot)
+  }
+
+  plot = @plot_for(story.latest().said)
+  @happenings.retain(happening => happening.plot != plot)
+  @happenings.push(Happening { plot, story })
+}
