@@ -108,10 +108,11 @@ pub fn ball(ink: Ink, x: F64, y: F64, radius: F64) -> Mark { oval(ink, x, y, rad
 
 // An oval with a scalloped edge, for clouds, curls and suds.
 pub fn puff(ink: Ink, x: F64, y: F64, across: F64, down: F64, bumps: Size = 9) -> Mark {
+  depth = min((across + down) / F64(bumps), min(across, down) / 2)
   points = List.filled_by(bumps * 6, step => {
     angle = tau * F64(step) / F64(bumps * 6)
-    reach = 1 - (1 - (angle * F64(bumps) / 2).sin().abs()) * 1.6 / F64(bumps)
-    Point { x: x + across * reach * angle.cos(), y: y + down * reach * angle.sin() }
+    dent = depth * (1 - (angle * F64(bumps) / 2).sin().abs())
+    Point { x: x + (across - dent) * angle.cos(), y: y + (down - dent) * angle.sin() }
   })
 
   Mark { points, fill: ink }

@@ -1,0 +1,48 @@
+import ../rules/sentence { Slot }
+import ../rules/words { Deed, Noun }
+import ./sketch { bounds }
+
+fn is_well_drawn(sketch: [Mark]) -> Bool {
+  sketch.size >= 6
+    and sketch.all(mark => mark.points.size >= 2 and 1 < mark.width < 40)
+    and sketch.all(mark => mark.points.all(point => -300 < point.x < 260 and -280 < point.y < 40))
+}
+
+test "any sentence can be drawn" (sentence: Sentence) { expect is_well_drawn(tableau(sentence)) }
+
+test "every noun can do and suffer every deed" {
+  for noun in Noun.all {
+    for deed in Deed.all {
+      expect is_well_drawn(tableau(Sentence { who: noun, deed, what: noun }))
+    }
+  }
+}
+
+test "every single step changes the picture" (sentence: Sentence, slot: Slot) {
+  picture = tableau(sentence)
+  expect sentence.steps(slot).all(next => tableau(next) != picture)
+}
+
+test "nine boats have nine hulls, none on top of another, and so on" {
+  for (amount, count) in [
+    (Amount.one, 1),
+    (:two, 2),
+    (:three, 3),
+    (:five, 5),
+    (:nine, 9),
+    (:twelve, 12),
+    (:twenty, 20),
+    (:forty, 40),
+  ] {
+    picture = tableau(Sentence { who: :bear, deed: :fed, amount, what: :boat })
+    hulls = picture.filter(mark => mark.fill == :red).map(mark => bounds([mark]))
+    expect hulls.size == count
+    expect hulls.all(hull => hulls.count(other => other.has(hull.middle())) == 1)
+  }
+}
+
+test "the doer is on the left, and the thing is on the right" {
+  picture = tableau(Sentence { who: :bear, deed: :bought, what: :whale })
+  expect bounds(picture.filter(mark => mark.fill == :brown)).right < 0
+  expect bounds(picture.filter(mark => mark.fill == :blue)).left > 0
+}
