@@ -2,10 +2,12 @@ import browser
 import ./art/lettering { written }
 import ./art/sketch { Sketch, placed }
 import ./canvas/felt_tip
+import ./views/stage { Stage }
 
 view Page() {
-  <main>
-    <Title/>
+  <main class="light">
+    <div class="stage"><Stage/></div>
+    <aside class="programme"><Title/></aside>
   </main>
 }
 

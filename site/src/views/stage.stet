@@ -1,0 +1,39 @@
+// The canvas that the salon is drawn on.
+import browser
+import ../art/floor_plan { FloorPlan }
+import ../art/sketch { Point }
+import ../canvas/easel { Easel }
+
+const narrow_screen = "(max-width: 640px)"
+
+var plan = plan_for_screen()
+
+fn plan_for_screen() -> FloorPlan {
+  if Window.matches_media(narrow_screen) { :stacked } else { :horseshoe }
+}
+
+task follow_screen {
+  loop {
+    await Window.wait_for(["resize"])
+    @plan = plan_for_screen()
+  }
+}
+
+fn animate(canvas: HTMLCanvasElement) {
+  var easel = Easel(canvas.get_context("2d") else return)
+  loop {
+    easel.begin_frame(@plan)
+    easel.show(:hall(@plan), Point {})
+    _ = await Window.next_frame()
+  }
+}
+
+pub view Stage() {
+  <canvas
+    id="salon"
+    class={@plan.name}
+    role="img"
+    aria-label="The salon, and the street through its window"
+    on.mount={await animate(element)}
+  ></canvas>
+}
