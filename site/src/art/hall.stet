@@ -4,8 +4,8 @@ import ../rules/salon { Chair, chair_count, last_chair }
 import ./floor_plan { FloorPlan, balcony_height, window_height, window_width }
 import ./lettering { written }
 import ./sketch {
-  Area, Ink, Sketch, ball, blob, both_sides, curve, dot, line, mirrored, oval, patch, placed, slab,
-  star,
+  Area, Ink, Sketch, ball, blob, both_sides, curve, dot, line, oval, patch, placed, slab, star,
+  stretched,
 }
 import ./street { street }
 
@@ -25,34 +25,25 @@ pub fn hall(plan: FloorPlan) -> Sketch {
 
 fn opera_box(box: Area) -> Sketch {
   Area { left, top, right, bottom } = box
-  [slab(:blush, left, top, right, bottom)] + swags(:wine, left, right, top, 24) + [
-    slab(:red, left, bottom, right, bottom + balcony_height),
-    slab(:gold, left, bottom - 2, right, bottom + 7),
-  ]
+  [slab(:blush, left, top, right, bottom)]
+    + swags(:pink, left, right, top, 24).map(mark => mark.edged(:wine, width: 3))
+    + [
+      slab(:red, left, bottom, right, bottom + balcony_height),
+      slab(:gold, left, bottom - 2, right, bottom + 7),
+    ]
 }
 
 // Loops of velvet, with a tassel between each and the next.
 fn swags(ink: Ink, left: F64, right: F64, top: F64, droop: F64) -> Sketch {
   count = ((right - left) / 98).to_int_clamped(1, 20)
   reach = (right - left) / F64(count) / 2
-  swag = [
-    blob(ink, [
-      -reach,
-      0,
-      -reach,
-      0,
-      reach,
-      0,
-      reach,
-      0,
-      reach / 2,
-      droop * 0.85,
-      -reach / 2,
-      droop * 0.85,
-    ]),
-    curve([-reach / 2, droop * 0.25, 0, droop * 0.5, reach / 2, droop * 0.25], ink: :gold),
-    patch(:yellow, [-reach, 2, 6 - reach, droop, -6 - reach, droop]).edged(:black, width: 3),
+  unit_swag = [
+    blob(ink, [-1, 0, -1, 0, 1, 0, 1, 0, 0.5, 0.85, -0.5, 0.85]),
+    curve([-0.5, 0.25, 0, 0.5, 0.5, 0.25], ink: :gold),
+    patch(:yellow, [-1, 0.1, -0.88, 1, -1.12, 1]).edged(:black, width: 3),
   ]
+
+  swag = stretched(unit_swag, reach, droop)
 
   List.filled_by(count, i => left + reach * F64(2 * i + 1)).flat_map(x => placed(swag, x, top))
 }
@@ -61,8 +52,8 @@ fn swags(ink: Ink, left: F64, right: F64, top: F64, droop: F64) -> Sketch {
 fn furniture(plan: FloorPlan, chair: Chair) -> Sketch {
   seat = plan.seat(chair)
   var marks: Sketch = [
-    line([-37, -40, -41, -112], ink: :slate, width: 7),
-    blob(:purple, [-42, -3, -42, -3, -38, -48, 0, -58, 38, -48, 42, -3, 42, -3]),
+    line([-37, -40, -41, -112], ink: :grey, width: 7),
+    blob(:lilac, [-43, -5, -43, -5, -38, -42, 0, -50, 38, -42, 43, -5, 43, -5]).bare(),
   ]
 
   marks += placed(written("{chair + 1}", 16, ink: :white), -30, 27)

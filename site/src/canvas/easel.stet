@@ -1,15 +1,22 @@
 // Colouring in is slow, so each picture is drawn once on a cutout, which is then moved about.
 import browser
+import ../art/dryers
+import ../art/portrait { Mood, portrait }
+import ../rules/customers { Customer }
+import ../rules/salon { Blast, Dryer }
 import ../art/floor_plan { FloorPlan }
 import ../art/hall { hall }
 import ../art/sketch { Area, Point, Sketch, bounds }
 import ./felt_tip { Pen }
 
-pub type Picture = | hall(FloorPlan)
+pub type Picture = hall(FloorPlan) | customer(Customer, Mood) | hood(Dryer) | dial(Blast)
 
 fn Picture.sketch(self) -> Sketch {
   match self {
     :hall(plan) => hall(plan)
+    :customer(customer, mood) => portrait(customer, mood)
+    :hood(dryer) => dryers.hood(dryer)
+    :dial(blast) => dryers.dial(blast)
   }
 }
 

@@ -1,7 +1,7 @@
 // The canvas that the salon is drawn on.
 import browser
 import ../art/floor_plan { FloorPlan }
-import ../art/sketch { Point }
+import ../canvas/scene
 import ../canvas/easel { Easel }
 
 const narrow_screen = "(max-width: 640px)"
@@ -22,8 +22,7 @@ task follow_screen {
 fn animate(canvas: HTMLCanvasElement) {
   var easel = Easel(canvas.get_context("2d") else return)
   loop {
-    easel.begin_frame(@plan)
-    easel.show(:hall(@plan), Point {})
+    scene.paint(edit easel, @plan)
     _ = await Window.next_frame()
   }
 }
