@@ -65,6 +65,69 @@ h1 canvas {
   margin: 6px auto 0;
 }
 
+h2 {
+  display: flex;
+  justify-content: space-between;
+  align-items: baseline;
+  color: var(--wine);
+  font-size: 17px;
+  font-weight: 800;
+
+  small { color: var(--ink); font-weight: 400; }
+}
+
+button:not(.entry, [role="tab"]), select {
+  border: 2.5px solid var(--ink);
+  border-radius: var(--wobbly);
+  background-color: var(--paper);
+  color: var(--ink);
+  font-weight: 700;
+
+  &:hover:enabled { background-color: #ffefc2; }
+  &[aria-pressed="true"]:enabled, &.primary:enabled { background-color: var(--highlighter); }
+}
+
+.transport {
+  display: flex;
+  flex-wrap: wrap;
+  gap: 10px;
+  justify-content: center;
+  margin-top: 18px;
+
+  .pause { width: 7em; }
+}
+
+.panel {
+  display: grid;
+  flex: 1;
+  grid-template-columns: minmax(0, 1fr);
+  gap: 12px;
+  align-content: start;
+  padding: 12px;
+  overflow-y: auto;
+
+  ol { margin: 0; padding: 0; list-style: none; }
+  li { margin: 0; }
+}
+
+/* An entry is a doodle with its words beside it. */
+.entry {
+  display: grid;
+  grid-template-columns: 84px 1fr;
+  gap: 8px;
+  align-items: center;
+  width: 100%;
+  padding: 4px;
+  border-radius: var(--wobbly);
+  line-height: 1.25;
+  text-align: start;
+}
+
+.doodle { width: 100%; height: auto; }
+.said { display: block; font-weight: 700; }
+.said mark { padding: 0 2px; background: var(--highlighter); color: inherit; }
+.blame { display: block; margin-top: 2px; color: #595577; font-size: 12px; }
+
 @media (max-width: 980px) {
   main { flex-direction: column; height: auto; padding: 8px; }
   .stage, .programme { flex: none; width: 100%; }

@@ -1,4 +1,6 @@
 import browser
+import ./views/gossip_panel { GossipPanel }
+import ./views/transport { Transport }
 import ./art/lettering { written }
 import ./art/sketch { Sketch, placed }
 import ./canvas/felt_tip
@@ -6,8 +8,8 @@ import ./views/stage { Stage }
 
 view Page() {
   <main class="light">
-    <div class="stage"><Stage/></div>
-    <aside class="programme"><Title/></aside>
+    <div class="stage"><Stage/><Transport/></div>
+    <aside class="programme"><Title/><div class="panel"><GossipPanel/></div></aside>
   </main>
 }
 

@@ -6,10 +6,22 @@ import ../rules/customers { Customer }
 import ../rules/salon { Blast, Dryer }
 import ../art/floor_plan { FloorPlan }
 import ../art/hall { hall }
-import ../art/sketch { Area, Point, Sketch, bounds }
+import ../art/sketch { Area, Point, Mark, Sketch, bounds, star }
+import ../art/captions
+import ../art/lettering { written }
+import ../rules/sentence { Sentence, Slot }
 import ./felt_tip { Pen }
 
-pub type Picture = hall(FloorPlan) | customer(Customer, Mood) | hood(Dryer) | dial(Blast)
+pub type Picture =
+  | hall(FloorPlan)
+  | customer(Customer, Mood)
+  | hood(Dryer)
+  | dial(Blast)
+  | limelight
+  | bubble(Sentence)
+  | byline(Text)
+  | surtitle(Sentence, Slot?)
+  | tag(Text, Bool)
 
 fn Picture.sketch(self) -> Sketch {
   match self {
@@ -17,6 +29,11 @@ fn Picture.sketch(self) -> Sketch {
     :customer(customer, mood) => portrait(customer, mood)
     :hood(dryer) => dryers.hood(dryer)
     :dial(blast) => dryers.dial(blast)
+    :limelight => [star(:white, 0, 0, 88, spikes: 14, waist: 0.75).edged(:orange)]
+    :bubble(sentence) => captions.bubble(sentence)
+    :byline(text) => written(text, 14, ink: :teal)
+    :surtitle(sentence, changed) => captions.surtitle(sentence, changed)
+    :tag(word, is_exaggerated) => captions.tag(word, is_exaggerated)
   }
 }
 
@@ -62,6 +79,9 @@ pub fn Easel.show(edit self, picture: Picture, at: Point, scale: F64 = 1.0, tilt
   @pen.draw_image(cutout.canvas, cutout.corner.x, cutout.corner.y)
   @pen.restore()
 }
+
+// For a few marks that are different in every frame.
+pub fn Easel.draw(self, sketch: [Mark]) { felt_tip.draw(@pen, sketch) }
 
 // The cutout's corner is in whole pixels from the sketch's origin, which keeps its lines sharp.
 fn cut_out(sketch: Sketch, zoom: F64) -> Cutout {

@@ -1,23 +1,118 @@
 // Puts one frame together from its cutouts.
+import ../art/captions { bubble_height, bubble_tail, bubble_width }
 import ../art/floor_plan { FloorPlan }
 import ../art/portrait { Mood }
 import ../art/sketch { Point }
-import ../rules/salon { Chair, Salon, chair_count }
+import ../rules/salon { Chair, chair_count }
+import ../rules/sentence { is_exaggeration }
+import ../rules/story { Link }
+import ../show
+import ../timing { hop_seconds }
+import ../wording
 import ./easel { Easel }
 
-pub fn paint(edit easel: Easel, plan: FloorPlan) {
-  salon = Salon()
-  easel.begin_frame(plan)
-  easel.show(:hall(plan), Point {})
-  for chair in 0..chair_count {
-    paint_chair(edit easel, plan.seat(chair), salon, chair, :dozing)
+live link = show.gossip.story.latest_link()
+live speaker = show.gossip.salon.chair_of(@link.teller)
+live tagged = show.gossip.story.trace().filter(other => other.trip() == @link.trip())
+
+// `clock` drives the wobbles, and `bubble` is where the bubble has floated to so far.
+pub type Scene {
+  easel: Easel,
+  plan: FloorPlan = :horseshoe,
+  clock: F64 = 0.0,
+  bubble: Point? = none,
+}
+
+pub fn Scene.new(take easel: Easel) -> Scene { Scene { easel } }
+
+pub fn paint(edit scene: Scene, plan: FloorPlan, elapsed: F64) {
+  scene.plan = plan
+  if not show.is_paused { scene.clock += elapsed }
+  scene.easel.begin_frame(plan)
+  scene.easel.show(:hall(plan), Point {})
+  for chair in 0..chair_count { paint_chair(edit scene, chair) }
+  paint_tags(edit scene)
+  paint_surtitles(edit scene)
+  paint_bubble(edit scene, elapsed)
+}
+
+// Until the bubble arrives, it still shows what the speaker was told.
+fn has_arrived() -> Bool { show.seconds >= hop_seconds }
+
+fn paint_chair(edit scene: Scene, chair: Chair) {
+  seat = scene.plan.seat(chair)
+  dryer = show.gossip.salon.dryers[chair]
+  if chair == @speaker {
+    scene.easel.show(:limelight, seat.plus(0, -76), tilt: scene.clock / 2)
+  }
+
+  if dryer.is_lifted { scene.easel.show(:hood(dryer), seat) }
+  scene.easel.show(:customer(show.gossip.salon.seating[chair], mood(chair, scene.clock)), seat)
+  if not dryer.is_lifted {
+    rattle = F64(dryer.blast.loudness - 1) * 0.006 * (scene.clock * 31 + F64(chair) * 2).sin()
+    scene.easel.show(:hood(dryer), seat, tilt: rattle)
+  }
+
+  scene.easel.show(:dial(dryer.blast), seat.plus(3, 24))
+}
+
+fn mood(chair: Chair, clock: F64) -> Mood {
+  if chair == @speaker {
+    return if (clock * 20).sin() > -0.4 { :talking } else { :smug }
+  }
+
+  if chair == @speaker + 1 or show.gossip.salon.dryers[chair].is_lifted { return :listening }
+  if chair < @speaker { :smug } else { :dozing }
+}
+
+fn paint_tags(edit scene: Scene) {
+  for culprit in @tagged {
+    slot = culprit.changed_slot() else continue
+    if culprit == @link and not has_arrived() { continue }
+    seat = scene.plan.seat(show.gossip.salon.chair_of(culprit.teller))
+    is_exaggerated = is_exaggeration(culprit.told, culprit.said)
+    scene.easel.show(:tag(culprit.said.word(slot), is_exaggerated), seat.plus(0, -10))
   }
 }
 
-fn paint_chair(edit easel: Easel, seat: Point, salon: Salon, chair: Chair, mood: Mood) {
-  dryer = salon.dryers[chair]
-  if dryer.is_lifted { easel.show(:hood(dryer), seat) }
-  easel.show(:customer(salon.seating[chair], mood), seat)
-  if not dryer.is_lifted { easel.show(:hood(dryer), seat) }
-  easel.show(:dial(dryer.blast), seat.plus(3, 24))
+fn paint_surtitles(edit scene: Scene) {
+  x = scene.plan.width / 2
+  scene.easel.show(:byline(wording.byline(@link)), Point { x, y: 40 })
+  if has_arrived() {
+    scene.easel.show(:surtitle(@link.said, @link.changed_slot()), Point { x, y: 77 })
+  } else {
+    scene.easel.show(:surtitle(@link.told, none), Point { x, y: 77 })
+  }
+}
+
+fn paint_bubble(edit scene: Scene, elapsed: F64) {
+  seat = scene.plan.seat(@speaker)
+  goal = bubble_spot(scene.plan, seat)
+  bubble = (scene.bubble else goal).toward(goal, min(elapsed * 14, 1))
+  scene.bubble = bubble
+  scene.easel.draw([
+    bubble_tail(bubble, seat.plus(16, if goal.y > seat.y { -30.0 } else { -90.0 })),
+  ])
+  if has_arrived() {
+    scene.easel.show(
+      :bubble(@link.said),
+      bubble,
+      scale: 1 + 0.25 * boing(show.seconds - hop_seconds),
+    )
+  } else {
+    scene.easel.show(:bubble(@link.told), bubble)
+  }
+}
+
+// The bubble floats above its speaker, unless she's just under the ceiling.
+fn bubble_spot(plan: FloorPlan, seat: Point) -> Point {
+  reach = bubble_width / 2 + 12
+  above = seat.y - 160 - bubble_height / 2
+  y = if above > bubble_height / 2 { above } else { seat.y + 56 + bubble_height / 2 }
+  Point { x: (seat.x + 50).clamp(reach, plan.width - reach), y }
+}
+
+// A wobble that dies away.
+fn boing(seconds: F64) -> F64 {
+  if seconds > 1 { 0 } else { (seconds * 16).sin() * (-seconds * 5).exp() }
 }

@@ -76,6 +76,7 @@ pub fn Story.link(self, at: Size) -> Link {
 pub fn Story.latest_link(self) -> Link { @link(@tellings.size - 1) }
 
 pub fn Link.chair(self) -> Chair { @at % chair_count }
+pub fn Link.trip(self) -> Int { @at / chair_count + 1 }
 
 // The slot that this teller changed, or none if she got it right.
 pub fn Link.changed_slot(self) -> Slot? {

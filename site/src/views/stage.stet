@@ -1,5 +1,6 @@
 // The canvas that the salon is drawn on.
 import browser
+import ../show
 import ../art/floor_plan { FloorPlan }
 import ../canvas/scene
 import ../canvas/easel { Easel }
@@ -20,10 +21,16 @@ task follow_screen {
 }
 
 fn animate(canvas: HTMLCanvasElement) {
-  var easel = Easel(canvas.get_context("2d") else return)
+  var picture = scene.Scene(Easel(canvas.get_context("2d") else return))
+  var last_frame = await Window.next_frame()
   loop {
-    scene.paint(edit easel, @plan)
-    _ = await Window.next_frame()
+    now = await Window.next_frame()
+
+    // A hidden tab gets no frames, so a long gap counts as a short one.
+    elapsed = min(now - last_frame, 500) / 1000
+    last_frame = now
+    show.tick(elapsed)
+    scene.paint(edit picture, @plan, elapsed)
   }
 }
 

@@ -1,0 +1,41 @@
+// The ways that gossip is shown in the salon: a speech bubble, the surtitles, and tags on the
+// customers who changed it.
+import ../rules/sentence { Sentence, Slot }
+import ./lettering { size_to_fit, width_of, written }
+import ./sketch { Ink, Mark, Point, Sketch, blob, fitted, patch, placed, slab }
+import ./tableau { tableau }
+
+pub const bubble_width = 270.0
+pub const bubble_height = 190.0
+
+pub fn bubble(sentence: Sentence) -> Sketch {
+  skin = blob(:white, [0, -95, 112, -80, 135, 0, 112, 80, 0, 95, -112, 80, -135, 0, -112, -80])
+  [skin.edged(:black, width: 7)] + fitted(tableau(sentence), 224, 144)
+}
+
+// It starts inside the bubble, which is drawn over it.
+pub fn bubble_tail(middle: Point, mouth: Point) -> Mark {
+  patch(:white, [middle.x - 42, middle.y, middle.x + 42, middle.y, mouth.x, mouth.y])
+    .edged(:black, width: 6)
+}
+
+// The word that has just changed is in red.
+pub fn surtitle(sentence: Sentence, changed: Slot?) -> Sketch {
+  size = size_to_fit(sentence.text(), 29, 830)
+  var marks = Sketch(), x = -width_of(sentence.text(), size) / 2
+  for word in sentence.words() {
+    ink: Ink = if changed is not none and word.slot == changed { :red } else { :black }
+    width = width_of(word.text, size)
+    marks += placed(written(word.text, size, ink: ink), x + width / 2, 0)
+    x += width + size * 0.9
+  }
+
+  marks
+}
+
+// A mishearing gets a blue tag, and an exaggeration gets a dark red one.
+pub fn tag(word: Str, is_exaggerated: Bool) -> Sketch {
+  paper: Ink = if is_exaggerated { :wine } else { :blue }
+  lettering = written(word, size_to_fit(word, 17, 80), ink: :white)
+  placed([slab(paper, -47, -15, 47, 15).edged(:white, width: 3.5)] + lettering, 0, 0, tilt: -0.07)
+}

@@ -1,0 +1,35 @@
+// The running show: the gossip, and the clock that moves it along.
+import random
+import ./rules/gossip { Gossip }
+import ./rules/salon { Salon }
+import ./rules/town { Town }
+import ./timing
+
+// With this luck, a salon that's left alone turns the mayor's coat into a bear with nine boats.
+const opening_luck = 5_322_787
+
+const hurried_speed = 4.0
+
+pub var gossip = Gossip(Salon(), Town())
+pub var is_paused = false
+pub var is_hurried = false
+
+// How long the latest telling has been on show.
+pub var seconds = 0.0
+
+var luck = random.new(opening_luck)
+
+pub fn toggle_pause() { @is_paused = not @is_paused }
+pub fn toggle_hurry() { @is_hurried = not @is_hurried }
+
+pub fn tick(elapsed: F64) {
+  if @is_paused { return }
+  @seconds += if @is_hurried { elapsed * hurried_speed } else { elapsed }
+  while @seconds >= beat_seconds() {
+    @seconds -= beat_seconds()
+    @gossip.advance(edit @luck)
+    if @gossip.has_come_true() { @luck = random.new(Random.below(1_000_000_000)) }
+  }
+}
+
+fn beat_seconds() -> F64 { timing.telling_seconds(@gossip.story.latest_link()) }

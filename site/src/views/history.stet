@@ -1,0 +1,46 @@
+// A story's history as a list, from its latest version down to the dull truth.
+import browser
+import ../art/sketch { fitted }
+import ../art/tableau { tableau }
+import ../canvas/felt_tip
+import ../rules/sentence { Sentence }
+import ../rules/story { Link, Story }
+import ../wording
+
+pub view History(story: Story) {
+  <ol class="history">
+    for link in story.trace() {
+      <li><div class="entry"><Telling link={link}/></div></li>
+    }
+  </ol>
+}
+
+pub view Telling(link: Link) {
+  <Doodle sentence={link.said}/>
+  <span>
+    <span class="said">
+      for i, word in link.said.words() key i {
+        if i > 0 { " " }
+        if word.slot is not none and word.slot == link.changed_slot() {
+          <mark>{word.text}</mark>
+        } else {
+          {word.text}
+        }
+      }
+      "."
+    </span>
+    <small class="blame"><b>{link.teller.title}</b>" {wording.what_they_did(link)}"</small>
+  </span>
+}
+
+// The words are always beside it, so a screen reader can skip it.
+pub view Doodle(sentence: Sentence) {
+  <canvas
+    class="doodle"
+    key={sentence.text()}
+    width="200"
+    height="130"
+    aria-hidden="true"
+    on.mount={felt_tip.draw_alone(element, fitted(tableau(sentence), 194, 124), 200)}
+  ></canvas>
+}
