@@ -97,6 +97,18 @@ button:not(.entry, [role="tab"]), select {
   .pause { width: 7em; }
 }
 
+.programme [role="tablist"] { flex: none; justify-content: space-evenly; border-bottom: 3px solid var(--ink); }
+.programme [role="tab"] { font-size: 15px; font-weight: 700; }
+
+.programme [role="tabpanel"] {
+  display: flex;
+  flex: 1;
+  flex-direction: column;
+  min-height: 0;
+  margin: 0;
+  padding: 0;
+}
+
 .panel {
   display: grid;
   flex: 1;
@@ -107,7 +119,7 @@ button:not(.entry, [role="tab"]), select {
   overflow-y: auto;
 
   ol { margin: 0; padding: 0; list-style: none; }
-  li { margin: 0; }
+  li, h2, p { margin: 0; }
 }
 
 /* An entry is a doodle with its words beside it. */

@@ -1,4 +1,7 @@
 import browser
+import widgets/tabs
+import ./programme
+import ./views/town_panel { TownPanel }
 import ./views/gossip_panel { GossipPanel }
 import ./views/transport { Transport }
 import ./art/lettering { written }
@@ -9,8 +12,29 @@ import ./views/stage { Stage }
 view Page() {
   <main class="light">
     <div class="stage"><Stage/><Transport/></div>
-    <aside class="programme"><Title/><div class="panel"><GossipPanel/></div></aside>
+    <Programme/>
   </main>
+}
+
+view Programme() {
+  <aside class="programme">
+    <Title/>
+    <tabs.Tabs
+      id="leaves"
+      aria-label="Programme"
+      items={programme.Leaf.all}
+      selected={programme.leaf}
+      on.select={programme.turn_to(value)}
+    >
+      view label(leaf) { {leaf.label} }
+    </tabs.Tabs>
+    <tabs.Panel id="leaves">
+      match programme.leaf {
+        :gossip => <div class="panel"><GossipPanel/></div>
+        :town => <div class="panel"><TownPanel/></div>
+      }
+    </tabs.Panel>
+  </aside>
 }
 
 fn title_lettering() -> Sketch {

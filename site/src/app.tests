@@ -1,5 +1,5 @@
-import test_tabs { css, role, wait }
-import ./visits { open_salon, opening_blame, progress, wait_for_last_chair }
+import test_tabs { TestColor, css, role, wait }
+import ./visits { has_ink, open_salon, opening_blame, progress, wait_for_last_chair }
 
 with test_tabs
 
@@ -23,4 +23,18 @@ test "Pause holds the story, and Hurry speeds it up" {
   tab.click("Hurry")
   wait(4500ms)
   expect tab.texts(css(".blame")) == opening_blame
+}
+
+const bear_brown = TestColor { r: 175, g: 118, b: 80 }
+
+test "what the last chair hears turns up in the street, and is talked about" {
+  tab = open_salon()
+  tab.click("Town")
+  expect tab.has_text(css(".panel"), "Nothing has come true yet.")
+  expect not has_ink(tab, 620, 840, 16, bear_brown)
+  wait(31s)
+  expect tab.texts(css(".happenings li")) == ["The bear has bought nine boats."]
+  expect has_ink(tab, 620, 840, 16, bear_brown)
+  tab.click("Gossip")
+  expect tab.texts(css(".blame")) == ["Mrs Pring saw it through the window"] + opening_blame
 }

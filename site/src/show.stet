@@ -19,6 +19,8 @@ pub var seconds = 0.0
 
 var luck = random.new(opening_luck)
 
+live telling_seconds = timing.telling_seconds(@gossip.story.latest_link())
+
 pub fn toggle_pause() { @is_paused = not @is_paused }
 pub fn toggle_hurry() { @is_hurried = not @is_hurried }
 
@@ -32,4 +34,12 @@ pub fn tick(elapsed: F64) {
   }
 }
 
-fn beat_seconds() -> F64 { timing.telling_seconds(@gossip.story.latest_link()) }
+fn beat_seconds() -> F64 {
+  @telling_seconds + (if @gossip.has_come_true() { timing.parade_seconds } else { 0.0 })
+}
+
+// How far through its parade the newest happening is. It's below 0 while the last chair is still
+// speaking, and none if nothing has just come true.
+pub fn parade() -> F64? {
+  if @gossip.has_come_true() { (@seconds - @telling_seconds) / timing.parade_seconds } else { none }
+}

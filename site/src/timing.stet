@@ -10,3 +10,5 @@ pub fn telling_seconds(link: Link) -> F64 {
   if link.chair() == 0 { return 3 }
   if link.told != link.said or link.chair() == last_chair { 1.8 } else { hop_seconds }
 }
+
+pub const parade_seconds = 5.5

@@ -1,5 +1,5 @@
 // Steps and questions that the page tests share.
-import test_tabs { BrowserTab, becomes_true, css, open_tab }
+import test_tabs { BrowserTab, TestColor, becomes_true, css, open_tab }
 
 pub fn open_salon() -> BrowserTab {
   tab = open_tab("/")
@@ -24,3 +24,25 @@ pub const opening_blame: List<Text> = [
   "Dot misheard “coat” as “goat”",
   "Mrs Pring told the dull truth",
 ]
+
+// How many pixels there are to a unit of the wide floor plan, which is 1600 across.
+fn zoom(tab: BrowserTab) -> F64 { tab.bounding_box(css("#salon")).width / 1600 }
+
+// Whether some of this square of the picture has the color, give or take a felt-tip's streaks.
+pub fn has_ink(tab: BrowserTab, x: F64, y: F64, reach: F64, ink: TestColor) -> Bool {
+  scale = zoom(tab)
+  for down in -2..=2 {
+    for across in -2..=2 {
+      seen = tab.color_at(
+        css("#salon"),
+        (x + reach * F64(across) / 2) * scale,
+        (y + reach * F64(down) / 2) * scale,
+      )
+      if (seen.r - ink.r).abs() + (seen.g - ink.g).abs() + (seen.b - ink.b).abs() < 50 {
+        return true
+      }
+    }
+  }
+
+  false
+}

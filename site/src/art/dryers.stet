@@ -18,7 +18,7 @@ pub fn hood(dryer: Dryer) -> Sketch {
 fn lowered(ink: Ink) -> Sketch {
   [
     blob(ink, [0, -150, 29, -138, 41, -104, 41, -104, 0, -108, -41, -104, -41, -104, -29, -138]),
-    curve([-41, -104, -41, -76, -41, -76, 0, -80, 41, -76, 41, -76, 41, -104], ink: :blue),
+    curve([-41, -104, -41, -76, -41, -76, 0, -80, 41, -76, 41, -76, 41, -104], width: 3.5),
     line([-31, -87, -25, -99], ink: :white),
     curve([-28, -120, -21, -133, -9, -140], ink: :white),
   ] + [2.0, 13, 24].map(x => line([x - 2, -129, x, -119], width: 3))

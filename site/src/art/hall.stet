@@ -14,7 +14,7 @@ pub fn hall(plan: FloorPlan) -> Sketch {
   var marks: Sketch = [slab(:teal, 0, 0, plan.width, plan.height).bare()]
   marks += placed(street(), window.left, window.top)
   marks += plan.boxes().flat_map(opera_box)
-  marks += placed(proscenium(), window.middle().x, window.top)
+  marks += placed(both_sides(glazing()), window.middle().x, window.top)
   if plan == :horseshoe {
     marks += placed(both_sides(placed(chandelier(), 640, 0)), plan.width / 2, 0)
   }
@@ -68,10 +68,11 @@ fn furniture(plan: FloorPlan, chair: Chair) -> Sketch {
   placed(marks, seat.x, seat.y)
 }
 
-// The window's frame, measured from the middle of its top edge.
-fn proscenium() -> Sketch {
+// The window's frame, which goes in front of whatever is in the street. It's measured from the
+// middle of the window's top edge.
+pub fn proscenium() -> Sketch {
   edge = window_width / 2
-  both_sides(glazing() + placed(curtain(), edge, 0))
+  both_sides(placed(curtain(), edge, 0))
     + swags(:red, -edge, edge, 0, 34)
     + both_sides(placed(pillar(), edge + 14, 0))
     + [slab(:gold, -edge - 32, window_height, edge + 32, window_height + 46)]

@@ -208,6 +208,16 @@ pub fn fitted(sketch: [Mark], width: F64, height: F64) -> Sketch {
   placed(sketch, -area.middle().x * scale, -area.middle().y * scale, scale: scale)
 }
 
+// Leaves a rim of bare paper round a sketch, so that it stands clear of whatever is behind it.
+pub fn haloed(sketch: [Mark], rim: F64) -> Sketch {
+  sketch.map(mark => Mark {
+    points: mark.points,
+    fill: mark.fill.map(_ => Ink.white),
+    outline: :white,
+    width: mark.width + 2 * rim,
+  }) + sketch
+}
+
 // A number from -1 to 1 that looks random but depends only on the seed, so a shaky hand shakes the
 // same way each time that it draws a thing.
 pub fn jitter(seed: F64) -> F64 {

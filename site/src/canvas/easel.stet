@@ -5,8 +5,10 @@ import ../art/portrait { Mood, portrait }
 import ../rules/customers { Customer }
 import ../rules/salon { Blast, Dryer }
 import ../art/floor_plan { FloorPlan }
-import ../art/hall { hall }
-import ../art/sketch { Area, Point, Mark, Sketch, bounds, star }
+import ../art/hall { hall, proscenium }
+import ../art/plots { parade_height, parade_width }
+import ../art/tableau { tableau }
+import ../art/sketch { Area, Point, Mark, Sketch, bounds, fitted, haloed, star }
 import ../art/captions
 import ../art/lettering { written }
 import ../rules/sentence { Sentence, Slot }
@@ -17,6 +19,8 @@ pub type Picture =
   | customer(Customer, Mood)
   | hood(Dryer)
   | dial(Blast)
+  | proscenium
+  | happening(Sentence, percent: Int)
   | limelight
   | bubble(Sentence)
   | byline(Text)
@@ -29,6 +33,14 @@ fn Picture.sketch(self) -> Sketch {
     :customer(customer, mood) => portrait(customer, mood)
     :hood(dryer) => dryers.hood(dryer)
     :dial(blast) => dryers.dial(blast)
+    :proscenium => proscenium()
+    :happening(sentence, percent) => {
+      scale = F64(percent) / 100
+      haloed(
+        fitted(tableau(sentence), parade_width * scale - 10, parade_height * scale - 10),
+        2 + 7 * scale,
+      )
+    }
     :limelight => [star(:white, 0, 0, 88, spikes: 14, waist: 0.75).edged(:orange)]
     :bubble(sentence) => captions.bubble(sentence)
     :byline(text) => written(text, 14, ink: :teal)
@@ -79,6 +91,16 @@ pub fn Easel.show(edit self, picture: Picture, at: Point, scale: F64 = 1.0, tilt
   @pen.draw_image(cutout.canvas, cutout.corner.x, cutout.corner.y)
   @pen.restore()
 }
+
+// Until `unmask`, nothing is drawn outside this area.
+pub fn Easel.mask(self, area: Area) {
+  @pen.save()
+  @pen.begin_path()
+  @pen.rect(area.left, area.top, area.width(), area.height())
+  @pen.clip()
+}
+
+pub fn Easel.unmask(self) { @pen.restore() }
 
 // For a few marks that are different in every frame.
 pub fn Easel.draw(self, sketch: [Mark]) { felt_tip.draw(@pen, sketch) }

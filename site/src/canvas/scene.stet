@@ -6,6 +6,7 @@ import ../art/sketch { Point }
 import ../rules/salon { Chair, chair_count }
 import ../rules/sentence { is_exaggeration }
 import ../rules/story { Link }
+import ../art/plots
 import ../show
 import ../timing { hop_seconds }
 import ../wording
@@ -30,10 +31,32 @@ pub fn paint(edit scene: Scene, plan: FloorPlan, elapsed: F64) {
   if not show.is_paused { scene.clock += elapsed }
   scene.easel.begin_frame(plan)
   scene.easel.show(:hall(plan), Point {})
+  paint_town(edit scene)
+  scene.easel.show(:proscenium, Point { x: plan.width / 2, y: plan.window().top })
+  scene.easel.show(:limelight, plan.seat(@speaker).plus(0, -76), tilt: scene.clock / 2)
   for chair in 0..chair_count { paint_chair(edit scene, chair) }
   paint_tags(edit scene)
   paint_surtitles(edit scene)
-  paint_bubble(edit scene, elapsed)
+  if not is_everyone_staring() { paint_bubble(edit scene, elapsed) }
+}
+
+fn is_everyone_staring() -> Bool { show.parade() is some(progress) and progress > 0 }
+
+fn paint_town(edit scene: Scene) {
+  window = scene.plan.window()
+  scene.easel.mask(window)
+  for i, spot in plots.spots(show.gossip.town, show.parade()) {
+    sentence = show.gossip.town.happenings[i].sentence()
+    sway = (scene.clock * (if sentence.pace == :speedy { 9.0 } else { 2.4 }) + F64(spot.plot)).sin()
+    at = spot.middle.plus(window.left, window.top + 3 * sway)
+    if spot.is_parading {
+      scene.easel.show(:happening(sentence, 100), at, scale: spot.scale, tilt: sway * 0.04)
+    } else {
+      scene.easel.show(:happening(sentence, (spot.scale * 100).to_int_clamped(1, 100)), at)
+    }
+  }
+
+  scene.easel.unmask()
 }
 
 // Until the bubble arrives, it still shows what the speaker was told.
@@ -42,10 +65,6 @@ fn has_arrived() -> Bool { show.seconds >= hop_seconds }
 fn paint_chair(edit scene: Scene, chair: Chair) {
   seat = scene.plan.seat(chair)
   dryer = show.gossip.salon.dryers[chair]
-  if chair == @speaker {
-    scene.easel.show(:limelight, seat.plus(0, -76), tilt: scene.clock / 2)
-  }
-
   if dryer.is_lifted { scene.easel.show(:hood(dryer), seat) }
   scene.easel.show(:customer(show.gossip.salon.seating[chair], mood(chair, scene.clock)), seat)
   if not dryer.is_lifted {
@@ -57,6 +76,7 @@ fn paint_chair(edit scene: Scene, chair: Chair) {
 }
 
 fn mood(chair: Chair, clock: F64) -> Mood {
+  if is_everyone_staring() { return :agog }
   if chair == @speaker {
     return if (clock * 20).sin() > -0.4 { :talking } else { :smug }
   }
@@ -77,7 +97,8 @@ fn paint_tags(edit scene: Scene) {
 
 fn paint_surtitles(edit scene: Scene) {
   x = scene.plan.width / 2
-  scene.easel.show(:byline(wording.byline(@link)), Point { x, y: 40 })
+  byline = if is_everyone_staring() { "And sure enough..." } else { wording.byline(@link) }
+  scene.easel.show(:byline(byline), Point { x, y: 40 })
   if has_arrived() {
     scene.easel.show(:surtitle(@link.said, @link.changed_slot()), Point { x, y: 77 })
   } else {

@@ -8,13 +8,14 @@ pub table Habit | proneness: Int | label: Str {
   deeds         | 11             | "Mishears what was done"
   numbers       | 12             | "Exaggerates numbers"
   sizes         | 9              | "Exaggerates sizes"
-  speeds        | 9              | "Exaggerates speeds"
-  riches        | 6              | "Exaggerates luxury"
+  speeds        | 6              | "Exaggerates speeds"
+  riches        | 4              | "Exaggerates luxury"
   stickler      | 2              | "Hardly ever mishears"
   shameless     | 100            | "The worst exaggerator in town"
 }
 
-// The parts of a sentence that a habit can change.
+// The parts of a sentence that a habit can change. One that's listed more often is picked more
+// often.
 pub table Habit.slots(self) -> List<Slot> {
   :things or :stickler => [:what]
   :names               => [:who]
@@ -23,7 +24,7 @@ pub table Habit.slots(self) -> List<Slot> {
   :sizes               => [:stature]
   :speeds              => [:pace]
   :riches              => [:finery]
-  :shameless           => [:amount, :stature, :pace, :finery]
+  :shameless           => [:amount, :stature, :amount, :pace, :amount, :stature, :amount, :finery]
 }
 
 pub table Customer | title: Str       | habit: Habit | about: Str {
