@@ -39,6 +39,7 @@ main {
   box-shadow: 0 0 0 3px var(--ink), 0 0 0 6px var(--gold);
   user-select: none;
 
+  &.pointing { cursor: pointer; }
   &.stacked { aspect-ratio: 960 / 1940; }
 }
 
@@ -135,6 +136,16 @@ button:not(.entry, [role="tab"]), select {
   text-align: start;
 }
 
+.buttons {
+  display: flex;
+  gap: 6px;
+
+  > * { flex: 1 1 auto; min-width: 0; padding-inline-start: 6px; }
+  > button { flex-shrink: 0; padding-inline-end: 6px; }
+}
+
+.customer { min-height: 116px; }
+.habit { font-weight: 700; }
 .doodle { width: 100%; height: auto; }
 .said { display: block; font-weight: 700; }
 .said mark { padding: 0 2px; background: var(--highlighter); color: inherit; }

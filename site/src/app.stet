@@ -1,6 +1,7 @@
 import browser
 import widgets/tabs
 import ./programme
+import ./views/salon_panel { SalonPanel }
 import ./views/town_panel { TownPanel }
 import ./views/gossip_panel { GossipPanel }
 import ./views/transport { Transport }
@@ -31,6 +32,7 @@ view Programme() {
     <tabs.Panel id="leaves">
       match programme.leaf {
         :gossip => <div class="panel"><GossipPanel/></div>
+        :salon => <div class="panel"><SalonPanel/></div>
         :town => <div class="panel"><TownPanel/></div>
       }
     </tabs.Panel>

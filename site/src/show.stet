@@ -1,7 +1,8 @@
 // The running show: the gossip, and the clock that moves it along.
 import random
 import ./rules/gossip { Gossip }
-import ./rules/salon { Salon }
+import ./rules/salon { Blast, Chair, Salon }
+import ./rules/customers { Customer }
 import ./rules/town { Town }
 import ./timing
 
@@ -23,6 +24,15 @@ live telling_seconds = timing.telling_seconds(@gossip.story.latest_link())
 
 pub fn toggle_pause() { @is_paused = not @is_paused }
 pub fn toggle_hurry() { @is_hurried = not @is_hurried }
+
+pub fn set_blast(chair: Chair, blast: Blast) { @gossip.salon.set_blast(chair, blast) }
+pub fn set_lifted(chair: Chair, is_lifted: Bool) { @gossip.salon.set_lifted(chair, is_lifted) }
+pub fn tidy_salon() { @gossip.salon = Salon() }
+
+// Whoever is in that chair takes the one that's left.
+pub fn move(customer: Customer, chair: Chair) {
+  @gossip.salon.swap(@gossip.salon.chair_of(customer), chair)
+}
 
 pub fn tick(elapsed: F64) {
   if @is_paused { return }

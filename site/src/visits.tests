@@ -46,3 +46,13 @@ pub fn has_ink(tab: BrowserTab, x: F64, y: F64, reach: F64, ink: TestColor) -> B
 
   false
 }
+
+pub fn point_at(tab: BrowserTab, x: F64, y: F64) {
+  tab.point_at(css("#salon"), x * zoom(tab), y * zoom(tab))
+}
+
+pub fn click_at(tab: BrowserTab, x: F64, y: F64) {
+  point_at(tab, x, y)
+  tab.pointer_down()
+  tab.pointer_up()
+}

@@ -1,5 +1,9 @@
-// How the page describes what each teller did.
-import ./rules/customers { Customer }
+// The words that the page uses for what customers do, and for what can be done to them.
+import ./rules/customers { Customer, Habit }
+import ./rules/hearing { Listener }
+import ./rules/salon { Chair, Dryer }
+import ./rules/gossip { Gossip }
+import ./targets { Target }
 import ./rules/sentence { is_exaggeration }
 import ./rules/story { Link }
 
@@ -24,3 +28,24 @@ pub fn what_they_did(link: Link) -> Text {
 }
 
 pub fn names(customers: [Customer]) -> Text { customers.map(customer => customer.title).join(", ") }
+
+pub fn odds(habit: Habit, chair: Chair, dryer: Dryer) -> Text {
+  if chair == 0 { return "Sees the news first hand, and gets it right." }
+  if dryer.is_lifted { return "Hears perfectly while the hood is up." }
+  slips = Listener { habit, dryer }.slips_in_a_hundred()
+  "Changes {slips} stories in 100."
+}
+
+// The label beside a hovering pointer.
+pub fn hint(target: Target, gossip: Gossip) -> Text? {
+  dryers = gossip.salon.dryers
+  match target {
+    :hood(chair) => if dryers[chair].is_lifted { "Lower the hood" } else { "Lift the hood" }
+    :dial(chair) => if dryers[chair].blast == :gale { "Turn it down" } else { "Turn it up" }
+    :customer(chair) => {
+      customer = gossip.salon.seating[chair]
+      "{customer.title}. {customer.habit.label}."
+    }
+    :nothing => none
+  }
+}

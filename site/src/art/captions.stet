@@ -2,7 +2,7 @@
 // customers who changed it.
 import ../rules/sentence { Sentence, Slot }
 import ./lettering { size_to_fit, width_of, written }
-import ./sketch { Ink, Mark, Point, Sketch, blob, fitted, patch, placed, slab }
+import ./sketch { Ink, Mark, Point, Sketch, blob, curve, fitted, haloed, patch, placed, slab }
 import ./tableau { tableau }
 
 pub const bubble_width = 270.0
@@ -38,4 +38,27 @@ pub fn tag(word: Str, is_exaggerated: Bool) -> Sketch {
   paper: Ink = if is_exaggerated { :wine } else { :blue }
   lettering = written(word, size_to_fit(word, 17, 80), ink: :white)
   placed([slab(paper, -47, -15, 47, 15).edged(:white, width: 3.5)] + lettering, 0, 0, tilt: -0.07)
+}
+
+const hint_size = 17.0
+
+pub fn hint_width(text: Str) -> F64 { min(width_of(text, hint_size), 860) + 30 }
+
+pub fn hint(text: Str) -> Sketch {
+  reach = hint_width(text) / 2
+  [slab(:cream, -reach, -20, reach, 20)] + written(text, size_to_fit(text, hint_size, 860))
+}
+
+// A quick loop of the pen, round whoever has been picked out.
+pub fn ring() -> Sketch {
+  haloed(
+    [
+      curve(
+        [14, -86, -44, -62, -56, 10, -24, 76, 36, 66, 56, -10, 34, -76, -18, -76],
+        ink: :purple,
+        width: 8,
+      ),
+    ],
+    3,
+  )
 }

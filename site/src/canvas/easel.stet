@@ -22,6 +22,8 @@ pub type Picture =
   | proscenium
   | happening(Sentence, percent: Int)
   | limelight
+  | ring
+  | hint(Text)
   | bubble(Sentence)
   | byline(Text)
   | surtitle(Sentence, Slot?)
@@ -41,6 +43,8 @@ fn Picture.sketch(self) -> Sketch {
         2 + 7 * scale,
       )
     }
+    :ring => captions.ring()
+    :hint(text) => captions.hint(text)
     :limelight => [star(:white, 0, 0, 88, spikes: 14, waist: 0.75).edged(:orange)]
     :bubble(sentence) => captions.bubble(sentence)
     :byline(text) => written(text, 14, ink: :teal)

@@ -1,5 +1,7 @@
 // Puts one frame together from its cutouts.
-import ../art/captions { bubble_height, bubble_tail, bubble_width }
+import ../art/captions { bubble_height, bubble_tail, bubble_width, hint_width }
+import ../pointer
+import ../programme
 import ../art/floor_plan { FloorPlan }
 import ../art/portrait { Mood }
 import ../art/sketch { Point }
@@ -35,9 +37,27 @@ pub fn paint(edit scene: Scene, plan: FloorPlan, elapsed: F64) {
   scene.easel.show(:proscenium, Point { x: plan.width / 2, y: plan.window().top })
   scene.easel.show(:limelight, plan.seat(@speaker).plus(0, -76), tilt: scene.clock / 2)
   for chair in 0..chair_count { paint_chair(edit scene, chair) }
+  paint_ring(edit scene)
   paint_tags(edit scene)
   paint_surtitles(edit scene)
   if not is_everyone_staring() { paint_bubble(edit scene, elapsed) }
+  paint_hint(edit scene)
+}
+
+fn paint_ring(edit scene: Scene) {
+  if programme.leaf != :salon { return }
+  seat = scene.plan.seat(show.gossip.salon.chair_of(programme.customer))
+  scene.easel.show(:ring, seat.plus(0, -76))
+}
+
+fn paint_hint(edit scene: Scene) {
+  point = pointer.hovering else return
+  text = wording.hint(pointer.hovered, show.gossip) else return
+  reach = hint_width(text) / 2 + 6
+  scene.easel.show(:hint(text), Point {
+    x: point.x.clamp(reach, scene.plan.width - reach),
+    y: point.y - 60,
+  })
 }
 
 fn is_everyone_staring() -> Bool { show.parade() is some(progress) and progress > 0 }

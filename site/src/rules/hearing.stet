@@ -15,8 +15,8 @@ pub fn Dice.roll(edit luck: random.Rng) -> Dice {
 
 pub data Listener { habit: Habit, dryer: Dryer, has_last_word: Bool = false }
 
-fn Listener.slips(self, dice: Dice) -> Bool {
-  not @dryer.is_lifted and dice.slip < @habit.proneness * @dryer.blast.loudness
+pub fn Listener.slips_in_a_hundred(self) -> Int {
+  if @dryer.is_lifted { 0 } else { min(@habit.proneness * @dryer.blast.loudness, 100) }
 }
 
 // `earlier` has the versions that the story has already been through.
@@ -24,7 +24,7 @@ pub fn Listener.hear(self, said: Sentence, earlier: [Sentence], dice: Dice) -> S
   claim result == said or is_single_step(said, result)
   claim if @dryer.is_lifted { result == said }
 
-  if not @slips(dice) { return said }
+  if dice.slip >= @slips_in_a_hundred() { return said }
   open_slots = @habit.slots().filter(slot => not said.steps(slot).is_empty())
   if open_slots.is_empty() { return said }
 

@@ -1,0 +1,52 @@
+// What the pointer is doing in the salon.
+import page
+import ./art/floor_plan { FloorPlan }
+import ./art/sketch { Point }
+import ./programme
+import ./show
+import ./targets { Target, target_at }
+
+const narrow_screen = "(max-width: 640px)"
+
+pub var plan = plan_for_screen()
+
+// Where a mouse is hovering, in the floor plan's units.
+pub var hovering: Point? = none
+
+pub live hovered: Target = if @hovering is some(point) { under(point) } else { :nothing }
+
+fn plan_for_screen() -> FloorPlan {
+  if Window.matches_media(narrow_screen) { :stacked } else { :horseshoe }
+}
+
+task follow_screen {
+  loop {
+    await Window.wait_for(["resize"])
+    @plan = plan_for_screen()
+  }
+}
+
+// Turns a place in the browser's window into one on the floor plan.
+fn on_plan(x: F64, y: F64) -> Point {
+  canvas = page.rect("#salon") else panic("the salon is always on the page")
+  scale = @plan.width / canvas.width
+  Point { x: (x - canvas.x) * scale, y: (y - canvas.y) * scale }
+}
+
+fn under(point: Point) -> Target { target_at(point, @plan) }
+
+pub fn hover(event: PointerEvent) {
+  @hovering = if event.touch { none } else { on_plan(event.client_x, event.client_y) }
+}
+
+pub fn leave() { @hovering = none }
+
+pub fn click(event: PointerEvent) {
+  dryers = copy show.gossip.salon.dryers
+  match under(on_plan(event.client_x, event.client_y)) {
+    :hood(chair) => show.set_lifted(chair, not dryers[chair].is_lifted)
+    :dial(chair) => show.set_blast(chair, dryers[chair].blast.next())
+    :customer(chair) => programme.introduce(show.gossip.salon.seating[chair])
+    :nothing => {}
+  }
+}

@@ -1,0 +1,34 @@
+// What's under the pointer.
+import ./art/floor_plan { FloorPlan, balcony_height, tier_height }
+import ./art/sketch { Point }
+import ./rules/salon { Chair, chair_count }
+
+pub type Target = hood(Chair) | customer(Chair) | dial(Chair) | nothing
+
+// How far above the rail a hood's rim is.
+const brow_height = 84.0
+
+pub fn target_at(point: Point, plan: FloorPlan) -> Target {
+  for chair in 0..chair_count {
+    seat = plan.seat(chair)
+    height = seat.y - point.y
+    if (point.x - seat.x).abs() > plan.seat_width() / 2 { continue }
+    if height < -balcony_height or height > tier_height - balcony_height { continue }
+    return if height < 0 {
+      :dial(chair)
+    } else if height < brow_height {
+      :customer(chair)
+    } else {
+      :hood(chair)
+    }
+  }
+
+  :nothing
+}
+
+pub fn Target.chair(self) -> Chair? {
+  match self {
+    :hood(chair) | :customer(chair) | :dial(chair) => chair
+    else => none
+  }
+}

@@ -1,0 +1,98 @@
+// One customer's card, and the ways to meddle with her or with everyone.
+import browser
+import ../art/portrait { portrait }
+import ../art/sketch { fitted }
+import ../canvas/felt_tip
+import ../programme
+import ../rules/customers { Customer, worst_exaggerator }
+import ../rules/salon { Blast, chair_count, last_chair }
+import ../show
+import ../wording
+
+live salon = show.gossip.salon
+
+pub view SalonPanel() {
+  <Card customer={programme.customer}/>
+  <Everyone/>
+}
+
+view Card(customer: Customer) {
+  live chair = @salon.chair_of(customer)
+  live dryer = @salon.dryers[@chair]
+
+  <select aria-label="Customer" value={customer} on.change={programme.introduce(value)}>
+    <Seating/>
+  </select>
+  <div class="entry customer">
+    <canvas
+      class="doodle"
+      key={customer}
+      width="170"
+      height="200"
+      aria-hidden="true"
+      on.mount={felt_tip.draw_alone(element, fitted(portrait(customer, :smug), 100, 120), 108)}
+    ></canvas>
+    <div>
+      <p class="habit">{customer.habit.label}</p>
+      <p>{customer.about}</p>
+      <small class="blame" id="odds">{wording.odds(customer.habit, @chair, @dryer)}</small>
+    </div>
+  </div>
+  <div class="buttons" role="group" aria-label="This dryer">
+    for blast in Blast.all {
+      <button aria-pressed={@dryer.blast == blast} on.click={show.set_blast(@chair, blast)}>
+        {blast.label}
+      </button>
+    }
+  </div>
+  <button on.click={show.set_lifted(@chair, not @dryer.is_lifted)}>
+    if @dryer.is_lifted { "Lower the hood" } else { "Lift the hood" }
+  </button>
+  <Swap customer={customer}/>
+}
+
+view Swap(customer: Customer) {
+  var other = Customer.vera
+
+  <div class="buttons">
+    <select aria-label="Swap seats with" value={edit @other}><Seating/></select>
+    <button disabled={@other == customer} on.click={show.move(customer, @salon.chair_of(@other))}>
+      "Swap seats"
+    </button>
+  </div>
+}
+
+view Seating() {
+  for chair, customer in @salon.seating key customer {
+    <option value={customer.name}>"{chair + 1}. {customer.title}"</option>
+  }
+}
+
+view Everyone() {
+  <h2>"The whole salon"</h2>
+  <button
+    disabled={@salon.seating[last_chair] == worst_exaggerator}
+    on.click={
+      show.move(worst_exaggerator, last_chair)
+      programme.introduce(worst_exaggerator)
+    }
+  >
+    "Worst exaggerator to the end"
+  </button>
+  <div class="buttons">
+    for blast in Blast.all {
+      <button on.click={for chair in 0..chair_count { show.set_blast(chair, blast) }}>
+        "All {blast.name}"
+      </button>
+    }
+  </div>
+  <div class="buttons">
+    <button on.click={for chair in 0..chair_count { show.set_lifted(chair, true) }}>
+      "All hoods up"
+    </button>
+    <button on.click={for chair in 0..chair_count { show.set_lifted(chair, false) }}>
+      "All hoods down"
+    </button>
+  </div>
+  <button on.click={show.tidy_salon()}>"Put the salon back as it was"</button>
+}
