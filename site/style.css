@@ -40,6 +40,7 @@ main {
   user-select: none;
 
   &.pointing { cursor: pointer; }
+  &.carrying { cursor: grabbing; }
   &.stacked { aspect-ratio: 960 / 1940; }
 }
 

@@ -1,5 +1,6 @@
 import browser
 import widgets/tabs
+import ./pointer
 import ./programme
 import ./views/salon_panel { SalonPanel }
 import ./views/town_panel { TownPanel }
@@ -11,7 +12,7 @@ import ./canvas/felt_tip
 import ./views/stage { Stage }
 
 view Page() {
-  <main class="light">
+  <main class="light" on.keydown.escape={pointer.let_go()}>
     <div class="stage"><Stage/><Transport/></div>
     <Programme/>
   </main>

@@ -1,8 +1,11 @@
 // What the pointer is doing in the salon.
 import page
+import extra/sortable/dragging
+import ./rules/customers { Customer }
 import ./art/floor_plan { FloorPlan }
 import ./art/sketch { Point }
 import ./programme
+import ./rules/salon { Chair }
 import ./show
 import ./targets { Target, target_at }
 
@@ -14,6 +17,19 @@ pub var plan = plan_for_screen()
 pub var hovering: Point? = none
 
 pub live hovered: Target = if @hovering is some(point) { under(point) } else { :nothing }
+
+// The customer who is being dragged to another chair.
+pub var carried: Customer? = none
+
+// The browser sends a click at the end of a drag, which mustn't count as one.
+var has_dragged = false
+
+live drag = dragging.drag<Customer>(
+  on.lift: pick_up(value),
+  on.follow: {},
+  on.drop: put_down(),
+  on.cancel: @carried = none,
+)
 
 fn plan_for_screen() -> FloorPlan {
   if Window.matches_media(narrow_screen) { :stacked } else { :horseshoe }
@@ -41,7 +57,34 @@ pub fn hover(event: PointerEvent) {
 
 pub fn leave() { @hovering = none }
 
+pub fn press(event: PointerEvent) {
+  if @carried is not none { return }
+  @has_dragged = false
+  chair = under(on_plan(event.client_x, event.client_y)).chair() else return
+  @drag.begin(show.gossip.salon.seating[chair], event.handle)
+}
+
+fn pick_up(customer: Customer) {
+  @carried = customer
+  @has_dragged = true
+}
+
+pub fn carried_to() -> Point { on_plan(@drag.pointer.x, @drag.pointer.y) }
+
+pub fn chair_under_carried() -> Chair? { under(carried_to()).chair() }
+
+fn put_down() {
+  customer = @carried.take() else return
+  if chair_under_carried() is some(chair) { show.move(customer, chair) }
+}
+
+pub fn let_go() {
+  @drag.stop()
+  @carried = none
+}
+
 pub fn click(event: PointerEvent) {
+  if @has_dragged { return }
   dryers = copy show.gossip.salon.dryers
   match under(on_plan(event.client_x, event.client_y)) {
     :hood(chair) => show.set_lifted(chair, not dryers[chair].is_lifted)

@@ -37,17 +37,25 @@ pub fn paint(edit scene: Scene, plan: FloorPlan, elapsed: F64) {
   scene.easel.show(:proscenium, Point { x: plan.width / 2, y: plan.window().top })
   scene.easel.show(:limelight, plan.seat(@speaker).plus(0, -76), tilt: scene.clock / 2)
   for chair in 0..chair_count { paint_chair(edit scene, chair) }
-  paint_ring(edit scene)
+  if ringed_chair() is some(chair) { scene.easel.show(:ring, plan.seat(chair).plus(0, -76)) }
   paint_tags(edit scene)
   paint_surtitles(edit scene)
   if not is_everyone_staring() { paint_bubble(edit scene, elapsed) }
-  paint_hint(edit scene)
+  if pointer.carried is some(customer) {
+    scene.easel.show(
+      :customer(customer, :agog),
+      pointer.carried_to().plus(0, 60),
+      scale: 1.15,
+      tilt: 0.15,
+    )
+  } else {
+    paint_hint(edit scene)
+  }
 }
 
-fn paint_ring(edit scene: Scene) {
-  if programme.leaf != :salon { return }
-  seat = scene.plan.seat(show.gossip.salon.chair_of(programme.customer))
-  scene.easel.show(:ring, seat.plus(0, -76))
+fn ringed_chair() -> Chair? {
+  if pointer.carried is not none { return pointer.chair_under_carried() }
+  if programme.leaf == :salon { show.gossip.salon.chair_of(programme.customer) } else { none }
 }
 
 fn paint_hint(edit scene: Scene) {
@@ -86,7 +94,11 @@ fn paint_chair(edit scene: Scene, chair: Chair) {
   seat = scene.plan.seat(chair)
   dryer = show.gossip.salon.dryers[chair]
   if dryer.is_lifted { scene.easel.show(:hood(dryer), seat) }
-  scene.easel.show(:customer(show.gossip.salon.seating[chair], mood(chair, scene.clock)), seat)
+  customer = show.gossip.salon.seating[chair]
+  if pointer.carried != customer {
+    scene.easel.show(:customer(customer, mood(chair, scene.clock)), seat)
+  }
+
   if not dryer.is_lifted {
     rattle = F64(dryer.blast.loudness - 1) * 0.006 * (scene.clock * 31 + F64(chair) * 2).sin()
     scene.easel.show(:hood(dryer), seat, tilt: rattle)

@@ -26,6 +26,9 @@ pub view Stage() {
     role="img"
     aria-label="The salon, and the street through its window"
     class.pointing={pointer.hovered != :nothing}
+    class.carrying={pointer.carried is not none}
+    on.pointerdown={pointer.press(event)}
+    on.touchmove={if pointer.carried is not none { event.prevent_default() }}
     on.pointermove={pointer.hover(event)}
     on.pointerleave={pointer.leave()}
     on.click={pointer.click(event)}
