@@ -3,7 +3,7 @@ import widgets/tabs
 import ./pointer
 import ./programme
 import ./views/salon_panel { SalonPanel }
-import ./views/town_panel { TownPanel }
+import ./views/town_panel { TownPanel, TracePanel }
 import ./views/gossip_panel { GossipPanel }
 import ./views/transport { Transport }
 import ./art/lettering { written }
@@ -12,7 +12,12 @@ import ./canvas/felt_tip
 import ./views/stage { Stage }
 
 view Page() {
-  <main class="light" on.keydown.escape={pointer.let_go()}>
+  <main
+    class="light"
+    on.keydown.escape={
+      if pointer.carried is none { programme.close_trace() } else { pointer.let_go() }
+    }
+  >
     <div class="stage"><Stage/><Transport/></div>
     <Programme/>
   </main>
@@ -34,7 +39,11 @@ view Programme() {
       match programme.leaf {
         :gossip => <div class="panel"><GossipPanel/></div>
         :salon => <div class="panel"><SalonPanel/></div>
-        :town => <div class="panel"><TownPanel/></div>
+        :town => if programme.traced is some(happening) {
+          <div class="panel" key={happening.plot}><TracePanel happening={happening}/></div>
+        } else {
+          <div class="panel"><TownPanel/></div>
+        }
       }
     </tabs.Panel>
   </aside>

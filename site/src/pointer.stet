@@ -4,6 +4,7 @@ import extra/sortable/dragging
 import ./rules/customers { Customer }
 import ./art/floor_plan { FloorPlan }
 import ./art/sketch { Point }
+import ./art/plots
 import ./programme
 import ./rules/salon { Chair }
 import ./show
@@ -49,7 +50,9 @@ fn on_plan(x: F64, y: F64) -> Point {
   Point { x: (x - canvas.x) * scale, y: (y - canvas.y) * scale }
 }
 
-fn under(point: Point) -> Target { target_at(point, @plan) }
+fn under(point: Point) -> Target {
+  target_at(point, @plan, plots.spots(show.gossip.town, show.parade()))
+}
 
 pub fn hover(event: PointerEvent) {
   @hovering = if event.touch { none } else { on_plan(event.client_x, event.client_y) }
@@ -90,6 +93,8 @@ pub fn click(event: PointerEvent) {
     :hood(chair) => show.set_lifted(chair, not dryers[chair].is_lifted)
     :dial(chair) => show.set_blast(chair, dryers[chair].blast.next())
     :customer(chair) => programme.introduce(show.gossip.salon.seating[chair])
+    :happening(plot) => if show.gossip.town.at(plot) is some(found) { programme.trace_back(found) }
+    :scenery => programme.turn_to(:town)
     :nothing => {}
   }
 }

@@ -1,5 +1,9 @@
-// Which page of the programme, beside the salon, is open.
+// What's open in the programme beside the salon: a leaf, a customer's card, or a trace.
 import ./rules/customers { Customer, worst_exaggerator }
+import ./rules/story { Link }
+import ./rules/town { Happening }
+import ./show
+import ./timing
 
 pub table Leaf | label: Str {
   gossip       | "Gossip"
@@ -10,9 +14,63 @@ pub table Leaf | label: Str {
 pub var leaf = Leaf.gossip
 pub var customer = worst_exaggerator
 
-pub fn turn_to(wanted: Leaf) { @leaf = wanted }
+// While a happening is being traced, the gossip waits and the salon acts its story out backward.
+pub var traced: Happening? = none
+var steps_back = 0
+var step_seconds = 0.0
+var is_rewinding = false
+
+// The story that the salon is showing, the telling that it has reached, and how long ago.
+pub live links = if @traced is some(happening) {
+  happening.story.trace()
+} else {
+  show.gossip.story.trace()
+}
+
+pub live link: Link = if @traced is none {
+  show.gossip.story.latest_link()
+} else {
+  @links[@steps_back]
+}
+
+pub fn seconds() -> F64 {
+  if @traced is none { show.seconds } else { @step_seconds }
+}
+
+pub fn turn_to(wanted: Leaf) {
+  @leaf = wanted
+  @traced = none
+}
 
 pub fn introduce(wanted: Customer) {
   @customer = wanted
   turn_to(:salon)
+}
+
+pub fn trace_back(happening: Happening) {
+  @leaf = :town
+  @traced = happening
+  stop_at(0)
+  @is_rewinding = true
+}
+
+pub fn stop_at(step: Int) {
+  @steps_back = step
+  @step_seconds = 0
+  @is_rewinding = false
+}
+
+pub fn close_trace() { @traced = none }
+
+pub fn tick(elapsed: F64) {
+  if @traced is none {
+    show.tick(elapsed)
+    return
+  }
+
+  @step_seconds += elapsed
+  if @is_rewinding and @step_seconds >= timing.rewind_seconds and @steps_back + 1 < @links.size {
+    @steps_back += 1
+    @step_seconds = 0
+  }
 }

@@ -3,7 +3,7 @@ import random
 import ./rules/gossip { Gossip }
 import ./rules/salon { Blast, Chair, Salon }
 import ./rules/customers { Customer }
-import ./rules/town { Town }
+import ./rules/town { Happening, Town }
 import ./timing
 
 // With this luck, a salon that's left alone turns the mayor's coat into a bear with nine boats.
@@ -32,6 +32,11 @@ pub fn tidy_salon() { @gossip.salon = Salon() }
 // Whoever is in that chair takes the one that's left.
 pub fn move(customer: Customer, chair: Chair) {
   @gossip.salon.swap(@gossip.salon.chair_of(customer), chair)
+}
+
+pub fn point_out(happening: Happening) {
+  @gossip.point_out(happening.story)
+  @seconds = 0
 }
 
 pub fn tick(elapsed: F64) {

@@ -1,14 +1,26 @@
 // What's under the pointer.
 import ./art/floor_plan { FloorPlan, balcony_height, tier_height }
+import ./rules/town { Plot }
+import ./art/plots { Spot }
 import ./art/sketch { Point }
 import ./rules/salon { Chair, chair_count }
 
-pub type Target = hood(Chair) | customer(Chair) | dial(Chair) | nothing
+pub type Target = hood(Chair) | customer(Chair) | dial(Chair) | happening(Plot) | scenery | nothing
 
 // How far above the rail a hood's rim is.
 const brow_height = 84.0
 
-pub fn target_at(point: Point, plan: FloorPlan) -> Target {
+pub fn target_at(point: Point, plan: FloorPlan, spots: [Spot]) -> Target {
+  window = plan.window()
+  if not window.has(point) { return target_indoors(point, plan) }
+
+  // A later spot is drawn over an earlier one.
+  outdoors = point.plus(-window.left, -window.top)
+  front = spots.last_where(spot => spot.area().has(outdoors)) else return :scenery
+  :happening(front.plot)
+}
+
+fn target_indoors(point: Point, plan: FloorPlan) -> Target {
   for chair in 0..chair_count {
     seat = plan.seat(chair)
     height = seat.y - point.y

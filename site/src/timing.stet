@@ -12,3 +12,6 @@ pub fn telling_seconds(link: Link) -> F64 {
 }
 
 pub const parade_seconds = 5.5
+
+// How long a trace dwells on each culprit.
+pub const rewind_seconds = 1.8

@@ -46,6 +46,7 @@ pub fn hint(target: Target, gossip: Gossip) -> Text? {
       customer = gossip.salon.seating[chair]
       "{customer.title}. {customer.habit.label}."
     }
-    :nothing => none
+    :happening(plot) => (try gossip.town.at(plot)).sentence().text()
+    :scenery | :nothing => none
   }
 }

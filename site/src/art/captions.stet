@@ -62,3 +62,15 @@ pub fn ring() -> Sketch {
     3,
   )
 }
+
+// It sags between each pin and the next.
+pub fn thread(pins: [Point]) -> Sketch {
+  var lengths = Sketch()
+  for i in 1..pins.size {
+    (from, to) = (pins[i - 1], pins[i])
+    sag = from.toward(to, 0.5).plus(0, from.distance_to(to) * 0.07)
+    lengths.push(curve([from.x, from.y, sag.x, sag.y, to.x, to.y], ink: :purple, width: 7))
+  }
+
+  haloed(lengths, 3)
+}

@@ -104,6 +104,9 @@ pub fn Easel.mask(self, area: Area) {
   @pen.clip()
 }
 
+// This lasts until it's set again, or until `unmask`.
+pub fn Easel.set_opacity(self, opacity: F64) { @pen.global_alpha = opacity }
+
 pub fn Easel.unmask(self) { @pen.restore() }
 
 // For a few marks that are different in every frame.

@@ -1,5 +1,6 @@
 // Puts one frame together from its cutouts.
-import ../art/captions { bubble_height, bubble_tail, bubble_width, hint_width }
+import ../art/captions { bubble_height, bubble_tail, bubble_width, hint_width, thread }
+import ../rules/customers { Customer }
 import ../pointer
 import ../programme
 import ../art/floor_plan { FloorPlan }
@@ -14,9 +15,10 @@ import ../timing { hop_seconds }
 import ../wording
 import ./easel { Easel }
 
-live link = show.gossip.story.latest_link()
+live link = programme.link
+live is_tracing = programme.traced is not none
 live speaker = show.gossip.salon.chair_of(@link.teller)
-live tagged = show.gossip.story.trace().filter(other => other.trip() == @link.trip())
+live tagged = programme.links.filter(other => other.trip() == @link.trip())
 
 // `clock` drives the wobbles, and `bubble` is where the bubble has floated to so far.
 pub type Scene {
@@ -38,6 +40,7 @@ pub fn paint(edit scene: Scene, plan: FloorPlan, elapsed: F64) {
   scene.easel.show(:limelight, plan.seat(@speaker).plus(0, -76), tilt: scene.clock / 2)
   for chair in 0..chair_count { paint_chair(edit scene, chair) }
   if ringed_chair() is some(chair) { scene.easel.show(:ring, plan.seat(chair).plus(0, -76)) }
+  paint_thread(edit scene)
   paint_tags(edit scene)
   paint_surtitles(edit scene)
   if not is_everyone_staring() { paint_bubble(edit scene, elapsed) }
@@ -68,7 +71,9 @@ fn paint_hint(edit scene: Scene) {
   })
 }
 
-fn is_everyone_staring() -> Bool { show.parade() is some(progress) and progress > 0 }
+fn is_everyone_staring() -> Bool {
+  not @is_tracing and show.parade() is some(progress) and progress > 0
+}
 
 fn paint_town(edit scene: Scene) {
   window = scene.plan.window()
@@ -77,6 +82,8 @@ fn paint_town(edit scene: Scene) {
     sentence = show.gossip.town.happenings[i].sentence()
     sway = (scene.clock * (if sentence.pace == :speedy { 9.0 } else { 2.4 }) + F64(spot.plot)).sin()
     at = spot.middle.plus(window.left, window.top + 3 * sway)
+    is_dimmed = @is_tracing and programme.traced?.plot != spot.plot
+    scene.easel.set_opacity(if is_dimmed { 0.3 } else { 1.0 })
     if spot.is_parading {
       scene.easel.show(:happening(sentence, 100), at, scale: spot.scale, tilt: sway * 0.04)
     } else {
@@ -88,7 +95,7 @@ fn paint_town(edit scene: Scene) {
 }
 
 // Until the bubble arrives, it still shows what the speaker was told.
-fn has_arrived() -> Bool { show.seconds >= hop_seconds }
+fn has_arrived() -> Bool { @is_tracing or show.seconds >= hop_seconds }
 
 fn paint_chair(edit scene: Scene, chair: Chair) {
   seat = scene.plan.seat(chair)
@@ -117,11 +124,33 @@ fn mood(chair: Chair, clock: F64) -> Mood {
   if chair < @speaker { :smug } else { :dozing }
 }
 
+// A detective's thread, from the street to each culprit that the trace has reached on this trip.
+fn paint_thread(edit scene: Scene) {
+  traced = programme.traced else return
+  var pins = List<Point>()
+  window = scene.plan.window()
+  for spot in plots.spots(show.gossip.town, show.parade()) {
+    if spot.plot == traced.plot and @link.trip() == traced.story.trip() {
+      pins.push(Point { x: window.left + spot.middle.x, y: window.top + spot.area().top })
+    }
+  }
+
+  for culprit in @tagged {
+    if culprit.at >= @link.at { pins.push(seat_of(culprit.teller, scene.plan).plus(0, -10)) }
+  }
+
+  scene.easel.draw(thread(pins))
+}
+
+fn seat_of(customer: Customer, plan: FloorPlan) -> Point {
+  plan.seat(show.gossip.salon.chair_of(customer))
+}
+
 fn paint_tags(edit scene: Scene) {
   for culprit in @tagged {
     slot = culprit.changed_slot() else continue
     if culprit == @link and not has_arrived() { continue }
-    seat = scene.plan.seat(show.gossip.salon.chair_of(culprit.teller))
+    seat = seat_of(culprit.teller, scene.plan)
     is_exaggerated = is_exaggeration(culprit.told, culprit.said)
     scene.easel.show(:tag(culprit.said.word(slot), is_exaggerated), seat.plus(0, -10))
   }
@@ -150,7 +179,7 @@ fn paint_bubble(edit scene: Scene, elapsed: F64) {
     scene.easel.show(
       :bubble(@link.said),
       bubble,
-      scale: 1 + 0.25 * boing(show.seconds - hop_seconds),
+      scale: 1 + 0.25 * boing(programme.seconds() - hop_seconds),
     )
   } else {
     scene.easel.show(:bubble(@link.told), bubble)
@@ -167,5 +196,5 @@ fn bubble_spot(plan: FloorPlan, seat: Point) -> Point {
 
 // A wobble that dies away.
 fn boing(seconds: F64) -> F64 {
-  if seconds > 1 { 0 } else { (seconds * 16).sin() * (-seconds * 5).exp() }
+  if seconds < 0 or seconds > 1 { 0 } else { (seconds * 16).sin() * (-seconds * 5).exp() }
 }

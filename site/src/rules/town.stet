@@ -28,6 +28,10 @@ pub fn Town.is_taken(self, plot: Int) -> Bool {
   @happenings.any(happening => happening.plot == plot)
 }
 
+pub fn Town.at(self, plot: Plot) -> read Happening? {
+  @happenings.first_where(happening => happening.plot == plot)
+}
+
 fn suits(plot: Int, sentence: Sentence) -> Bool { (plot >= ground_plots) == sentence.is_airborne() }
 
 // The first free plot of the right kind, or else the one that has been taken for longest.

@@ -1,6 +1,6 @@
 // The canvas that the salon is drawn on.
 import browser
-import ../show
+import ../programme
 import ../pointer
 import ../canvas/scene
 import ../canvas/easel { Easel }
@@ -14,7 +14,7 @@ fn animate(canvas: HTMLCanvasElement) {
     // A hidden tab gets no frames, so a long gap counts as a short one.
     elapsed = min(now - last_frame, 500) / 1000
     last_frame = now
-    show.tick(elapsed)
+    programme.tick(elapsed)
     scene.paint(edit picture, pointer.plan, elapsed)
   }
 }

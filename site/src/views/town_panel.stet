@@ -1,19 +1,57 @@
-// What has come true so far.
+// What has come true so far, and how any of it came about.
+import ../programme
+import ../rules/town { Happening }
 import ../show
-import ./history { Doodle }
+import ../wording
+import ./history { Doodle, Telling }
 
 pub view TownPanel() {
   <h2>"Out in the street"</h2>
   if show.gossip.town.happenings.is_empty() {
     <p>"Nothing has come true yet. Wait for the gossip to reach chair 40."</p>
+  } else {
+    <p>"Click anything, here or in the window, to find out who started it."</p>
   }
   <ol class="happenings">
     for happening in show.gossip.town.happenings.reversed() {
       <li>
-        <div class="entry">
+        <button class="plain entry" on.click={programme.trace_back(happening)}>
           <Doodle sentence={happening.sentence()}/>
           <span class="said">{happening.sentence().text()}</span>
-        </div>
+        </button>
+      </li>
+    }
+  </ol>
+}
+
+pub view TracePanel(happening: Happening) {
+  <h2>{happening.sentence().text()}</h2>
+  <p id="truth">"The dull truth: " <b>{happening.story.truth().text()}</b></p>
+  <div class="buttons">
+    <button on.click={programme.close_trace()}>"Close"</button>
+    <button
+      on.click={
+        show.point_out(happening)
+        programme.turn_to(:gossip)
+      }
+    >
+      "Get them talking"
+    </button>
+  </div>
+  <ol class="history">
+    for step, link in programme.links {
+      repeaters = happening.story.repeaters(link).reversed()
+      <li>
+        if not repeaters.is_empty() {
+          <p class="repeaters">"Passed on by {wording.names(repeaters)}"</p>
+        }
+        <button
+          class="plain entry"
+          aria-pressed={link == programme.link}
+          on.click={programme.stop_at(step)}
+        >
+          <Telling link={link}/>
+        </button>
       </li>
     }
   </ol>

@@ -1,0 +1,83 @@
+import test_tabs { BrowserTab, TestColor, css, wait }
+import ../visits { click_at, has_ink, open_salon, opening_blame, progress }
+
+with test_tabs
+
+const coat_teal = TestColor { r: 45, g: 170, b: 177 }
+
+// The first story has come true and settled in the road.
+fn open_with_bear() -> BrowserTab {
+  tab = open_salon()
+  wait(31s)
+  tab
+}
+
+fn click_bear(tab: BrowserTab) { click_at(tab, 690, 810) }
+fn accused(tab: BrowserTab) -> List<Text> { tab.texts(css("[aria-pressed=true] .blame")) }
+
+test "clicking the bear traces it through all forty tellers to the dull truth" {
+  tab = open_with_bear()
+  click_bear(tab)
+  expect tab.texts(css("h2")) == ["The bear has bought nine boats."]
+  expect tab.texts(css("#truth")) == ["The dull truth: The mayor has bought a coat."]
+  expect tab.texts(css(".blame")) == opening_blame
+  repeaters = tab.texts(css(".repeaters"))
+  expect repeaters[0] == "Passed on by Vera, Granny Pearl, Miss Dash, Gert, Norma"
+  expect repeaters.sum(names => names.split(',').list().size) == 32
+}
+
+test "the bubble runs back to the first chair, and a click on a teller holds it there" {
+  tab = open_with_bear()
+  click_bear(tab)
+  wait(1s)
+  expect accused(tab) == ["Yuki misheard “goats” as “boats”"]
+  expect not has_ink(tab, 210, 430, 14, coat_teal)
+  wait(20s)
+  expect accused(tab) == ["Mrs Pring told the dull truth"]
+  expect has_ink(tab, 210, 430, 14, coat_teal)
+  tab.click(css("button.entry", showing: "Bunty"))
+  wait(5s)
+  expect accused(tab) == ["Bunty misheard “mayor” as “bear”"]
+}
+
+test "a trace blames the same people after they've changed seats" {
+  tab = open_with_bear()
+  tab.click("Salon")
+  tab.click("Worst exaggerator to the end")
+  tab.click("Town")
+  tab.click("The bear has bought nine boats.")
+  expect tab.texts(css(".blame")) == opening_blame
+}
+
+test "the gossip waits for a trace, and goes on however that's closed" {
+  way = each("Close", "Back to the gossip", "Salon", "escape", "the sky")
+  tab = open_with_bear()
+  click_bear(tab)
+  wait(6s)
+  match way {
+    "escape" => tab.press("escape")
+    "the sky" => click_at(tab, 800, 300)
+    else => tab.click(way)
+  }
+
+  expect tab.is_visible("Pause")
+  tab.click("Gossip")
+  expect progress(tab) == "Chair 1, trip 2"
+  wait(4s)
+  expect progress(tab) != "Chair 1, trip 2"
+}
+
+test "a happening can be clicked while it's still sailing past" {
+  tab = open_salon()
+  wait(27s)
+  click_at(tab, 900, 620)
+  expect tab.texts(css("h2")) == ["The bear has bought nine boats."]
+}
+
+test "something in the street can be pointed out again" {
+  tab = open_with_bear()
+  wait(12s)
+  click_bear(tab)
+  tab.click("Get them talking")
+  expect tab.texts(css(".blame")) == ["Mrs Pring saw it through the window"] + opening_blame
+}
