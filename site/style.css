@@ -137,6 +137,20 @@ button:not(.entry, [role="tab"]), select {
   text-align: start;
 }
 
+button.entry:hover { background: #ffefc2; }
+button.entry[aria-pressed="true"] { background: #ffefc2; box-shadow: inset 0 0 0 3px #8444cf; }
+
+/* The thread that runs from one culprit to the next. */
+.panel .repeaters {
+  margin: 2px 0 2px 40px;
+  padding: 2px 0 2px 10px;
+  border-inline-start: 4px dotted #8444cf;
+  color: #595577;
+  font-size: 11px;
+  font-style: italic;
+  line-height: 1.3;
+}
+
 .buttons {
   display: flex;
   gap: 6px;

@@ -50,6 +50,7 @@ pub fn introduce(wanted: Customer) {
 pub fn trace_back(happening: Happening) {
   @leaf = :town
   @traced = happening
+  show.end_parade()
   stop_at(0)
   @is_rewinding = true
 }

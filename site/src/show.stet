@@ -4,6 +4,7 @@ import ./rules/gossip { Gossip }
 import ./rules/salon { Blast, Chair, Salon }
 import ./rules/customers { Customer }
 import ./rules/town { Happening, Town }
+import ./rules/sentence { Sentence }
 import ./timing
 
 // With this luck, a salon that's left alone turns the mayor's coat into a bear with nine boats.
@@ -36,7 +37,18 @@ pub fn move(customer: Customer, chair: Chair) {
 
 pub fn point_out(happening: Happening) {
   @gossip.point_out(happening.story)
+  start_afresh()
+}
+
+pub fn mention(truth: Sentence) {
+  @gossip.change_subject(truth)
+  start_afresh()
+}
+
+fn start_afresh() {
+  change_luck()
   @seconds = 0
+  @is_paused = false
 }
 
 pub fn tick(elapsed: F64) {
@@ -44,9 +56,23 @@ pub fn tick(elapsed: F64) {
   @seconds += if @is_hurried { elapsed * hurried_speed } else { elapsed }
   while @seconds >= beat_seconds() {
     @seconds -= beat_seconds()
-    @gossip.advance(edit @luck)
-    if @gossip.has_come_true() { @luck = random.new(Random.below(1_000_000_000)) }
+    advance()
   }
+}
+
+fn advance() {
+  @gossip.advance(edit @luck)
+  if @gossip.has_come_true() { change_luck() }
+}
+
+// Only the opening story goes the same way for everyone.
+fn change_luck() { @luck = random.new(Random.below(1_000_000_000)) }
+
+// Sends whatever is sailing past straight to its plot.
+pub fn end_parade() {
+  if not @gossip.has_come_true() { return }
+  advance()
+  @seconds = 0
 }
 
 fn beat_seconds() -> F64 {

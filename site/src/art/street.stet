@@ -13,8 +13,8 @@ fn faded(mark: Mark) -> Mark {
 
 fn hills() -> Sketch {
   [
-    puff(:white, 250, 190, 62, 22).bare(),
-    puff(:white, 700, 120, 80, 26).bare(),
+    puff(:white, 220, 190, 56, 30).bare(),
+    puff(:white, 680, 170, 66, 36).bare(),
     patch(:mist, [528, 330, 528, 290, 544, 236, 560, 290, 560, 330]),
     blob(:meadow, [
       0, 350, 0, 350, 170, 308, 380, 340, 600, 310, 900, 345, 900, 345, 900, 560, 900, 560, 0, 560,

@@ -4,6 +4,7 @@ import ./deeds
 import ./nouns
 import ./sketch {
   Ink, Mark, Point, Sketch, blob, both_sides, dot, line, mirrored, patch, placed, puff, star,
+  stretched,
 }
 
 // Half of the room that's left for the prop.
@@ -44,7 +45,11 @@ fn tree() -> Sketch {
 fn perch(sentence: Sentence) -> Sketch {
   reach = 45 * doer_scale(sentence.stature)
   if sentence.is_airborne() {
-    [puff(:white, -reach, 8, reach + aisle + 6, 19, bumps: 11)]
+    placed(
+      stretched([puff(:white, 0, 0, 60, 40, bumps: 12)], (reach + aisle + 6) / 60, 0.5),
+      -reach,
+      8,
+    )
   } else {
     []
   }

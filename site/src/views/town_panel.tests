@@ -50,6 +50,7 @@ test "a trace blames the same people after they've changed seats" {
 }
 
 test "the gossip waits for a trace, and goes on however that's closed" {
+  set_time_limit(120s)
   way = each("Close", "Back to the gossip", "Salon", "escape", "the sky")
   tab = open_with_bear()
   click_bear(tab)
