@@ -18,7 +18,10 @@ view Page() {
       if pointer.carried is none { programme.close_trace() } else { pointer.let_go() }
     }
   >
-    <div class="stage"><Stage/><Transport/></div>
+    <div class="stage">
+      <div role="img" aria-label="The salon, and the street through its window"><Stage/></div>
+      <Transport/>
+    </div>
     <Programme/>
   </main>
 }

@@ -12,7 +12,13 @@ const aisle = 34.0
 
 // It stands on the origin, and its size depends on how tall a story it is.
 pub fn tableau(sentence: Sentence) -> Sketch {
-  perch(sentence) + doer(sentence) + heap(sentence) + deeds.prop(sentence.deed)
+  // Any sentence can be drawn.
+  claim never panics
+  claim terminates
+
+  row_height = if sentence.deed == :squashed { 62.0 } else { 100.0 }
+  things = heap(thing(sentence), sentence.amount, row_height)
+  perch(sentence) + doer(sentence) + things + deeds.prop(sentence.deed)
 }
 
 table doer_scale(stature: Stature) -> F64 {
@@ -92,13 +98,19 @@ fn spots(amount: Amount) -> List<Point> {
   points
 }
 
-fn heap(sentence: Sentence) -> Sketch {
-  one = thing(sentence)
-  scale = thing_scale(sentence.amount)
-  (across, up) = (104 * scale, (if sentence.deed == :squashed { 62.0 } else { 100.0 }) * scale)
-  spots(sentence.amount)
-    .reversed()
-    .flat_map(spot => placed(one, aisle + spot.x * across, spot.y * up, scale: scale))
+fn heap(one: [Mark], amount: Amount, row_height: F64) -> Sketch {
+  // Nine boats are drawn as nine boats.
+  claim result.size == amount.count * one.size
+
+  scale = thing_scale(amount)
+  var marks = Sketch()
+  for done, spot in spots(amount).reversed() {
+    invariant marks.size == done * one.size
+
+    marks += placed(one, aisle + spot.x * 104 * scale, spot.y * row_height * scale, scale: scale)
+  }
+
+  marks
 }
 
 fn thing(sentence: Sentence) -> Sketch {

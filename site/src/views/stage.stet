@@ -19,12 +19,12 @@ fn animate(canvas: HTMLCanvasElement) {
   }
 }
 
+// Whatever a pointer can do here, a keyboard can do in the programme.
 pub view Stage() {
   <canvas
     id="salon"
     class={pointer.plan.name}
-    role="img"
-    aria-label="The salon, and the street through its window"
+    role="presentation"
     class.pointing={pointer.hovered != :nothing}
     class.carrying={pointer.carried is not none}
     on.pointerdown={pointer.press(event)}
