@@ -1,4 +1,5 @@
 import browser
+import widgets/dialog
 import widgets/tabs
 import ./pointer
 import ./programme
@@ -23,6 +24,7 @@ view Page() {
       <Transport/>
     </div>
     <Programme/>
+    <dialog.ConfirmDialog/>
   </main>
 }
 

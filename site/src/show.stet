@@ -1,5 +1,6 @@
 // The running show: the gossip, and the clock that moves it along.
 import random
+import storage
 import ./rules/gossip { Gossip }
 import ./rules/salon { Blast, Chair, Salon }
 import ./rules/customers { Customer }
@@ -12,16 +13,45 @@ const opening_luck = 5_322_787
 
 const hurried_speed = 4.0
 
-pub var gossip = Gossip(Salon(), Town())
+// Each tab has its own story going round, but they all share one salon and one town.
+live saved_salon = storage.slot("salon", Salon())
+live saved_town = storage.slot("town", Town())
+
+pub var gossip = Gossip(@saved_salon.value, @saved_town.value)
 pub var is_paused = false
 pub var is_hurried = false
 
 // How long the latest telling has been on show.
 pub var seconds = 0.0
 
-var luck = random.new(opening_luck)
+// Only a newcomer's first story is rigged.
+var luck = if @saved_town.value.happenings.is_empty() {
+  random.new(opening_luck)
+} else {
+  fresh_luck()
+}
 
 live telling_seconds = timing.telling_seconds(@gossip.story.latest_link())
+
+task save_salon {
+  restart on @gossip.salon
+
+  if @gossip.salon != @saved_salon.value { @saved_salon.set(@gossip.salon) }
+}
+
+task follow_saved_salon {
+  restart on @saved_salon.value
+
+  @gossip.salon = @saved_salon.value
+}
+
+task follow_saved_town {
+  restart on @saved_town.value
+
+  if @gossip.town == @saved_town.value { return }
+  end_parade()
+  @gossip.town = @saved_town.value
+}
 
 pub fn toggle_pause() { @is_paused = not @is_paused }
 pub fn toggle_hurry() { @is_hurried = not @is_hurried }
@@ -35,6 +65,12 @@ pub fn move(customer: Customer, chair: Chair) {
   @gossip.salon.swap(@gossip.salon.chair_of(customer), chair)
 }
 
+pub fn sweep_street() {
+  end_parade()
+  @gossip.town = Town()
+  @saved_town.set(Town())
+}
+
 pub fn point_out(happening: Happening) {
   @gossip.point_out(happening.story)
   start_afresh()
@@ -46,7 +82,7 @@ pub fn mention(truth: Sentence) {
 }
 
 fn start_afresh() {
-  change_luck()
+  @luck = fresh_luck()
   @seconds = 0
   @is_paused = false
 }
@@ -62,11 +98,14 @@ pub fn tick(elapsed: F64) {
 
 fn advance() {
   @gossip.advance(edit @luck)
-  if @gossip.has_come_true() { change_luck() }
+  if @gossip.has_come_true() {
+    story = copy @gossip.story
+    @saved_town.change(town => town.welcome(story))
+    @luck = fresh_luck()
+  }
 }
 
-// Only the opening story goes the same way for everyone.
-fn change_luck() { @luck = random.new(Random.below(1_000_000_000)) }
+fn fresh_luck() -> random.Rng { random.new(Random.below(1_000_000_000)) }
 
 // Sends whatever is sailing past straight to its plot.
 pub fn end_parade() {

@@ -1,4 +1,5 @@
 // Who sits where, and how each chair's dryer is set.
+import json { Json }
 import ./customers { Customer }
 
 pub const chair_count = 40
@@ -27,6 +28,8 @@ pub type Salon { pub readonly seating: List<Customer>, pub readonly dryers: List
   claim @seating.size == chair_count and @dryers.size == chair_count
   // However the seats are swapped, nobody is lost and nobody sits in two.
   claim is_permutation(@seating, Customer.all)
+
+pub Salon is Json
 
 pub fn Salon.new() -> Salon {
   dryers = List.filled_by(chair_count, chair => Dryer {

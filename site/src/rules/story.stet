@@ -1,4 +1,5 @@
 // A piece of gossip with its whole history, and the trace that leads back through it.
+import json { Json }
 import ./customers { Customer }
 import ./hearing { Dice, Listener }
 import ./salon { Chair, Salon, chair_count, last_chair }
@@ -11,6 +12,8 @@ pub data Telling { teller: Customer, said: Sentence }
 pub type Story { pub readonly tellings: List<Telling> }
   claim @tellings.size >= 1 and @tellings[0].said.is_dull()
   claim every at in 1..@tellings.size { follows(@tellings[at - 1].said, @tellings[at].said) }
+
+pub Story is Json
 
 fn follows(before: Sentence, after: Sentence) -> Bool {
   after == before or is_single_step(before, after)

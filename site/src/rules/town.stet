@@ -1,4 +1,5 @@
 // The town outside, where everything that has come true takes up a plot.
+import json { Json }
 import ./salon { last_chair }
 import ./sentence { Sentence }
 import ./story { Story }
@@ -18,9 +19,12 @@ pub fn Happening.sentence(self) -> Sentence { @story.latest().said }
 // The oldest happening comes first.
 pub type Town { pub readonly happenings: List<Happening> }
   claim every happening in @happenings { happening.story.chair() == last_chair }
+  // allow(slow-guard): there are 22 plots, so a longer list fails by its 23rd item.
   claim every later in 0..@happenings.size {
     every earlier in 0..later { @happenings[earlier].plot != @happenings[later].plot }
   }
+
+pub Town is Json
 
 pub fn Town.new() -> Town { Town { happenings: [] } }
 

@@ -1,4 +1,5 @@
 // What has come true so far, and how any of it came about.
+import widgets/dialog
 import ../programme
 import ../rules/town { Happening }
 import ../show
@@ -22,6 +23,21 @@ pub view TownPanel() {
       </li>
     }
   </ol>
+  if not show.gossip.town.happenings.is_empty() {
+    <button on.click={await sweep()}>"Sweep the street"</button>
+  }
+}
+
+fn sweep() {
+  detail = "Everything that has come true will be gone for good."
+  if await dialog.confirm(
+    "Sweep the street?",
+    detail: detail,
+    accept: "Sweep it",
+    is_destructive: true,
+  ) {
+    show.sweep_street()
+  }
 }
 
 pub view TracePanel(happening: Happening) {
