@@ -38,3 +38,11 @@ test "what the last chair hears turns up in the street, and is talked about" {
   tab.click("Gossip")
   expect tab.texts(css(".blame")) == ["Mrs Pring saw it through the window"] + opening_blame
 }
+
+test "sound is off until it's asked for, and the show goes on with it" {
+  tab = open_salon()
+  expect tab.attribute("Sound", "aria-pressed") == "false"
+  tab.click("Sound")
+  wait_for_last_chair(tab)
+  expect tab.attribute("Sound", "aria-pressed") == "true"
+}

@@ -2,6 +2,7 @@
 import icons { Icon }
 import ../programme
 import ../show
+import ../sound
 
 pub view Transport() {
   <div class="transport">
@@ -12,6 +13,9 @@ pub view Transport() {
         <Icon name={icons.play}/>"Back to the gossip"
       </button>
     }
+    <button aria-pressed={sound.is_on} on.click={sound.toggle()}>
+      <Icon name={if sound.is_on { icons.volume_2 } else { icons.volume_x }}/>"Sound"
+    </button>
   </div>
 }
 
