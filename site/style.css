@@ -159,6 +159,17 @@ button.entry[aria-pressed="true"] { background: #ffefc2; box-shadow: inset 0 0 0
   > button { flex-shrink: 0; padding-inline-end: 6px; }
 }
 
+.mention {
+  display: grid;
+  grid-template-columns: auto 1fr auto 1.25fr;
+  gap: 6px 4px;
+  align-items: center;
+  text-align: end;
+
+  select { min-width: 0; padding-inline: 6px 26px; font-size: 13px; }
+  button { grid-column: span 2; width: 100%; }
+}
+
 .customer { min-height: 116px; }
 .habit { font-weight: 700; }
 .doodle { width: 100%; height: auto; }
@@ -169,4 +180,14 @@ button.entry[aria-pressed="true"] { background: #ffefc2; box-shadow: inset 0 0 0
 @media (max-width: 980px) {
   main { flex-direction: column; height: auto; padding: 8px; }
   .stage, .programme { flex: none; width: 100%; }
+  .programme { height: 90dvh; }
+
+  /* A card or a trace is opened by a tap on the salon, so it has to rise into view. */
+  .programme.raised {
+    position: sticky;
+    bottom: 0;
+    height: 40dvh;
+
+    h1 { display: none; }
+  }
 }

@@ -29,7 +29,7 @@ view Page() {
 }
 
 view Programme() {
-  <aside class="programme">
+  <aside class="programme" class.raised={programme.leaf != :gossip}>
     <Title/>
     <tabs.Tabs
       id="leaves"

@@ -46,3 +46,18 @@ test "sound is off until it's asked for, and the show goes on with it" {
   wait_for_last_chair(tab)
   expect tab.attribute("Sound", "aria-pressed") == "true"
 }
+
+test "on a phone, a tapped customer's card rises into view" {
+  tab = open_salon()
+  tab.resize(390, 800)
+  wait(1s)
+  tab.finger_down(css("#salon"), 73, 400)
+  tab.finger_up()
+  expect tab.value("Customer") == "dot"
+  expect tab.bounding_box(css("#odds")).y < 780
+}
+
+test "random prodding doesn't break the page" {
+  set_time_limit(120s)
+  open_salon().run_random_steps(60)
+}

@@ -1,9 +1,9 @@
 // The drone of the dryers, the mutter of the customers, and the squeak of the pen.
+import browser
 import ./programme
 import ./rules/salon { last_chair }
 import ./rules/story { Link }
 import ./show
-import browser
 
 // A browser allows sound only after a click, so this is made when it's first switched on.
 var audio: AudioContext? = none
@@ -25,7 +25,12 @@ task drone {
   loop {
     pitch = 66 + F64(@loudness) * 0.4
     for ratio in [1.0, 1.03, 2.02] {
-      play(Note { from: pitch * ratio, to: pitch * ratio, seconds: 1, volume: 0.008 + F64(@loudness) / 8000 })
+      play(Note {
+        from: pitch * ratio,
+        to: pitch * ratio,
+        seconds: 1,
+        volume: 0.008 + F64(@loudness) / 8000,
+      })
     }
 
     await sleep(480ms)
@@ -58,7 +63,13 @@ fn notes_for(link: Link) -> List<Note> {
 }
 
 fn squeaks() -> List<Note> {
-  [0.24, 0.34, 0.46].map(delay => Note { from: 1500, to: 1700 + 2000 * delay, seconds: 0.08, volume: 0.05, delay })
+  [0.24, 0.34, 0.46].map(delay => Note {
+    from: 1500,
+    to: 1700 + 2000 * delay,
+    seconds: 0.08,
+    volume: 0.05,
+    delay,
+  })
 }
 
 fn fanfare() -> List<Note> {

@@ -32,7 +32,8 @@ pub fn Scene.new(take easel: Easel) -> Scene { Scene { easel } }
 
 pub fn paint(edit scene: Scene, plan: FloorPlan, elapsed: F64) {
   scene.plan = plan
-  if not show.is_paused { scene.clock += elapsed }
+  is_still = show.is_paused or Window.matches_media("(prefers-reduced-motion: reduce)")
+  if not is_still { scene.clock += elapsed }
   scene.easel.begin_frame(plan)
   scene.easel.show(:hall(plan), Point {})
   paint_town(edit scene)
