@@ -1,16 +1,16 @@
 import browser
 import widgets/dialog
 import widgets/tabs
-import ./pointer
-import ./programme
-import ./views/salon_panel { SalonPanel }
-import ./views/town_panel { TownPanel, TracePanel }
-import ./views/gossip_panel { GossipPanel }
-import ./views/transport { Transport }
 import ./art/lettering { written }
 import ./art/sketch { Sketch, placed }
 import ./canvas/felt_tip
+import ./pointer
+import ./programme
+import ./views/gossip_panel { GossipPanel }
+import ./views/salon_panel { SalonPanel }
 import ./views/stage { Stage }
+import ./views/town_panel { TownPanel, TracePanel }
+import ./views/transport { Transport }
 
 view Page() {
   <main

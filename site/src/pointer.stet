@@ -1,18 +1,14 @@
 // What the pointer is doing in the salon.
 import page
 import extra/sortable/dragging
-import ./rules/customers { Customer }
-import ./art/floor_plan { FloorPlan }
-import ./art/sketch { Point }
 import ./art/plots
+import ./art/sketch { Point }
 import ./programme
+import ./rules/customers { Customer }
 import ./rules/salon { Chair }
+import ./screen
 import ./show
 import ./targets { Target, target_at }
-
-const narrow_screen = "(max-width: 640px)"
-
-pub var plan = plan_for_screen()
 
 // Where a mouse is hovering, in the floor plan's units.
 pub var hovering: Point? = none
@@ -32,26 +28,15 @@ live drag = dragging.drag<Customer>(
   on.cancel: @carried = none,
 )
 
-fn plan_for_screen() -> FloorPlan {
-  if Window.matches_media(narrow_screen) { :stacked } else { :horseshoe }
-}
-
-task follow_screen {
-  loop {
-    await Window.wait_for(["resize"])
-    @plan = plan_for_screen()
-  }
-}
-
 // Turns a place in the browser's window into one on the floor plan.
 fn on_plan(x: F64, y: F64) -> Point {
   canvas = page.rect("#salon") else panic("the salon is always on the page")
-  scale = @plan.width / canvas.width
+  scale = screen.plan.width / canvas.width
   Point { x: (x - canvas.x) * scale, y: (y - canvas.y) * scale }
 }
 
 fn under(point: Point) -> Target {
-  target_at(point, @plan, plots.spots(show.gossip.town, show.parade()))
+  target_at(point, screen.plan, plots.spots(show.gossip.town, show.parade()))
 }
 
 pub fn hover(event: PointerEvent) {

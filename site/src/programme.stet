@@ -20,7 +20,7 @@ var steps_back = 0
 var step_seconds = 0.0
 var is_rewinding = false
 
-// The story that the salon is showing, the telling that it has reached, and how long ago.
+// The story that the salon is showing, the telling that it has reached, and where its teller sits.
 pub live links = if @traced is some(happening) {
   happening.story.trace()
 } else {
@@ -33,6 +33,11 @@ pub live link: Link = if @traced is none {
   @links[@steps_back]
 }
 
+pub live speaker = show.gossip.salon.chair_of(@link.teller)
+
+pub fn is_everyone_staring() -> Bool { show.parade() is some(progress) and progress > 0 }
+
+// How long the current telling has been on show.
 pub fn seconds() -> F64 {
   if @traced is none { show.seconds } else { @step_seconds }
 }

@@ -1,11 +1,11 @@
 // The running show: the gossip, and the clock that moves it along.
 import random
 import storage
+import ./rules/customers { Customer }
 import ./rules/gossip { Gossip }
 import ./rules/salon { Blast, Chair, Salon }
-import ./rules/customers { Customer }
-import ./rules/town { Happening, Town }
 import ./rules/sentence { Sentence }
+import ./rules/town { Happening, Town }
 import ./timing
 
 // With this luck, a salon that's left alone turns the mayor's coat into a bear with nine boats.

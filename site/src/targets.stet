@@ -1,9 +1,9 @@
 // What's under the pointer.
 import ./art/floor_plan { FloorPlan, balcony_height, tier_height }
-import ./rules/town { Plot }
 import ./art/plots { Spot }
 import ./art/sketch { Point }
 import ./rules/salon { Chair, chair_count }
+import ./rules/town { Plot }
 
 pub type Target = hood(Chair) | customer(Chair) | dial(Chair) | happening(Plot) | scenery | nothing
 

@@ -1,11 +1,11 @@
 // The words that the page uses for what customers do, and for what can be done to them.
 import ./rules/customers { Customer, Habit }
+import ./rules/gossip { Gossip }
 import ./rules/hearing { Listener }
 import ./rules/salon { Chair, Dryer }
-import ./rules/gossip { Gossip }
-import ./targets { Target }
 import ./rules/sentence { is_exaggeration }
 import ./rules/story { Link }
+import ./targets { Target }
 
 // The small line above the surtitle.
 pub fn byline(link: Link) -> Text {

@@ -37,7 +37,7 @@ pub fn Spot.area(self) -> Area {
   }
 }
 
-fn home(plot: Plot) -> Spot {
+pub fn home(plot: Plot) -> Spot {
   (row, x) = plots[plot]
   Spot { plot, middle: Point { x, y: row.y }, scale: row.scale }
 }

@@ -1,16 +1,16 @@
 // Colouring in is slow, so each picture is drawn once on a cutout, which is then moved about.
 import browser
+import ../art/captions
 import ../art/dryers
-import ../art/portrait { Mood, portrait }
-import ../rules/customers { Customer }
-import ../rules/salon { Blast, Dryer }
 import ../art/floor_plan { FloorPlan }
 import ../art/hall { hall, proscenium }
-import ../art/plots { parade_height, parade_width }
-import ../art/tableau { tableau }
-import ../art/sketch { Area, Point, Mark, Sketch, bounds, fitted, haloed, star }
-import ../art/captions
 import ../art/lettering { written }
+import ../art/plots { parade_height, parade_width }
+import ../art/portrait { Mood, portrait }
+import ../art/sketch { Area, Mark, Point, Sketch, bounds, fitted, haloed, star }
+import ../art/tableau { tableau }
+import ../rules/customers { Customer }
+import ../rules/salon { Blast, Dryer }
 import ../rules/sentence { Sentence, Slot }
 import ./felt_tip { Pen }
 

@@ -1,9 +1,10 @@
 // The canvas that the salon is drawn on.
 import browser
-import ../programme
-import ../pointer
-import ../canvas/scene
 import ../canvas/easel { Easel }
+import ../canvas/scene
+import ../pointer
+import ../programme
+import ../screen
 
 fn animate(canvas: HTMLCanvasElement) {
   var picture = scene.Scene(Easel(canvas.get_context("2d") else return))
@@ -15,7 +16,7 @@ fn animate(canvas: HTMLCanvasElement) {
     elapsed = min(now - last_frame, 500) / 1000
     last_frame = now
     programme.tick(elapsed)
-    scene.paint(edit picture, pointer.plan, elapsed)
+    picture.paint(elapsed)
   }
 }
 
@@ -23,7 +24,7 @@ fn animate(canvas: HTMLCanvasElement) {
 pub view Stage() {
   <canvas
     id="salon"
-    class={pointer.plan.name}
+    class={screen.plan.name}
     role="presentation"
     class.pointing={pointer.hovered != :nothing}
     class.carrying={pointer.carried is not none}

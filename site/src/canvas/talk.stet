@@ -1,0 +1,82 @@
+// Paints what's being said, and who is to blame for it.
+import ../art/captions { bubble_height, bubble_tail, bubble_width, thread }
+import ../art/plots
+import ../art/sketch { Point }
+import ../programme
+import ../rules/customers { Customer }
+import ../rules/sentence { is_exaggeration }
+import ../rules/story { Link }
+import ../screen
+import ../show
+import ../timing { hop_seconds }
+import ../wording
+import ./easel { Easel }
+
+live this_trip = programme.links.filter(link => link.trip() == programme.link.trip())
+
+pub fn paint(edit easel: Easel, bubble: Point) {
+  paint_thread(easel)
+  for link in @this_trip { paint_tag(edit easel, as_yet(link)) }
+  paint_surtitles(edit easel, as_yet(programme.link))
+  if not programme.is_everyone_staring() {
+    paint_bubble(edit easel, as_yet(programme.link), bubble)
+  }
+}
+
+// A teller's change isn't shown until the bubble has reached her.
+fn as_yet(link: Link) -> Link {
+  is_on_its_way = programme.traced is none and link == programme.link and show.seconds < hop_seconds
+  if is_on_its_way { Link { ..link, said: link.told } } else { link }
+}
+
+fn seat_of(customer: Customer) -> Point { screen.plan.seat(show.gossip.salon.chair_of(customer)) }
+
+// A detective's thread, from the street to each culprit that the trace has reached on this trip.
+fn paint_thread(easel: Easel) {
+  traced = programme.traced else return
+  var pins = List<Point>()
+  if programme.link.trip() == traced.story.trip() {
+    (window, home) = (screen.plan.window(), plots.home(traced.plot))
+    pins.push(Point { x: window.left + home.middle.x, y: window.top + home.area().bottom - 10 })
+  }
+
+  for link in @this_trip {
+    if link.at >= programme.link.at { pins.push(seat_of(link.teller).plus(0, -10)) }
+  }
+
+  easel.draw(thread(pins))
+}
+
+fn paint_tag(edit easel: Easel, link: Link) {
+  slot = link.changed_slot() else return
+  is_exaggerated = is_exaggeration(link.told, link.said)
+  easel.show(:tag(link.said.word(slot), is_exaggerated), seat_of(link.teller).plus(0, -10))
+}
+
+fn paint_surtitles(edit easel: Easel, link: Link) {
+  x = screen.plan.width / 2
+  byline = if programme.is_everyone_staring() { "And sure enough..." } else { wording.byline(link) }
+  easel.show(:byline(byline), Point { x, y: 40 })
+  easel.show(:surtitle(link.said, link.changed_slot()), Point { x, y: 77 })
+}
+
+fn paint_bubble(edit easel: Easel, link: Link, bubble: Point) {
+  seat = seat_of(link.teller)
+  mouth = seat.plus(16, if bubble.y > seat.y { -30.0 } else { -90.0 })
+  easel.draw([bubble_tail(bubble, mouth)])
+  easel.show(:bubble(link.said), bubble, scale: 1 + boing(programme.seconds() - hop_seconds) / 4)
+}
+
+// The bubble floats above its speaker, unless she's just under the ceiling.
+pub fn bubble_spot() -> Point {
+  seat = seat_of(programme.link.teller)
+  reach = bubble_width / 2 + 12
+  above = seat.y - 160 - bubble_height / 2
+  y = if above > bubble_height / 2 { above } else { seat.y + 56 + bubble_height / 2 }
+  Point { x: (seat.x + 50).clamp(reach, screen.plan.width - reach), y }
+}
+
+// A wobble that dies away.
+fn boing(seconds: F64) -> F64 {
+  if seconds < 0 or seconds > 1 { 0 } else { (seconds * 16).sin() * (-seconds * 5).exp() }
+}
