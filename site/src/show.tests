@@ -71,3 +71,14 @@ test "things still come true when there's no room to save them" {
   wait(10s)
   expect street(tab) == ["The mayor has bought a coat.", "The mayor has bought a coat."]
 }
+
+test "a saved salon with somebody in two chairs isn't believed" {
+  tab = open_salon()
+  tab.click("Salon")
+  tab.click("Worst exaggerator to the end")
+  saved = tab.stored(:local, "salon") else panic("the salon wasn't saved")
+  tab.store(:local, "salon", saved.replace("vera", "dot"))
+  tab.reload()
+  tab.click("Salon")
+  expect tab.texts(css("[aria-label=Customer] option")).last() == "40. Vera"
+}

@@ -27,7 +27,7 @@ pub data Dryer { blast: Blast = :roar, is_lifted: Bool = false }
 pub type Salon { pub readonly seating: List<Customer>, pub readonly dryers: List<Dryer> }
   claim @seating.size == chair_count and @dryers.size == chair_count
   // However the seats are swapped, nobody is lost and nobody sits in two.
-  claim is_permutation(@seating, Customer.all)
+  claim every customer in Customer.all { @seating.count(seated => seated == customer) == 1 }
 
 pub Salon is Json
 

@@ -56,7 +56,7 @@ spec fn Town.is_full_for(self, sentence: Sentence) -> Bool {
 }
 
 pub fn Town.welcome(edit self, story: Story) {
-  proved require story.chair() == last_chair
+  require story.chair() == last_chair
   claim @happenings.size >= 1 and @happenings[@happenings.size - 1].story == story
 
   // Nothing leaves town unless there's no room left, and the newcomer needs its very plot.
