@@ -73,7 +73,7 @@ pub fn cat() -> Sketch {
     + both_sides([patch(:orange, [4, -82, 22, -101, 25, -72])])
     + [blob(:orange, [0, -56, 22, -32, 21, -2, -21, -2, -22, -32]), oval(:orange, 0, -66, 27, 20)]
     + both_sides([
-      line([40, -68, 17, -62, 39, -55], width: 2.5),
+      line([40, -68, 17, -62, 39, -55], width: 3),
       line([7, -24, 7, -1], width: 3),
       smile(4, -59, reach: 4),
     ])
@@ -150,7 +150,7 @@ pub fn mouse() -> Sketch {
     ball(:grey, -1, -58, 17),
     dot(-1, -58, radius: 9, ink: :pink),
     dot(47, -27, radius: 6, ink: :pink),
-    line([26, -8, 34, -24, 40, -6], width: 2.5),
+    line([26, -8, 34, -24, 40, -6], width: 3),
     dot(24, -34),
   ]
 }

@@ -46,3 +46,15 @@ test "the doer is on the left, and the thing is on the right" {
   expect bounds(picture.filter(mark => mark.fill == :brown)).right < 0
   expect bounds(picture.filter(mark => mark.fill == :blue)).left > 0
 }
+
+test "the finest lines don't shrink to hairs in the most crowded heap" {
+  for what in Noun.all {
+    expect is_well_drawn(tableau(Sentence {
+      who: :net,
+      deed: :watched,
+      amount: :forty,
+      pace: :supersonic,
+      what,
+    }))
+  }
+}

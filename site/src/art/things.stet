@@ -64,8 +64,8 @@ pub fn net() -> Sketch {
   [
     line([-44, 0, -20, -78], ink: :brown, width: 8),
     blob(:sky, [-18, -80, -6, -38, 22, -20, 42, -44, 46, -80]),
-    line([-14, -62, 22, -22, 44, -62, 28, -74, -4, -38], width: 2.5),
-    line([8, -28, 44, -74, 38, -38, 4, -74, -12, -54], width: 2.5),
+    line([-14, -62, 22, -22, 44, -62, 28, -74, -4, -38], width: 3),
+    line([8, -28, 44, -74, 38, -38, 4, -74, -12, -54], width: 3),
     oval(:white, 14, -82, 33, 12).edged(:red, width: 7),
   ]
 }
