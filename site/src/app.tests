@@ -1,5 +1,7 @@
 import test_tabs { TestColor, css, role, wait }
-import ./visits { has_ink, open_salon, opening_blame, progress, wait_for_last_chair }
+import ./visits {
+  click_at, coat_teal, has_ink, open_salon, opening_blame, progress, wait_for_last_chair,
+}
 
 with test_tabs
 
@@ -60,4 +62,32 @@ test "on a phone, a tapped customer's card rises into view" {
 test "random prodding doesn't break the page" {
   set_time_limit(120s)
   open_salon().run_random_steps(60)
+}
+
+test "when Dot mishears, the coat leaves the bubble, and she's tagged with the word in red" {
+  (red, blue) = (TestColor { r: 238, g: 49, b: 64 }, TestColor { r: 70, g: 128, b: 232 })
+  tab = open_salon()
+  wait(2s)
+  expect has_ink(tab, 210, 430, 14, coat_teal)
+  expect not has_ink(tab, 1090, 77, 14, red) and not has_ink(tab, 120, 272, 4, blue)
+  wait(2500ms)
+  expect not has_ink(tab, 272, 430, 14, coat_teal)
+  expect has_ink(tab, 1090, 77, 14, red) and has_ink(tab, 120, 272, 4, blue)
+}
+
+test "each happening is drawn on the plot that traces it" {
+  tab = open_salon()
+  tab.click("Salon")
+  tab.click("All hoods up")
+  tab.click("Gossip")
+  wait_for_last_chair(tab)
+  tab.type("Who", "bear")
+  tab.click("Mention it")
+  wait(21s)
+  expect has_ink(tab, 745, 810, 12, coat_teal) and not has_ink(tab, 1190, 810, 12, coat_teal)
+  expect has_ink(tab, 1065, 810, 16, bear_brown)
+  click_at(tab, 745, 810)
+  expect tab.texts(css("h2")) == ["The mayor has bought a coat."]
+  click_at(tab, 1065, 810)
+  expect tab.texts(css("h2")) == ["The bear has washed a spoon."]
 }

@@ -28,6 +28,8 @@ pub const opening_blame: List<Text> = [
 // How many pixels there are to a unit of the wide floor plan, which is 1600 across.
 fn zoom(tab: BrowserTab) -> F64 { tab.bounding_box(css("#salon")).width / 1600 }
 
+pub const coat_teal = TestColor { r: 45, g: 170, b: 177 }
+
 // Whether some of this square of the picture has the color, give or take a felt-tip's streaks.
 pub fn has_ink(tab: BrowserTab, x: F64, y: F64, reach: F64, ink: TestColor) -> Bool {
   scale = zoom(tab)

@@ -1,9 +1,7 @@
-import test_tabs { BrowserTab, TestColor, css, wait }
-import ../visits { click_at, has_ink, open_salon, opening_blame, progress }
+import test_tabs { BrowserTab, css, wait }
+import ../visits { click_at, coat_teal, has_ink, open_salon, opening_blame, progress }
 
 with test_tabs
-
-const coat_teal = TestColor { r: 45, g: 170, b: 177 }
 
 // The first story has come true and settled in the road.
 fn open_with_bear() -> BrowserTab {
