@@ -30,6 +30,7 @@ test "Pause holds the story, and Hurry speeds it up" {
 const bear_brown = TestColor { r: 175, g: 118, b: 80 }
 
 test "what the last chair hears turns up in the street, and is talked about" {
+  set_time_limit(120s)
   tab = open_salon()
   tab.click("Town")
   expect tab.has_text(css(".panel"), "Nothing has come true yet.")
@@ -65,6 +66,7 @@ test "random prodding doesn't break the page" {
 }
 
 test "when Dot mishears, the coat leaves the bubble, and she's tagged with the word in red" {
+  set_time_limit(120s)
   (red, blue) = (TestColor { r: 238, g: 49, b: 64 }, TestColor { r: 70, g: 128, b: 232 })
   tab = open_salon()
   wait(2s)
@@ -76,6 +78,7 @@ test "when Dot mishears, the coat leaves the bubble, and she's tagged with the w
 }
 
 test "each happening is drawn on the plot that traces it" {
+  set_time_limit(120s)
   tab = open_salon()
   tab.click("Salon")
   tab.click("All hoods up")

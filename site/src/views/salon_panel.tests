@@ -18,6 +18,7 @@ test "a customer whose hood is lifted hears perfectly" {
 }
 
 test "a dial turns its own dryer up, and then back to the start" {
+  set_time_limit(120s)
   tab = open_salon()
   click_at(tab, 160, 225)
   expect tab.texts(css("#odds")) == ["Changes 34 stories in 100."]

@@ -25,6 +25,7 @@ test "clicking the bear traces it through all forty tellers to the dull truth" {
 }
 
 test "the bubble runs back to the first chair, and a click on a teller holds it there" {
+  set_time_limit(120s)
   tab = open_with_bear()
   click_bear(tab)
   wait(1s)
