@@ -56,8 +56,21 @@ pub fn Salon.swap(edit self, a: Chair, b: Chair) {
   @seating.swap(a, b)
 }
 
-pub fn Salon.set_blast(edit self, chair: Chair, blast: Blast) { @dryers[chair].blast = blast }
+pub fn Salon.set_blast(edit self, chair: Chair, blast: Blast) {
+  claim @dryers[chair] == Dryer { ..old @dryers[chair], blast }
+  claim differ_only_in_dryer(old self, self, chair)
+
+  @dryers[chair].blast = blast
+}
 
 pub fn Salon.set_lifted(edit self, chair: Chair, is_lifted: Bool) {
+  claim @dryers[chair] == Dryer { ..old @dryers[chair], is_lifted }
+  claim differ_only_in_dryer(old self, self, chair)
+
   @dryers[chair].is_lifted = is_lifted
+}
+
+spec fn differ_only_in_dryer(a: Salon, b: Salon, chair: Chair) -> Bool {
+  a.seating == b.seating
+    and every other in 0..chair_count { other == chair or a.dryers[other] == b.dryers[other] }
 }

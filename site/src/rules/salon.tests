@@ -20,3 +20,12 @@ test "swapping a seat with itself changes nothing" (chair: Chair) {
   salon.swap(chair, chair)
   expect salon == Salon()
 }
+
+test "a dial and a hood are set separately" {
+  var salon = Salon()
+  salon.set_lifted(7, true)
+  salon.set_blast(7, :gale)
+  expect salon.dryers[7] == Dryer { blast: :gale, is_lifted: true }
+  salon.set_lifted(7, false)
+  expect salon.dryers[7] == Dryer { blast: :gale, is_lifted: false }
+}
