@@ -33,6 +33,11 @@ pub fn Town.is_taken(self, plot: Int) -> Bool {
 }
 
 pub fn Town.at(self, plot: Plot) -> read Happening? {
+  claim (result is not none) == @is_taken(plot)
+  claim every happening in @happenings {
+    if happening.plot == plot { result == happening }
+  }
+
   @happenings.first_where(happening => happening.plot == plot)
 }
 
@@ -41,7 +46,10 @@ fn suits(plot: Int, sentence: Sentence) -> Bool { (plot >= ground_plots) == sent
 // The first free plot of the right kind, or else the one that has been taken for longest.
 fn Town.plot_for(self, sentence: Sentence) -> Plot {
   claim suits(result, sentence)
-  claim if @is_taken(result) { @is_full_for(sentence) }
+  claim @is_taken(result) == @is_full_for(sentence)
+  claim every at in 0..@happenings.size {
+    if @happenings[at].plot == result { @is_oldest_for(at, sentence) }
+  }
 
   for plot in 0..plot_count {
     if suits(plot, sentence) and not @is_taken(plot) { return plot }
@@ -55,9 +63,41 @@ spec fn Town.is_full_for(self, sentence: Sentence) -> Bool {
   every plot in 0..plot_count { not suits(plot, sentence) or @is_taken(plot) }
 }
 
+// Whether this happening is the oldest on the ground, or in the sky if the sentence flies.
+spec fn Town.is_oldest_for(self, at: Int, sentence: Sentence) -> Bool {
+  0 <= at < @happenings.size
+    and suits(@happenings[at].plot, sentence)
+    and every earlier in 0..at { not suits(@happenings[earlier].plot, sentence) }
+}
+
+// Whether this is what an earlier town becomes when a story comes true. The story joins, and
+// nothing else does. The rest stay in order, but for the oldest of its kind if there was no room.
+pub spec fn Town.has_welcomed(self, story: Story, before: Town) -> Bool {
+  newest = @happenings.last() else return false
+  (was, stayers) = (before.happenings[..], @happenings[..@happenings.size - 1])
+  said = story.latest().said
+  newest.story == story
+    and suits(newest.plot, said)
+    and if before.is_full_for(said) {
+      any at in 0..was.size {
+        before.is_oldest_for(at, said) and stayers == was[..at] + was[at + 1..]
+      }
+    } else {
+      stayers == was
+    }
+}
+
 pub fn Town.welcome(edit self, story: Story) {
   require story.chair() == last_chair
+  claim never panics
   claim @happenings.size >= 1 and @happenings[@happenings.size - 1].story == story
+  claim @has_welcomed(story, old self)
+
+  // An arrival never leaves the town emptier, or brings anything else with it.
+  claim @happenings.size >= old @happenings.size
+  claim every happening in @happenings {
+    happening.story == story or (old @happenings).has(happening)
+  }
 
   // Nothing leaves town unless there's no room left, and the newcomer needs its very plot.
   claim every happening in old @happenings {
@@ -67,6 +107,10 @@ pub fn Town.welcome(edit self, story: Story) {
   }
 
   plot = @plot_for(story.latest().said)
-  @happenings.retain(happening => happening.plot != plot)
+  if @happenings.find_where(happening => happening.plot == plot) is some(leaver) {
+    prove @is_oldest_for(leaver, story.latest().said)
+    @happenings.remove(leaver)
+  }
+
   @happenings.push(Happening { plot, story })
 }

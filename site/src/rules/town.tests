@@ -28,3 +28,18 @@ test "when the ground is full, the oldest thing on it leaves" {
   expect things[0] == :pig and things[1..] == Noun.all[2..17]
   expect town.happenings.last()?.plot == 1
 }
+
+test "when the sky is full, the oldest thing in it leaves, whichever plot that has" {
+  var town = Town()
+  town.welcome(finished(:pig))
+  for what in Noun.all[..16] { town.welcome(finished(what, flies: true)) }
+  things = town.happenings.map(happening => happening.sentence().what)
+  expect things[0] == :pig and things[1..] == Noun.all[9..16]
+  expect town.happenings.map(happening => happening.plot) == [0, 17, 18, 19, 20, 21, 15, 16]
+}
+
+test "the very same story can come true twice" {
+  var town = Town()
+  for _ in 0..2 { town.welcome(finished(:coat)) }
+  expect town.happenings.map(happening => happening.plot) == [0, 1]
+}
