@@ -83,7 +83,15 @@ pub fn Link.trip(self) -> Int { @at / chair_count + 1 }
 
 // The slot that this teller changed, or none if she got it right.
 pub fn Link.changed_slot(self) -> Slot? {
+  claim (result is none) == (@told == @said)
+  claim if result is some(slot) { differ_at(@told, @said, slot) }
+
   Slot.all.first_where(slot => differ_at(@told, @said, slot))
+}
+
+// Whether this teller just passed on what the chair before had said.
+spec fn Story.is_repeat(self, at: Int) -> Bool {
+  0 < at < @tellings.size and at % chair_count != 0 and @tellings[at].said == @tellings[at - 1].said
 }
 
 // The tellings that matter, newest first: each change, and the start of each trip.
@@ -93,12 +101,20 @@ pub fn Story.trace(self) -> List<Link> {
   claim result[result.size - 1].at == 0 and result[result.size - 1].said.is_dull()
   claim every i in 1..result.size { result[i - 1].told == result[i].said }
 
+  // It's in order, and has every change, even one that was undone later. It has no mere repeats.
+  claim every i in 0..result.size {
+    every newer in 0..i { result[newer].at > result[i].at }
+  }
+
+  claim every at in 0..@tellings.size { @is_repeat(at) or result.any(link => link.at == at) }
+  claim every link in result { not @is_repeat(link.at) }
+
   // Nobody is blamed for more than a single step, or for something that she didn't say.
   claim every link in result { follows(link.told, link.said) }
   claim every link in result {
     link.at < @tellings.size
       and @tellings[link.at] == Telling { teller: link.teller, said: link.said }
-      and (link.at == 0 or link.told == @tellings[link.at - 1].said)
+      and link.told == if link.at == 0 { link.said } else { @tellings[link.at - 1].said }
   }
 
   var links = List<Link>()
@@ -121,11 +137,61 @@ pub fn Story.trace(self) -> List<Link> {
 
 // Those who went on to repeat this link's version faithfully, in the order that they did so.
 pub fn Story.repeaters(self, link: Link) -> List<Customer> {
+  spec first = link.at + 1
+  claim every at in first..first + result.size {
+    @is_repeat(at) and result[at - first] == @tellings[at].teller
+  }
+
+  claim not @is_repeat(first + result.size)
+
   var repeaters = List<Customer>()
   for at in link.at + 1..@tellings.size {
-    if at % chair_count == 0 or @tellings[at].said != link.said { break }
+    if at % chair_count == 0 or @tellings[at].said != @tellings[at - 1].said { break }
     repeaters.push(@tellings[at].teller)
   }
 
   repeaters
+}
+
+// Everyone who is named by these links and their repeaters, newest first.
+spec fn Story.named_by(self, links: [Link]) -> [Customer] {
+  links.flat_map(link => @repeaters(link).reversed() + [link.teller])
+}
+
+spec fn Story.tellers_back_to(self, at: Int) -> [Customer] {
+  require 0 <= at <= @tellings.size
+
+  @tellings[at..].map(telling => telling.teller).reversed()
+}
+
+// A trace names the teller of every telling, in order, and nobody else.
+pub proof fn trace_goes_through_each_teller(story: Story) {
+  claim story.named_by(story.trace()) == story.tellings.map(telling => telling.teller).reversed()
+
+  first_links_skip_nobody(story, story.trace().size)
+}
+
+proof fn first_links_skip_nobody(story: Story, count: Int) {
+  require 1 <= count <= story.trace().size
+  claim story.named_by(story.trace()[..count]) == story.tellers_back_to(story.trace()[count - 1].at)
+
+  links = story.trace()
+  link = links[count - 1]
+  end = if count == 1 { story.tellings.size } else { links[count - 2].at }
+  if count > 1 { first_links_skip_nobody(story, count - 1) }
+  prove every at in link.at + 1..end { story.is_repeat(at) }
+  prove not story.is_repeat(end)
+  run_is_named(story, link, end)
+  prove links[..count] == links[..count - 1] + [link]
+  prove story.named_by(links[..count])
+    == story.named_by(links[..count - 1]) + story.named_by([link])
+}
+
+proof fn run_is_named(story: Story, link: Link, end: Int) {
+  require link.at < end <= story.tellings.size and link.teller == story.tellings[link.at].teller
+  require not story.is_repeat(end) and every at in link.at + 1..end { story.is_repeat(at) }
+  claim story.tellers_back_to(link.at) == story.tellers_back_to(end) + story.named_by([link])
+
+  prove link.at + 1 + story.repeaters(link).size == end
+  prove story.repeaters(link) == story.tellings[link.at + 1..end].map(telling => telling.teller)
 }

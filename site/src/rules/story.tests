@@ -52,3 +52,17 @@ test "the links and their repeaters account for every teller, in order" (seed: I
 
   expect tellers == story.tellings.map(telling => telling.teller)
 }
+
+test "a change is in the trace even if the next customer changes it back" {
+  var salon = Salon(), story = Story(Sentence { ..coat, what: :cook }, :pring)
+  salon.swap(2, salon.chair_of(:beryl))
+  story.pass_on(salon, Dice { slip: 0 })
+  story.pass_on(salon, Dice { slip: 0 })
+  story.pass_on(salon, Dice { slip: 99 })
+  expect trace_lines(story) == [
+    "Beryl: The mayor has bought a cook.",
+    "Dot: The mayor has bought a book.",
+    "Mrs Pring: The mayor has bought a cook.",
+  ]
+  expect story.trace().map(link => story.repeaters(link)) == [[:okafor], [], []]
+}
