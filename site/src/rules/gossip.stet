@@ -3,7 +3,7 @@ import random
 import ./hearing { Dice }
 import ./salon { Salon, last_chair }
 import ./sentence { Sentence }
-import ./story { Story }
+import ./story { Story, Telling }
 import ./town { Town }
 import ./words { Deed, Noun }
 
@@ -39,15 +39,24 @@ fn pick<T: Copy>(edit luck: random.Rng, choices: [T]) -> T {
 pub type Gossip { pub salon: Salon, pub readonly story: Story, pub town: Town }
 
 pub fn Gossip.new(take salon: Salon, take town: Town) -> Gossip {
+  claim result.is_fresh() and result.salon == salon and result.town == town
+
   story = Story(first_truth, salon.seating[0])
   Gossip { salon, story, town }
 }
 
 pub fn Gossip.has_come_true(self) -> Bool { @story.chair() == last_chair }
 
+// Whether the story has only been told by whoever is in the first chair.
+spec fn Gossip.is_fresh(self) -> Bool {
+  @story.tellings.size == 1 and @story.latest().teller == @salon.seating[0]
+}
+
 // The first chair drops whatever was going round, and mentions this instead.
 pub fn Gossip.change_subject(edit self, truth: Sentence) {
   require truth.is_dull()
+  claim @is_fresh() and @story.latest().said == truth
+  claim @salon == old @salon and @town == old @town
 
   @story = Story(truth, @salon.seating[0])
 }
@@ -56,7 +65,7 @@ pub fn Gossip.change_subject(edit self, truth: Sentence) {
 pub fn Gossip.advance(edit self, edit luck: random.Rng) {
   // Whatever the last customer hears comes true, and nothing else does.
   claim if @has_come_true() {
-    @town.happenings.size >= 1 and @town.happenings[@town.happenings.size - 1].story == @story
+    @town.has_welcomed(@story, old @town)
   } else {
     identical(@town, old @town)
   }
@@ -64,6 +73,21 @@ pub fn Gossip.advance(edit self, edit luck: random.Rng) {
   // No chair is skipped, and the teller is whoever sits in it.
   claim @story.chair() == if old @has_come_true() { 0 } else { old @story.chair() + 1 }
   claim @story.latest().teller == @salon.seating[@story.chair()]
+  claim @salon == old @salon
+
+  // Its history is kept, until it has come true on its last trip.
+  claim if old @has_come_true() and old @story.trip() >= trips_until_stale {
+    @is_fresh()
+  } else {
+    @story.tellings == old @story.tellings + [@story.latest()]
+  }
+
+  claim if @story.chair() > 0 and @salon.dryers[@story.chair()].is_lifted {
+    @story.latest().said == old @story.latest().said
+  }
+
+  // A panic here would stop the show for good.
+  claim never panics
 
   if @has_come_true() and @story.trip() >= trips_until_stale {
     @change_subject(dull_truth(edit luck))
@@ -77,7 +101,11 @@ pub fn Gossip.advance(edit self, edit luck: random.Rng) {
 // The first chair drops whatever was going round, and talks about something in the street.
 pub fn Gossip.point_out(edit self, take story: Story) {
   require story.chair() == last_chair
-  claim @story.chair() == 0 and @story.latest().said == story.latest().said
+  claim @story.chair() == 0
+  claim @story.tellings
+    == story.tellings + [Telling { teller: @salon.seating[0], said: story.latest().said }]
+
+  claim @salon == old @salon and @town == old @town
 
   @story = story
   @story.pass_on(@salon, Dice { slip: 99 })

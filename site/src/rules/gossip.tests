@@ -49,3 +49,13 @@ test "meddling never rewrites what has already come true" (seed: Int, meddlings:
     if gossip.town.happenings.size == 7 { return }
   }
 }
+
+test "whoever has been moved to the first chair starts the talking" (seed: Int) {
+  var luck = random.new(seed), gossip = Gossip(Salon(), Town())
+  gossip.advance_by(39, edit luck)
+  gossip.salon.swap(0, 1)
+  gossip.point_out(gossip.town.happenings[0].story)
+  expect gossip.story.tellings[0].teller == :pring and gossip.story.latest().teller == :dot
+  gossip.change_subject(first_truth)
+  expect gossip.story.tellings.map(telling => telling.teller) == [:dot]
+}
