@@ -6,11 +6,23 @@ import ./art/sketch { Sketch, placed }
 import ./canvas/felt_tip
 import ./pointer
 import ./programme
+import ./rules/gossip { Gossip }
+import ./rules/town { Town }
+import ./show
 import ./views/gossip_panel { GossipPanel }
 import ./views/salon_panel { SalonPanel }
 import ./views/stage { Stage }
 import ./views/town_panel { TownPanel, TracePanel }
 import ./views/transport { Transport }
+
+// Nothing on the page can add to a town, except by telling a story to the last chair.
+claim never uses Town.welcome except [Gossip.advance]
+
+// The town on show is swapped only for the saved one, or for an empty one if the visitor agrees.
+claim never uses Gossip.new except [show.opening_gossip]
+claim never uses Gossip.come_true_in except [show.come_true]
+claim never uses Gossip.replace_town except [show.follow_saved_town, show.sweep_street]
+claim before show.sweep_street() { dialog.confirm returned true }
 
 view Page() {
   <main

@@ -17,7 +17,7 @@ const hurried_speed = 4.0
 live saved_salon = storage.slot("salon", Salon())
 live saved_town = storage.slot("town", Town())
 
-pub var gossip = Gossip(@saved_salon.value, @saved_town.value)
+pub var gossip = opening_gossip()
 pub var is_paused = false
 pub var is_hurried = false
 
@@ -32,6 +32,11 @@ var luck = if @saved_town.value.happenings.is_empty() {
 }
 
 live telling_seconds = timing.telling_seconds(@gossip.story.latest_link())
+
+// What a visitor sees is what's kept.
+tested claim @gossip.town == @saved_town.value and @gossip.salon == @saved_salon.value
+
+fn opening_gossip() -> Gossip { Gossip(@saved_salon.value, @saved_town.value) }
 
 task save_salon {
   restart on @gossip.salon
@@ -50,7 +55,7 @@ task follow_saved_town {
 
   if @gossip.town == @saved_town.value { return }
   end_parade()
-  @gossip.town = @saved_town.value
+  @gossip.replace_town(@saved_town.value)
 }
 
 pub fn toggle_pause() { @is_paused = not @is_paused }
@@ -67,7 +72,7 @@ pub fn move(customer: Customer, chair: Chair) {
 
 pub fn sweep_street() {
   end_parade()
-  @gossip.town = Town()
+  @gossip.replace_town(Town())
   @saved_town.set(Town())
 }
 
@@ -97,20 +102,30 @@ pub fn tick(elapsed: F64) {
 }
 
 fn advance() {
-  @gossip.advance(edit @luck)
-  if @gossip.has_come_true() {
-    story = copy @gossip.story
-    @saved_town.change(town => town.welcome(story))
-    @luck = fresh_luck()
-  }
+  if @gossip.is_about_to_come_true() { come_true() } else { @gossip.advance(edit @luck) }
+}
+
+fn come_true() {
+  proved require @gossip.is_about_to_come_true()
+  claim @gossip.has_come_true() and @gossip.salon == old @gossip.salon
+  claim @gossip.story.tellings == old @gossip.story.tellings + [@gossip.story.latest()]
+
+  // The town that goes on show is the one that was proved, and not a second copy.
+  claim any Gossip.come_true_in(_, _, _) returned next { next == @gossip }
+
+  (so_far, last_luck) = (copy @gossip, copy @luck)
+  @gossip = @saved_town.change(town => so_far.come_true_in(edit town, last_luck))
+  @luck = fresh_luck()
 }
 
 fn fresh_luck() -> random.Rng { random.new(Random.below(1_000_000_000)) }
 
 // Sends whatever is sailing past straight to its plot.
 pub fn end_parade() {
+  claim not @gossip.has_come_true()
+
   if not @gossip.has_come_true() { return }
-  advance()
+  @gossip.advance(edit @luck)
   @seconds = 0
 }
 

@@ -1,9 +1,10 @@
 import test_tabs { BrowserTab, css, wait }
-import ./visits { open_salon, opening_blame, wait_for_last_chair }
+import ./visits { open_salon, opening_blame, progress, wait_for_last_chair }
 
 with test_tabs
 
 const bear = "The bear has bought nine boats."
+const spoon = "The cook has washed a spoon."
 
 fn open_with_bear() -> BrowserTab {
   tab = open_salon()
@@ -32,8 +33,7 @@ test "the seats, the town and its history outlast a reload" {
 
 test "a saved history with a leap in it isn't believed" {
   tab = open_with_bear()
-  saved = tab.stored(:local, "town") else panic("the town wasn't saved")
-  tab.store(:local, "town", saved.replace("goat", "whale"))
+  tab.store(:local, "town", stored_town(tab).replace("goat", "whale"))
   tab.reload()
   expect street(tab).is_empty()
 }
@@ -81,4 +81,61 @@ test "a saved salon with somebody in two chairs isn't believed" {
   tab.reload()
   tab.click("Salon")
   expect tab.texts(css("[aria-label=Customer] option")).last() == "40. Vera"
+}
+
+fn stored_town(tab: BrowserTab) -> Text {
+  tab.stored(:local, "town") else panic("the town wasn't saved")
+}
+
+fn mention_under_lifted_hoods(tab: BrowserTab) {
+  tab.click("Salon")
+  tab.click("All hoods up")
+  tab.click("Gossip")
+  tab.click("Mention it")
+}
+
+test "a story joins a town that another tab has only just saved, and still gets its parade" {
+  tab = open_with_bear()
+  town_with_bear = stored_town(tab)
+  tab.store(:local, "town", none)
+  expect street(tab).is_empty()
+  tab.click("Hurry")
+  mention_under_lifted_hoods(tab)
+  tab.store(:local, "town", town_with_bear, is_heard: false)
+  wait(15s)
+  expect progress(tab) == "Chair 40, trip 1"
+  expect street(tab) == [spoon, bear]
+  tab.reload()
+  expect street(tab) == [spoon, bear]
+}
+
+test "a story doesn't bring back what another tab has only just swept away" {
+  tab = open_with_bear()
+  mention_under_lifted_hoods(tab)
+  tab.store(:local, "town", none, is_heard: false)
+  wait_for_last_chair(tab)
+  expect street(tab) == [spoon]
+  tab.reload()
+  expect street(tab) == [spoon]
+}
+
+test "a parade ends if another tab sweeps the street" {
+  (first, second) = (open_with_bear(), open_salon())
+  expect progress(first) == "Chair 40, trip 1" and street(second) == [bear]
+  second.click("Sweep the street")
+  second.click("Sweep it")
+  expect progress(first) == "Chair 1, trip 2" and street(first).is_empty()
+}
+
+test "what couldn't be saved stays in town, and is saved with the next arrival once there's room" {
+  tab = open_salon()
+  tab.set_storage_full(true)
+  tab.click("Hurry")
+  wait_for_last_chair(tab)
+  tab.set_storage_full(false)
+  mention_under_lifted_hoods(tab)
+  wait_for_last_chair(tab)
+  expect street(tab) == [spoon, bear]
+  tab.reload()
+  expect street(tab) == [spoon, bear]
 }

@@ -36,7 +36,9 @@ fn pick<T: Copy>(edit luck: random.Rng, choices: [T]) -> T {
   luck.choice(choices) else panic("there's nothing to pick from")
 }
 
-pub type Gossip { pub salon: Salon, pub readonly story: Story, pub town: Town }
+pub type Gossip { pub salon: Salon, pub readonly story: Story, pub readonly town: Town }
+  // While the last chair has a story, that's the newest thing in town, wherever the town came from.
+  claim if @story.chair() == last_chair { @town.happenings.last()?.story == @story }
 
 pub fn Gossip.new(take salon: Salon, take town: Town) -> Gossip {
   claim result.is_fresh() and result.salon == salon and result.town == town
@@ -46,6 +48,7 @@ pub fn Gossip.new(take salon: Salon, take town: Town) -> Gossip {
 }
 
 pub fn Gossip.has_come_true(self) -> Bool { @story.chair() == last_chair }
+pub fn Gossip.is_about_to_come_true(self) -> Bool { @story.chair() == last_chair - 1 }
 
 // Whether the story has only been told by whoever is in the first chair.
 spec fn Gossip.is_fresh(self) -> Bool {
@@ -95,7 +98,37 @@ pub fn Gossip.advance(edit self, edit luck: random.Rng) {
   }
 
   @story.pass_on(@salon, Dice.roll(edit luck))
-  if @has_come_true() { @town.welcome(@story) }
+  if @story.chair() == last_chair { @town.welcome(@story) }
+}
+
+// The gossip once the last chair has heard it. It comes true in the saved town, which another tab
+// may have changed.
+pub fn Gossip.come_true_in(self, edit saved: Town, luck: random.Rng) -> Gossip {
+  require @is_about_to_come_true()
+
+  // The town that's seen is the one that's saved, and the story has joined it once.
+  claim result.town == saved and saved.has_welcomed(result.story, old saved)
+  claim result.has_come_true() and result.salon == @salon
+  claim result.story.tellings == @story.tellings + [result.story.latest()]
+  claim result.story.latest().teller == @salon.seating[last_chair]
+  claim if @salon.dryers[last_chair].is_lifted {
+    result.story.latest().said == @story.latest().said
+  }
+
+  claim never panics
+
+  var next = Gossip { salon: @salon, story: @story, town: saved }, own_luck = luck
+  next.advance(edit own_luck)
+  saved = copy next.town
+  next
+}
+
+// For a street that has been swept, or changed by another tab.
+pub fn Gossip.replace_town(edit self, take town: Town) {
+  proved require not @has_come_true()
+  claim @town == town and @salon == old @salon and @story == old @story
+
+  @town = town
 }
 
 // The first chair drops whatever was going round, and talks about something in the street.
