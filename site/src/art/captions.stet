@@ -30,7 +30,7 @@ pub fn surtitle(sentence: Sentence, changed: Slot?) -> Sketch {
     x += width + size * 0.9
   }
 
-  marks
+  marks + placed(written(".", size), x - size * 0.6, 0)
 }
 
 // A mishearing gets a blue tag, and an exaggeration gets a dark red one.

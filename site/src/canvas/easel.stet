@@ -1,57 +1,9 @@
 // Colouring in is slow, so each picture is drawn once on a cutout, which is then moved about.
 import browser
-import ../art/captions
-import ../art/dryers
 import ../art/floor_plan { FloorPlan }
-import ../art/hall { hall, proscenium }
-import ../art/lettering { written }
-import ../art/plots { parade_height, parade_width }
-import ../art/portrait { Mood, portrait }
-import ../art/sketch { Area, Mark, Point, Sketch, bounds, fitted, haloed, star }
-import ../art/tableau { tableau }
-import ../rules/customers { Customer }
-import ../rules/salon { Blast, Dryer }
-import ../rules/sentence { Sentence, Slot }
+import ../art/pictures { Picture }
+import ../art/sketch { Area, Mark, Point, Sketch, bounds }
 import ./felt_tip { Pen }
-
-pub type Picture =
-  | hall(FloorPlan)
-  | customer(Customer, Mood)
-  | hood(Dryer)
-  | dial(Blast)
-  | proscenium
-  | happening(Sentence, percent: Int)
-  | limelight
-  | ring
-  | hint(Text)
-  | bubble(Sentence)
-  | byline(Text)
-  | surtitle(Sentence, Slot?)
-  | tag(Text, Bool)
-
-fn Picture.sketch(self) -> Sketch {
-  match self {
-    :hall(plan) => hall(plan)
-    :customer(customer, mood) => portrait(customer, mood)
-    :hood(dryer) => dryers.hood(dryer)
-    :dial(blast) => dryers.dial(blast)
-    :proscenium => proscenium()
-    :happening(sentence, percent) => {
-      scale = F64(percent) / 100
-      haloed(
-        fitted(tableau(sentence), parade_width * scale - 10, parade_height * scale - 10),
-        2 + 7 * scale,
-      )
-    }
-    :ring => captions.ring()
-    :hint(text) => captions.hint(text)
-    :limelight => [star(:white, 0, 0, 88, spikes: 14, waist: 0.75).edged(:orange)]
-    :bubble(sentence) => captions.bubble(sentence)
-    :byline(text) => written(text, 14, ink: :teal)
-    :surtitle(sentence, changed) => captions.surtitle(sentence, changed)
-    :tag(word, is_exaggerated) => captions.tag(word, is_exaggerated)
-  }
-}
 
 // A shaky line strays outside its sketch's bounds by less than this.
 const margin = 3.0

@@ -1,7 +1,6 @@
 // A story's history as a list, from its latest version down to the dull truth.
 import browser
-import ../art/sketch { fitted }
-import ../art/tableau { tableau }
+import ../art/pictures { Picture }
 import ../canvas/felt_tip
 import ../rules/sentence { Sentence }
 import ../rules/story { Link, Story }
@@ -41,6 +40,6 @@ pub view Doodle(sentence: Sentence) {
     width="200"
     height="130"
     aria-hidden="true"
-    on.mount={felt_tip.draw_alone(element, fitted(tableau(sentence), 194, 124), 200)}
+    on.mount={felt_tip.draw_alone(element, Picture.doodle(sentence).sketch(), 200)}
   ></canvas>
 }
