@@ -16,6 +16,10 @@ pub fn tableau(sentence: Sentence) -> Sketch {
   claim never panics
   claim terminates
 
+  // Its heap is as large as the sentence says.
+  spec rest = perch(sentence).size + doer(sentence).size + deeds.prop(sentence.deed).size
+  claim result.size == rest + sentence.amount.count * thing(sentence).size
+
   row_height = if sentence.deed == :squashed { 62.0 } else { 100.0 }
   things = heap(thing(sentence), sentence.amount, row_height)
   perch(sentence) + doer(sentence) + things + deeds.prop(sentence.deed)

@@ -58,3 +58,24 @@ test "the finest lines don't shrink to hairs in the most crowded heap" {
     }))
   }
 }
+
+// There are eight million sentences, but a heap only repeats one of these few thousand things.
+test "every thing can be drawn in every state" {
+  deed = Deed.all[each(0..Deed.all.size)]
+  for what in Noun.all {
+    for pace in Pace.all {
+      for finery in Finery.all {
+        expect is_well_drawn(tableau(Sentence { who: :ghost, deed, pace, finery, what }))
+      }
+    }
+  }
+}
+
+test "every doer can be drawn at every size, facing either way" {
+  deed = each(Deed.led, :fed)
+  for who in Noun.all {
+    for stature in Stature.all {
+      expect is_well_drawn(tableau(Sentence { stature, who, deed, pace: :flying, what: :hat }))
+    }
+  }
+}
