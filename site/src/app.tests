@@ -1,6 +1,6 @@
-import test_tabs { TestColor, css, role, wait }
+import test_tabs { css, role, wait }
 import ./visits {
-  click_at, coat_teal, has_ink, open_salon, opening_blame, progress, wait_for_last_chair,
+  bear_brown, click_at, coat_teal, has_ink, open_salon, opening_blame, progress, surtitle_red, tag_blue, wait_for_last_chair,
 }
 
 with test_tabs
@@ -26,8 +26,6 @@ test "Pause holds the story, and Hurry speeds it up" {
   wait(4500ms)
   expect tab.texts(css(".blame")) == opening_blame
 }
-
-const bear_brown = TestColor { r: 175, g: 118, b: 80 }
 
 test "what the last chair hears turns up in the street, and is talked about" {
   set_time_limit(120s)
@@ -67,14 +65,13 @@ test "random prodding doesn't break the page" {
 
 test "when Dot mishears, the coat leaves the bubble, and she's tagged with the word in red" {
   set_time_limit(120s)
-  (red, blue) = (TestColor { r: 238, g: 49, b: 64 }, TestColor { r: 70, g: 128, b: 232 })
   tab = open_salon()
   wait(2s)
   expect has_ink(tab, 210, 430, 14, coat_teal)
-  expect not has_ink(tab, 1090, 77, 14, red) and not has_ink(tab, 120, 272, 4, blue)
+  expect not has_ink(tab, 1090, 77, 14, surtitle_red) and not has_ink(tab, 120, 272, 4, tag_blue)
   wait(2500ms)
   expect not has_ink(tab, 272, 430, 14, coat_teal)
-  expect has_ink(tab, 1090, 77, 14, red) and has_ink(tab, 120, 272, 4, blue)
+  expect has_ink(tab, 1090, 77, 14, surtitle_red) and has_ink(tab, 120, 272, 4, tag_blue)
 }
 
 test "each happening is drawn on the plot that traces it" {

@@ -1,8 +1,17 @@
 // Steps and questions that the page tests share.
-import test_tabs { BrowserTab, TestColor, becomes_true, css, open_tab }
+import test_tabs { BrowserTab, TestColor, becomes_true, css, open_blank_tab, open_tab }
 
 pub fn open_salon() -> BrowserTab {
   tab = open_tab("/")
+  tab.set_frame_rate(2)
+  tab
+}
+
+pub fn open_on_phone() -> BrowserTab {
+  tab = open_blank_tab()
+  tab.add_touch_screen()
+  tab.resize(390, 800, pixel_ratio: 2)
+  tab.visit("/")
   tab.set_frame_rate(2)
   tab
 }
@@ -25,10 +34,18 @@ pub const opening_blame: List<Text> = [
   "Mrs Pring told the dull truth",
 ]
 
-// How many pixels there are to a unit of the wide floor plan, which is 1600 across.
-fn zoom(tab: BrowserTab) -> F64 { tab.bounding_box(css("#salon")).width / 1600 }
+// How many pixels there are to a unit of the floor plan. The wide one is 1600 across, and the
+// phone's is 960.
+fn zoom(tab: BrowserTab) -> F64 {
+  salon = tab.bounding_box(css("#salon"))
+  salon.width / (if salon.width > salon.height { 1600.0 } else { 960.0 })
+}
 
 pub const coat_teal = TestColor { r: 45, g: 170, b: 177 }
+pub const bear_brown = TestColor { r: 175, g: 118, b: 80 }
+pub const gale_red = TestColor { r: 240, g: 75, b: 85 }
+pub const surtitle_red = TestColor { r: 238, g: 49, b: 64 }
+pub const tag_blue = TestColor { r: 70, g: 128, b: 232 }
 
 // Whether some of this square of the picture has the color, give or take a felt-tip's streaks.
 pub fn has_ink(tab: BrowserTab, x: F64, y: F64, reach: F64, ink: TestColor) -> Bool {
@@ -57,4 +74,9 @@ pub fn click_at(tab: BrowserTab, x: F64, y: F64) {
   point_at(tab, x, y)
   tab.pointer_down()
   tab.pointer_up()
+}
+
+pub fn tap_at(tab: BrowserTab, x: F64, y: F64) {
+  tab.finger_down(css("#salon"), x * zoom(tab), y * zoom(tab))
+  tab.finger_up()
 }

@@ -24,7 +24,9 @@ pub fn Easel.begin_frame(edit self, plan: FloorPlan) {
   canvas = @pen.canvas
   width = (F64(canvas.client_width) * window.device_pixel_ratio).to_int_clamped(100, 2600)
   zoom = F64(width) / plan.width
-  if zoom != @zoom or @frame == 0 {
+
+  // Turning a phone can change the floor plan and the width, and leave the zoom as it was.
+  if zoom != @zoom or canvas.width != width or @frame == 0 {
     @zoom = zoom
     @cutouts.clear()
     canvas.width = width

@@ -1,9 +1,7 @@
-import test_tabs { TestColor, css, wait }
-import ../visits { click_at, has_ink, open_salon, opening_blame, wait_for_last_chair }
+import test_tabs { css, wait }
+import ../visits { click_at, gale_red, has_ink, open_salon, opening_blame, wait_for_last_chair }
 
 with test_tabs
-
-const gale_red = TestColor { r: 240, g: 75, b: 85 }
 
 test "a customer whose hood is lifted hears perfectly" {
   tab = open_salon()
