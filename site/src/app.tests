@@ -1,6 +1,7 @@
 import test_tabs { css, role, wait }
 import ./visits {
-  bear_brown, click_at, coat_teal, has_ink, open_salon, opening_blame, progress, surtitle_red, tag_blue, wait_for_last_chair,
+  bear_brown, click_at, coat_teal, has_ink, open_salon, opening_blame, progress, surtitle_red,
+  tag_blue, wait_for_last_chair,
 }
 
 with test_tabs

@@ -11,6 +11,18 @@ pub type Target = hood(Chair) | customer(Chair) | dial(Chair) | happening(Plot) 
 const brow_height = 84.0
 
 pub fn target_at(point: Point, plan: FloorPlan, spots: [Spot]) -> Target {
+  // Pointing at anything in the street finds it, unless something else is in front.
+  claim every at in 0..spots.size {
+    if covers(spots[at], point, plan)
+        and not spots[at + 1..].any(front => covers(front, point, plan)) {
+      result == :happening(spots[at].plot)
+    }
+  }
+
+  claim if result is :happening(plot) {
+    spots.any(spot => spot.plot == plot and covers(spot, point, plan))
+  }
+
   window = plan.window()
   if not window.has(point) { return target_indoors(point, plan) }
 
@@ -18,6 +30,11 @@ pub fn target_at(point: Point, plan: FloorPlan, spots: [Spot]) -> Target {
   outdoors = point.plus(-window.left, -window.top)
   front = spots.last_where(spot => spot.area().has(outdoors)) else return :scenery
   :happening(front.plot)
+}
+
+spec fn covers(spot: Spot, point: Point, plan: FloorPlan) -> Bool {
+  window = plan.window()
+  window.has(point) and spot.area().has(point.plus(-window.left, -window.top))
 }
 
 fn target_indoors(point: Point, plan: FloorPlan) -> Target {

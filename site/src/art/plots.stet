@@ -45,6 +45,10 @@ pub fn home(plot: Plot) -> Spot {
 // A spot for each of the town's happenings, in the same order. If the newest is still on parade,
 // `parade` says how far through that it is, from 0 to 1.
 pub fn spots(town: Town, parade: F64?) -> List<Spot> {
+  claim result.size == town.happenings.size
+  claim every at in 0..result.size { result[at].plot == town.happenings[at].plot }
+  claim never panics
+
   var found = town.happenings.map(happening => home(happening.plot))
   if parade is some(progress) and town.happenings.last() is some(newest) {
     found[found.size - 1] = on_parade(newest, progress)

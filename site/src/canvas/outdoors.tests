@@ -1,0 +1,55 @@
+import json
+import test_tabs { css, wait }
+import ../rules/hearing { Dice }
+import ../rules/salon { Salon, last_chair }
+import ../rules/story { Story }
+import ../rules/town { Town, ground_plots, plot_count }
+import ../rules/words { Noun }
+import ../visits { bear_brown, click_at, has_ink, open_on_phone, open_salon, tap_at }
+
+with test_tabs
+
+// Each plot has a different thing, bought by a bear on the even plots and a ghost on the odd ones.
+// Zaza and Rocco get the last seven off the ground.
+fn full_town() -> Town {
+  var town = Town()
+  for plot, what in Noun.all[..plot_count] {
+    who: Noun = if plot % 2 == 0 { :bear } else { :ghost }
+    var story = Story(Sentence { who, deed: :bought, what }, :pring)
+    for chair in 1..=last_chair {
+      slips = plot >= ground_plots and chair is 8 | 13
+      story.pass_on(Salon(), Dice { slip: if slips { 0 } else { 99 } })
+    }
+
+    town.welcome(story)
+  }
+
+  town
+}
+
+test "everything in a full town is drawn where it can be traced, on either floor plan" {
+  set_time_limit(180s)
+  is_phone = each(false, true)
+  tab = if is_phone { open_on_phone() } else { open_salon() }
+  (left, top) = (if is_phone { 30.0 } else { 350.0 }, 124.0)
+  town = full_town()
+
+  // By chair 35 the bubble is well clear of the window.
+  tab.click("Salon")
+  tab.click("All hoods up")
+  wait(12s)
+  tab.click("Pause")
+  tab.store(:local, "town", json.encode(town))
+  wait(1s)
+  for happening in town.happenings {
+    area = plots.home(happening.plot).area()
+    doer = area.middle().plus(left - area.width() * 0.3, top)
+    expect has_ink(tab, doer.x, doer.y, 14, bear_brown) == (happening.sentence().who == :bear)
+  }
+
+  for happening in town.happenings {
+    middle = plots.home(happening.plot).middle.plus(left, top)
+    if is_phone { tap_at(tab, middle.x, middle.y) } else { click_at(tab, middle.x, middle.y) }
+    expect tab.texts(css("h2")) == [happening.sentence().text()]
+  }
+}
