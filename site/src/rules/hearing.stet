@@ -22,6 +22,7 @@ pub fn Listener.slips_in_a_hundred(self) -> Int {
 // `earlier` has the versions that the story has already been through.
 pub fn Listener.hear(self, said: Sentence, earlier: [Sentence], dice: Dice) -> Sentence {
   claim result == said or is_single_step(said, result)
+  claim result == said or @habit.slots().any(slot => differ_at(said, result, slot))
   claim if @dryer.is_lifted { result == said }
 
   if dice.slip >= @slips_in_a_hundred() { return said }
@@ -38,7 +39,7 @@ pub fn Listener.hear(self, said: Sentence, earlier: [Sentence], dice: Dice) -> S
 
 // A word that the story hasn't had yet is preferred, so that a goat seldom turns back into a coat.
 fn mishear(said: Sentence, slot: Slot, earlier: [Sentence], roll: Roll) -> Sentence {
-  claim result == said or is_single_step(said, result)
+  claim result == said or (is_single_step(said, result) and differ_at(said, result, slot))
 
   steps = said.steps(slot)
   fresh = steps.filter(next => earlier.all(version => differ_at(version, next, slot)))
@@ -49,7 +50,7 @@ fn mishear(said: Sentence, slot: Slot, earlier: [Sentence], roll: Roll) -> Sente
 // An exaggeration goes up one rung. But nobody can contradict the last chair, so there it goes
 // straight to the top.
 fn exaggerate(said: Sentence, slot: Slot, has_last_word: Bool) -> Sentence {
-  claim result == said or is_single_step(said, result)
+  claim result == said or (is_single_step(said, result) and differ_at(said, result, slot))
 
   steps = said.steps(slot)
   (if has_last_word { steps.last() } else { steps.first() }) else said

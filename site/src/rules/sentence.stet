@@ -81,6 +81,11 @@ pub fn Sentence.is_dull(self) -> Bool {
   @stature == :ordinary and @amount == :one and @pace == :still and @finery == :plain
 }
 
+// A dull sentence is never an exaggeration of another, whatever ladders there are.
+pub proof fn dull_is_not_exaggerated(said: Sentence, heard: Sentence) {
+  claim not (heard.is_dull() and is_exaggeration(said, heard))
+}
+
 pub fn Sentence.is_airborne(self) -> Bool { @pace is :flying | :supersonic }
 
 // One word has become another that sounds like it, and the rest is as it was.
@@ -121,7 +126,7 @@ pub fn differ_at(a: Sentence, b: Sentence, slot: Slot) -> Bool {
 // The sentences that are a single step away, by a change in this slot. For a ladder, the mildest
 // comes first.
 pub fn Sentence.steps(self, slot: Slot) -> List<Sentence> {
-  claim every next in result { is_single_step(self, next) }
+  claim every next in result { is_single_step(self, next) and differ_at(self, next, slot) }
 
   variants = match slot {
     :stature => Stature.all.map(stature => Sentence { ..self, stature })

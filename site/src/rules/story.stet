@@ -42,6 +42,13 @@ pub fn Story.pass_on(edit self, salon: Salon, dice: Dice) {
     @latest().said == old @latest().said
   }
 
+  // A change is of the teller's own kind, and takes luck that's bad enough for her own dryer.
+  claim if @latest().said != old @latest().said {
+    habit = @latest().teller.habit
+    habit.slots().any(slot => differ_at(old @latest().said, @latest().said, slot))
+      and dice.slip < habit.proneness * salon.dryers[@chair()].blast.loudness
+  }
+
   chair = @tellings.size % chair_count
   teller = salon.seating[chair]
   listener = Listener {

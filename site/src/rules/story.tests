@@ -66,3 +66,15 @@ test "a change is in the trace even if the next customer changes it back" {
   ]
   expect story.trace().map(link => story.repeaters(link)) == [[:okafor], [], []]
 }
+
+test "turning up a customer's own dryer makes her slip, and her neighbours' don't" {
+  var heard = List<Text>()
+  for chair in 0..3 {
+    var salon = Salon(), story = Story(coat, :pring)
+    salon.set_blast(chair, :gale)
+    story.pass_on(salon, Dice { slip: 84 })
+    heard.push(story.latest().said.what.name)
+  }
+
+  expect heard == ["coat", "goat", "coat"]
+}
