@@ -1,5 +1,8 @@
 import test_tabs { BrowserTab, css, wait }
-import ../visits { click_at, coat_teal, has_ink, open_salon, opening_blame, progress }
+import ../rules/customers { Customer }
+import ../visits {
+  click_at, coat_teal, has_ink, open_salon, opening_blame, progress, wait_for_last_chair,
+}
 
 with test_tabs
 
@@ -80,4 +83,26 @@ test "something in the street can be pointed out again" {
   click_bear(tab)
   tab.click("Get them talking")
   expect tab.texts(css(".blame")) == ["Mrs Pring saw it through the window"] + opening_blame
+}
+
+test "after two trips, the programme names all eighty tellers, in the seats that they had then" {
+  set_time_limit(120s)
+  tab = open_salon()
+  tab.click("Hurry")
+  wait_for_last_chair(tab)
+  tab.click("Salon")
+  tab.type("Customer", "1. Mrs Pring")
+  tab.click("Swap seats")
+  tab.click("Town")
+  tab.click("The bear has bought nine boats.")
+  tab.click("Get them talking")
+  expect tab.texts(css(".blame")) == ["Vera saw it through the window"] + opening_blame
+  wait_for_last_chair(tab)
+  tab.click("Town")
+  tab.click(css(".happenings li:first-child button"))
+
+  var swapped = Customer.all
+  swapped.swap(0, 39)
+  named = tab.texts(css(".repeaters, .blame b")).join(", ").replace("Passed on by ", "")
+  expect named == (Customer.all[..] + swapped).reversed().map(teller => teller.title).join(", ")
 }
