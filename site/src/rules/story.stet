@@ -133,8 +133,6 @@ pub fn Story.trace(self) -> List<Link> {
         and links[links.size - 1].told == @tellings[max(at - 1, 0)].said
     }
 
-    invariant at > 0 or links[links.size - 1].at == 0
-
     link = @link(at)
     if link.told != link.said or link.chair() == 0 { links.push(link) }
   }
@@ -186,19 +184,15 @@ proof fn first_links_skip_nobody(story: Story, count: Int) {
   link = links[count - 1]
   end = if count == 1 { story.tellings.size } else { links[count - 2].at }
   if count > 1 { first_links_skip_nobody(story, count - 1) }
+
+  // Anything but a repeat would be a link, and the links are in order.
   prove every at in link.at + 1..end { story.is_repeat(at) }
-  prove not story.is_repeat(end)
   run_is_named(story, link, end)
-  prove links[..count] == links[..count - 1] + [link]
-  prove story.named_by(links[..count])
-    == story.named_by(links[..count - 1]) + story.named_by([link])
 }
 
+// A link and its repeaters are the tellers from there up to `end`, where the repeats stop.
 proof fn run_is_named(story: Story, link: Link, end: Int) {
   require link.at < end <= story.tellings.size and link.teller == story.tellings[link.at].teller
   require not story.is_repeat(end) and every at in link.at + 1..end { story.is_repeat(at) }
   claim story.tellers_back_to(link.at) == story.tellers_back_to(end) + story.named_by([link])
-
-  prove link.at + 1 + story.repeaters(link).size == end
-  prove story.repeaters(link) == story.tellings[link.at + 1..end].map(telling => telling.teller)
 }

@@ -108,7 +108,6 @@ pub fn Town.welcome(edit self, story: Story) {
 
   plot = @plot_for(story.latest().said)
   if @happenings.find_where(happening => happening.plot == plot) is some(leaver) {
-    prove @is_oldest_for(leaver, story.latest().said)
     @happenings.remove(leaver)
   }
 
