@@ -20,22 +20,37 @@ The salon and the town are kept in your browser between visits.
 
 ## The rules that it keeps
 
-These are proved:
+### Proved
 
 - **Every change is a single step.** In any story, each telling is the same as the one before, or has one word swapped for one that sounds like it, or has one thing exaggerated. Every story begins with a sentence that has no exaggeration in it.
-- **A particular customer makes it.** A story moves one chair at a time, and the teller is whoever sits there at that moment. Swapping seats never loses or doubles anyone.
-- **A lifted hood changes nothing.** With the same luck, a louder dryer never prevents a mistake.
-- **Whatever the last customer hears comes true.** That very story joins the town when it reaches chair 40, and no earlier chair changes the town. A newcomer pushes something out only if there's no room left, and then only what was on its plot.
-- **A trace has no gaps.** It runs from the latest version to the dull truth, and blames nobody for more than one step, or for words that they didn't say.
-- **Any sentence can be drawn.** Working out its felt-tip marks always finishes and never panics, and a heap has as many copies of its thing as it's asked for.
+  - Which words sound alike is only tested. Each is spelled by hand as a start, a vowel and an end, and two are alike if just one of those differs.
+- **A particular customer makes it.** Whoever is in chair 1 starts a story, and it moves one chair at a time. The teller is whoever sits there at that moment, and any change is of that teller's own kind. Swapping seats never loses or doubles anyone.
+  - That customers do make mistakes, at the odds on their cards, is only tested.
+- **A lifted hood changes nothing.** With the same luck, a louder dryer never prevents a mistake. Setting a chair's dial or hood sets just that, and leaves the rest of the salon alone.
+  - That a click or a button sets the right one is only tested.
+- **Whatever the last customer hears comes true.** While chair 40 has a story, that very story is the newest thing in the town on show. It joins the saved town once, and the result is what goes on show. Nothing else joins with it, and no earlier chair changes the town. Nothing leaves unless there's no room left for it on the ground, or in the sky if it flies, and then just the oldest thing there.
+  - The town on show can also be swapped for one that was saved, or swept. No other code on the page may swap it, and it's swept only after a yes in a dialog.
+  - The proof stops at the browser's storage. That it keeps what it's given, and that tabs follow each other, is only tested. So is the clock that moves a story along.
+- **A trace goes through each teller.** It runs in order from the latest version to the dull truth, and has every change, even one that was undone later. With those who passed it on unchanged, it names the teller of every telling once. It blames nobody for more than one step, or for words that they didn't say. A story keeps its whole history when it goes round again, or is pointed out.
+  - That the programme lists all of that, and that the bubble runs back through it, is only tested.
+- **Anything in the street can be pointed at.** Every happening has a spot. A point in the window finds the frontmost spot that covers it, and a plot finds the happening that's on it.
+  - Where the spots are, that each picture is painted on its own, and where a click or a tap lands on the floor plan, are only tested.
+- **Any sentence can be drawn.** Working out its felt-tip marks always finishes and never panics, for the street, the bubble, the programme, a surtitle or a tag. The first three have every mark of the sentence's picture, in its own inks, with nothing added on top. Its heap has the marks of as many things as it says.
+  - Where those marks fall is only tested: that they fill their frame and stay inside it, and that every step changes the picture. Every thing and every doer is tried, but only a sample of whole sentences.
+  - That a surtitle or a tag spells its words is only tested, and so is the pen that puts the marks on the canvas.
 
-These are only tested:
+The claims about the page's own state, in show.stet and app.stet, rely on Stet's experimental model of a page.
 
-- Which words sound alike. Each is spelled by hand as a start, a vowel and an end, and two are alike if just one of those differs.
-- That customers do make mistakes, of their own kind and at the odds on their cards.
-- That every step changes the picture, and that a picture's heap is the one in its sentence.
-- The list of those who passed a story on unchanged.
-- All of the page: what reaches the canvas (by a few of its pixels), what a click lands on, dragging, the programme's lists, saving, and two tabs at once.
+### Checked as it runs
+
+- A saved salon or town is checked as it's read. If somebody has two chairs, a history has a leap in it, a story stopped short of chair 40 or two things share a plot, the page starts with a new one.
+- Going from one part to the next, there are checks that a mentioned sentence is dull, that a story is in chair 39 before it comes true, and that one that joins the town or is pointed out has reached chair 40.
+
+### How the page is tested
+
+Its tests run in Chromium. They read back the programme's lists and a few of the canvas's pixels, and they click or tap in the street and drag customers, on both the wide floor plan and the phone's. That includes every plot of a full town. They also try reloading, full storage, and two tabs at once. After each event in any of them, the salon and the town on show have to equal the ones that the page has saved, or tried to.
+
+A browser has no lock on its storage, so if two tabs save within a few milliseconds of each other, one's change can be lost.
 
 Whether a goat looks like a goat was judged by eye. The sound is tested only not to break the page, and nobody has listened to it.
 
