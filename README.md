@@ -29,8 +29,8 @@ The salon and the town are kept in your browser between visits.
 - **A lifted hood changes nothing.** With the same luck, a louder dryer never prevents a mistake. Setting a chair's dial or hood sets just that, and leaves the rest of the salon alone.
   - That a click or a button sets the right one is only tested.
 - **Whatever the last customer hears comes true.** While chair 40 has a story, that very story is the newest thing in the town on show. It joins the saved town once, and the result is what goes on show. Nothing else joins with it, and no earlier chair changes the town. Nothing leaves unless there's no room left for it on the ground, or in the sky if it flies, and then just the oldest thing there.
-  - The town on show can also be swapped for one that was saved, or swept. No other code on the page may swap it, and it's swept only after a yes in a dialog.
-  - The proof stops at the browser's storage. That it keeps what it's given, and that tabs follow each other, is only tested. So is the clock that moves a story along.
+  - The town on show can also be swapped for one that was saved, or swept. No other code on the page may hand the gossip a town, and the street is swept only after a yes in a dialog.
+  - The proof stops at the browser's storage. That every arrival and nothing else is saved there, and that tabs follow each other, is only tested. So is the clock that moves a story along.
 - **A trace goes through each teller.** It runs in order from the latest version to the dull truth, and has every change, even one that was undone later. With those who passed it on unchanged, it names the teller of every telling once. It blames nobody for more than one step, or for words that they didn't say. A story keeps its whole history when it goes round again, or is pointed out.
   - That the programme lists all of that, and that the bubble runs back through it, is only tested.
 - **Anything in the street can be pointed at.** Every happening has a spot. A point in the window finds the frontmost spot that covers it, and a plot finds the happening that's on it.
