@@ -1,3 +1,4 @@
+import json
 import test_tabs { BrowserTab, css, wait }
 import ./visits { open_salon, opening_blame, progress, wait_for_last_chair }
 
@@ -138,4 +139,17 @@ test "what couldn't be saved stays in town, and is saved with the next arrival o
   expect street(tab) == [spoon, bear]
   tab.reload()
   expect street(tab) == [spoon, bear]
+}
+
+test "lifting a hood keeps a swap of seats that this tab never heard about" {
+  tab = open_salon()
+  var elsewhere = Salon()
+  elsewhere.swap(1, 39)
+  tab.store(:local, "salon", json.encode(elsewhere), is_heard: false)
+  tab.click("Salon")
+  tab.click("Lift the hood")
+  tab.reload()
+  tab.click("Salon")
+  expect tab.is_visible("Lower the hood")
+  expect tab.texts(css("[aria-label=Customer] option")).last() == "40. Dot"
 }
