@@ -1,6 +1,6 @@
 import json
 import test_tabs { BrowserTab, css, wait }
-import ./visits { open_salon, opening_blame, progress, wait_for_last_chair }
+import ./visits { click_at, open_salon, opening_blame, point_at, progress, wait_for_last_chair }
 
 with test_tabs
 
@@ -152,4 +152,49 @@ test "lifting a hood keeps a swap of seats that this tab never heard about" {
   tab.click("Salon")
   expect tab.is_visible("Lower the hood")
   expect tab.texts(css("[aria-label=Customer] option")).last() == "40. Dot"
+}
+
+fn salon_after(meddling: Str, is_heard: Bool) -> Text? {
+  tab = open_salon()
+  tab.store(:local, "salon", none)
+  tab.click("Salon")
+  var elsewhere = Salon()
+  elsewhere.swap(1, 39)
+  elsewhere.set_lifted(30, true)
+  elsewhere.set_blast(31, :gale)
+  tab.store(:local, "salon", json.encode(elsewhere), is_heard: is_heard)
+  match meddling {
+    "a hood" => click_at(tab, 258, 160)
+    "a dial" => click_at(tab, 261, 304)
+    "a drag" => {
+      point_at(tab, 258, 225)
+      tab.pointer_down()
+      point_at(tab, 160, 225)
+      tab.pointer_up()
+    }
+    else => tab.click(meddling)
+  }
+
+  saved = tab.stored(:local, "salon")
+  expect saved != json.encode(elsewhere)
+  tab.close()
+  saved
+}
+
+test "any meddling leaves the same salon, whether or not the tab had heard of another's" {
+  set_time_limit(180s)
+  meddling = each(
+    "a hood",
+    "a dial",
+    "a drag",
+    "Gale",
+    "Lift the hood",
+    "Swap seats",
+    "Worst exaggerator to the end",
+    "All purr",
+    "All hoods up",
+    "All hoods down",
+    "Put the salon back as it was",
+  )
+  expect salon_after(meddling, false) == salon_after(meddling, true)
 }
