@@ -3,7 +3,7 @@ import random
 import storage
 import ./rules/customers { Customer }
 import ./rules/gossip { Gossip }
-import ./rules/salon { Blast, Chair, Salon }
+import ./rules/salon { Blast, Chair, Salon, chair_count }
 import ./rules/sentence { Sentence }
 import ./rules/town { Happening, Town }
 import ./timing
@@ -38,12 +38,6 @@ tested claim @gossip.town == @saved_town.value and @gossip.salon == @saved_salon
 
 fn opening_gossip() -> Gossip { Gossip(@saved_salon.value, @saved_town.value) }
 
-task save_salon {
-  restart on @gossip.salon
-
-  if @gossip.salon != @saved_salon.value { @saved_salon.set(@gossip.salon) }
-}
-
 task follow_saved_salon {
   restart on @saved_salon.value
 
@@ -61,13 +55,41 @@ task follow_saved_town {
 pub fn toggle_pause() { @is_paused = not @is_paused }
 pub fn toggle_hurry() { @is_hurried = not @is_hurried }
 
-pub fn set_blast(chair: Chair, blast: Blast) { @gossip.salon.set_blast(chair, blast) }
-pub fn set_lifted(chair: Chair, is_lifted: Bool) { @gossip.salon.set_lifted(chair, is_lifted) }
-pub fn tidy_salon() { @gossip.salon = Salon() }
+// A change is made to the saved salon, since this tab may not have heard of another's yet.
+fn meddle(change: pure fn(edit Salon)) {
+  @saved_salon.change(change)
+  @gossip.salon = @saved_salon.value
+}
+
+pub fn set_blast(chair: Chair, blast: Blast) { meddle(salon => salon.set_blast(chair, blast)) }
+
+pub fn set_lifted(chair: Chair, is_lifted: Bool) {
+  meddle(salon => salon.set_lifted(chair, is_lifted))
+}
+
+pub fn set_every_blast(blast: Blast) {
+  meddle(salon => {
+    for chair in 0..chair_count { salon.set_blast(chair, blast) }
+  })
+}
+
+pub fn set_all_lifted(is_lifted: Bool) {
+  meddle(salon => {
+    for chair in 0..chair_count { salon.set_lifted(chair, is_lifted) }
+  })
+}
+
+pub fn tidy_salon() {
+  meddle(salon => { salon = Salon() })
+}
 
 // Whoever is in that chair takes the one that's left.
 pub fn move(customer: Customer, chair: Chair) {
-  @gossip.salon.swap(@gossip.salon.chair_of(customer), chair)
+  meddle(salon => salon.swap(salon.chair_of(customer), chair))
+}
+
+pub fn swap(one: Customer, other: Customer) {
+  meddle(salon => salon.swap(salon.chair_of(one), salon.chair_of(other)))
 }
 
 pub fn sweep_street() {

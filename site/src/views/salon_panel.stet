@@ -5,7 +5,7 @@ import ../art/sketch { fitted }
 import ../canvas/felt_tip
 import ../programme
 import ../rules/customers { Customer, worst_exaggerator }
-import ../rules/salon { Blast, chair_count, last_chair }
+import ../rules/salon { Blast, last_chair }
 import ../show
 import ../wording
 
@@ -56,7 +56,7 @@ view Swap(customer: Customer) {
 
   <div class="buttons">
     <select aria-label="Swap seats with" value={edit @other}><Seating/></select>
-    <button disabled={@other == customer} on.click={show.move(customer, @salon.chair_of(@other))}>
+    <button disabled={@other == customer} on.click={show.swap(customer, @other)}>
       "Swap seats"
     </button>
   </div>
@@ -81,18 +81,12 @@ view Everyone() {
   </button>
   <div class="buttons">
     for blast in Blast.all {
-      <button on.click={for chair in 0..chair_count { show.set_blast(chair, blast) }}>
-        "All {blast.name}"
-      </button>
+      <button on.click={show.set_every_blast(blast)}>"All {blast.name}"</button>
     }
   </div>
   <div class="buttons">
-    <button on.click={for chair in 0..chair_count { show.set_lifted(chair, true) }}>
-      "All hoods up"
-    </button>
-    <button on.click={for chair in 0..chair_count { show.set_lifted(chair, false) }}>
-      "All hoods down"
-    </button>
+    <button on.click={show.set_all_lifted(true)}>"All hoods up"</button>
+    <button on.click={show.set_all_lifted(false)}>"All hoods down"</button>
   </div>
   <button on.click={show.tidy_salon()}>"Put the salon back as it was"</button>
 }
