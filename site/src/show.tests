@@ -154,8 +154,7 @@ test "lifting a hood keeps a swap of seats that this tab never heard about" {
   expect tab.texts(css("[aria-label=Customer] option")).last() == "40. Dot"
 }
 
-fn salon_after(meddling: Str, is_heard: Bool) -> Text? {
-  tab = open_salon()
+fn salon_after(tab: BrowserTab, meddling: Str, is_heard: Bool = true) -> Text? {
   tab.store(:local, "salon", none)
   tab.click("Salon")
   var elsewhere = Salon()
@@ -177,7 +176,6 @@ fn salon_after(meddling: Str, is_heard: Bool) -> Text? {
 
   saved = tab.stored(:local, "salon")
   expect saved != json.encode(elsewhere)
-  tab.close()
   saved
 }
 
@@ -196,5 +194,6 @@ test "any meddling leaves the same salon, whether or not the tab had heard of an
     "All hoods down",
     "Put the salon back as it was",
   )
-  expect salon_after(meddling, false) == salon_after(meddling, true)
+  tab = open_salon()
+  expect salon_after(tab, meddling, is_heard: false) == salon_after(tab, meddling)
 }
