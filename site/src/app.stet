@@ -24,6 +24,9 @@ claim never uses Gossip.come_true_in except [show.come_true]
 claim never uses Gossip.replace_town except [show.follow_saved_town, show.sweep_street]
 claim before show.sweep_street() { dialog.confirm returned true }
 
+// The town on show follows the saved one, so a save could get around those rules.
+claim never uses Storage.set except [show.come_true, show.sweep_street, show.meddle]
+
 view Page() {
   <main
     class="light"
