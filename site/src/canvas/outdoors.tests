@@ -5,7 +5,7 @@ import ../rules/salon { Salon, last_chair }
 import ../rules/story { Story }
 import ../rules/town { Town, ground_plots, plot_count }
 import ../rules/words { Noun }
-import ../visits { bear_brown, click_at, has_ink, open_on_phone, open_salon, tap_at }
+import ../visits { bear_brown, click_at, coat_teal, has_ink, open_on_phone, open_salon, tap_at }
 
 with test_tabs
 
@@ -52,4 +52,17 @@ test "everything in a full town is drawn where it can be traced, on either floor
     if is_phone { tap_at(tab, middle.x, middle.y) } else { click_at(tab, middle.x, middle.y) }
     expect tab.texts(css("h2")) == [happening.sentence().text()]
   }
+}
+
+test "a click on something in plain view beside a parade traces that, and not the parade" {
+  set_time_limit(120s)
+  tab = open_salon()
+  tab.click("Salon")
+  tab.click("All hoods up")
+  tab.store(:local, "town", json.encode(full_town()))
+  wait(16s)
+  tab.click("Pause")
+  expect has_ink(tab, 960, 720, 14, coat_teal) and has_ink(tab, 842, 830, 14, bear_brown)
+  click_at(tab, 842, 830)
+  expect tab.texts(css("h2")) == ["The bear has bought two hares."]
 }
