@@ -1,5 +1,11 @@
 // Steps and questions that the page tests share.
 import test_tabs { BrowserTab, TestColor, becomes_true, css, open_blank_tab, open_tab }
+import ./rules/hearing { Dice }
+import ./rules/salon { Salon, last_chair }
+import ./rules/sentence { Sentence }
+import ./rules/story { Story }
+import ./rules/town { Town, ground_plots, plot_count }
+import ./rules/words { Noun }
 
 pub fn open_salon() -> BrowserTab {
   tab = open_tab("/")
@@ -33,6 +39,24 @@ pub const opening_blame: List<Text> = [
   "Dot misheard “coat” as “goat”",
   "Mrs Pring told the dull truth",
 ]
+
+// Each plot has a different thing, bought by a bear on the even plots and a ghost on the odd ones.
+// Zaza and Rocco get the last seven off the ground.
+pub fn full_town() -> Town {
+  var town = Town()
+  for plot, what in Noun.all[..plot_count] {
+    who: Noun = if plot % 2 == 0 { :bear } else { :ghost }
+    var story = Story(Sentence { who, deed: :bought, what }, :pring)
+    for chair in 1..=last_chair {
+      slips = plot >= ground_plots and chair is 8 | 13
+      story.pass_on(Salon(), Dice { slip: if slips { 0 } else { 99 } })
+    }
+
+    town.welcome(story)
+  }
+
+  town
+}
 
 // How many pixels there are to a unit of the floor plan. The wide one is 1600 across, and the
 // phone's is 960.

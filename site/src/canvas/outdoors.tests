@@ -1,31 +1,8 @@
 import json
 import test_tabs { css, wait }
-import ../rules/hearing { Dice }
-import ../rules/salon { Salon, last_chair }
-import ../rules/story { Story }
-import ../rules/town { Town, ground_plots, plot_count }
-import ../rules/words { Noun }
-import ../visits { bear_brown, click_at, coat_teal, has_ink, open_on_phone, open_salon, tap_at }
+import ../visits { bear_brown, click_at, coat_teal, full_town, has_ink, open_on_phone, open_salon, tap_at }
 
 with test_tabs
-
-// Each plot has a different thing, bought by a bear on the even plots and a ghost on the odd ones.
-// Zaza and Rocco get the last seven off the ground.
-fn full_town() -> Town {
-  var town = Town()
-  for plot, what in Noun.all[..plot_count] {
-    who: Noun = if plot % 2 == 0 { :bear } else { :ghost }
-    var story = Story(Sentence { who, deed: :bought, what }, :pring)
-    for chair in 1..=last_chair {
-      slips = plot >= ground_plots and chair is 8 | 13
-      story.pass_on(Salon(), Dice { slip: if slips { 0 } else { 99 } })
-    }
-
-    town.welcome(story)
-  }
-
-  town
-}
 
 test "everything in a full town is drawn where it can be traced, on either floor plan" {
   set_time_limit(180s)
