@@ -11,14 +11,13 @@ pub type Target = hood(Chair) | customer(Chair) | dial(Chair) | happening(Plot) 
 const brow_height = 84.0
 
 pub fn target_at(point: Point, plan: FloorPlan, spots: [Spot]) -> Target {
-  // Pointing at anything in the street finds it, unless something else is in front.
+  // Pointing at a happening's ink finds it, unless there's other ink in front. So does pointing at
+  // the bare paper in its frame, unless another's ink is nearer, or as near and in front.
   claim every at in 0..spots.size {
-    if covers(spots[at], point, plan)
-        and not spots[at + 1..].any(front => covers(front, point, plan)) {
-      result == :happening(spots[at].plot)
-    }
+    if is_nearest(spots, at, point, plan) { result == :happening(spots[at].plot) }
   }
 
+  claim if spots.any(spot => covers(spot, point, plan)) { result is :happening(_) }
   claim if result is :happening(plot) {
     spots.any(spot => spot.plot == plot and covers(spot, point, plan))
   }
@@ -26,10 +25,23 @@ pub fn target_at(point: Point, plan: FloorPlan, spots: [Spot]) -> Target {
   window = plan.window()
   if not window.has(point) { return target_indoors(point, plan) }
 
-  // A later spot is drawn over an earlier one.
+  // A later spot is drawn over an earlier one, but a parade's frame is mostly empty.
   outdoors = point.plus(-window.left, -window.top)
-  front = spots.last_where(spot => spot.area().has(outdoors)) else return :scenery
-  :happening(front.plot)
+  framing = spots.filter(spot => spot.area().has(outdoors)).reversed()
+  nearest = framing.min_by(spot => spot.distance_to(outdoors)) else return :scenery
+  :happening(nearest.plot)
+}
+
+spec fn is_nearest(spots: [Spot], at: Int, point: Point, plan: FloorPlan) -> Bool {
+  require 0 <= at < spots.size
+
+  outdoors = point.plus(-plan.window().left, -plan.window().top)
+  distance = spots[at].distance_to(outdoors)
+  covers(spots[at], point, plan) and every other in 0..spots.size {
+    not covers(spots[other], point, plan)
+      or spots[other].distance_to(outdoors) > distance
+      or (spots[other].distance_to(outdoors) == distance and other <= at)
+  }
 }
 
 spec fn covers(spot: Spot, point: Point, plan: FloorPlan) -> Bool {

@@ -5,6 +5,7 @@ import ./art/sketch { bounds, placed }
 import ./rules/gossip { Gossip, dull_truth }
 import ./rules/hearing { Roll }
 import ./rules/salon { Salon }
+import ./rules/sentence { Sentence }
 import ./visits { full_town }
 
 test "each chair's hood, face and dial can be pointed at" (plan: FloorPlan, chair: Chair) {
@@ -15,11 +16,14 @@ test "each chair's hood, face and dial can be pointed at" (plan: FloorPlan, chai
 }
 
 test "a click in the window finds whatever is in front" {
-  settled = Spot { plot: 3, middle: Point { x: 100, y: 100 }, scale: 0.3 }
-  passing = Spot { plot: 7, middle: Point { x: 400, y: 100 }, scale: 1 }
+  sentence = Sentence { who: :mayor, deed: :bought, what: :coat }
+  settled = Spot { plot: 3, sentence, middle: Point { x: 100, y: 100 }, scale: 0.3 }
+  passing = Spot { plot: 7, sentence, middle: Point { x: 400, y: 100 }, scale: 1 }
+
+  // Both frames reach 480, but the one that's passing has no ink until further on.
   found =
-    [380.0, 480, 1200].map(x => target_at(Point { x, y: 224 }, :horseshoe, [settled, passing]))
-  expect found == [:happening(3), :happening(7), :scenery]
+    [380.0, 480, 520, 1200].map(x => target_at(Point { x, y: 224 }, :horseshoe, [settled, passing]))
+  expect found == [:happening(3), :happening(3), :happening(7), :scenery]
 }
 
 test "wherever a parade has got to, ink that can be seen finds its own happening" (

@@ -22,7 +22,7 @@ test "any happening fills the area that can be clicked, on its plot and on parad
   sentence: Sentence,
   plot: Plot,
 ) {
-  spot = home(plot)
+  spot = home(plot, sentence)
   settled = Picture.happening(sentence, (spot.scale * 100).to_int_clamped(1, 100))
   expect fills(settled.sketch(), spot.area().width(), spot.area().height())
   expect fills(Picture.happening(sentence, 100).sketch(), parade_width, parade_height)

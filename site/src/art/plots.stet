@@ -1,6 +1,8 @@
 // Where each happening is in the window. Drawing and clicking both go by this.
+import ../rules/sentence { Sentence }
 import ../rules/town { Happening, Plot, Town }
 import ./floor_plan { window_width }
+import ./pictures { Picture }
 import ./sketch { Area, Point }
 
 // Plots shrink with distance. Their sizes are shares of the size that things parade at.
@@ -25,7 +27,13 @@ const plots: List<(Row, F64)> = [
   (:low_sky, 150), (:low_sky, 750),
 ]
 
-pub data Spot { plot: Plot, middle: Point, scale: F64, is_parading: Bool = false }
+pub data Spot {
+  plot: Plot,
+  sentence: Sentence,
+  middle: Point,
+  scale: F64,
+  is_parading: Bool = false,
+}
 
 pub fn Spot.area(self) -> Area {
   (across, down) = (parade_width * @scale / 2, parade_height * @scale / 2)
@@ -37,9 +45,24 @@ pub fn Spot.area(self) -> Area {
   }
 }
 
-pub fn home(plot: Plot) -> Spot {
+// What's painted here, and the scale to paint it at. A parade keeps one picture as it shrinks.
+pub fn Spot.picture(self) -> (Picture, F64) {
+  if @is_parading { return (:happening(@sentence, 100), @scale) }
+  (:happening(@sentence, (@scale * 100).to_int_clamped(1, 100)), 1)
+}
+
+// How far a point in the window is from this happening's ink, rounded up.
+pub fn Spot.distance_to(self, point: Point) -> Size {
+  (picture, scale) = @picture()
+  on_picture = Point { x: (point.x - @middle.x) / scale, y: (point.y - @middle.y) / scale }
+  var nearest = parade_width
+  for mark in picture.sketch() { nearest = min(nearest, mark.distance_to(on_picture) * scale) }
+  nearest.ceil().to_int_clamped(0, 1000)
+}
+
+pub fn home(plot: Plot, sentence: Sentence) -> Spot {
   (row, x) = plots[plot]
-  Spot { plot, middle: Point { x, y: row.y }, scale: row.scale }
+  Spot { plot, sentence, middle: Point { x, y: row.y }, scale: row.scale }
 }
 
 // A spot for each of the town's happenings, in the same order. If the newest is still on parade,
@@ -47,9 +70,10 @@ pub fn home(plot: Plot) -> Spot {
 pub fn spots(town: Town, parade: F64?) -> List<Spot> {
   claim result.size == town.happenings.size
   claim every at in 0..result.size { result[at].plot == town.happenings[at].plot }
+  claim every at in 0..result.size { result[at].sentence == town.happenings[at].sentence() }
   claim never panics
 
-  var found = town.happenings.map(happening => home(happening.plot))
+  var found = town.happenings.map(happening => home(happening.plot, happening.sentence()))
   if parade is some(progress) and town.happenings.last() is some(newest) {
     found[found.size - 1] = on_parade(newest, progress)
   }
@@ -63,9 +87,9 @@ fn on_parade(happening: Happening, progress: F64) -> Spot {
   x = window_width + parade_width / 2 - 590 * entering - 330 * max(progress, 0)
   passing = Point { x, y: if happening.sentence().is_airborne() { 290 } else { 540 } }
   settling = ((progress - 0.8) / 0.2).clamp(0, 1).pow(2)
-  goal = home(happening.plot)
+  goal = home(happening.plot, happening.sentence())
   Spot {
-    plot: happening.plot,
+    ..goal,
     middle: passing.toward(goal.middle, settling),
     scale: 1 + (goal.scale - 1) * settling,
     is_parading: true,

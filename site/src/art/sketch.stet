@@ -201,6 +201,30 @@ pub fn bounds(sketch: [Mark]) -> Area {
   area
 }
 
+// How far a point is from a mark's ink, which is 0 if it's on the line or inside the shape.
+pub fn Mark.distance_to(self, point: Point) -> F64 {
+  var nearest = 1e9, is_inside = false
+  var from = @points[if @fill is none { 0 } else { @points.size - 1 }]
+  for to in @points {
+    nearest = min(nearest, point.distance_to_stroke(from, to))
+    if point.is_left_of_stroke(from, to) { is_inside = not is_inside }
+    from = to
+  }
+
+  if is_inside and @fill is not none { 0 } else { max(nearest - @width / 2, 0) }
+}
+
+fn Point.distance_to_stroke(self, from: Point, to: Point) -> F64 {
+  if from == to { return @distance_to(to) }
+  (across, down) = (to.x - from.x, to.y - from.y)
+  share = ((@x - from.x) * across + (@y - from.y) * down) / (across * across + down * down)
+  @distance_to(from.toward(to, share.clamp(0, 1)))
+}
+
+fn Point.is_left_of_stroke(self, from: Point, to: Point) -> Bool {
+  (from.y > @y) != (to.y > @y) and @x < from.toward(to, (@y - from.y) / (to.y - from.y)).x
+}
+
 // Centers a sketch on the origin, as large as it can be within this size.
 pub fn fitted(sketch: [Mark], width: F64, height: F64) -> Sketch {
   area = bounds(sketch)

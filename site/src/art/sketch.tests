@@ -13,3 +13,14 @@ test "a fitted sketch is centered, and keeps its shape" {
   sketch = fitted([line([10, 10, 50, 30], width: 0)], 100, 100)
   expect bounds(sketch) == Area { left: -50, top: -25, right: 50, bottom: 25 }
 }
+
+test "a shape's ink is its inside and its outline, but a line has no inside" {
+  corners: List<F64> = [0, 0, 100, 0, 100, 20, 20, 20, 20, 100, 0, 100]
+  points = [(10.0, 50.0), (50.0, 60.0), (-10.0, 50.0), (103.0, -4.0), (21.0, 50.0)].map(
+    ((x, y)) => Point { x, y }
+  )
+
+  shape = patch(:red, corners).edged(:black, width: 4)
+  expect points.map(point => shape.distance_to(point)) == [0, 28, 8, 3, 0]
+  expect points.map(point => line(corners, width: 4).distance_to(point)) == [8, 28, 28, 3, 0]
+}

@@ -1,16 +1,15 @@
 // Paints the happenings in the window.
 import ../art/plots { Spot }
 import ../programme
-import ../rules/sentence { Sentence }
 import ../screen
 import ../show
 import ./easel { Easel }
 
 pub fn paint(edit easel: Easel, clock: F64) {
   easel.mask(screen.plan.window())
-  for i, spot in plots.spots(show.gossip.town, show.parade()) {
+  for spot in plots.spots(show.gossip.town, show.parade()) {
     easel.set_opacity(if is_upstaged(spot) { 0.35 } else { 1.0 })
-    paint_happening(edit easel, show.gossip.town.happenings[i].sentence(), spot, clock)
+    paint_happening(edit easel, spot, clock)
   }
 
   easel.unmask()
@@ -20,14 +19,11 @@ fn is_upstaged(spot: Spot) -> Bool {
   programme.traced is some(traced) and traced.plot != spot.plot
 }
 
-fn paint_happening(edit easel: Easel, sentence: Sentence, spot: Spot, clock: F64) {
+fn paint_happening(edit easel: Easel, spot: Spot, clock: F64) {
   window = screen.plan.window()
-  tempo = if sentence.pace == :speedy { 9.0 } else { 2.4 }
+  tempo = if spot.sentence.pace == :speedy { 9.0 } else { 2.4 }
   sway = (clock * tempo + F64(spot.plot)).sin()
   at = spot.middle.plus(window.left, window.top + 3 * sway)
-  if spot.is_parading {
-    easel.show(:happening(sentence, 100), at, scale: spot.scale, tilt: sway * 0.04)
-  } else {
-    easel.show(:happening(sentence, (spot.scale * 100).to_int_clamped(1, 100)), at)
-  }
+  (picture, scale) = spot.picture()
+  easel.show(picture, at, scale: scale, tilt: if spot.is_parading { sway * 0.04 } else { 0 })
 }

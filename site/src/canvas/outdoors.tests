@@ -1,6 +1,8 @@
 import json
 import test_tabs { css, wait }
-import ../visits { bear_brown, click_at, coat_teal, full_town, has_ink, open_on_phone, open_salon, tap_at }
+import ../visits {
+  bear_brown, click_at, coat_teal, full_town, has_ink, open_on_phone, open_salon, tap_at,
+}
 
 with test_tabs
 
@@ -19,13 +21,13 @@ test "everything in a full town is drawn where it can be traced, on either floor
   tab.store(:local, "town", json.encode(town))
   wait(1s)
   for happening in town.happenings {
-    area = plots.home(happening.plot).area()
+    area = plots.home(happening.plot, happening.sentence()).area()
     doer = area.middle().plus(left - area.width() * 0.3, top)
     expect has_ink(tab, doer.x, doer.y, 14, bear_brown) == (happening.sentence().who == :bear)
   }
 
   for happening in town.happenings {
-    middle = plots.home(happening.plot).middle.plus(left, top)
+    middle = plots.home(happening.plot, happening.sentence()).middle.plus(left, top)
     if is_phone { tap_at(tab, middle.x, middle.y) } else { click_at(tab, middle.x, middle.y) }
     expect tab.texts(css("h2")) == [happening.sentence().text()]
   }

@@ -36,7 +36,7 @@ fn paint_thread(easel: Easel) {
   traced = programme.traced else return
   var pins = List<Point>()
   if programme.link.trip() == traced.story.trip() {
-    (window, home) = (screen.plan.window(), plots.home(traced.plot))
+    (window, home) = (screen.plan.window(), plots.home(traced.plot, traced.sentence()))
     pins.push(Point { x: window.left + home.middle.x, y: window.top + home.area().bottom - 10 })
   }
 
