@@ -1,5 +1,6 @@
 // What's open in the programme beside the salon: a leaf, a customer's card, or a trace.
 import ./rules/customers { Customer, worst_exaggerator }
+import ./rules/salon { last_chair }
 import ./rules/story { Link }
 import ./rules/town { Happening }
 import ./show
@@ -34,6 +35,9 @@ pub live link: Link = if @traced is none {
 }
 
 pub live speaker = show.gossip.salon.chair_of(@link.teller)
+
+// The bubble is where the story is, so the last chair is never seen to hear what won't come true.
+tested claim if @traced is none { @speaker == show.gossip.story.chair() }
 
 pub fn is_everyone_staring() -> Bool { show.parade() is some(progress) and progress > 0 }
 

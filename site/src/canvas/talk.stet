@@ -61,7 +61,7 @@ fn paint_surtitles(edit easel: Easel, link: Link) {
 }
 
 fn paint_bubble(edit easel: Easel, link: Link, bubble: Point) {
-  seat = seat_of(link.teller)
+  seat = screen.plan.seat(programme.speaker)
   mouth = seat.plus(16, if bubble.y > seat.y { -30.0 } else { -90.0 })
   easel.draw([bubble_tail(bubble, mouth)])
   easel.show(:bubble(link.said), bubble, scale: 1 + boing(programme.seconds() - hop_seconds) / 4)
@@ -69,7 +69,7 @@ fn paint_bubble(edit easel: Easel, link: Link, bubble: Point) {
 
 // The bubble floats above its speaker, unless she's just under the ceiling.
 pub fn bubble_spot() -> Point {
-  seat = seat_of(programme.link.teller)
+  seat = screen.plan.seat(programme.speaker)
   reach = bubble_width / 2 + 12
   above = seat.y - 160 - bubble_height / 2
   y = if above > bubble_height / 2 { above } else { seat.y + 56 + bubble_height / 2 }
