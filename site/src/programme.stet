@@ -1,6 +1,5 @@
 // What's open in the programme beside the salon: a leaf, a customer's card, or a trace.
 import ./rules/customers { Customer, worst_exaggerator }
-import ./rules/salon { last_chair }
 import ./rules/story { Link }
 import ./rules/town { Happening }
 import ./show
@@ -21,7 +20,7 @@ var steps_back = 0
 var step_seconds = 0.0
 var is_rewinding = false
 
-// The story that the salon is showing, the telling that it has reached, and where its teller sits.
+// The story that the salon is showing, and the telling that it has reached.
 pub live links = if @traced is some(happening) {
   happening.story.trace()
 } else {
@@ -34,7 +33,8 @@ pub live link: Link = if @traced is none {
   @links[@steps_back]
 }
 
-pub live speaker = show.gossip.salon.chair_of(@link.teller)
+// A story that's going round stays with its chair. A trace finds each teller where she sits now.
+pub live speaker = if @traced is none { @link.chair() } else { show.gossip.salon.chair_of(@link.teller) }
 
 // The bubble is where the story is, so the last chair is never seen to hear what won't come true.
 tested claim if @traced is none { @speaker == show.gossip.story.chair() }
