@@ -60,7 +60,7 @@ pub fn full_town() -> Town {
 
 // How many pixels there are to a unit of the floor plan. The wide one is 1600 across, and the
 // phone's is 960.
-fn zoom(tab: BrowserTab) -> F64 {
+pub fn zoom(tab: BrowserTab) -> F64 {
   salon = tab.bounding_box(css("#salon"))
   salon.width / (if salon.width > salon.height { 1600.0 } else { 960.0 })
 }

@@ -1,5 +1,5 @@
-import test_tabs { wait }
-import ../visits { coat_teal, has_ink, open_salon }
+import test_tabs { BrowserTab, TestColor, becomes_true, css, wait }
+import ../visits { coat_teal, has_ink, open_salon, progress, wait_for_last_chair, zoom }
 
 with test_tabs
 
@@ -11,4 +11,30 @@ test "the bubble stays with its chair when whoever is speaking is moved to the e
   tab.click("Swap seats")
   wait(2s)
   expect has_ink(tab, 210, 430, 14, coat_teal) and not has_ink(tab, 1516, 430, 14, coat_teal)
+}
+
+// A row of pixels across Dame Hyperbola's tag, if she's moved to the end at this point in the
+// story.
+fn last_tag_if_moved_at(chair: Str) -> List<TestColor> {
+  tab = open_salon()
+  expect becomes_true(30s, () => progress(tab) == "{chair}, trip 1")
+  tab.click("Salon")
+  tab.click("Worst exaggerator to the end")
+  tab.click("Gossip")
+  wait_for_last_chair(tab)
+  wait(3s)
+  expect tab.texts(css("mark"))[0] == "forty"
+  scale = zoom(tab)
+  row = List.filled_by(
+    20,
+    i => tab.color_at(css("#salon"), (1500 + 4 * F64(i)) * scale, 270 * scale),
+  )
+  for key in ["salon", "town"] { tab.store(:local, key, none) }
+  tab.close()
+  row
+}
+
+test "someone who is moved on, and changes the story again, is tagged with her new word" {
+  set_time_limit(120s)
+  expect last_tag_if_moved_at("Chair 22") == last_tag_if_moved_at("Chair 1")
 }
