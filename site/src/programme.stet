@@ -34,7 +34,11 @@ pub live link: Link = if @traced is none {
 }
 
 // A story that's going round stays with its chair. A trace finds each teller where she sits now.
-pub live speaker = if @traced is none { @link.chair() } else { show.gossip.salon.chair_of(@link.teller) }
+pub live speaker = if @traced is none {
+  @link.chair()
+} else {
+  show.gossip.salon.chair_of(@link.teller)
+}
 
 // The bubble is where the story is, so the last chair is never seen to hear what won't come true.
 tested claim if @traced is none { @speaker == show.gossip.story.chair() }

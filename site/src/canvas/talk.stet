@@ -8,6 +8,7 @@ import ../rules/sentence { is_exaggeration }
 import ../rules/story { Link }
 import ../screen
 import ../show
+import ../tags { tagged }
 import ../timing { hop_seconds }
 import ../wording
 import ./easel { Easel }
@@ -16,7 +17,7 @@ live this_trip = programme.links.filter(link => link.trip() == programme.link.tr
 
 pub fn paint(edit easel: Easel, bubble: Point) {
   paint_thread(easel)
-  for link in @this_trip { paint_tag(edit easel, as_yet(link)) }
+  for link in tagged(programme.links, programme.link) { paint_tag(edit easel, as_yet(link)) }
   paint_surtitles(edit easel, as_yet(programme.link))
   if not programme.is_everyone_staring() {
     paint_bubble(edit easel, as_yet(programme.link), bubble)
