@@ -17,7 +17,17 @@ pub fn tagged(links: [Link], now: Link) -> List<Link> {
     }
   }
 
-  links.filter(link => is_change_on_trip(link, now))
+  // Someone who is moved along the row can change a story more than once.
+  var tags = List<Link>()
+  for link in links {
+    if not is_change_on_trip(link, now) { continue }
+    match tags.find_where(tag => tag.teller == link.teller) {
+      none => tags.push(link)
+      some(worn) => if apart(link, now) < apart(tags[worn], now) { tags[worn] = link }
+    }
+  }
+
+  tags
 }
 
 fn is_change_on_trip(link: Link, now: Link) -> Bool {

@@ -13,8 +13,6 @@ import ../timing { hop_seconds }
 import ../wording
 import ./easel { Easel }
 
-live this_trip = programme.links.filter(link => link.trip() == programme.link.trip())
-
 pub fn paint(edit easel: Easel, bubble: Point) {
   paint_thread(easel)
   for link in tagged(programme.links, programme.link) { paint_tag(edit easel, as_yet(link)) }
@@ -41,8 +39,10 @@ fn paint_thread(easel: Easel) {
     pins.push(Point { x: window.left + home.middle.x, y: window.top + home.area().bottom - 10 })
   }
 
-  for link in @this_trip {
-    if link.at >= programme.link.at { pins.push(seat_of(link.teller).plus(0, -10)) }
+  for link in programme.links {
+    if link.trip() == programme.link.trip() and link.at >= programme.link.at {
+      pins.push(seat_of(link.teller).plus(0, -10))
+    }
   }
 
   easel.draw(thread(pins))
