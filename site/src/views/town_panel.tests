@@ -1,7 +1,8 @@
+import json
 import test_tabs { BrowserTab, css, wait }
 import ../rules/customers { Customer }
 import ../visits {
-  click_at, coat_teal, has_ink, open_salon, opening_blame, progress, wait_for_last_chair,
+  click_at, coat_teal, full_town, has_ink, open_salon, opening_blame, progress, wait_for_last_chair,
 }
 
 with test_tabs
@@ -105,4 +106,18 @@ test "after two trips, the programme names all eighty tellers, in the seats that
   swapped.swap(0, 39)
   named = tab.texts(css(".repeaters, .blame b")).join(", ").replace("Passed on by ", "")
   expect named == (Customer.all[..] + swapped).reversed().map(teller => teller.title).join(", ")
+}
+
+test "a trace outlasts another tab's arrivals, until one of them takes its happening's plot" {
+  set_time_limit(120s)
+  tab = open_salon()
+  var town = full_town()
+  tab.store(:local, "town", json.encode(town))
+  tab.click("Town")
+  tab.click("The ghost has bought two bears.")
+  for heading in ["The ghost has bought two bears.", "Out in the street"] {
+    town.welcome(copy town.happenings[7].story)
+    tab.store(:local, "town", json.encode(town))
+    expect tab.texts(css("h2")) == [heading]
+  }
 }
