@@ -20,6 +20,9 @@ var steps_back = 0
 var step_seconds = 0.0
 var is_rewinding = false
 
+// What's being traced is really there in the street, on its own plot.
+tested claim if @traced is some(happening) { show.gossip.town.at(happening.plot) == happening }
+
 // The story that the salon is showing, and the telling that it has reached.
 pub live links = if @traced is some(happening) {
   happening.story.trace()
