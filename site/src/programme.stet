@@ -79,6 +79,13 @@ pub fn stop_at(step: Int) {
 
 pub fn close_trace() { @traced = none }
 
+// The gossip waits in this tab, but another may sweep the street or push something out of town.
+task close_stale_trace {
+  restart on show.gossip.town
+
+  if @traced is some(happening) and not show.gossip.town.happenings.has(happening) { close_trace() }
+}
+
 pub fn tick(elapsed: F64) {
   if @traced is none {
     show.tick(elapsed)
