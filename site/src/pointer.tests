@@ -56,3 +56,12 @@ test "on a phone, a resting finger carries a customer, unless it's interrupted" 
       "1. Mrs Pring, 2. The Major, 3. Dot"
     }
 }
+
+test "a click on the bubble doesn't lift a hood that's hidden behind it" {
+  tab = open_salon()
+  wait(1s)
+  click_at(tab, 160, 380)
+  tab.click("Salon")
+  tab.type("Customer", "5. Fifi")
+  expect tab.texts(css("#odds")) == ["Changes 8 stories in 100."]
+}
