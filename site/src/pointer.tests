@@ -1,5 +1,7 @@
 import test_tabs { BrowserTab, css, wait }
-import ./visits { click_at, open_salon, point_at }
+import ./art/captions
+import ./art/floor_plan { FloorPlan }
+import ./visits { click_at, open_on_phone, open_salon, point_at, progress }
 
 with test_tabs
 
@@ -64,4 +66,26 @@ test "a click on the bubble doesn't lift a hood that's hidden behind it" {
   tab.click("Salon")
   tab.type("Customer", "5. Fifi")
   expect tab.texts(css("#odds")) == ["Changes 8 stories in 100."]
+}
+
+test "wherever the bubble rests, no click or drag on it reaches the chairs behind" {
+  set_time_limit(180s)
+  plan = each(FloorPlan.horseshoe, :stacked)
+  tab = if plan == :stacked { open_on_phone() } else { open_salon() }
+  for _ in 0..5 {
+    wait(4500ms)
+    tab.click("Pause")
+    number = progress(tab).cut(',').0.replace("Chair ", "").to_int() else panic("no chair is shown")
+    bubble = captions.bubble_spot(plan, number - 1)
+    for (x, y) in [(-125.0, 0.0), (125.0, 0.0), (0.0, -85.0), (0.0, 85.0), (-100.0, 70.0)] {
+      click_at(tab, bubble.x + x, bubble.y + y)
+    }
+
+    tab.pointer_down()
+    point_at(tab, plan.seat(0).x, plan.seat(0).y)
+    tab.pointer_up()
+    expect tab.stored(:local, "salon") is none and not tab.is_visible("Customer")
+    tab.click("Gossip")
+    tab.click("Play")
+  }
 }

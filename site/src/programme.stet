@@ -1,7 +1,9 @@
 // What's open in the programme beside the salon: a leaf, a customer's card, or a trace.
+import ./art/captions
 import ./rules/customers { Customer, worst_exaggerator }
 import ./rules/story { Link }
 import ./rules/town { Happening }
+import ./screen
 import ./show
 import ./timing
 
@@ -45,6 +47,9 @@ pub live speaker = if @traced is none {
 
 // The bubble is where the story is, so the last chair is never seen to hear what won't come true.
 tested claim if @traced is none { @speaker == show.gossip.story.chair() }
+
+// Where the bubble is, or is floating to.
+pub live bubble = captions.bubble_spot(screen.plan, @speaker)
 
 pub fn is_everyone_staring() -> Bool { show.parade() is some(progress) and progress > 0 }
 

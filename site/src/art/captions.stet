@@ -1,6 +1,8 @@
 // The ways that gossip is shown in the salon: a speech bubble, the surtitles, and tags on the
 // customers who changed it.
+import ../rules/salon { Chair }
 import ../rules/sentence { Sentence, Slot }
+import ./floor_plan { FloorPlan }
 import ./lettering { size_to_fit, width_of, written }
 import ./sketch { Ink, Mark, Point, Sketch, blob, curve, fitted, haloed, patch, placed, slab }
 import ./tableau { tableau }
@@ -11,6 +13,15 @@ pub const bubble_height = 190.0
 pub fn bubble(sentence: Sentence) -> Sketch {
   skin = blob(:white, [0, -95, 112, -80, 135, 0, 112, 80, 0, 95, -112, 80, -135, 0, -112, -80])
   [skin.edged(:black, width: 7)] + fitted(tableau(sentence), 224, 144)
+}
+
+// The bubble floats above its speaker, unless she's just under the ceiling.
+pub fn bubble_spot(plan: FloorPlan, speaker: Chair) -> Point {
+  seat = plan.seat(speaker)
+  reach = bubble_width / 2 + 12
+  above = seat.y - 160 - bubble_height / 2
+  y = if above > bubble_height / 2 { above } else { seat.y + 56 + bubble_height / 2 }
+  Point { x: (seat.x + 50).clamp(reach, plan.width - reach), y }
 }
 
 // It starts inside the bubble, which is drawn over it.

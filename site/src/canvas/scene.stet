@@ -2,6 +2,7 @@
 import ../art/captions { hint_width }
 import ../art/sketch { Point }
 import ../pointer
+import ../programme
 import ../screen
 import ../show
 import ../wording
@@ -13,11 +14,11 @@ import ./talk
 // `clock` drives the wobbles, and `bubble` is where the bubble has floated to so far.
 pub type Scene { easel: Easel, clock: F64 = 0.0, bubble: Point }
 
-pub fn Scene.new(take easel: Easel) -> Scene { Scene { easel, bubble: talk.bubble_spot() } }
+pub fn Scene.new(take easel: Easel) -> Scene { Scene { easel, bubble: programme.bubble } }
 
 pub fn Scene.paint(edit self, elapsed: F64) {
   if not show.is_paused and not screen.prefers_stillness() { @clock += elapsed }
-  @bubble = @bubble.toward(talk.bubble_spot(), min(elapsed * 14, 1))
+  @bubble = @bubble.toward(programme.bubble, min(elapsed * 14, 1))
 
   @easel.begin_frame(screen.plan)
   @easel.show(:hall(screen.plan), Point {})

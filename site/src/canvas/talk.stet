@@ -1,5 +1,5 @@
 // Paints what's being said, and who is to blame for it.
-import ../art/captions { bubble_height, bubble_tail, bubble_width, thread }
+import ../art/captions { bubble_tail, thread }
 import ../art/plots
 import ../art/sketch { Point }
 import ../programme
@@ -66,15 +66,6 @@ fn paint_bubble(edit easel: Easel, link: Link, bubble: Point) {
   mouth = seat.plus(16, if bubble.y > seat.y { -30.0 } else { -90.0 })
   easel.draw([bubble_tail(bubble, mouth)])
   easel.show(:bubble(link.said), bubble, scale: 1 + boing(programme.seconds() - hop_seconds) / 4)
-}
-
-// The bubble floats above its speaker, unless she's just under the ceiling.
-pub fn bubble_spot() -> Point {
-  seat = screen.plan.seat(programme.speaker)
-  reach = bubble_width / 2 + 12
-  above = seat.y - 160 - bubble_height / 2
-  y = if above > bubble_height / 2 { above } else { seat.y + 56 + bubble_height / 2 }
-  Point { x: (seat.x + 50).clamp(reach, screen.plan.width - reach), y }
 }
 
 // A wobble that dies away.
