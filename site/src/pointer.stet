@@ -35,8 +35,10 @@ fn on_plan(x: F64, y: F64) -> Point {
   Point { x: (x - canvas.x) * scale, y: (y - canvas.y) * scale }
 }
 
+// A bubble that's flying past mustn't take a click that was aimed at something else.
 fn under(point: Point) -> Target {
-  target_at(point, screen.plan, plots.spots(show.gossip.town, show.parade()))
+  bubble = if programme.is_bubble_resting { some(programme.bubble) } else { none }
+  target_at(point, screen.plan, plots.spots(show.gossip.town, show.parade()), bubble: bubble)
 }
 
 pub fn hover(event: PointerEvent) {
@@ -59,7 +61,8 @@ fn pick_up(customer: Customer) {
 
 pub fn carried_to() -> Point { on_plan(@drag.pointer.x, @drag.pointer.y) }
 
-pub fn chair_under_carried() -> Chair? { under(carried_to()).chair() }
+// A customer can be put in any chair, even one that's behind the bubble.
+pub fn chair_under_carried() -> Chair? { target_at(carried_to(), screen.plan, []).chair() }
 
 fn put_down() {
   customer = @carried.take() else return

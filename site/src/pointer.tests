@@ -89,3 +89,26 @@ test "wherever the bubble rests, no click or drag on it reaches the chairs behin
     tab.click("Play")
   }
 }
+
+test "a customer can be dropped behind the bubble" {
+  tab = open_salon()
+  wait(1s)
+  pick_up_dot(tab)
+  point_at(tab, 160, 430)
+  tab.pointer_up()
+  expect first_three(tab) == "1. Mrs Pring, 2. Fifi, 3. The Major"
+}
+
+test "a bubble doesn't take a click while it's flying past, or once it has gone" {
+  set_time_limit(120s)
+  (time, chair) = each((4s, 6), (15s, 40))
+  tab = open_salon()
+  tab.click("Salon")
+  tab.click("All hoods up")
+  tab.click("Gossip")
+  wait(time)
+  expect progress(tab) == "Chair {chair}, trip 1"
+  bubble = captions.bubble_spot(:horseshoe, chair - 1)
+  click_at(tab, bubble.x + 20, bubble.y)
+  expect tab.is_visible("Customer")
+}

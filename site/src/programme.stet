@@ -58,6 +58,8 @@ pub fn seconds() -> F64 {
   if @traced is none { show.seconds } else { @step_seconds }
 }
 
+pub live is_bubble_resting = not is_everyone_staring() and (show.is_paused or seconds() >= timing.hop_seconds)
+
 pub fn turn_to(wanted: Leaf) {
   @leaf = wanted
   @traced = none

@@ -1,4 +1,5 @@
 // What's under the pointer.
+import ./art/captions { bubble_covers }
 import ./art/floor_plan { FloorPlan, balcony_height, tier_height }
 import ./art/plots { Spot }
 import ./art/sketch { Point }
@@ -10,7 +11,8 @@ pub type Target = hood(Chair) | customer(Chair) | dial(Chair) | happening(Plot) 
 // How far above the rail a hood's rim is.
 const brow_height = 84.0
 
-pub fn target_at(point: Point, plan: FloorPlan, spots: [Spot]) -> Target {
+// `bubble` is the middle of a bubble that's in the way. The street can be reached through it.
+pub fn target_at(point: Point, plan: FloorPlan, spots: [Spot], bubble: Point? = none) -> Target {
   // Pointing at a happening's ink finds it, unless there's other ink in front. So does pointing at
   // the bare paper in its frame, unless another's ink is nearer, or as near and in front.
   claim every at in 0..spots.size {
@@ -22,8 +24,14 @@ pub fn target_at(point: Point, plan: FloorPlan, spots: [Spot]) -> Target {
     spots.any(spot => spot.plot == plot and covers(spot, point, plan))
   }
 
+  // Nobody meddles with a chair that the bubble is hiding.
+  claim if bubble is some(middle) and bubble_covers(middle, point) { result.chair() is none }
+
   window = plan.window()
-  if not window.has(point) { return target_indoors(point, plan) }
+  if not window.has(point) {
+    if bubble is some(middle) and bubble_covers(middle, point) { return :nothing }
+    return target_indoors(point, plan)
+  }
 
   // A later spot is drawn over an earlier one, but a parade's frame is mostly empty.
   outdoors = point.plus(-window.left, -window.top)

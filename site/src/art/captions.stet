@@ -10,9 +10,15 @@ import ./tableau { tableau }
 pub const bubble_width = 270.0
 pub const bubble_height = 190.0
 
-pub fn bubble(sentence: Sentence) -> Sketch {
-  skin = blob(:white, [0, -95, 112, -80, 135, 0, 112, 80, 0, 95, -112, 80, -135, 0, -112, -80])
-  [skin.edged(:black, width: 7)] + fitted(tableau(sentence), 224, 144)
+fn bubble_skin() -> Mark {
+  blob(:white, [0, -95, 112, -80, 135, 0, 112, 80, 0, 95, -112, 80, -135, 0, -112, -80])
+    .edged(:black, width: 7)
+}
+
+pub fn bubble(sentence: Sentence) -> Sketch { [bubble_skin()] + fitted(tableau(sentence), 224, 144) }
+
+pub fn bubble_covers(middle: Point, point: Point) -> Bool {
+  bubble_skin().distance_to(point.plus(-middle.x, -middle.y)) == 0
 }
 
 // The bubble floats above its speaker, unless she's just under the ceiling.
