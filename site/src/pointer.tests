@@ -112,3 +112,12 @@ test "a bubble doesn't take a click while it's flying past, or once it has gone"
   click_at(tab, bubble.x + 20, bubble.y)
   expect tab.is_visible("Customer")
 }
+
+test "a drag from the street doesn't lift the hood that it ends on" {
+  tab = open_salon()
+  point_at(tab, 800, 300)
+  tab.pointer_down()
+  point_at(tab, 160, 160)
+  tab.pointer_up()
+  expect tab.stored(:local, "salon") is none
+}
