@@ -1,7 +1,8 @@
+import json
 import test_tabs { BrowserTab, css, wait }
 import ./art/captions
 import ./art/floor_plan { FloorPlan }
-import ./visits { click_at, open_on_phone, open_salon, point_at, progress }
+import ./visits { click_at, full_town, open_on_phone, open_salon, point_at, progress }
 
 with test_tabs
 
@@ -113,11 +114,21 @@ test "a bubble doesn't take a click while it's flying past, or once it has gone"
   expect tab.is_visible("Customer")
 }
 
-test "a drag from the street doesn't lift the hood that it ends on" {
+test "a drag that begins away from the chairs does nothing to the one that it ends on" {
+  set_time_limit(120s)
   tab = open_salon()
-  point_at(tab, 800, 300)
-  tab.pointer_down()
-  point_at(tab, 160, 160)
-  tab.pointer_up()
-  expect tab.stored(:local, "salon") is none
+  tab.click("Pause")
+  tab.store(:local, "town", json.encode(full_town()))
+
+  // From the sky, a happening, the surtitles and the bubble, to the Major's hood, face and dial.
+  for (x, y) in [(800.0, 300.0), (690.0, 810.0), (800.0, 60.0), (150.0, 430.0)] {
+    for end in [160.0, 225, 304] {
+      point_at(tab, x, y)
+      tab.pointer_down()
+      point_at(tab, 258, end)
+      tab.pointer_up()
+      expect tab.stored(:local, "salon") is none and not tab.is_visible("Customer")
+      tab.click("Gossip")
+    }
+  }
 }
