@@ -18,8 +18,9 @@ pub live hovered: Target = if @hovering is some(point) { under(point) } else { :
 // The customer who is being dragged to another chair.
 pub var carried: Customer? = none
 
-// The browser sends a click at the end of a drag, which mustn't count as one.
-var has_dragged = false
+// The browser sends a click at the end of any drag. So a click goes to whatever was pressed, and to
+// nothing if that picked a customer up.
+var pressed = Target.nothing
 
 live drag = dragging.drag<Customer>(
   on.lift: pick_up(value),
@@ -49,14 +50,14 @@ pub fn leave() { @hovering = none }
 
 pub fn press(event: PointerEvent) {
   if @carried is not none { return }
-  @has_dragged = false
-  chair = under(on_plan(event.client_x, event.client_y)).chair() else return
+  @pressed = under(on_plan(event.client_x, event.client_y))
+  chair = @pressed.chair() else return
   @drag.begin(show.gossip.salon.seating[chair], event.handle)
 }
 
 fn pick_up(customer: Customer) {
   @carried = customer
-  @has_dragged = true
+  @pressed = :nothing
 }
 
 pub fn carried_to() -> Point { on_plan(@drag.pointer.x, @drag.pointer.y) }
@@ -74,10 +75,9 @@ pub fn let_go() {
   @carried = none
 }
 
-pub fn click(event: PointerEvent) {
-  if @has_dragged { return }
+pub fn click() {
   dryers = copy show.gossip.salon.dryers
-  match under(on_plan(event.client_x, event.client_y)) {
+  match @pressed {
     :hood(chair) => show.set_lifted(chair, not dryers[chair].is_lifted)
     :dial(chair) => show.set_blast(chair, dryers[chair].blast.next())
     :customer(chair) => programme.introduce(show.gossip.salon.seating[chair])

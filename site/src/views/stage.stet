@@ -32,7 +32,7 @@ pub view Stage() {
     on.touchmove={if pointer.carried is not none { event.prevent_default() }}
     on.pointermove={pointer.hover(event)}
     on.pointerleave={pointer.leave()}
-    on.click={pointer.click(event)}
+    on.click={pointer.click()}
     on.mount={await animate(element)}
   ></canvas>
 }
