@@ -1,5 +1,8 @@
+import json
 import test_tabs { BrowserTab, TestColor, becomes_true, css, wait }
-import ../visits { coat_teal, has_ink, open_salon, progress, wait_for_last_chair, zoom }
+import ../visits {
+  coat_teal, full_town, has_ink, open_on_phone, open_salon, progress, wait_for_last_chair, zoom,
+}
 
 with test_tabs
 
@@ -37,4 +40,17 @@ fn last_tag_if_moved_at(chair: Str) -> List<TestColor> {
 test "someone who is moved on, and changes the story again, is tagged with her new word" {
   set_time_limit(120s)
   expect last_tag_if_moved_at("Chair 22") == last_tag_if_moved_at("Chair 1")
+}
+
+test "on a phone, a trace doesn't end with the bubble on top of what's being traced" {
+  set_time_limit(120s)
+  tab = open_on_phone()
+  tab.store(:local, "town", json.encode(full_town()))
+  tab.click("Town")
+  tab.click("The ghost has bought two coats.")
+  wait(1s)
+  expect has_ink(tab, 205, 768, 8, coat_teal)
+  wait(3s)
+  expect tab.texts(css("[aria-pressed=true] .blame")) == ["Mrs Pring told the dull truth"]
+  expect has_ink(tab, 205, 768, 8, coat_teal)
 }
