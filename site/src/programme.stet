@@ -1,5 +1,6 @@
 // What's open in the programme beside the salon: a leaf, a customer's card, or a trace.
-import ./art/captions
+import ./art/captions { bubble_height, bubble_width }
+import ./art/plots
 import ./rules/customers { Customer, worst_exaggerator }
 import ./rules/story { Link }
 import ./rules/town { Happening }
@@ -48,8 +49,19 @@ pub live speaker = if @traced is none {
 // The bubble is where the story is, so the last chair is never seen to hear what won't come true.
 tested claim if @traced is none { @speaker == show.gossip.story.chair() }
 
+// Where the happening that's being traced is, on the floor plan.
+pub live traced_area = @traced.map(happening => {
+  window = screen.plan.window()
+  plots.home(happening.plot, happening.sentence()).area().moved(window.left, window.top)
+})
+
 // Where the bubble is, or is floating to.
 pub live bubble = captions.bubble_spot(screen.plan, @speaker)
+
+// It never hides what's being traced.
+tested claim if @traced_area is some(area) {
+  not area.grown(bubble_width / 2, bubble_height / 2).has(@bubble)
+}
 
 pub fn is_everyone_staring() -> Bool { show.parade() is some(progress) and progress > 0 }
 

@@ -52,6 +52,15 @@ pub fn Area.has(self, point: Point) -> Bool {
   @left <= point.x <= @right and @top <= point.y <= @bottom
 }
 
+pub fn Area.moved(self, x: F64, y: F64) -> Area {
+  Area { left: @left + x, top: @top + y, right: @right + x, bottom: @bottom + y }
+}
+
+// Pushes each side out.
+pub fn Area.grown(self, across: F64, down: F64) -> Area {
+  Area { left: @left - across, top: @top - down, right: @right + across, bottom: @bottom + down }
+}
+
 // The width of a pen's line, in a drawing at its own size.
 const nib = 4.5
 

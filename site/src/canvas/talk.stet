@@ -1,6 +1,5 @@
 // Paints what's being said, and who is to blame for it.
 import ../art/captions { bubble_tail, thread }
-import ../art/plots
 import ../art/sketch { Point }
 import ../programme
 import ../rules/customers { Customer }
@@ -34,9 +33,8 @@ fn seat_of(customer: Customer) -> Point { screen.plan.seat(show.gossip.salon.cha
 fn paint_thread(easel: Easel) {
   traced = programme.traced else return
   var pins = List<Point>()
-  if programme.link.trip() == traced.story.trip() {
-    (window, home) = (screen.plan.window(), plots.home(traced.plot, traced.sentence()))
-    pins.push(Point { x: window.left + home.middle.x, y: window.top + home.area().bottom - 10 })
+  if programme.link.trip() == traced.story.trip() and programme.traced_area is some(area) {
+    pins.push(Point { x: area.middle().x, y: area.bottom - 10 })
   }
 
   for link in programme.links {
