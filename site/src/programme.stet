@@ -1,6 +1,7 @@
 // What's open in the programme beside the salon: a leaf, a customer's card, or a trace.
 import ./art/captions { bubble_height, bubble_width }
 import ./art/plots
+import ./art/sketch { Point }
 import ./rules/customers { Customer, worst_exaggerator }
 import ./rules/story { Link }
 import ./rules/town { Happening }
@@ -56,9 +57,15 @@ pub live traced_area = @traced.map(happening => {
 })
 
 // Where the bubble is, or is floating to.
-pub live bubble = captions.bubble_spot(screen.plan, @speaker)
+pub live bubble = bubble_spot()
 
-// It never hides what's being traced.
+fn bubble_spot() -> Point {
+  spot = captions.bubble_spot(screen.plan, @speaker)
+  area = @traced_area else return spot
+  captions.bubble_clear_of(area, spot, screen.plan)
+}
+
+// The bubble never hides what's being traced.
 tested claim if @traced_area is some(area) {
   not area.grown(bubble_width / 2, bubble_height / 2).has(@bubble)
 }

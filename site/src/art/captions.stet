@@ -4,18 +4,23 @@ import ../rules/salon { Chair }
 import ../rules/sentence { Sentence, Slot }
 import ./floor_plan { FloorPlan }
 import ./lettering { size_to_fit, width_of, written }
-import ./sketch { Ink, Mark, Point, Sketch, blob, curve, fitted, haloed, patch, placed, slab }
+import ./sketch { Area, Ink, Mark, Point, Sketch, blob, curve, fitted, haloed, patch, placed, slab }
 import ./tableau { tableau }
 
 pub const bubble_width = 270.0
 pub const bubble_height = 190.0
+
+// How far its middle keeps from whatever is beside it.
+const bubble_reach = bubble_width / 2 + 12
 
 fn bubble_skin() -> Mark {
   blob(:white, [0, -95, 112, -80, 135, 0, 112, 80, 0, 95, -112, 80, -135, 0, -112, -80])
     .edged(:black, width: 7)
 }
 
-pub fn bubble(sentence: Sentence) -> Sketch { [bubble_skin()] + fitted(tableau(sentence), 224, 144) }
+pub fn bubble(sentence: Sentence) -> Sketch {
+  [bubble_skin()] + fitted(tableau(sentence), 224, 144)
+}
 
 pub fn bubble_covers(middle: Point, point: Point) -> Bool {
   bubble_skin().distance_to(point.plus(-middle.x, -middle.y)) == 0
@@ -24,10 +29,19 @@ pub fn bubble_covers(middle: Point, point: Point) -> Bool {
 // The bubble floats above its speaker, unless she's just under the ceiling.
 pub fn bubble_spot(plan: FloorPlan, speaker: Chair) -> Point {
   seat = plan.seat(speaker)
-  reach = bubble_width / 2 + 12
   above = seat.y - 160 - bubble_height / 2
   y = if above > bubble_height / 2 { above } else { seat.y + 56 + bubble_height / 2 }
-  Point { x: (seat.x + 50).clamp(reach, plan.width - reach), y }
+  Point { x: (seat.x + 50).clamp(bubble_reach, plan.width - bubble_reach), y }
+}
+
+// Moves a bubble sideways, by as little as it takes to uncover an area.
+pub fn bubble_clear_of(area: Area, bubble: Point, plan: FloorPlan) -> Point {
+  too_near = area.grown(bubble_reach, bubble_height / 2)
+  if not too_near.has(bubble) { return bubble }
+  sides =
+    [too_near.left, too_near.right].filter(x => bubble_reach <= x <= plan.width - bubble_reach)
+  x = sides.min_by(side => (side - bubble.x).abs()) else panic("a plot has room on one side")
+  Point { ..bubble, x }
 }
 
 // It starts inside the bubble, which is drawn over it.

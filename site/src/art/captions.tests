@@ -1,0 +1,20 @@
+import ../rules/salon { chair_count }
+import ../rules/town { plot_count }
+import ./plots { home }
+
+test "from any chair, the bubble can uncover any plot without leaving the salon" {
+  plan = each(FloorPlan.horseshoe, :stacked)
+  coat = Sentence { who: :mayor, deed: :bought, what: :coat }
+  for plot in 0..plot_count {
+    area = home(plot, coat).area().moved(plan.window().left, plan.window().top)
+    for chair in 0..chair_count {
+      usual = bubble_spot(plan, chair)
+      Point { x, y } = bubble_clear_of(area, usual, plan)
+      expect x + 135 < area.left
+        or x - 135 > area.right
+        or y + 95 < area.top
+        or y - 95 > area.bottom
+      expect 140 < x < plan.width - 140 and (x - usual.x).abs() < 500 and y == usual.y
+    }
+  }
+}
