@@ -34,14 +34,13 @@ pub fn bubble_spot(plan: FloorPlan, speaker: Chair) -> Point {
   Point { x: (seat.x + 50).clamp(bubble_reach, plan.width - bubble_reach), y }
 }
 
-// Moves a bubble sideways, by as little as it takes to uncover an area.
+// A bubble that would cover the area moves to its nearer side, or rises if there's no room there.
 pub fn bubble_clear_of(area: Area, bubble: Point, plan: FloorPlan) -> Point {
   too_near = area.grown(bubble_reach, bubble_height / 2)
   if not too_near.has(bubble) { return bubble }
-  sides =
-    [too_near.left, too_near.right].filter(x => bubble_reach <= x <= plan.width - bubble_reach)
-  x = sides.min_by(side => (side - bubble.x).abs()) else panic("a plot has room on one side")
-  Point { ..bubble, x }
+  x = if bubble.x < area.middle().x { too_near.left } else { too_near.right }
+  has_room = bubble_reach <= x <= plan.width - bubble_reach
+  if has_room { Point { ..bubble, x } } else { Point { ..bubble, y: too_near.top - 4 } }
 }
 
 // It starts inside the bubble, which is drawn over it.

@@ -14,7 +14,7 @@ test "from any chair, the bubble can uncover any plot without leaving the salon"
         or x - 135 > area.right
         or y + 95 < area.top
         or y - 95 > area.bottom
-      expect 140 < x < plan.width - 140 and (x - usual.x).abs() < 500 and y == usual.y
+      expect 140 < x < plan.width - 140 and y > 100 and usual.distance_to(Point { x, y }) < 260
     }
   }
 }
