@@ -77,7 +77,9 @@ pub fn seconds() -> F64 {
   if @traced is none { show.seconds } else { @step_seconds }
 }
 
-pub live is_bubble_resting = not is_everyone_staring() and (show.is_paused or seconds() >= timing.hop_seconds)
+// There's no bubble during a parade, and it's never still at a chair that it hurries past.
+pub live is_bubble_resting =
+  not is_everyone_staring() and (show.is_paused or seconds() >= timing.hop_seconds)
 
 pub fn turn_to(wanted: Leaf) {
   @leaf = wanted

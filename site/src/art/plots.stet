@@ -53,6 +53,9 @@ pub fn Spot.picture(self) -> (Picture, F64) {
 
 // How far a point in the window is from this happening's ink, rounded up.
 pub fn Spot.distance_to(self, point: Point) -> Size {
+  claim never panics
+  claim terminates
+
   (picture, scale) = @picture()
   on_picture = Point { x: (point.x - @middle.x) / scale, y: (point.y - @middle.y) / scale }
   var nearest = parade_width

@@ -213,11 +213,10 @@ pub fn bounds(sketch: [Mark]) -> Area {
 // How far a point is from a mark's ink, which is 0 if it's on the line or inside the shape.
 pub fn Mark.distance_to(self, point: Point) -> F64 {
   var nearest = 1e9, is_inside = false
-  var from = @points[if @fill is none { 0 } else { @points.size - 1 }]
-  for to in @points {
+  for at, to in @points {
+    from = @points[if at == 0 and @fill is not none { @points.size - 1 } else { max(at - 1, 0) }]
     nearest = min(nearest, point.distance_to_stroke(from, to))
     if point.is_left_of_stroke(from, to) { is_inside = not is_inside }
-    from = to
   }
 
   if is_inside and @fill is not none { 0 } else { max(nearest - @width / 2, 0) }
