@@ -9,6 +9,13 @@ It's written in Stet, whose pages are experimental, and it has only been tried i
     stet test           # runs the tests (the page's need Chromium)
     stet release        # writes the site to site/dist
 
+## Questions for the owner
+
+- **Should everything that comes true be talked about?** The brief says that somebody sees it and starts talking. After a story's third trip nobody does, and a fresh truth starts. Otherwise every story would soon be about forty supersonic golden things.
+- **Should more of what a visitor makes be kept?** A reload drops the story that's going round, even their own. A page that's left running pushes their happenings out of town. "Put the salon back as it was" doesn't ask first. It could save the story, let happenings be pinned, and ask.
+- **Is the browser's plain storage enough?** If two tabs save within a few milliseconds, one's change is lost, and a browser that's killed can lose its last minute. A record for each happening would mend both for the town, but every saved town would have to be converted.
+- **May the bubble cover the road?** It does from the stalls, and from a phone's first row. It keeps clear of whatever is being traced, and a click there goes through it to the street. Anywhere else it would cover customers.
+
 ## How to meddle
 
 - **Click a hood** to lift it, and that customer hears perfectly. **Click a dial** to turn a dryer from purr to roar to gale.
@@ -25,16 +32,19 @@ The salon and the town are kept in your browser between visits.
 - **Every change is a single step.** In any story, each telling is the same as the one before, or has one word swapped for one that sounds like it, or has one thing exaggerated. Every story begins with a sentence that has no exaggeration in it.
   - Which words sound alike is only tested. Each is spelled by hand as a start, a vowel and an end, and two are alike if just one of those differs.
 - **A particular customer makes it.** Whoever is in chair 1 starts a story, and it moves one chair at a time. The teller is whoever sits there at that moment, and any change is of that teller's own kind. Swapping seats never loses or doubles anyone.
-  - That customers do make mistakes, at the odds on their cards, is only tested.
+  - That customers do make mistakes, at the odds on their cards, is only tested. So is that the bubble is at the story's chair.
 - **A lifted hood changes nothing.** With the same luck, a louder dryer never prevents a mistake. Setting a chair's dial or hood sets just that, and leaves the rest of the salon alone.
   - That a click or a button sets the right one is only tested.
 - **Whatever the last customer hears comes true.** While chair 40 has a story, that very story is the newest thing in the town on show. It joins the saved town once, and the result is what goes on show. Nothing else joins with it, and no earlier chair changes the town. Nothing leaves unless there's no room left for it on the ground, or in the sky if it flies, and then just the oldest thing there.
   - The town on show can also be swapped for one that was saved, or swept. No other code on the page may hand the gossip a town, and the street is swept only after a yes in a dialog.
-  - The proof stops at the browser's storage. That every arrival and nothing else is saved there, and that tabs follow each other, is only tested. So is the clock that moves a story along.
+  - The proof stops at the browser's storage, which only an arrival, a sweep or a change to the salon may write to. That each saves what it should and nothing else, and that tabs follow each other, is only tested. So is the clock that moves a story along.
 - **A trace goes through each teller.** It runs in order from the latest version to the dull truth, and has every change, even one that was undone later. With those who passed it on unchanged, it names the teller of every telling once. It blames nobody for more than one step, or for words that they didn't say. A story keeps its whole history when it goes round again, or is pointed out.
-  - That the programme lists all of that, and that the bubble runs back through it, is only tested.
-- **Anything in the street can be pointed at.** Every happening has a spot. A point in the window finds the frontmost spot that covers it, and a plot finds the happening that's on it.
-  - Where the spots are, that each picture is painted on its own, and where a click or a tap lands on the floor plan, are only tested.
+  - Whoever changed it on the trip that's on show gets just one tag, for their change that's nearest to the current telling.
+  - That the programme lists all of that, that the bubble runs back through it, and that the tags are painted, is only tested.
+- **Anything in the street can be pointed at.** Every happening has a frame, and a point in the window that's in a frame always finds one of them. Where frames overlap, it finds the one whose ink is nearest, or the frontmost if that's a tie. A plot finds the happening that's on it.
+  - Where the frames are, that each picture is painted in its own, how the distance to ink is measured, and where a click or a tap lands on the floor plan, are only tested.
+- **A point on a resting bubble never finds the chair behind it.**
+  - Which points the bubble covers, when it's resting, and that a chair in view can be found, are only tested.
 - **Any sentence can be drawn.** Working out its felt-tip marks always finishes and never panics, for the street, the bubble, the programme, a surtitle or a tag. The first three have every mark of the sentence's picture, in its own inks, with nothing added on top. Its heap has the marks of as many things as it says.
   - Where those marks fall is only tested: that they fill their frame and stay inside it, and that every step changes the picture. Every thing and every doer is tried, but only a sample of whole sentences.
   - That a surtitle or a tag spells its words is only tested, and so is the pen that puts the marks on the canvas.
@@ -48,9 +58,7 @@ The claims about the page's own state, in show.stet and app.stet, rely on Stet's
 
 ### How the page is tested
 
-Its tests run in Chromium. They read back the programme's lists and a few of the canvas's pixels, and they click or tap in the street and drag customers, on both the wide floor plan and the phone's. That includes every plot of a full town. They also try reloading, full storage, and two tabs at once. After each event in any of them, the salon and the town on show have to equal the ones that the page has saved, or tried to.
-
-A browser has no lock on its storage, so if two tabs save within a few milliseconds of each other, one's change can be lost.
+Its tests run in Chromium. They read back the programme's lists and a few of the canvas's pixels, and they click or tap in the street and drag customers, on both the wide floor plan and the phone's. That includes every plot of a full town. They also try reloading, full storage, two tabs at once, and each way of meddling in a tab that has missed another's save. After each event in any of them, the salon and the town on show have to equal the ones that the page has saved, or tried to. The bubble has to be bound for the story's chair, or else clear of what's being traced, which has to be in town.
 
 Whether a goat looks like a goat was judged by eye. The sound is tested only not to break the page, and nobody has listened to it.
 
@@ -60,7 +68,9 @@ Whether a goat looks like a goat was judged by eye. The sound is tested only not
 - Chair 1 starts every story, and is the one who sees it come true, so that dryer makes no difference.
 - One story goes round at a time. Exaggerations never shrink, so after three trips it's old news, and a fresh truth starts. "Get them talking" sends anything in the street round again.
 - An exaggeration goes up one rung, as from five to nine. In the last chair it goes straight to the top, which is the reason to move Dame Hyperbola there. An exaggerator who has nothing left to exaggerate passes the story on as it is.
-- A dryer's settings stay with its chair.
+- A dryer's settings stay with its chair, and so does a story that's going round. A customer who is moved further along hears it again.
+- A click goes to whatever was pressed. The bubble shields the chairs behind it unless it's flying past, though a customer can be dropped there.
+- A trace closes if another tab sweeps its happening away, or pushes it out of town.
 - The town has room for 15 things on the ground and 7 in the sky. After that the oldest leaves.
 - The pale houses and hills were always there, so clicking them just opens the list of what wasn't.
 
@@ -72,6 +82,7 @@ Whether a goat looks like a goat was judged by eye. The sound is tested only not
 | art/ | Every picture, as plain lists of marks |
 | canvas/ | The felt-tip, and the painting of each frame |
 | show, programme, pointer | The state: the running gossip, what's open beside it, and hovers and drags |
+| targets, tags | What's under the pointer, and who wears which word |
 | views/ | The markup |
 
 It uses Stet's look, icons, tabs and dialog, and the dragging from extra/sortable. It leaves out that package's list, since the seats are on a canvas and swap rather than shift along. It leaves out extra/zoomable, since the whole salon fits and a drag already carries a customer, and toasts, since the surtitles give the news.
