@@ -9,13 +9,6 @@ It's written in Stet, whose pages are experimental, and it has only been tried i
     stet test           # runs the tests (the page's need Chromium)
     stet release        # writes the site to site/dist
 
-## Questions for the owner
-
-- **Should everything that comes true be talked about?** The brief says that somebody sees it and starts talking. After a story's third trip nobody does, and a fresh truth starts. Otherwise every story would soon be about forty supersonic golden things.
-- **Should more of what a visitor makes be kept?** A reload drops the story that's going round, even their own. A page that's left running pushes their happenings out of town. "Put the salon back as it was" doesn't ask first. It could save the story, let happenings be pinned, and ask.
-- **Is the browser's plain storage enough?** If two tabs save within a few milliseconds, one's change is lost, and a browser that's killed can lose its last minute. A record for each happening would mend both for the town, but every saved town would have to be converted.
-- **May the bubble cover the road?** It does from the stalls, and from a phone's first row. It keeps clear of whatever is being traced, and a click there goes through it to the street. Anywhere else it would cover customers.
-
 ## How to meddle
 
 - **Click a hood** to lift it, and that customer hears perfectly. **Click a dial** to turn a dryer from purr to roar to gale.
@@ -61,6 +54,18 @@ The claims about the page's own state, in show.stet and app.stet, rely on Stet's
 Its tests run in Chromium. They read back the programme's lists and a few of the canvas's pixels, and they click or tap in the street and drag customers, on both the wide floor plan and the phone's. That includes every plot of a full town. They also try reloading, full storage, two tabs at once, and each way of meddling in a tab that has missed another's save. After each event in any of them, the salon and the town on show have to equal the ones that the page has saved, or tried to. The bubble has to be bound for the story's chair, or else clear of what's being traced, which has to be in town.
 
 Whether a goat looks like a goat was judged by eye. The sound is tested only not to break the page, and nobody has listened to it.
+
+## What the owner has settled
+
+- "Put the salon back as it was" asks first, as sweeping does. A yes restores the seats, dials and hoods, and leaves the town and the story alone. Cancel or Escape changes nothing.
+- The page never says that a customer heard something that she didn't. The bubble changes as it arrives, but on a paused page it agrees with the surtitle and the programme.
+- A trace shows its happening at least twice as wide as on its plot. At every step the culprit, the bubble and the words are seen together, without scrolling.
+- What a heap is made of can be told without reading, and it has as many things as it says.
+- On a phone, a newcomer's first screen has the title, a line on what to do, and Pause, Hurry and Sound.
+- A reload may drop the story that's going round, and the oldest happenings may leave a full town.
+- A story is old news after its third trip, so nobody talks about what came true then.
+- The browser's plain storage is enough. Two saves within milliseconds may lose one, and a killed browser may lose its last minute.
+- The bubble may cover the road. A click there goes through it to the street.
 
 ## Where the brief was silent
 
