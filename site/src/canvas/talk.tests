@@ -1,7 +1,8 @@
 import json
 import test_tabs { BrowserTab, TestColor, becomes_true, css, wait }
 import ../visits {
-  coat_teal, full_town, has_ink, open_on_phone, open_salon, progress, wait_for_last_chair, zoom,
+  coat_teal, full_town, has_ink, open_on_phone, open_salon, progress, surtitle_red, tag_blue,
+  wait_for_last_chair, zoom,
 }
 
 with test_tabs
@@ -53,4 +54,25 @@ test "on a phone, a trace doesn't end with the bubble on top of what's being tra
   wait(3s)
   expect tab.texts(css("[aria-pressed=true] .blame")) == ["Mrs Pring told the dull truth"]
   expect has_ink(tab, 205, 768, 8, coat_teal)
+}
+
+test "a page that's paused as the story reaches Dot has the goat in all three places" {
+  set_time_limit(120s)
+  tab = open_salon()
+  wait(2500ms)
+  tab.set_frame_rate(20)
+  while progress(tab) != "Chair 2, trip 1" { wait(50ms) }
+  tab.click("Pause")
+
+  // The last word is red only if it's "goat".
+  expect has_ink(tab, 1090, 77, 14, surtitle_red)
+  wait(1s)
+  expect has_ink(tab, 1090, 77, 14, surtitle_red) and has_ink(tab, 120, 272, 4, tag_blue)
+  expect not has_ink(tab, 272, 430, 14, coat_teal)
+  expect tab.texts(css(".said"))[0] == "The mayor has bought a goat."
+
+  // Nor does the coat come back when the show goes on.
+  tab.click("Play")
+  wait(50ms)
+  expect not has_ink(tab, 272, 430, 14, coat_teal)
 }
