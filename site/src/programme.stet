@@ -28,16 +28,25 @@ var is_rewinding = false
 tested claim if @traced is some(happening) { show.gossip.town.at(happening.plot) == happening }
 
 // The story that the salon is showing, and the telling that it has reached.
-pub live links = if @traced is some(happening) {
-  happening.story.trace()
-} else {
-  show.gossip.story.trace()
-}
+pub live story = if @traced is some(happening) { happening.story } else { show.gossip.story }
+pub live links = @story.trace()
 
 pub live link: Link = if @traced is none {
   show.gossip.story.latest_link()
 } else {
   @links[@steps_back]
+}
+
+// A teller's change isn't shown until the bubble has reached her.
+pub live in_bubble = if @traced is none and show.seconds < timing.hop_seconds {
+  @link.told
+} else {
+  @link.said
+}
+
+// A page that's standing still has the same sentence in the bubble as in the programme.
+tested claim if show.is_paused or @traced is not none {
+  @in_bubble == @story.tellings[@link.at].said
 }
 
 // A story that's going round stays with its chair. A trace finds each teller where she sits now.

@@ -4,7 +4,7 @@ import ../art/sketch { Point }
 import ../programme
 import ../rules/customers { Customer }
 import ../rules/sentence { is_exaggeration }
-import ../rules/story { Link }
+import ../rules/story { Link, Telling }
 import ../screen
 import ../show
 import ../tags { tagged }
@@ -21,10 +21,9 @@ pub fn paint(edit easel: Easel, bubble: Point) {
   }
 }
 
-// A teller's change isn't shown until the bubble has reached her.
+// A telling, as far as the bubble has got with it.
 fn as_yet(link: Link) -> Link {
-  is_on_its_way = programme.traced is none and link == programme.link and show.seconds < hop_seconds
-  if is_on_its_way { Link { ..link, said: link.told } } else { link }
+  if link == programme.link { Link { ..link, said: programme.in_bubble } } else { link }
 }
 
 fn seat_of(customer: Customer) -> Point { screen.plan.seat(show.gossip.salon.chair_of(customer)) }
@@ -53,6 +52,10 @@ fn paint_tag(edit easel: Easel, link: Link) {
 }
 
 fn paint_surtitles(edit easel: Easel, link: Link) {
+  // The words under a customer's name are the ones that the story's history has for her.
+  proved require programme.story.tellings.get(link.at)
+    == Telling { teller: link.teller, said: link.said }
+
   x = screen.plan.width / 2
   byline = if programme.is_everyone_staring() { "And sure enough..." } else { wording.byline(link) }
   easel.show(:byline(byline), Point { x, y: 40 })
