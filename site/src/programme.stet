@@ -37,7 +37,7 @@ pub live link: Link = if @traced is none {
   @links[@steps_back]
 }
 
-// A teller's change isn't shown until the bubble has reached her.
+// The bubble doesn't change until it has reached the teller.
 pub live in_bubble = if @traced is none and show.seconds < timing.hop_seconds {
   @link.told
 } else {

@@ -52,7 +52,13 @@ task follow_saved_town {
   @gossip.replace_town(@saved_town.value)
 }
 
-pub fn toggle_pause() { @is_paused = not @is_paused }
+pub fn toggle_pause() {
+  @is_paused = not @is_paused
+
+  // The bubble finishes its hop, so that the show never stands between two tellings.
+  if @is_paused { @seconds = max(@seconds, timing.hop_seconds) }
+}
+
 pub fn toggle_hurry() { @is_hurried = not @is_hurried }
 
 // A change is made to the saved salon, since this tab may not have heard of another's yet.

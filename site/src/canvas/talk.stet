@@ -15,10 +15,8 @@ import ./easel { Easel }
 pub fn paint(edit easel: Easel, bubble: Point) {
   paint_thread(easel)
   for link in tagged(programme.links, programme.link) { paint_tag(edit easel, as_yet(link)) }
-  paint_surtitles(edit easel, as_yet(programme.link))
-  if not programme.is_everyone_staring() {
-    paint_bubble(edit easel, as_yet(programme.link), bubble)
-  }
+  paint_surtitles(edit easel, programme.link)
+  if not programme.is_everyone_staring() { paint_bubble(edit easel, bubble) }
 }
 
 // A telling, as far as the bubble has got with it.
@@ -62,11 +60,15 @@ fn paint_surtitles(edit easel: Easel, link: Link) {
   easel.show(:surtitle(link.said, link.changed_slot()), Point { x, y: 77 })
 }
 
-fn paint_bubble(edit easel: Easel, link: Link, bubble: Point) {
+fn paint_bubble(edit easel: Easel, bubble: Point) {
   seat = screen.plan.seat(programme.speaker)
   mouth = seat.plus(16, if bubble.y > seat.y { -30.0 } else { -90.0 })
   easel.draw([bubble_tail(bubble, mouth)])
-  easel.show(:bubble(link.said), bubble, scale: 1 + boing(programme.seconds() - hop_seconds) / 4)
+  easel.show(
+    :bubble(programme.in_bubble),
+    bubble,
+    scale: 1 + boing(programme.seconds() - hop_seconds) / 4,
+  )
 }
 
 // A wobble that dies away.
