@@ -7,6 +7,7 @@ import ./canvas/felt_tip
 import ./pointer
 import ./programme
 import ./rules/gossip { Gossip }
+import ./rules/salon { Salon }
 import ./rules/town { Town }
 import ./show
 import ./views/gossip_panel { GossipPanel }
@@ -24,7 +25,11 @@ claim never uses Gossip.come_true_in except [show.come_true]
 claim never uses Gossip.replace_town except [show.follow_saved_town, show.sweep_street]
 claim before show.sweep_street() { dialog.confirm returned true }
 
-// The town on show follows the saved one, so a save could get around those rules.
+// The salon is never put back without a yes to that very question.
+claim before show.tidy_salon() { dialog.confirm(title: "Put the salon back?") returned true }
+claim never uses Salon.new except [show.tidy_salon, show.saved_salon]
+
+// The town and the salon on show follow the saved ones, so a save could get around those rules.
 claim never uses Storage.set except [show.come_true, show.sweep_street, show.meddle]
 
 view Page() {

@@ -174,6 +174,7 @@ fn salon_after(tab: BrowserTab, meddling: Str, is_heard: Bool = true) -> Text? {
     else => tab.click(meddling)
   }
 
+  if meddling == "Put the salon back as it was" { tab.click("Put it back") }
   saved = tab.stored(:local, "salon")
   expect saved != json.encode(elsewhere)
   saved

@@ -1,5 +1,6 @@
 // One customer's card, and the ways to meddle with her or with everyone.
 import browser
+import widgets/dialog
 import ../art/portrait { portrait }
 import ../art/sketch { fitted }
 import ../canvas/felt_tip
@@ -88,5 +89,17 @@ view Everyone() {
     <button on.click={show.set_all_lifted(true)}>"All hoods up"</button>
     <button on.click={show.set_all_lifted(false)}>"All hoods down"</button>
   </div>
-  <button on.click={show.tidy_salon()}>"Put the salon back as it was"</button>
+  <button on.click={await put_back()}>"Put the salon back as it was"</button>
+}
+
+fn put_back() {
+  detail = "Every seat, dial and hood will be as it was at first. The town will stay as it is."
+  if await dialog.confirm(
+    "Put the salon back?",
+    detail: detail,
+    accept: "Put it back",
+    is_destructive: true,
+  ) {
+    show.tidy_salon()
+  }
 }

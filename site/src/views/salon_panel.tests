@@ -1,5 +1,9 @@
-import test_tabs { css, wait }
-import ../visits { click_at, gale_red, has_ink, open_salon, opening_blame, wait_for_last_chair }
+import json
+import test_tabs { BrowserTab, css, wait }
+import ../rules/salon { Salon }
+import ../visits {
+  click_at, full_town, gale_red, has_ink, open_salon, opening_blame, progress, wait_for_last_chair,
+}
 
 with test_tabs
 
@@ -64,7 +68,61 @@ test "seats can be swapped from a card, and everything can be put back" {
   expect tab.value("Customer") == "dot" and tab.count(css("option", text: "5. Dot")) == 2
   tab.click("All gale")
   tab.click("Put the salon back as it was")
+  tab.click("Put it back")
   tab.click("Gossip")
   wait_for_last_chair(tab)
   expect tab.texts(css(".blame")) == opening_blame
+}
+
+fn open_rearranged() -> BrowserTab {
+  tab = open_salon()
+  tab.click("Salon")
+  tab.click("Worst exaggerator to the end")
+  tab.click("All gale")
+  tab.click("Lift the hood")
+  tab
+}
+
+fn chairs_20_and_40(tab: BrowserTab) -> Text {
+  seats = tab.texts(css("[aria-label=Customer] option"))
+  "{seats[19]}, {seats[39]}"
+}
+
+fn saved_salon(tab: BrowserTab) -> Salon {
+  json.decode<Salon>(tab.stored(:local, "salon") else panic("the salon wasn't saved"))
+}
+
+test "the salon isn't put back without a yes" {
+  refusal = each("Cancel", "escape")
+  tab = open_rearranged()
+  arranged = saved_salon(tab)
+  tab.click("Put the salon back as it was")
+  expect tab.is_visible("Put the salon back?") and saved_salon(tab) == arranged
+  if refusal == "escape" { tab.press(refusal) } else { tab.click(refusal) }
+  expect not tab.is_visible("Put the salon back?")
+  expect chairs_20_and_40(tab) == "20. Vera, 40. Dame Hyperbola"
+  tab.reload()
+  tab.click("Salon")
+  expect chairs_20_and_40(tab) == "20. Vera, 40. Dame Hyperbola"
+  expect saved_salon(tab) == arranged and arranged.dryers.all(dryer => dryer.blast == :gale)
+}
+
+test "a yes puts back the seats, dials and hoods, and leaves the town and the story alone" {
+  set_time_limit(120s)
+  tab = open_rearranged()
+  wait(8s)
+  tab.click("Pause")
+  town = json.encode(full_town())
+  tab.store(:local, "town", town)
+  tab.click("Gossip")
+  (chair, history) = (progress(tab), tab.texts(css(".history li")))
+  expect history.size > 1
+  tab.click("Salon")
+  tab.click("Put the salon back as it was")
+  tab.click("Put it back")
+  expect chairs_20_and_40(tab) == "20. Dame Hyperbola, 40. Vera"
+  expect saved_salon(tab) == Salon() and tab.stored(:local, "town") == town
+  tab.click("Gossip")
+  wait(2s)
+  expect progress(tab) == chair and tab.texts(css(".history li")) == history
 }
