@@ -35,7 +35,7 @@ pub fn done_to(thing: [Mark], deed: Deed) -> Sketch {
     :fought => thing + [star(:yellow, -28, top, 13), star(:yellow, 28, top + 4, 13)]
     :wed => thing + placed([heart(:pink)], 32, top + 8, scale: 0.7)
     :washed => thing + [puff(:sky, 4, top, 22, 12, bumps: 7).edged(:blue, width: 3)]
-    :squashed => stretched(thing, 1.05, 0.4)
+    :squashed => stretched(thing, 1.05, 0.6)
     :crowned => thing + placed(crown(), 0, top + 4, scale: 0.85, tilt: 0.15)
     :fed | :led | :watched | :found | :phoned => thing
   }

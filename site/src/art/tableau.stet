@@ -3,8 +3,8 @@ import ../rules/sentence { Amount, Finery, Pace, Sentence, Stature }
 import ./deeds
 import ./nouns
 import ./sketch {
-  Ink, Mark, Point, Sketch, blob, both_sides, dot, line, mirrored, patch, placed, puff, star,
-  stretched,
+  Ink, Mark, Point, Sketch, blob, both_sides, bounds, dot, line, mirrored, patch, placed, puff,
+  star, stretched,
 }
 
 // Half of the room that's left for the prop.
@@ -20,8 +20,11 @@ pub fn tableau(sentence: Sentence) -> Sketch {
   spec rest = perch(sentence).size + doer(sentence).size + deeds.prop(sentence.deed).size
   claim result.size == rest + sentence.amount.count * thing(sentence).size
 
-  row_height = if sentence.deed == :squashed { 62.0 } else { 100.0 }
-  things = heap(thing(sentence), sentence.amount, row_height)
+  row_height = if sentence.deed == :squashed and not sentence.is_airborne() { 62.0 } else { 100.0 }
+
+  // Even beside a giant, the things have to be large enough to make out.
+  scale = max(leader_scale(sentence.amount), doer_scale(sentence.stature) / 2)
+  things = heap(thing(sentence), sentence.amount, scale, row_height)
   perch(sentence) + doer(sentence) + things + deeds.prop(sentence.deed)
 }
 
@@ -65,56 +68,69 @@ fn perch(sentence: Sentence) -> Sketch {
   }
 }
 
-// How many things are in each row of a heap, from the bottom up.
+// A heap has one large thing at its head, so that anyone can see what it's made of. The others are
+// in rows behind that and on top of it. This is how many are in each, from the bottom up.
 table rows(amount: Amount) -> List<Int> {
-  :one    => [1]
-  :two    => [1, 1]
-  :three  => [2, 1]
-  :five   => [2, 2, 1]
-  :nine   => [3, 3, 3]
-  :twelve => [4, 3, 3, 2]
-  :twenty => [5, 4, 5, 4, 2]
-  :forty  => [6, 6, 6, 6, 6, 5, 5]
+  :one    => []
+  :two    => [0, 1]
+  :three  => [0, 0, 2]
+  :five   => [1, 1, 2]
+  :nine   => [1, 1, 1, 3, 2]
+  :twelve => [1, 1, 1, 4, 4]
+  :twenty => [2, 2, 2, 2, 6, 5]
+  :forty  => [2, 2, 2, 2, 2, 2, 8, 7, 7, 5]
 }
 
-table thing_scale(amount: Amount) -> F64 {
-  :one    => 1.0
-  :two    => 0.8
-  :three  => 0.68
-  :five   => 0.58
-  :nine   => 0.53
-  :twelve => 0.44
-  :twenty => 0.38
-  :forty  => 0.32
+// How many times larger the leader is than the others.
+table leader_span(amount: Amount) -> Int {
+  :one or :two     => 1
+  :three or :five  => 2
+  :nine or :twelve => 3
+  :twenty          => 4
+  :forty           => 6
 }
 
-// Where each thing stands, in a heap whose things are each one unit across.
-fn spots(amount: Amount) -> List<Point> {
-  claim result.size == amount.count
+table leader_scale(amount: Amount) -> F64 {
+  :one            => 1.0
+  :two            => 0.8
+  :three or :five => 1.0
+  :nine           => 1.1
+  :twelve         => 1.2
+  :twenty         => 1.34
+  :forty          => 1.5
+}
+
+// Where each thing but the leader stands, if they're each one unit across.
+fn followers(amount: Amount) -> List<Point> {
+  claim result.size == amount.count - 1
 
   var points = List<Point>()
-  lengths = rows(amount)
+  (lengths, span) = (rows(amount), leader_span(amount))
   for row, length in lengths {
-    indent = F64(lengths[0] - length) / 2
+    indent = if row < span { F64(span) } else { F64(span + lengths[0] - length) / 2 }
     points += List.filled_by(length, i => Point { x: indent + F64(i) + 0.5, y: -F64(row) })
   }
 
   points
 }
 
-fn heap(one: [Mark], amount: Amount, row_height: F64) -> Sketch {
+// `scale` is the leader's.
+fn heap(one: [Mark], amount: Amount, scale: F64, row_height: F64) -> Sketch {
   // Nine boats are drawn as nine boats.
   claim result.size == amount.count * one.size
 
-  scale = thing_scale(amount)
+  // The others keep back from whatever trails behind the leader, such as a rocket's flame.
+  (left, small) = (aisle + 8 * scale, scale / F64(leader_span(amount)))
   var marks = Sketch()
-  for done, spot in spots(amount).reversed() {
+  for done, spot in followers(amount).reversed() {
     invariant marks.size == done * one.size
 
-    marks += placed(one, aisle + spot.x * 104 * scale, spot.y * row_height * scale, scale: scale)
+    marks += placed(one, left + spot.x * 104 * small, spot.y * row_height * small, scale: small)
   }
 
-  marks
+  // One that's too tall for its place, as in a crown, would hide those on top of it.
+  fit = min((row_height + 5) / -bounds(one).top, 1)
+  marks + placed(one, aisle + 52 * scale, 0, scale: scale * fit)
 }
 
 fn thing(sentence: Sentence) -> Sketch {

@@ -79,3 +79,27 @@ test "every doer can be drawn at every size, facing either way" {
     }
   }
 }
+
+// A picture is fitted to a frame that's 3 across and 2 down, and a plain thing is 100 tall.
+test "however wild the story, one of its things is three tenths as tall as the frame" (
+  sentence: Sentence,
+) {
+  (whole, one) = (bounds(tableau(sentence)), thing(sentence))
+  frame_height = max(whole.height(), whole.width() * 2 / 3)
+  widest = things_in(sentence).map(area => area.width()).max() else panic("the heap is empty")
+  expect 100 * widest / bounds(one).width() > 0.3 * frame_height
+}
+
+test "no thing in a heap is hidden behind another" (sentence: Sentence) {
+  things = things_in(sentence)
+  expect things.size == sentence.amount.count
+  expect things.all(area => things.count(other => other.has(area.middle())) == 1)
+}
+
+// Where each of a picture's things is. Their marks come between the doer's and the prop's.
+fn things_in(sentence: Sentence) -> List<sketch.Area> {
+  marks = tableau(sentence)
+  from = perch(sentence).size + doer(sentence).size
+  to = marks.size - deeds.prop(sentence.deed).size
+  marks[from..to].chunks(thing(sentence).size).map(one => bounds(one))
+}
