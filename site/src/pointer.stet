@@ -39,7 +39,9 @@ fn on_plan(x: F64, y: F64) -> Point {
 // A bubble that's flying past mustn't take a click that was aimed at something else.
 fn under(point: Point) -> Target {
   bubble = if programme.is_bubble_resting { some(programme.bubble) } else { none }
-  target_at(point, screen.plan, plots.spots(show.gossip.town, show.parade()), bubble: bubble)
+  var spots = plots.spots(show.gossip.town, show.parade())
+  if programme.close_up is some(spot) { spots.push(spot) }
+  target_at(point, screen.plan, spots, bubble: bubble)
 }
 
 pub fn hover(event: PointerEvent) {

@@ -1,7 +1,6 @@
 // What's open in the programme beside the salon: a leaf, a customer's card, or a trace.
 import ./art/captions { bubble_height, bubble_width }
 import ./art/plots
-import ./art/sketch { Point }
 import ./rules/customers { Customer, worst_exaggerator }
 import ./rules/story { Link }
 import ./rules/town { Happening }
@@ -59,20 +58,16 @@ pub live speaker = if @traced is none {
 // The bubble is where the story is, so the last chair is never seen to hear what won't come true.
 tested claim if @traced is none { @speaker == show.gossip.story.chair() }
 
-// Where the happening that's being traced is, on the floor plan.
-pub live traced_area = @traced.map(happening => {
+pub live close_up = @traced.map(happening => plots.close_up(happening.plot, happening.sentence()))
+
+// Where the close-up is, on the floor plan.
+pub live traced_area = @close_up.map(spot => {
   window = screen.plan.window()
-  plots.home(happening.plot, happening.sentence()).area().moved(window.left, window.top)
+  spot.area().moved(window.left, window.top)
 })
 
 // Where the bubble is, or is floating to.
-pub live bubble = bubble_spot()
-
-fn bubble_spot() -> Point {
-  spot = captions.bubble_spot(screen.plan, @speaker)
-  area = @traced_area else return spot
-  captions.bubble_clear_of(area, spot, screen.plan)
-}
+pub live bubble = captions.bubble_spot(screen.plan, @speaker)
 
 // The bubble never hides what's being traced.
 tested claim if @traced_area is some(area) {

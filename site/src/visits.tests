@@ -1,5 +1,6 @@
 // Steps and questions that the page tests share.
 import test_tabs { BrowserTab, TestColor, becomes_true, css, open_blank_tab, open_tab }
+import ./rules/customers { Customer }
 import ./rules/hearing { Dice }
 import ./rules/salon { Salon, last_chair }
 import ./rules/sentence { Sentence }
@@ -58,6 +59,24 @@ pub fn full_town() -> Town {
   town
 }
 
+pub const ghosts = "The colossal bone has found forty supersonic golden ghosts."
+
+// A saved town with just those in it, on the first plot in the sky. Every other chair exaggerates.
+pub fn town_with_ghosts() -> Text {
+  var said = Sentence { who: :bone, deed: :found, what: :ghost }, tellings = List<Text>()
+  for chair, teller in Customer.all {
+    steps = said.steps(:amount) + said.steps(:stature) + said.steps(:pace) + said.steps(:finery)
+    if chair % 2 == 1 and steps.first() is some(next) { said = next }
+    tellings.push("""
+      \{"teller":"{teller.name}","said":\{"stature":"{said.stature.name}","who":"bone",
+      "deed":"found","amount":"{said.amount.name}","pace":"{said.pace.name}",
+      "finery":"{said.finery.name}","what":"ghost"}}
+      """)
+  }
+
+  `{"happenings":[{"plot":15,"story":{"tellings":[` + tellings.join(",") + "]}}]}"
+}
+
 // How many pixels there are to a unit of the floor plan. The wide one is 1600 across, and the
 // phone's is 960.
 pub fn zoom(tab: BrowserTab) -> F64 {
@@ -68,6 +87,7 @@ pub fn zoom(tab: BrowserTab) -> F64 {
 pub const coat_teal = TestColor { r: 45, g: 170, b: 177 }
 pub const bear_brown = TestColor { r: 175, g: 118, b: 80 }
 pub const gale_red = TestColor { r: 240, g: 75, b: 85 }
+pub const ghost_yellow = TestColor { r: 255, g: 231, b: 75 }
 pub const surtitle_red = TestColor { r: 238, g: 49, b: 64 }
 pub const tag_blue = TestColor { r: 70, g: 128, b: 232 }
 

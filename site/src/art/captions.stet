@@ -10,7 +10,7 @@ import ./tableau { tableau }
 pub const bubble_width = 270.0
 pub const bubble_height = 190.0
 
-// How far its middle keeps from whatever is beside it.
+// How far its middle keeps from the walls.
 const bubble_reach = bubble_width / 2 + 12
 
 fn bubble_skin() -> Mark {
@@ -32,15 +32,6 @@ pub fn bubble_spot(plan: FloorPlan, speaker: Chair) -> Point {
   above = seat.y - 160 - bubble_height / 2
   y = if above > bubble_height / 2 { above } else { seat.y + 56 + bubble_height / 2 }
   Point { x: (seat.x + 50).clamp(bubble_reach, plan.width - bubble_reach), y }
-}
-
-// A bubble that would cover the area moves to its nearer side, or rises if there's no room there.
-pub fn bubble_clear_of(area: Area, bubble: Point, plan: FloorPlan) -> Point {
-  too_near = area.grown(bubble_reach, bubble_height / 2)
-  if not too_near.has(bubble) { return bubble }
-  x = if bubble.x < area.middle().x { too_near.left } else { too_near.right }
-  has_room = bubble_reach <= x <= plan.width - bubble_reach
-  if has_room { Point { ..bubble, x } } else { Point { ..bubble, y: too_near.top - 4 } }
 }
 
 // It starts inside the bubble, which is drawn over it.

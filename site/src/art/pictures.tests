@@ -1,6 +1,6 @@
 import ../rules/town { Plot }
 import ../rules/words { Noun }
-import ./plots { home }
+import ./plots { close_up, home }
 import ./sketch { bounds }
 
 // Whether the pen can make every mark without leaving a frame that's centered on the origin. A NaN
@@ -26,6 +26,16 @@ test "any happening fills the area that can be clicked, on its plot and on parad
   settled = Picture.happening(sentence, (spot.scale * 100).to_int_clamped(1, 100))
   expect fills(settled.sketch(), spot.area().width(), spot.area().height())
   expect fills(Picture.happening(sentence, 100).sketch(), parade_width, parade_height)
+}
+
+test "any close-up fills its frame, and is over twice as wide as it is on its plot" (
+  sentence: Sentence,
+  plot: Plot,
+) {
+  spot = close_up(plot, sentence)
+  (large, small) = (spot.picture().0.sketch(), home(plot, sentence).picture().0.sketch())
+  expect fills(large, spot.area().width(), spot.area().height())
+  expect bounds(large).width() > 2 * bounds(small).width()
 }
 
 test "any sentence fits in the bubble, and in the programme" (sentence: Sentence) {

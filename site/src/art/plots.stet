@@ -8,6 +8,7 @@ import ./sketch { Area, Point }
 // Plots shrink with distance. Their sizes are shares of the size that things parade at.
 pub const parade_width = 570.0
 pub const parade_height = 380.0
+const close_up_percent = 120
 
 table Row  | y: F64 | scale: F64 {
   road     | 682.0  | 0.375
@@ -48,7 +49,7 @@ pub fn Spot.area(self) -> Area {
 // What's painted here, and the scale to paint it at. A parade keeps one picture as it shrinks.
 pub fn Spot.picture(self) -> (Picture, F64) {
   if @is_parading { return (:happening(@sentence, 100), @scale) }
-  (:happening(@sentence, (@scale * 100).to_int_clamped(1, 100)), 1)
+  (:happening(@sentence, (@scale * 100).to_int_clamped(1, close_up_percent)), 1)
 }
 
 // How far a point in the window is from this happening's ink, rounded up.
@@ -66,6 +67,16 @@ pub fn Spot.distance_to(self, point: Point) -> Size {
 pub fn home(plot: Plot, sentence: Sentence) -> Spot {
   (row, x) = plots[plot]
   Spot { plot, sentence, middle: Point { x, y: row.y }, scale: row.scale }
+}
+
+// Whatever is being traced is also shown large, too high in the window for the bubble to cover it.
+pub fn close_up(plot: Plot, sentence: Sentence) -> Spot {
+  Spot {
+    plot,
+    sentence,
+    middle: Point { x: window_width / 2, y: 262 },
+    scale: F64(close_up_percent) / 100,
+  }
 }
 
 // A spot for each of the town's happenings, in the same order. If the newest is still on parade,

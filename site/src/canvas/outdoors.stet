@@ -7,19 +7,17 @@ import ./easel { Easel }
 
 pub fn paint(edit easel: Easel, clock: F64) {
   easel.mask(screen.plan.window())
+
+  // The whole town fades behind a close-up.
+  if programme.close_up is not none { easel.set_opacity(0.35) }
   for spot in plots.spots(show.gossip.town, show.parade()) {
-    easel.set_opacity(if is_upstaged(spot) { 0.35 } else { 1.0 })
     paint_happening(edit easel, spot, clock)
   }
 
   easel.unmask()
 }
 
-fn is_upstaged(spot: Spot) -> Bool {
-  programme.traced is some(traced) and traced.plot != spot.plot
-}
-
-fn paint_happening(edit easel: Easel, spot: Spot, clock: F64) {
+pub fn paint_happening(edit easel: Easel, spot: Spot, clock: F64) {
   window = screen.plan.window()
   tempo = if spot.sentence.pace == :speedy { 9.0 } else { 2.4 }
   sway = (clock * tempo + F64(spot.plot)).sin()

@@ -1,7 +1,8 @@
 import json
 import test_tabs { css, wait }
 import ../visits {
-  bear_brown, click_at, coat_teal, full_town, has_ink, open_on_phone, open_salon, tap_at,
+  bear_brown, click_at, coat_teal, full_town, ghost_yellow, ghosts, has_ink, open_on_phone,
+  open_salon, tap_at, town_with_ghosts,
 }
 
 with test_tabs
@@ -27,7 +28,11 @@ test "everything in a full town is drawn where it can be traced, on either floor
   }
 
   for happening in town.happenings {
-    middle = plots.home(happening.plot, happening.sentence()).middle.plus(left, top)
+    spot = plots.home(happening.plot, happening.sentence())
+
+    // The last one's close-up may be in the way.
+    if plots.close_up(spot.plot, spot.sentence).area().has(spot.middle) { tab.click("Close") }
+    middle = spot.middle.plus(left, top)
     if is_phone { tap_at(tab, middle.x, middle.y) } else { click_at(tab, middle.x, middle.y) }
     expect tab.texts(css("h2")) == [happening.sentence().text()]
   }
@@ -44,4 +49,32 @@ test "a click on something in plain view beside a parade traces that, and not th
   expect has_ink(tab, 960, 720, 14, coat_teal) and has_ink(tab, 842, 830, 14, bear_brown)
   click_at(tab, 842, 830)
   expect tab.texts(css("h2")) == ["The bear has bought two hares."]
+}
+
+test "forty ghosts are shown large while they're traced, and then go back to their plot" {
+  set_time_limit(120s)
+  tab = open_salon()
+  tab.resize(1440, 900)
+  tab.store(:local, "town", town_with_ghosts())
+  wait(1s)
+
+  // The leading ghost, on its plot and in the close-up.
+  expect has_ink(tab, 938, 371, 3, ghost_yellow) and not has_ink(tab, 950, 450, 10, ghost_yellow)
+  click_at(tab, 938, 371)
+  wait(1s)
+  expect tab.texts(css("h2")) == [ghosts] and has_ink(tab, 950, 450, 10, ghost_yellow)
+  tab.click("Close")
+  wait(1s)
+  expect has_ink(tab, 938, 371, 3, ghost_yellow) and not has_ink(tab, 950, 450, 10, ghost_yellow)
+}
+
+test "a click on a close-up keeps its trace, and one on what shows through it traces that" {
+  set_time_limit(120s)
+  tab = open_salon()
+  tab.store(:local, "town", json.encode(full_town()))
+  click_at(tab, 690, 810)
+  click_at(tab, 590, 480)
+  expect tab.texts(css("h2")) == ["The bear has bought two mayors."]
+  click_at(tab, 855, 365)
+  expect tab.texts(css("h2")) == ["The ghost has bought two flying knights."]
 }

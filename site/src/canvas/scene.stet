@@ -25,6 +25,8 @@ pub fn Scene.paint(edit self, elapsed: F64) {
   outdoors.paint(edit @easel, @clock)
   @easel.show(:proscenium, Point { x: screen.plan.width / 2, y: screen.plan.window().top })
   chairs.paint(edit @easel, @clock)
+  talk.paint_thread(@easel)
+  if programme.close_up is some(spot) { outdoors.paint_happening(edit @easel, spot, @clock) }
   talk.paint(edit @easel, @bubble)
   paint_pointer(edit @easel)
 }
@@ -36,6 +38,9 @@ fn paint_pointer(edit easel: Easel) {
   }
 
   point = pointer.hovering else return
+
+  // A label would only cover the close-up.
+  if programme.traced is some(traced) and pointer.hovered == :happening(traced.plot) { return }
   text = wording.hint(pointer.hovered, show.gossip) else return
   reach = hint_width(text) / 2 + 6
   x = point.x.clamp(reach, screen.plan.width - reach)

@@ -13,7 +13,6 @@ import ../wording
 import ./easel { Easel }
 
 pub fn paint(edit easel: Easel, bubble: Point) {
-  paint_thread(easel)
   for link in tagged(programme.links, programme.link) { paint_tag(edit easel, as_yet(link)) }
   paint_surtitles(edit easel, programme.link)
   if not programme.is_everyone_staring() { paint_bubble(edit easel, bubble) }
@@ -27,11 +26,11 @@ fn as_yet(link: Link) -> Link {
 fn seat_of(customer: Customer) -> Point { screen.plan.seat(show.gossip.salon.chair_of(customer)) }
 
 // A detective's thread, from the street to each culprit that the trace has reached on this trip.
-fn paint_thread(easel: Easel) {
+pub fn paint_thread(easel: Easel) {
   traced = programme.traced else return
   var pins = List<Point>()
   if programme.link.trip() == traced.story.trip() and programme.traced_area is some(area) {
-    pins.push(Point { x: area.middle().x, y: area.bottom - 10 })
+    pins.push(area.middle().plus(0, area.height() / 4))
   }
 
   for link in programme.links {

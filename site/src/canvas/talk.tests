@@ -50,10 +50,10 @@ test "on a phone, a trace doesn't end with the bubble on top of what's being tra
   tab.click("Town")
   tab.click("The ghost has bought two coats.")
   wait(1s)
-  expect has_ink(tab, 205, 768, 8, coat_teal)
+  expect has_ink(tab, 660, 520, 14, coat_teal)
   wait(3s)
   expect tab.texts(css("[aria-pressed=true] .blame")) == ["Mrs Pring told the dull truth"]
-  expect has_ink(tab, 205, 768, 8, coat_teal)
+  expect has_ink(tab, 660, 520, 14, coat_teal)
 }
 
 test "a page that's paused as the story reaches Dot has the goat in all three places" {
