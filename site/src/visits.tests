@@ -1,5 +1,6 @@
 // Steps and questions that the page tests share.
-import test_tabs { BrowserTab, TestColor, becomes_true, css, open_blank_tab, open_tab }
+import test_tabs { BoundingBox, BrowserTab, TestColor, becomes_true, css, open_blank_tab, open_tab }
+import ./art/sketch { Area }
 import ./rules/customers { Customer }
 import ./rules/hearing { Dice }
 import ./rules/salon { Salon, last_chair }
@@ -14,10 +15,10 @@ pub fn open_salon() -> BrowserTab {
   tab
 }
 
-pub fn open_on_phone() -> BrowserTab {
+pub fn open_on_phone(width: Int = 390, height: Int = 800) -> BrowserTab {
   tab = open_blank_tab()
   tab.add_touch_screen()
-  tab.resize(390, 800, pixel_ratio: 2)
+  tab.resize(width, height, pixel_ratio: 2)
   tab.visit("/")
   tab.set_frame_rate(2)
   tab
@@ -82,6 +83,21 @@ pub fn town_with_ghosts() -> Text {
 pub fn zoom(tab: BrowserTab) -> F64 {
   salon = tab.bounding_box(css("#salon"))
   salon.width / (if salon.width > salon.height { 1600.0 } else { 960.0 })
+}
+
+// Where part of the floor plan is in the browser's window.
+pub fn on_screen(tab: BrowserTab, area: Area) -> BoundingBox {
+  (salon, scale) = (tab.bounding_box(css("#salon")), zoom(tab))
+  BoundingBox { x: salon.x + area.left * scale, y: salon.y + area.top * scale, width: area.width() * scale, height: area.height() * scale }
+}
+
+pub const phone_screen = BoundingBox { x: 0, y: 0, width: 390, height: 800 }
+
+// A browser scrolls by whole pixels, so it may leave part of one outside.
+pub fn is_inside(inner: BoundingBox, outer: BoundingBox) -> Bool {
+  inner.x > outer.x - 1 and inner.y > outer.y - 1
+    and inner.x + inner.width < outer.x + outer.width + 1
+    and inner.y + inner.height < outer.y + outer.height + 1
 }
 
 pub const coat_teal = TestColor { r: 45, g: 170, b: 177 }
