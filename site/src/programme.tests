@@ -1,10 +1,12 @@
 // What can be seen of a trace, on screens that have no room for the programme beside the salon.
+import json
 import test_tabs { BoundingBox, BrowserTab, becomes_true, css, wait }
 import ./art/floor_plan { FloorPlan }
 import ./art/sketch { Area, Point }
+import ./rules/salon { Salon }
 import ./visits {
-  bear_brown, coat_teal, has_ink, is_inside, on_screen, open_on_phone, opening_blame, phone_screen,
-  progress, surtitle_red, tap_at,
+  bear_brown, coat_teal, ghosts, has_ink, is_inside, on_screen, open_on_phone, opening_blame,
+  phone_screen, progress, surtitle_red, tap_at, town_with_ghosts,
 }
 
 with test_tabs
@@ -65,4 +67,36 @@ test "on a phone, each of the bear's culprits is seen in turn, however the trace
   expect out_of_sight(tab, 40) == [] and progress(tab) == "Chair 1, trip 2"
   wait(4s)
   expect progress(tab) != "Chair 1, trip 2"
+}
+
+test "on any screen, every step of a long trace is in sight, and so are its buttons" {
+  set_time_limit(180s)
+  (width, height) = each(
+    (390, 800),
+    (320, 568),
+    (360, 900),
+    (640, 360),
+    (844, 390),
+    (700, 700),
+    (820, 1180),
+    (1024, 600),
+  )
+  whole = BoundingBox { x: 0, y: 0, width: F64(width), height: F64(height) }
+  tab = open_on_phone(width: width, height: height)
+  var salon = Salon()
+  salon.swap(29, 39)
+  tab.store(:local, "salon", json.encode(salon))
+  tab.store(:local, "town", town_with_ghosts())
+  tab.click("Town")
+  tab.scroll_by(ghosts, 0, 2000)
+  tab.click(ghosts)
+  for step, chair in [40, 28, 26, 24, 22, 20, 18, 16, 14, 12, 10, 8, 6, 4, 2, 1] {
+    if step > 0 { tab.click(css(".history li:nth-child({step + 1}) button")) }
+    expect accused(tab).starts_with(salon.seating[chair - 1].title)
+    expect out_of_sight(tab, chair, whole: whole) == []
+    expect is_inside(tab.bounding_box(css(".programme")), whole)
+    for button in ["Close", "Get them talking"] {
+      expect is_inside(tab.bounding_box(button), tab.bounding_box(css(".panel")))
+    }
+  }
 }
