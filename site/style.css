@@ -137,7 +137,7 @@ button:not(.entry, [role="tab"]), select {
   text-align: start;
 }
 
-button.entry:hover { background: #ffefc2; }
+@media (hover: hover) { button.entry:hover { background: #ffefc2; } }
 button.entry[aria-pressed="true"] { background: #ffefc2; box-shadow: inset 0 0 0 3px #8444cf; }
 
 /* The thread that runs from one culprit to the next. */
@@ -158,6 +158,10 @@ button.entry[aria-pressed="true"] { background: #ffefc2; box-shadow: inset 0 0 0
   > * { flex: 1 1 auto; min-width: 0; padding-inline-start: 6px; }
   > button { flex-shrink: 0; padding-inline-end: 6px; }
 }
+
+/* These stay in reach while a trace's list scrolls under them. */
+.pinned { position: sticky; top: -12px; z-index: 1; margin-block: -6px; padding-block: 6px; background: var(--paper); }
+.tracing .panel { scroll-padding-block: 56px 4px; }
 
 .mention {
   display: grid;
@@ -189,5 +193,46 @@ button.entry[aria-pressed="true"] { background: #ffefc2; box-shadow: inset 0 0 0
     height: 40dvh;
 
     h1 { display: none; }
+  }
+
+  /* A trace runs all over the salon. So that shrinks to fit beside the list, and the page can't scroll. */
+  .tracing {
+    height: 100dvh;
+
+    .stage {
+      display: flex;
+      flex: 1;
+      flex-direction: column;
+      gap: 14px;
+      justify-content: center;
+      align-items: center;
+      align-self: stretch;
+      container-type: size;
+    }
+
+    #salon { width: min(100cqw, (100cqh - 58px) * 1600 / 1136); }
+    .transport { margin: 0; }
+    .programme.raised { height: max(27dvh, 170px); }
+    .programme [role="tablist"] { display: none; }
+    .panel { gap: 6px; font-size: 13px; }
+    h2 { font-size: 15px; }
+  }
+}
+
+@media (max-width: 980px) and (orientation: landscape) {
+  .tracing {
+    flex-direction: row;
+
+    .programme.raised { width: 270px; height: 100%; }
+  }
+}
+
+/* The tall floor plan leaves room at its side, and none below. */
+@media (max-width: 640px) {
+  .tracing {
+    .stage { flex-direction: row; }
+    #salon { width: min(100cqw - 82px, 100cqh * 960 / 1940); }
+    .transport { width: 68px; }
+    .transport button { flex-direction: column; width: 100%; height: auto; padding: 8px 2px; font-size: 13px; white-space: normal; }
   }
 }

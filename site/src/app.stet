@@ -35,6 +35,7 @@ claim never uses Storage.set except [show.come_true, show.sweep_street, show.med
 view Page() {
   <main
     class="light"
+    class.tracing={programme.traced is not none}
     on.keydown.escape={
       if pointer.carried is none { programme.close_trace() } else { pointer.let_go() }
     }

@@ -109,7 +109,12 @@ pub fn stop_at(step: Int) {
   @is_rewinding = false
 }
 
-pub fn close_trace() { @traced = none }
+// On a narrow screen, the town's list would cover the gossip that has just started again.
+pub fn close_trace() {
+  if @traced is not none {
+    turn_to(if screen.is_narrow() { :gossip } else { :town })
+  }
+}
 
 // The gossip waits in this tab, but another may sweep the street or push something out of town.
 task close_stale_trace {

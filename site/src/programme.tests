@@ -55,6 +55,9 @@ test "on a phone, each of the bear's culprits is seen in turn, however the trace
   for step, chair in [35, 24, 22, 20, 12, 3, 2, 1] {
     expect becomes_true(3s, () => accused(tab) == opening_blame[step])
     expect out_of_sight(tab, chair) == []
+    entry = tab.bounding_box(css(".entry[aria-pressed=true]"))
+    expect is_inside(entry, tab.bounding_box(css(".panel")))
+    expect not entry.overlaps(tab.bounding_box("Close"))
   }
 
   expect has_ink(tab, 210, 830, 14, coat_teal)
@@ -99,4 +102,18 @@ test "on any screen, every step of a long trace is in sight, and so are its butt
       expect is_inside(tab.bounding_box(button), tab.bounding_box(css(".panel")))
     }
   }
+}
+
+test "on a phone, a trace's list stays where a finger has scrolled it" {
+  set_time_limit(120s)
+  tab = open_on_phone()
+  tab.store(:local, "town", town_with_ghosts())
+  tap_at(tab, 618, 371)
+  tab.finger_down(css(".panel"), 200, 190)
+  tab.finger_move(css(".panel"), 200, 90)
+  tab.finger_up()
+  wait(500ms)
+  list = tab.bounding_box(css(".history"))
+  wait(8s)
+  expect accused(tab).starts_with("Mrs Patel") and tab.bounding_box(css(".history")) == list
 }

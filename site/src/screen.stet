@@ -15,3 +15,6 @@ task follow_width {
 }
 
 pub fn prefers_stillness() -> Bool { Window.matches_media("(prefers-reduced-motion: reduce)") }
+
+// Whether the programme's other leaves rise over the salon, as style.css has them do.
+pub fn is_narrow() -> Bool { Window.matches_media("(max-width: 980px)") }

@@ -88,14 +88,20 @@ pub fn zoom(tab: BrowserTab) -> F64 {
 // Where part of the floor plan is in the browser's window.
 pub fn on_screen(tab: BrowserTab, area: Area) -> BoundingBox {
   (salon, scale) = (tab.bounding_box(css("#salon")), zoom(tab))
-  BoundingBox { x: salon.x + area.left * scale, y: salon.y + area.top * scale, width: area.width() * scale, height: area.height() * scale }
+  BoundingBox {
+    x: salon.x + area.left * scale,
+    y: salon.y + area.top * scale,
+    width: area.width() * scale,
+    height: area.height() * scale,
+  }
 }
 
 pub const phone_screen = BoundingBox { x: 0, y: 0, width: 390, height: 800 }
 
 // A browser scrolls by whole pixels, so it may leave part of one outside.
 pub fn is_inside(inner: BoundingBox, outer: BoundingBox) -> Bool {
-  inner.x > outer.x - 1 and inner.y > outer.y - 1
+  inner.x > outer.x - 1
+    and inner.y > outer.y - 1
     and inner.x + inner.width < outer.x + outer.width + 1
     and inner.y + inner.height < outer.y + outer.height + 1
 }

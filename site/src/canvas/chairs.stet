@@ -16,7 +16,7 @@ pub fn paint(edit easel: Easel, clock: F64) {
 
 fn head_in(chair: Chair) -> Point { screen.plan.seat(chair).plus(0, -76) }
 
-fn paint_chair(edit easel: Easel, chair: Chair, clock: F64) {
+pub fn paint_chair(edit easel: Easel, chair: Chair, clock: F64) {
   seat = screen.plan.seat(chair)
   dryer = show.gossip.salon.dryers[chair]
   customer = show.gossip.salon.seating[chair]

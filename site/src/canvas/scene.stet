@@ -25,10 +25,17 @@ pub fn Scene.paint(edit self, elapsed: F64) {
   outdoors.paint(edit @easel, @clock)
   @easel.show(:proscenium, Point { x: screen.plan.width / 2, y: screen.plan.window().top })
   chairs.paint(edit @easel, @clock)
-  talk.paint_thread(@easel)
-  if programme.close_up is some(spot) { outdoors.paint_happening(edit @easel, spot, @clock) }
+  paint_trace(edit @easel, @clock)
   talk.paint(edit @easel, @bubble)
   paint_pointer(edit @easel)
+}
+
+// The thread runs behind the close-up and the culprit, so as to hide neither.
+fn paint_trace(edit easel: Easel, clock: F64) {
+  close_up = programme.close_up else return
+  talk.paint_thread(easel)
+  outdoors.paint_happening(edit easel, close_up, clock)
+  chairs.paint_chair(edit easel, programme.speaker, clock)
 }
 
 fn paint_pointer(edit easel: Easel) {

@@ -2,6 +2,7 @@
 import widgets/dialog
 import ../programme
 import ../rules/town { Happening }
+import ../screen
 import ../show
 import ../wording
 import ./history { Doodle, Telling }
@@ -41,9 +42,20 @@ fn sweep() {
 }
 
 pub view TracePanel(happening: Happening) {
+  var is_browsing = false
+
+  // A narrow screen's surtitles are small, so the list keeps up until the visitor takes it over.
+  task follow_trace {
+    run while not @is_browsing
+    restart on programme.link
+
+    await next_draw()
+    if screen.is_narrow() { Window.scroll_into_view("telling-{programme.link.at}") }
+  }
+
   <h2>{happening.sentence().text()}</h2>
   <p id="truth">"The dull truth: " <b>{happening.story.truth().text()}</b></p>
-  <div class="buttons">
+  <div class="buttons pinned">
     <button on.click={programme.close_trace()}>"Close"</button>
     <button
       on.click={
@@ -54,7 +66,12 @@ pub view TracePanel(happening: Happening) {
       "Get them talking"
     </button>
   </div>
-  <ol class="history">
+  <ol
+    class="history"
+    on.pointerdown={@is_browsing = true}
+    on.wheel={@is_browsing = true}
+    on.focusin={@is_browsing = true}
+  >
     for step, link in programme.links {
       repeaters = happening.story.repeaters(link).reversed()
       <li>
@@ -62,6 +79,7 @@ pub view TracePanel(happening: Happening) {
           <p class="repeaters">"Passed on by {wording.names(repeaters)}"</p>
         }
         <button
+          id="telling-{link.at}"
           class="plain entry"
           aria-pressed={link == programme.link}
           on.click={programme.stop_at(step)}
