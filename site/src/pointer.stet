@@ -54,6 +54,13 @@ pub fn press(event: PointerEvent) {
   if @carried is not none { return }
   @pressed = under(on_plan(event.client_x, event.client_y))
   chair = @pressed.chair() else return
+
+  // The salon has just shrunk for a trace, so this is a double tap that was aimed at the street.
+  if screen.is_narrow() and programme.has_trace_just_begun() {
+    @pressed = :nothing
+    return
+  }
+
   @drag.begin(show.gossip.salon.seating[chair], event.handle)
 }
 

@@ -132,3 +132,16 @@ test "a drag that begins away from the chairs does nothing to the one that it en
     }
   }
 }
+
+test "on a phone, a double tap in the street doesn't meddle with the chair that moves under it" {
+  set_time_limit(120s)
+  tab = open_on_phone()
+  tab.store(:local, "town", json.encode(full_town()))
+  for is_deliberate in [false, false, true] {
+    if is_deliberate { wait(1s) }
+    tab.finger_down(css("#salon"), 125, 320)
+    tab.finger_up()
+    expect tab.texts(css("h2")) == ["The bear has bought two mayors."]
+    expect (tab.stored(:local, "salon") is not none) == is_deliberate
+  }
+}
