@@ -227,8 +227,33 @@ button.entry[aria-pressed="true"] { background: #ffefc2; box-shadow: inset 0 0 0
   }
 }
 
-/* The tall floor plan leaves room at its side, and none below. */
+.welcome { display: none; }
+
 @media (max-width: 640px) {
+  .stage { position: relative; }
+
+  /* The salon gives up a little width to fit the buttons under it. If that's not enough, they float. */
+  #salon { width: clamp(92%, (100svh - 76px) * 960 / 1940, 100%); margin-inline: auto; }
+  .transport { position: sticky; bottom: 8px; width: fit-content; margin: 14px auto 0; }
+  .transport button { padding-inline: 8px; font-size: 14px; }
+
+  .welcome {
+    display: block;
+    position: absolute;
+    inset: 0 10% auto;
+    margin-top: 19%;
+    padding: 0 10px 10px;
+    border: 3px solid var(--ink);
+    border-radius: var(--wobbly);
+    background: var(--paper);
+    line-height: 1.3;
+    text-align: center;
+
+    h1 canvas { width: 72%; }
+    p { margin: 0; font-size: 3.5vw; }
+  }
+
+  /* In a trace, the tall floor plan leaves room at its side, and none below. */
   .tracing {
     .stage { flex-direction: row; }
     #salon { width: min(100cqw - 82px, 100cqh * 960 / 1940); }

@@ -41,12 +41,24 @@ view Page() {
     }
   >
     <div class="stage">
+      if show.gossip.town.happenings.is_empty() { <Welcome/> }
       <div role="img" aria-label="The salon, and the street through its window"><Stage/></div>
       <Transport/>
     </div>
     <Programme/>
     <dialog.ConfirmDialog/>
   </main>
+}
+
+// A phone's programme is below its first screen, so this hangs in the sky while the town is empty.
+view Welcome() {
+  <header class="welcome">
+    <Title/>
+    <p>
+      <b>"Whatever chair 40 hears comes true."</b>
+      " Tap a hood, a dial or a face to meddle. Then tap what turns up here to trace it."
+    </p>
+  </header>
 }
 
 view Programme() {

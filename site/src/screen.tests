@@ -1,8 +1,10 @@
 // Places here are on the phone's floor plan, unless a test says otherwise.
+import json
 import test_tabs { css, wait }
+import ./rules/salon { Salon }
 import ./visits {
-  bear_brown, coat_teal, gale_red, has_ink, open_on_phone, opening_blame, surtitle_red, tag_blue,
-  tap_at,
+  bear_brown, coat_teal, gale_red, has_ink, is_inside, on_screen, open_on_phone, opening_blame,
+  phone_screen, surtitle_red, tag_blue, tap_at, zoom,
 }
 
 with test_tabs
@@ -24,7 +26,7 @@ test "on a phone, the bear turns up in the street, and a tap traces it" {
   wait(1s)
   expect not has_ink(tab, 306, 840, 12, bear_brown)
   wait(30s)
-  expect has_ink(tab, 306, 840, 12, bear_brown)
+  expect has_ink(tab, 306, 840, 12, bear_brown) and not tab.is_visible(css(".welcome"))
   tap_at(tab, 306, 840)
   expect tab.texts(css("h2")) == ["The bear has bought nine boats."]
   expect tab.texts(css(".blame")) == opening_blame
@@ -60,13 +62,39 @@ test "the whole salon is redrawn when a phone is turned, even if its scale stays
   set_time_limit(120s)
   tab = open_on_phone()
   tab.click("Pause")
-  tab.resize(400, 656)
+  tab.resize(400, 900)
   wait(1s)
-  expect has_ink(tab, 210, 830, 14, coat_teal)
+  expect has_ink(tab, 210, 830, 14, coat_teal) and zoom(tab) == 0.4
   tab.resize(656, 400)
   wait(1s)
-  expect has_ink(tab, 210, 430, 14, coat_teal)  // This is on the wide plan.
-  tab.resize(400, 656)
+  expect has_ink(tab, 210, 430, 14, coat_teal) and zoom(tab) == 0.4  // This is on the wide plan.
+  tab.resize(400, 900)
   wait(1s)
   expect has_ink(tab, 210, 830, 14, coat_teal)
+}
+
+test "on a phone, a newcomer's first screen has the title, what to do, the buttons and every chair" {
+  set_time_limit(120s)
+  tab = open_on_phone()
+  expect tab.name_of(css(".welcome canvas")) == "Heard Under the Dryers"
+  expect tab.has_text(css(".welcome"), "Tap a hood, a dial or a face to meddle.")
+  salon = tab.bounding_box(css("#salon"))
+  expect is_inside(salon, phone_screen)
+  expect is_inside(tab.bounding_box(css(".welcome")), on_screen(tab, FloorPlan.stacked.window()))
+  for name in ["Pause", "Hurry", "Sound"] {
+    button = tab.bounding_box(name)
+    expect is_inside(button, phone_screen) and not button.overlaps(salon)
+  }
+
+  // Norma's chair is the nearest to the buttons.
+  seat = FloorPlan.stacked.seat(35)
+  for down in [-120.0, 24, -56] { tap_at(tab, seat.x, seat.y + down) }
+  dryer =
+    json.decode<Salon>(tab.stored(:local, "salon") else panic("the salon wasn't saved")).dryers[35]
+  expect dryer.is_lifted and dryer.blast == :gale and tab.value("Customer") == "norma"
+}
+
+test "on a phone that's too short for the salon, the buttons are still on the first screen" {
+  tab = open_on_phone(height: 660)
+  expect tab.bounding_boxes(css(".transport button")).all(button => button.y + button.height < 660)
 }
