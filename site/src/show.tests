@@ -1,6 +1,9 @@
 import json
 import test_tabs { BrowserTab, css, wait }
-import ./visits { click_at, open_salon, opening_blame, point_at, progress, wait_for_last_chair }
+import ./visits {
+  click_at, ghosts, open_salon, opening_blame, point_at, progress, town_with_ghosts,
+  wait_for_last_chair,
+}
 
 with test_tabs
 
@@ -30,6 +33,28 @@ test "the seats, the town and its history outlast a reload" {
   expect tab.texts(css(".blame")) == opening_blame
   tab.click("Salon")
   expect tab.is_disabled("Worst exaggerator to the end")
+}
+
+// These are spelled out as the first version of the page saved them, and not encoded by this one.
+test "a salon and a town from an earlier version load as they were" {
+  seating = Customer.all.reversed().map(customer => "\"{customer.name}\"").join(",")
+  dryers = `{"blast":"purr","is_lifted":false},`.repeat(39) + `{"blast":"gale","is_lifted":true}`
+  tab = open_salon()
+  tab.store(:local, "salon", "\{\"seating\":[{seating}],\"dryers\":[{dryers}]}")
+  tab.store(:local, "town", town_with_ghosts())
+  tab.reload()
+  expect street(tab) == [ghosts]
+  tab.click(ghosts)
+  blame = tab.texts(css(".blame"))
+  expect blame.size == 16 and blame[0] == "Amelia exaggerated “fancy” to “golden”"
+  expect tab.texts(css("#truth")) == ["The dull truth: The bone has found a ghost."]
+  tab.click("Salon")
+  expect tab.texts(css("[aria-label=Customer] option"))
+    == List.filled_by(40, chair => "{chair + 1}. {Customer.all[39 - chair].title}")
+  tab.type("Customer", "39. Dot")
+  expect tab.attribute("Purr", "aria-pressed") == "true" and tab.is_visible("Lift the hood")
+  tab.type("Customer", "40. Mrs Pring")
+  expect tab.attribute("Gale", "aria-pressed") == "true" and tab.is_visible("Lower the hood")
 }
 
 test "a saved history with a leap in it isn't believed" {
