@@ -13,7 +13,7 @@ It's written in Stet, whose pages are experimental, and it has only been tried i
 
 - **Click a hood** to lift it, and that customer hears perfectly. **Click a dial** to turn a dryer from purr to roar to gale.
 - **Drag a customer** onto another to swap their seats. With a finger, rest on the customer first. **Click a face** to learn who it is, and what they get wrong.
-- **Click anything in the street.** The gossip waits while the bubble runs backward through the culprits, and the programme lists every teller back to the dull truth.
+- **Click anything in the street.** It's shown large, and the gossip waits while the bubble runs backward through the culprits, and the programme lists every teller back to the dull truth.
 - In the programme beside the salon, **Gossip** lets you mention a dull truth of your own, **Salon** moves the worst exaggerator to the end, and **Town** lists the consequences. Everything that the canvas does can be done there by keyboard.
 
 The salon and the town are kept in your browser between visits.
@@ -28,6 +28,10 @@ The salon and the town are kept in your browser between visits.
   - That customers do make mistakes, at the odds on their cards, is only tested. So is that the bubble is at the story's chair.
 - **A lifted hood changes nothing.** With the same luck, a louder dryer never prevents a mistake. Setting a chair's dial or hood sets just that, and leaves the rest of the salon alone.
   - That a click or a button sets the right one is only tested.
+- **The salon is never put back without a yes** to that very question. Nothing else makes a new salon, except for want of a saved one that can be read.
+  - That a yes restores every seat, dial and hood, and leaves the town and the story alone, is only tested.
+- **The surtitles are only given a telling that really happened,** with the teller and the words that the story's history has for it.
+  - That they're painted as given, and that a paused page's bubble has the same words, is only tested.
 - **Whatever the last customer hears comes true.** While chair 40 has a story, that very story is the newest thing in the town on show. It joins the saved town once, and the result is what goes on show. Nothing else joins with it, and no earlier chair changes the town. Nothing leaves unless there's no room left for it on the ground, or in the sky if it flies, and then just the oldest thing there.
   - The town on show can also be swapped for one that was saved, or swept. No other code on the page may hand the gossip a town, and the street is swept only after a yes in a dialog.
   - The proof stops at the browser's storage, which only an arrival, a sweep or a change to the salon may write to. That each saves what it should and nothing else, and that tabs follow each other, is only tested. So is the clock that moves a story along.
@@ -35,11 +39,11 @@ The salon and the town are kept in your browser between visits.
   - Whoever changed it on the trip that's on show gets just one tag, for their change that's nearest to the current telling.
   - That the programme lists all of that, that the bubble runs back through it, and that the tags are painted, is only tested.
 - **Anything in the street can be pointed at.** Every happening has a frame, and a point in the window that's in a frame always finds one of them. Where frames overlap, it finds the one whose ink is nearest, or the frontmost if that's a tie. A plot finds the happening that's on it.
-  - Where the frames are, that each picture is painted in its own, how the distance to ink is measured, and where a click or a tap lands on the floor plan, are only tested.
+  - Where the frames are, that a close-up has one, that each picture is painted in its own, how the distance to ink is measured, and where a click or a tap lands on the floor plan, are only tested.
 - **A point on a resting bubble never finds the chair behind it.**
   - Which points the bubble covers, when it's resting, and that a chair in view can be found, are only tested.
 - **Any sentence can be drawn.** Working out its felt-tip marks always finishes and never panics, for the street, the bubble, the programme, a surtitle or a tag. The first three have every mark of the sentence's picture, in its own inks, with nothing added on top. Its heap has the marks of as many things as it says.
-  - Where those marks fall is only tested: that they fill their frame and stay inside it, and that every step changes the picture. Every thing and every doer is tried, but only a sample of whole sentences.
+  - Where those marks fall is only tested: that they fill their frame and stay inside it, that one thing in a heap is large and none is hidden, and that every step changes the picture. Every thing and every doer is tried, but only a sample of whole sentences.
   - That a surtitle or a tag spells its words is only tested, and so is the pen that puts the marks on the canvas.
 
 The claims about the page's own state, in show.stet and app.stet, rely on Stet's experimental model of a page.
@@ -51,7 +55,9 @@ The claims about the page's own state, in show.stet and app.stet, rely on Stet's
 
 ### How the page is tested
 
-Its tests run in Chromium. They read back the programme's lists and a few of the canvas's pixels, and they click or tap in the street and drag customers, on both the wide floor plan and the phone's. That includes every plot of a full town. They also try reloading, full storage, two tabs at once, and each way of meddling in a tab that has missed another's save. After each event in any of them, the salon and the town on show have to equal the ones that the page has saved, or tried to. The bubble has to be bound for the story's chair, or else clear of what's being traced, which has to be in town.
+Its tests run in Chromium. They read back the programme's lists and a few of the canvas's pixels, and they click or tap in the street and drag customers, on both the wide floor plan and the phone's. That includes every plot of a full town. They also try reloading, full storage, two tabs at once, and each way of meddling in a tab that has missed another's save. After each event in any of them, the salon and the town on show have to equal the ones that the page has saved, or tried to. The bubble has to be bound for the story's chair, or else clear of the close-up of what's being traced, which has to be in town. In a pause or a trace, it has to have the current telling's words.
+
+On eight shapes of screen, they check that each step of a trace has its culprit, bubble, surtitle and buttons in sight. They measure a phone's first screen too.
 
 Whether a goat looks like a goat was judged by eye. The sound is tested only not to break the page, and nobody has listened to it.
 
@@ -75,6 +81,11 @@ Whether a goat looks like a goat was judged by eye. The sound is tested only not
 - An exaggeration goes up one rung, as from five to nine. In the last chair it goes straight to the top, which is the reason to move Dame Hyperbola there. An exaggerator who has nothing left to exaggerate passes the story on as it is.
 - A dryer's settings stay with its chair, and so does a story that's going round. A customer who is moved further along hears it again.
 - A click goes to whatever was pressed. The bubble shields the chairs behind it unless it's flying past, though a customer can be dropped there.
+- What a customer hears is the story with her own change in it, even if that's an exaggeration.
+- A heap of three or more has one large thing at its head, which counts as one of them.
+- A trace's close-up takes the clicks on its own ink, as a parade does. Whatever can be seen round it or through it can be clicked, and the rest can once the trace is closed.
+- On a screen up to 980 pixels wide, the salon shrinks during a trace, to fit beside the list of tellers. The programme's tabs are put away, and Close goes back to the Gossip leaf. The list keeps up with the bubble until it's touched. A double tap in the street doesn't reach the chair that moves under it.
+- On a phone, the title and what to do hang in the window for as long as the town is empty. If the screen is too short for the salon, Pause, Hurry and Sound float over it until it's scrolled.
 - A trace closes if another tab sweeps its happening away, or pushes it out of town.
 - The town has room for 15 things on the ground and 7 in the sky. After that the oldest leaves.
 - The pale houses and hills were always there, so clicking them just opens the list of what wasn't.
