@@ -60,7 +60,7 @@ test "the gossip waits for a trace, and goes on however that's closed" {
   wait(6s)
   match way {
     "escape" => tab.press("escape")
-    "the sky" => click_at(tab, 800, 300)
+    "the sky" => click_at(tab, 430, 380)
     else => tab.click(way)
   }
 
