@@ -4,7 +4,7 @@ import ../rules/salon { Chair }
 import ../rules/sentence { Sentence, Slot }
 import ./floor_plan { FloorPlan }
 import ./lettering { size_to_fit, width_of, written }
-import ./sketch { Area, Ink, Mark, Point, Sketch, blob, curve, fitted, haloed, patch, placed, slab }
+import ./sketch { Ink, Mark, Point, Sketch, blob, curve, fitted, haloed, patch, placed, slab }
 import ./tableau { tableau }
 
 pub const bubble_width = 270.0
