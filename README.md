@@ -16,7 +16,20 @@ It's written in Stet, whose pages are experimental, and it has only been tried i
 - **Click anything in the street.** It's shown large, and the gossip waits while the bubble runs backward through the culprits, and the programme lists every teller back to the dull truth.
 - In the programme beside the salon, **Gossip** lets you mention a dull truth of your own, **Salon** moves the worst exaggerator to the end, and **Town** lists the consequences. Everything that the canvas does can be done there by keyboard.
 
-The salon and the town are kept in your browser between visits.
+The salon, the town and the rosettes are kept in your browser between visits.
+
+## Wishes
+
+**Wishes** offers twelve puzzles, to try in any order. Each has a customer, a dull truth, the sentence that she wishes for, and an allowance of one, two or three moves, which is the fewest that will do.
+
+- **Taking one up** drops the story that's going round, and lends you a newcomer's salon, which waits. Your own is never changed, and other tabs never get the lent one.
+- **The moves used** are the difference from that salon: one for each lifted hood, one for each dial set otherwise, and the fewest swaps that give the seating. So undoing refunds. Meddling that would exceed the allowance changes nothing, and says why. "Worst exaggerator to the end" is a swap, and the other whole-salon buttons are disabled. "Start again" clears the moves, and "Hint" names one move of a solution, free.
+- **The luck is fixed,** and goes with the customer, so the same arrangement always gives the same trip. Her card and her badge give the quietest dryer at which she slips.
+- **"Tell it"** sends the truth on one trip, during which meddling is refused. "Stop" abandons it. What chair 40 hears comes true in your own town, but doesn't go round again. The exact sentence grants the wish, and a miss marks the words that differ. Then the salon waits again, with its moves, tags and tellers left to study.
+- **"Leave", "Mention it", "Get them talking" and a reload** each bring back your own salon, with any changes from another tab. After "Leave", a fresh truth starts.
+- **A customer wears a rosette** once her wish's own trip has granted it, and the leaf shows the first winning moves. Rosettes outlast a reload, a sweep and putting the salon back, and tabs share them. If they can't be read, there are none.
+
+A newcomer gets the bear first, and is then invited to try a wish.
 
 ## The rules that it keeps
 
