@@ -6,10 +6,8 @@ import ./rules/gossip { Gossip }
 import ./rules/salon { Blast, Chair, Salon, chair_count }
 import ./rules/sentence { Sentence }
 import ./rules/town { Happening, Town }
+import ./rules/wishes { opening_luck }
 import ./timing
-
-// With this luck, a salon that's left alone turns the mayor's coat into a bear with nine boats.
-const opening_luck = 5_322_787
 
 const hurried_speed = 4.0
 

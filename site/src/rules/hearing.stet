@@ -1,7 +1,7 @@
 // What one customer makes of what her neighbour says.
 import random
 import ./customers { Habit }
-import ./salon { Dryer }
+import ./salon { Blast, Dryer }
 import ./sentence { Sentence, Slot, differ_at, is_single_step }
 
 pub type Roll = Int where 0 <= it < 100
@@ -17,6 +17,16 @@ pub data Listener { habit: Habit, dryer: Dryer, has_last_word: Bool = false }
 
 pub fn Listener.slips_in_a_hundred(self) -> Int {
   if @dryer.is_lifted { 0 } else { min(@habit.proneness * @dryer.blast.loudness, 100) }
+}
+
+// The quietest dryer under which this luck is bad enough for a slip, if there is one.
+pub fn quietest_slip(habit: Habit, dice: Dice) -> Blast? {
+  claim every blast: Blast {
+    (dice.slip < Listener { habit, dryer: Dryer { blast } }.slips_in_a_hundred())
+      == (result is some(quietest) and Int(blast) >= Int(quietest))
+  }
+
+  Blast.all.first_where(blast => dice.slip < habit.proneness * blast.loudness)
 }
 
 // `earlier` has the versions that the story has already been through.

@@ -1,0 +1,94 @@
+import ./hearing { quietest_slip }
+import ./salon { Blast, last_chair }
+
+test "twelve customers have a wish each, and four wishes have each allowance" {
+  expect Set.of(Wish.all.map(wish => wish.customer)).size == 12
+  expect Set.of(Wish.all.map(wish => wish.truth())).size == 12
+  expect Wish.all.map(wish => wish.allowance) == [1, 1, 1, 1, 2, 2, 2, 2, 3, 3, 3, 3]
+}
+
+test "each solution grants its wish, and is written as the page would count it" {
+  for wish in Wish.all {
+    salon = salon_after(wish.solution())
+    expect wish.is_granted_by(salon) and moves_to(salon) == wish.solution()
+  }
+}
+
+fn veras_ending(moves: [Move]) -> Text { Wish.goats.ending(salon_after(moves)).text() }
+
+test "in Vera's wish, the luck is a newcomer's, and goes with a customer who changes seats" {
+  expect veras_ending([]) == "The bear has bought nine boats."
+  expect veras_ending([:lift(34)]) == "The bear has bought nine goats."
+  expect veras_ending([:swap(:yuki, :hattie)]) == "The bear has bought nine goats."
+  expect veras_ending([:swap(:yuki, :norma)]) == "The bear has bought nine boats."
+  expect veras_ending([:swap(:hyperbola, :vera)]) == "The bear has bought forty boats."
+}
+
+test "the right sentence doesn't grant a wish if it took too many moves" {
+  expect veras_ending([:lift(0), :lift(34)]) == "The bear has bought nine goats."
+  expect not Wish.goats.is_granted_by(salon_after([:lift(0), :lift(34)]))
+}
+
+fn every_move() -> List<Move> {
+  var moves = List<Move>()
+  for chair, customer in Customer.all {
+    moves.push(:lift(chair))
+    for blast in Blast.all { moves.push(:turn(chair, blast)) }
+    for other in Customer.all[..chair] { moves.push(:swap(other, customer)) }
+  }
+
+  moves
+}
+
+fn quietest_slips(wish: Wish) -> List<Blast?> {
+  Customer.all.map(customer => quietest_slip(customer.habit, wish.dice(customer)))
+}
+
+// Who slips, in order, and whether each has the last word. An ending depends on nothing else.
+fn culprits(salon: Salon, slips: [Blast?]) -> List<(Customer, Bool)> {
+  var found = List<(Customer, Bool)>()
+  for chair in 1..chair_count {
+    (customer, dryer) = (salon.seating[chair], salon.dryers[chair])
+    quietest = slips[Int(customer)] else continue
+    if not dryer.is_lifted and Int(dryer.blast) >= Int(quietest) {
+      found.push((customer, chair == last_chair))
+    }
+  }
+
+  found
+}
+
+test "no wish can be granted in fewer moves than it allows" {
+  set_time_limit(180s)
+  wish = Wish.all[each(0..12)]
+  slips = quietest_slips(wish)
+
+  // Some moves change nothing, as this one does, so two moves cover one and none as well.
+  idle: List<Move> = [:turn(0, :purr)]
+  firsts = if wish.allowance > 1 { every_move() } else { idle }
+  seconds = if wish.allowance > 2 { every_move() } else { idle }
+  var tried = Set<List<(Customer, Bool)>>()
+  for first in firsts {
+    for second in seconds {
+      salon = salon_after([first, second])
+      found = culprits(salon, slips)
+      if tried.has(found) { continue }
+      tried.add(found)
+      expect wish.ending(salon) != wish.sentence()
+    }
+  }
+}
+
+// Lifting the hood of someone who doesn't slip changes nothing, so this tries each set of the rest.
+fn will_hoods_do(wish: Wish) -> Bool {
+  var choices: List<List<Move>> = [[]]
+  for (customer, _) in culprits(Salon(), quietest_slips(wish)) {
+    choices += choices.map(moves => moves + [Move.lift(Int(customer))])
+  }
+
+  choices.any(moves => wish.ending(salon_after(moves)) == wish.sentence())
+}
+
+test "hoods alone will do for just two wishes, however many are lifted" {
+  expect Wish.all.filter(will_hoods_do) == [:goats, :book]
+}
