@@ -1,10 +1,12 @@
 // The whole game: a salon, the story that's going along it, and the town that suffers for it.
 import random
+import ./attempt { Attempt, Refusal }
 import ./hearing { Dice }
 import ./salon { Salon, last_chair }
 import ./sentence { Sentence }
 import ./story { Story, Telling }
 import ./town { Town }
+import ./wishes { Wish }
 import ./words { Deed, Noun }
 
 // Exaggerations never shrink, so a story that went round for ever would always end the same way.
@@ -36,12 +38,27 @@ fn pick<T: Copy>(edit luck: random.Rng, choices: [T]) -> T {
   luck.choice(choices) else panic("there's nothing to pick from")
 }
 
-pub type Gossip { pub salon: Salon, pub readonly story: Story, pub readonly town: Town }
+// `salon` is always the visitor's own. During an attempt at a wish, the story goes along another.
+pub type Gossip {
+  pub salon: Salon,
+  pub readonly story: Story,
+  pub readonly town: Town,
+  pub readonly attempt: Attempt? = none,
+}
   // While the last chair has a story, that's the newest thing in town, wherever the town came from.
   claim if @story.chair() == last_chair { @town.happenings.last()?.story == @story }
+  // A wish's story is its own truth, and never goes round a second time.
+  claim if @attempt is some(attempt) {
+    @story.truth() == attempt.wish.truth() and @story.trip() == 1
+  }
+  // A wish is judged by what came true.
+  claim if @attempt is some(attempt) and @story.chair() == last_chair {
+    attempt.trip == :told(@story)
+  }
 
 pub fn Gossip.new(take salon: Salon, take town: Town) -> Gossip {
   claim result.is_fresh() and result.salon == salon and result.town == town
+  claim result.attempt is none
 
   story = Story(first_truth, salon.seating[0])
   Gossip { salon, story, town }
@@ -50,22 +67,76 @@ pub fn Gossip.new(take salon: Salon, take town: Town) -> Gossip {
 pub fn Gossip.has_come_true(self) -> Bool { @story.chair() == last_chair }
 pub fn Gossip.is_about_to_come_true(self) -> Bool { @story.chair() == last_chair - 1 }
 
+pub fn Gossip.salon_on_show(self) -> read Salon {
+  if @attempt is some(attempt) { attempt.salon } else { @salon }
+}
+
+// A lent salon waits to be told, both before a trip and once what came true has gone by.
+pub fn Gossip.is_waiting(self) -> Bool {
+  @attempt is some(attempt) and attempt.trip is not :under_way and not @has_come_true()
+}
+
 // Whether the story has only been told by whoever is in the first chair.
 spec fn Gossip.is_fresh(self) -> Bool {
-  @story.tellings.size == 1 and @story.latest().teller == @salon.seating[0]
+  @story.tellings.size == 1 and @story.latest().teller == @salon_on_show().seating[0]
 }
 
 // The first chair drops whatever was going round, and mentions this instead.
 pub fn Gossip.change_subject(edit self, truth: Sentence) {
   require truth.is_dull()
   claim @is_fresh() and @story.latest().said == truth
-  claim @salon == old @salon and @town == old @town
+  claim @salon == old @salon and @town == old @town and @attempt is none
 
+  @attempt = none
   @story = Story(truth, @salon.seating[0])
+}
+
+// Drops whatever was going round, for this attempt's truth in this attempt's salon.
+fn Gossip.begin(edit self, take attempt: Attempt) {
+  claim @attempt == attempt and @is_fresh() and @salon == old @salon and @town == old @town
+
+  @story = Story(attempt.wish.truth(), attempt.salon.seating[0])
+  @attempt = attempt
+}
+
+pub fn Gossip.take_up(edit self, wish: Wish) {
+  claim @attempt == Attempt(wish) and @is_waiting() and @salon == old @salon and @town == old @town
+
+  @begin(Attempt(wish))
+}
+
+// Starts a wish's trip, or abandons it.
+pub fn Gossip.set_telling(edit self, is_telling: Bool) {
+  claim @has_same_salons(old self) and @town == old @town
+  claim if @attempt is not none { @is_fresh() and @is_waiting() != is_telling }
+
+  var attempt = @attempt else return
+  attempt.trip = if is_telling { :under_way } else { :untold }
+  @begin(attempt)
+}
+
+pub fn Gossip.rearrange_lent_salon(edit self, salon: Salon) -> Refusal? {
+  require @attempt is not none
+  claim @salon == old @salon and @town == old @town and @story == old @story
+  claim if result is none { @salon_on_show() == salon } else { self == old self }
+
+  var attempt = @attempt else panic("no salon has been lent")
+  refusal = attempt.rearrange(salon)
+  @attempt = attempt
+  refusal
+}
+
+// Whether the visitor's salon is as it was, and so are any wish and the salon that's lent for it.
+pub spec fn Gossip.has_same_salons(self, before: Gossip) -> Bool {
+  @salon == before.salon
+    and @salon_on_show() == before.salon_on_show()
+    and @attempt?.wish == before.attempt?.wish
 }
 
 // Moves the story on by one chair.
 pub fn Gossip.advance(edit self, edit luck: random.Rng) {
+  require not @is_waiting()
+
   // Whatever the last customer hears comes true, and nothing else does.
   claim if @has_come_true() {
     @town.has_welcomed(@story, old @town)
@@ -75,49 +146,71 @@ pub fn Gossip.advance(edit self, edit luck: random.Rng) {
 
   // No chair is skipped, and the teller is whoever sits in it.
   claim @story.chair() == if old @has_come_true() { 0 } else { old @story.chair() + 1 }
-  claim @story.latest().teller == @salon.seating[@story.chair()]
-  claim @salon == old @salon
+  claim @story.latest().teller == @salon_on_show().seating[@story.chair()]
+  claim @has_same_salons(old self)
 
-  // Its history is kept, until it has come true on its last trip.
-  claim if old @has_come_true() and old @story.trip() >= trips_until_stale {
+  // Its history is kept, until it has come true on its last trip. A wish's has just one.
+  claim if old @has_come_true()
+      and (old @story.trip() >= trips_until_stale or @attempt is not none) {
     @is_fresh()
   } else {
     @story.tellings == old @story.tellings + [@story.latest()]
   }
 
-  claim if @story.chair() > 0 and @salon.dryers[@story.chair()].is_lifted {
+  claim if @story.chair() > 0 and @salon_on_show().dryers[@story.chair()].is_lifted {
     @story.latest().said == old @story.latest().said
+  }
+
+  // In a wish, a customer hears by her own dice, wherever she sits and whatever `luck` holds.
+  claim if @attempt is some(attempt) and not old @has_come_true() {
+    dice = attempt.wish.dice(@story.latest().teller)
+    @story == passed_on(old @story, attempt.salon, dice)
   }
 
   // A panic here would stop the show for good.
   claim never panics
 
-  if @has_come_true() and @story.trip() >= trips_until_stale {
+  if @attempt is some(attempt) {
+    var next = attempt
+    if @has_come_true() {
+      @begin(next)
+      return
+    }
+
+    @story.pass_on(next.salon, next.wish.dice(next.salon.seating[@story.chair() + 1]))
+    if @story.chair() == last_chair { next.trip = :told(@story) }
+    @attempt = next
+  } else if @has_come_true() and @story.trip() >= trips_until_stale {
     @change_subject(dull_truth(edit luck))
-    return
+  } else {
+    @story.pass_on(@salon, Dice.roll(edit luck))
   }
 
-  @story.pass_on(@salon, Dice.roll(edit luck))
   if @story.chair() == last_chair { @town.welcome(@story) }
+}
+
+fn passed_on(take story: Story, salon: Salon, dice: Dice) -> Story {
+  story.pass_on(salon, dice)
+  story
 }
 
 // The gossip once the last chair has heard it. It comes true in the saved town, which another tab
 // may have changed.
 pub fn Gossip.come_true_in(self, edit saved: Town, luck: random.Rng) -> Gossip {
-  require @is_about_to_come_true()
+  require @is_about_to_come_true() and not @is_waiting()
 
   // The town that's seen is the one that's saved, and the story has joined it once.
   claim result.town == saved and saved.has_welcomed(result.story, old saved)
-  claim result.has_come_true() and result.salon == @salon
+  claim result.has_come_true() and result.has_same_salons(self)
   claim result.story.tellings == @story.tellings + [result.story.latest()]
-  claim result.story.latest().teller == @salon.seating[last_chair]
-  claim if @salon.dryers[last_chair].is_lifted {
+  claim result.story.latest().teller == @salon_on_show().seating[last_chair]
+  claim if @salon_on_show().dryers[last_chair].is_lifted {
     result.story.latest().said == @story.latest().said
   }
 
   claim never panics
 
-  var next = Gossip { salon: @salon, story: @story, town: saved }, own_luck = luck
+  var next = Gossip { ..self, town: saved }, own_luck = luck
   next.advance(edit own_luck)
   saved = copy next.town
   next
@@ -138,8 +231,9 @@ pub fn Gossip.point_out(edit self, take story: Story) {
   claim @story.tellings
     == story.tellings + [Telling { teller: @salon.seating[0], said: story.latest().said }]
 
-  claim @salon == old @salon and @town == old @town
+  claim @salon == old @salon and @town == old @town and @attempt is none
 
+  @attempt = none
   @story = story
   @story.pass_on(@salon, Dice { slip: 99 })
 }

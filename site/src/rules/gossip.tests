@@ -1,3 +1,4 @@
+import ./moves { Move, salon_after }
 import ./salon { Blast, Chair, chair_count }
 
 fn Gossip.advance_by(edit self, chairs: Int, edit luck: random.Rng) {
@@ -58,4 +59,32 @@ test "whoever has been moved to the first chair starts the talking" (seed: Int) 
   expect gossip.story.tellings[0].teller == :pring and gossip.story.latest().teller == :dot
   gossip.change_subject(first_truth)
   expect gossip.story.tellings.map(telling => telling.teller) == [:dot]
+}
+
+test "Vera's wish, left alone, makes the same trip as a newcomer's first story" (seed: Int) {
+  var luck = random.new(wishes.opening_luck), newcomer = Gossip(Salon(), Town())
+  newcomer.advance_by(39, edit luck)
+  luck = random.new(seed)
+  var wisher = Gossip(salon_after([:swap(:pring, :dot), :lift(2)]), Town())
+  wisher.take_up(:goats)
+  wisher.set_telling(true)
+  wisher.advance_by(39, edit luck)
+  expect wisher.story == newcomer.story and wisher.town == newcomer.town
+}
+
+test "a wish's trip comes true once, and then the lent salon waits" (wish: Wish, own: List<Move>) {
+  var luck = random.new(0), gossip = Gossip(salon_after(own), Town())
+  gossip.take_up(wish)
+  expect gossip.is_waiting() and gossip.salon_on_show() == Salon()
+  expect gossip.rearrange_lent_salon(salon_after(wish.solution())) is none
+  expect gossip.rearrange_lent_salon(salon_after(wish.solution() + [Move.lift(0)]))
+    == :over_allowance
+  gossip.set_telling(true)
+  gossip.advance_by(38, edit luck)
+  expect gossip.rearrange_lent_salon(Salon()) == :trip_under_way
+  gossip.advance_by(2, edit luck)
+  expect gossip.town.happenings.map(it => it.sentence()) == [wish.sentence()]
+  expect gossip.is_waiting() and gossip.attempt is some(attempt) and attempt.is_granted()
+  gossip.point_out(gossip.town.happenings[0].story)
+  expect gossip.attempt is none and gossip.salon_on_show() == salon_after(own)
 }
