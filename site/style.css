@@ -181,9 +181,36 @@ button.entry[aria-pressed="true"] { background: #ffefc2; box-shadow: inset 0 0 0
 .said mark { padding: 0 2px; background: var(--highlighter); color: inherit; }
 .blame { display: block; margin-top: 2px; color: #595577; font-size: 12px; }
 
+.wishes li { display: grid; gap: 4px; padding-block: 8px 12px; border-top: 3px dotted var(--gold); }
+.terms { color: #595577; font-size: 12px; }
+
+/* The salon gives up some room to the wish that hangs over it. */
+.wishing .stage { flex-basis: calc((100dvh - 184px) * 1600 / 1136); }
+
+.playbill {
+  display: grid;
+  grid-template: "doodle billing buttons" auto "doodle note note" 2.5em / 100px minmax(0, 1fr) auto;
+  gap: 0 10px;
+  align-items: center;
+  margin-bottom: 14px;
+  padding: 4px 10px 0;
+  border: 3px solid var(--ink);
+  border-radius: var(--wobbly);
+  background: var(--paper);
+  line-height: 1.2;
+
+  .doodle { grid-area: doodle; }
+  .buttons { grid-area: buttons; }
+}
+
+.billing { display: grid; grid-area: billing; grid-template-columns: auto 1fr; gap: 0 12px; align-items: baseline; margin: 0; }
+#moves-left { color: var(--wine); }
+#wished { grid-column: span 2; font-size: 16px; }
+#tell { width: 5em; }
+
 @media (max-width: 980px) {
   main { flex-direction: column; height: auto; padding: 8px; }
-  .stage, .programme { flex: none; width: 100%; }
+  .stage, .wishing .stage, .programme { flex: none; width: 100%; }
   .programme { height: 90dvh; }
 
   /* A card or a trace is opened by a tap on the salon, so it has to rise into view. */

@@ -1,20 +1,25 @@
 import browser
 import widgets/dialog
 import widgets/tabs
+import widgets/toasts
 import ./art/lettering { written }
 import ./art/sketch { Sketch, placed }
 import ./canvas/felt_tip
 import ./pointer
 import ./programme
+import ./rules/attempt { Attempt }
 import ./rules/gossip { Gossip }
+import ./rules/moves
 import ./rules/salon { Salon }
 import ./rules/town { Town }
 import ./show
 import ./views/gossip_panel { GossipPanel }
+import ./views/playbill { Playbill }
 import ./views/salon_panel { SalonPanel }
 import ./views/stage { Stage }
 import ./views/town_panel { TownPanel, TracePanel }
 import ./views/transport { Transport }
+import ./views/wishes_panel { WishesPanel }
 
 // Nothing on the page can add to a town, except by telling a story to the last chair.
 claim never uses Town.welcome except [Gossip.advance]
@@ -27,26 +32,35 @@ claim before show.sweep_street() { dialog.confirm returned true }
 
 // The salon is never put back without a yes to that very question.
 claim before show.tidy_salon() { dialog.confirm(title: "Put the salon back?") returned true }
-claim never uses Salon.new except [show.tidy_salon, show.saved_salon]
+claim never uses Salon.new except [show.tidy_salon, show.saved_salon, moves.salon_after]
+
+// That last one is only for lending, and for counting moves.
+claim never uses moves.salon_after except [Attempt.new, moves.moves_to]
 
 // The town and the salon on show follow the saved ones, so a save could get around those rules.
-claim never uses Storage.set except [show.come_true, show.sweep_street, show.meddle]
+claim never uses Storage.set except [show.come_true, show.sweep_street, show.change_own_salon]
 
 view Page() {
   <main
     class="light"
     class.tracing={programme.traced is not none}
+    class.wishing={show.attempt is not none}
     on.keydown.escape={
       if pointer.carried is none { programme.close_trace() } else { pointer.let_go() }
     }
   >
     <div class="stage">
-      if show.gossip.town.happenings.is_empty() { <Welcome/> }
+      if show.attempt is some(attempt) {
+        <Playbill key={attempt.wish} attempt={attempt}/>
+      } else if show.gossip.town.happenings.is_empty() {
+        <Welcome/>
+      }
       <div role="img" aria-label="The salon, and the street through its window"><Stage/></div>
       <Transport/>
     </div>
     <Programme/>
     <dialog.ConfirmDialog/>
+    <toasts.ToastList/>
   </main>
 }
 
@@ -82,6 +96,7 @@ view Programme() {
         } else {
           <div class="panel"><TownPanel/></div>
         }
+        :wishes => <div class="panel" key={show.attempt?.wish}><WishesPanel/></div>
       }
     </tabs.Panel>
   </aside>

@@ -61,7 +61,7 @@ pub fn press(event: PointerEvent) {
     return
   }
 
-  @drag.begin(show.gossip.salon.seating[chair], event.handle)
+  @drag.begin(show.salon.seating[chair], event.handle)
 }
 
 fn pick_up(customer: Customer) {
@@ -85,11 +85,11 @@ pub fn let_go() {
 }
 
 pub fn click() {
-  dryers = copy show.gossip.salon.dryers
+  dryers = copy show.salon.dryers
   match @pressed {
     :hood(chair) => show.set_lifted(chair, not dryers[chair].is_lifted)
     :dial(chair) => show.set_blast(chair, dryers[chair].blast.next())
-    :customer(chair) => programme.introduce(show.gossip.salon.seating[chair])
+    :customer(chair) => programme.introduce(show.salon.seating[chair])
     :happening(plot) => if show.gossip.town.at(plot) is some(found) { programme.trace_back(found) }
     :scenery => programme.turn_to(:town)
     :nothing => {}

@@ -12,6 +12,7 @@ pub table Leaf | label: Str {
   gossip       | "Gossip"
   salon        | "Salon"
   town         | "Town"
+  wishes       | "Wishes"
 }
 
 pub var leaf = Leaf.gossip
@@ -25,6 +26,9 @@ var is_rewinding = false
 
 // What's being traced is really there in the street, on its own plot.
 tested claim if @traced is some(happening) { show.gossip.town.at(happening.plot) == happening }
+
+// Nobody speaks while a lent salon waits, except in a trace.
+pub live is_hushed = @traced is none and show.gossip.is_waiting()
 
 // The story that the salon is showing, and the telling that it has reached.
 pub live story = if @traced is some(happening) { happening.story } else { show.gossip.story }
@@ -49,11 +53,7 @@ tested claim if show.is_paused or @traced is not none {
 }
 
 // A story that's going round stays with its chair. A trace finds each teller where she sits now.
-pub live speaker = if @traced is none {
-  @link.chair()
-} else {
-  show.gossip.salon.chair_of(@link.teller)
-}
+pub live speaker = if @traced is none { @link.chair() } else { show.salon.chair_of(@link.teller) }
 
 // The bubble is where the story is, so the last chair is never seen to hear what won't come true.
 tested claim if @traced is none { @speaker == show.gossip.story.chair() }
@@ -81,9 +81,10 @@ pub fn seconds() -> F64 {
   if @traced is none { show.seconds } else { @step_seconds }
 }
 
-// There's no bubble during a parade, and it's never still at a chair that it hurries past.
-pub live is_bubble_resting =
-  not is_everyone_staring() and (show.is_paused or seconds() >= timing.hop_seconds)
+pub fn has_bubble() -> Bool { not @is_hushed and not is_everyone_staring() }
+
+// The bubble is never still at a chair that it hurries past.
+pub live is_bubble_resting = has_bubble() and (show.is_paused or seconds() >= timing.hop_seconds)
 
 pub fn turn_to(wanted: Leaf) {
   @leaf = wanted

@@ -1,13 +1,15 @@
 // The running show: the gossip, and the clock that moves it along.
 import random
 import storage
+import widgets/toasts
 import ./rules/customers { Customer }
-import ./rules/gossip { Gossip }
+import ./rules/gossip { Gossip, dull_truth }
 import ./rules/salon { Blast, Chair, Salon, chair_count }
 import ./rules/sentence { Sentence }
 import ./rules/town { Happening, Town }
-import ./rules/wishes { opening_luck }
+import ./rules/wishes { Wish, opening_luck }
 import ./timing
+import ./wording
 
 const hurried_speed = 4.0
 
@@ -28,6 +30,9 @@ var luck = if @saved_town.value.happenings.is_empty() {
 } else {
   fresh_luck()
 }
+
+pub live salon: Salon = @gossip.salon_on_show()
+pub live attempt = @gossip.attempt
 
 live telling_seconds = timing.telling_seconds(@gossip.story.latest_link())
 
@@ -59,8 +64,24 @@ pub fn toggle_pause() {
 
 pub fn toggle_hurry() { @is_hurried = not @is_hurried }
 
-// A change is made to the saved salon, since this tab may not have heard of another's yet.
 fn meddle(change: pure fn(edit Salon)) {
+  if @gossip.attempt is none {
+    change_own_salon(change)
+    return
+  }
+
+  var lent = copy @gossip.salon_on_show()
+  change(edit lent)
+  if @gossip.rearrange_lent_salon(lent) is some(reason) {
+    toasts.show(wording.refusal(reason), kind: :warning)
+  }
+}
+
+// A change is made to the saved salon, since this tab may not have heard of another's yet.
+fn change_own_salon(change: pure fn(edit Salon)) {
+  // Trying a wish never changes the visitor's own salon.
+  proved require @gossip.attempt is none
+
   @saved_salon.change(change)
   @gossip.salon = @saved_salon.value
 }
@@ -112,6 +133,18 @@ pub fn mention(truth: Sentence) {
   start_afresh()
 }
 
+pub fn take_up(wish: Wish) {
+  @gossip.take_up(wish)
+  start_afresh()
+}
+
+pub fn set_telling(is_telling: Bool) {
+  @gossip.set_telling(is_telling)
+  start_afresh()
+}
+
+pub fn leave_wish() { mention(dull_truth(edit @luck)) }
+
 fn start_afresh() {
   @luck = fresh_luck()
   @seconds = 0
@@ -121,13 +154,15 @@ fn start_afresh() {
 pub fn tick(elapsed: F64) {
   if @is_paused { return }
   @seconds += if @is_hurried { elapsed * hurried_speed } else { elapsed }
-  while @seconds >= beat_seconds() {
+  while not @gossip.is_waiting() and @seconds >= beat_seconds() {
     @seconds -= beat_seconds()
     advance()
   }
 }
 
 fn advance() {
+  proved require not @gossip.is_waiting()
+
   if @gossip.is_about_to_come_true() { come_true() } else { @gossip.advance(edit @luck) }
 }
 

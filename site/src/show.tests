@@ -1,7 +1,7 @@
 import json
 import test_tabs { BrowserTab, css, wait }
 import ./visits {
-  click_at, ghosts, open_salon, opening_blame, point_at, progress, town_with_ghosts,
+  click_at, ghosts, open_salon, opening_blame, point_at, progress, street, town_with_ghosts,
   wait_for_last_chair,
 }
 
@@ -16,11 +16,6 @@ fn open_with_bear() -> BrowserTab {
   wait_for_last_chair(tab)
   tab.click("Pause")
   tab
-}
-
-fn street(tab: BrowserTab) -> List<Text> {
-  tab.click("Town")
-  tab.texts(css(".happenings li"))
 }
 
 test "the seats, the town and its history outlast a reload" {

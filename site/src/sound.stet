@@ -11,7 +11,7 @@ var audio: AudioContext? = none
 pub var is_on = false
 
 // From 40, when every dryer purrs, to 200.
-live loudness = show.gossip.salon.dryers.sum(dryer => dryer.blast.loudness)
+live loudness = show.salon.dryers.sum(dryer => dryer.blast.loudness)
 
 pub fn toggle() {
   if @audio is none and window.supports("AudioContext") { @audio = AudioContext() }
@@ -41,7 +41,7 @@ task drone {
 }
 
 task voices {
-  run while @is_on
+  run while @is_on and not programme.is_hushed
   restart on programme.link
 
   for note in notes_for(programme.link) { play(note) }

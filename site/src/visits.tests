@@ -1,5 +1,6 @@
 // Steps and questions that the page tests share.
 import test_tabs { BoundingBox, BrowserTab, TestColor, becomes_true, css, open_blank_tab, open_tab }
+import ./art/floor_plan { FloorPlan }
 import ./art/sketch { Area }
 import ./rules/customers { Customer }
 import ./rules/hearing { Dice }
@@ -145,4 +146,36 @@ pub fn click_at(tab: BrowserTab, x: F64, y: F64) {
 pub fn tap_at(tab: BrowserTab, x: F64, y: F64) {
   tab.finger_down(css("#salon"), x * zoom(tab), y * zoom(tab))
   tab.finger_up()
+}
+
+pub fn take_up(tab: BrowserTab, customer: Str) {
+  tab.click("Wishes")
+  tab.click("Try {customer}’s wish")
+}
+
+// Waits until chair 40 has heard it.
+pub fn tell(tab: BrowserTab) {
+  tab.click("Tell it")
+  expect tab.is_visible("Stop") and becomes_true(60s, () => tab.is_visible("Tell it"))
+}
+
+pub fn moves_left(tab: BrowserTab) -> Text { tab.texts(css("#moves-left")).join("") }
+
+// Chairs count from 1 here, and are on the wide floor plan.
+pub fn click_hood(tab: BrowserTab, chair: Int) {
+  seat = FloorPlan.horseshoe.seat(chair - 1)
+  click_at(tab, seat.x, seat.y - 120)
+}
+
+// Each is named with her chair, as in "35. Yuki".
+pub fn swap_seats(tab: BrowserTab, one: Str, other: Str) {
+  tab.click("Salon")
+  tab.type("Customer", one)
+  tab.type("Swap seats with", other)
+  tab.click("Swap seats")
+}
+
+pub fn street(tab: BrowserTab) -> List<Text> {
+  tab.click("Town")
+  tab.texts(css(".happenings li"))
 }

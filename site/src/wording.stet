@@ -1,4 +1,5 @@
 // The words that the page uses for what customers do, and for what can be done to them.
+import ./rules/attempt { Attempt, Refusal }
 import ./rules/customers { Customer, Habit }
 import ./rules/gossip { Gossip }
 import ./rules/hearing { Listener }
@@ -36,14 +37,24 @@ pub fn odds(habit: Habit, chair: Chair, dryer: Dryer) -> Text {
   "Changes {slips} stories in 100."
 }
 
+pub table refusal(reason: Refusal) -> Str {
+  :trip_under_way => "No meddling while it's being told. Wait for chair 40, or press Stop."
+  :over_allowance => "That would take more moves than this wish allows. Undo one, or start again."
+}
+
+pub fn moves_left(attempt: Attempt) -> Text {
+  "{attempt.moves_left()} of {attempt.wish.allowance.with_noun("move", "moves")} left"
+}
+
 // The label beside a hovering pointer.
 pub fn hint(target: Target, gossip: Gossip) -> Text? {
-  dryers = gossip.salon.dryers
+  salon = gossip.salon_on_show()
+  dryers = salon.dryers
   match target {
     :hood(chair) => if dryers[chair].is_lifted { "Lower the hood" } else { "Lift the hood" }
     :dial(chair) => if dryers[chair].blast == :gale { "Turn it down" } else { "Turn it up" }
     :customer(chair) => {
-      customer = gossip.salon.seating[chair]
+      customer = salon.seating[chair]
       "{customer.title}. {customer.habit.label}."
     }
     :happening(plot) => (try gossip.town.at(plot)).sentence().text()

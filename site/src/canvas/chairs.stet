@@ -9,7 +9,10 @@ import ../show
 import ./easel { Easel }
 
 pub fn paint(edit easel: Easel, clock: F64) {
-  easel.show(:limelight, head_in(programme.speaker), tilt: clock / 2)
+  if not programme.is_hushed {
+    easel.show(:limelight, head_in(programme.speaker), tilt: clock / 2)
+  }
+
   for chair in 0..chair_count { paint_chair(edit easel, chair, clock) }
   if ringed_chair() is some(chair) { easel.show(:ring, head_in(chair)) }
 }
@@ -18,8 +21,8 @@ fn head_in(chair: Chair) -> Point { screen.plan.seat(chair).plus(0, -76) }
 
 pub fn paint_chair(edit easel: Easel, chair: Chair, clock: F64) {
   seat = screen.plan.seat(chair)
-  dryer = show.gossip.salon.dryers[chair]
-  customer = show.gossip.salon.seating[chair]
+  dryer = show.salon.dryers[chair]
+  customer = show.salon.seating[chair]
   rattle = F64(dryer.blast.loudness - 1) * 0.006 * (clock * 31 + F64(chair) * 2).sin()
 
   if dryer.is_lifted { easel.show(:hood(dryer), seat) }
@@ -30,15 +33,17 @@ pub fn paint_chair(edit easel: Easel, chair: Chair, clock: F64) {
 
 fn mood(chair: Chair, clock: F64) -> Mood {
   if programme.is_everyone_staring() { return :agog }
-  if chair == programme.speaker and (clock * 20).sin() > -0.4 { return :talking }
-  if chair == programme.speaker + 1 or show.gossip.salon.dryers[chair].is_lifted {
-    return :listening
+  if programme.is_hushed {
+    return if show.salon.dryers[chair].is_lifted { :listening } else { :dozing }
   }
+
+  if chair == programme.speaker and (clock * 20).sin() > -0.4 { return :talking }
+  if chair == programme.speaker + 1 or show.salon.dryers[chair].is_lifted { return :listening }
 
   if chair <= programme.speaker { :smug } else { :dozing }
 }
 
 fn ringed_chair() -> Chair? {
   if pointer.carried is not none { return pointer.chair_under_carried() }
-  if programme.leaf == :salon { show.gossip.salon.chair_of(programme.customer) } else { none }
+  if programme.leaf == :salon { show.salon.chair_of(programme.customer) } else { none }
 }

@@ -15,7 +15,7 @@ import ./easel { Easel }
 pub fn paint(edit easel: Easel, bubble: Point) {
   for link in tagged(programme.links, programme.link) { paint_tag(edit easel, as_yet(link)) }
   paint_surtitles(edit easel, programme.link)
-  if not programme.is_everyone_staring() { paint_bubble(edit easel, bubble) }
+  if programme.has_bubble() { paint_bubble(edit easel, bubble) }
 }
 
 // A telling, as far as the bubble has got with it.
@@ -23,7 +23,7 @@ fn as_yet(link: Link) -> Link {
   if link == programme.link { Link { ..link, said: programme.in_bubble } } else { link }
 }
 
-fn seat_of(customer: Customer) -> Point { screen.plan.seat(show.gossip.salon.chair_of(customer)) }
+fn seat_of(customer: Customer) -> Point { screen.plan.seat(show.salon.chair_of(customer)) }
 
 // A detective's thread, from the street to each culprit that the trace has reached on this trip.
 pub fn paint_thread(easel: Easel) {
@@ -54,7 +54,14 @@ fn paint_surtitles(edit easel: Easel, link: Link) {
     == Telling { teller: link.teller, said: link.said }
 
   x = screen.plan.width / 2
-  byline = if programme.is_everyone_staring() { "And sure enough..." } else { wording.byline(link) }
+  byline = if programme.is_everyone_staring() {
+    "And sure enough..."
+  } else if programme.is_hushed {
+    "The dull truth is waiting to be told"
+  } else {
+    wording.byline(link)
+  }
+
   easel.show(:byline(byline), Point { x, y: 40 })
   easel.show(:surtitle(link.said, link.changed_slot()), Point { x, y: 77 })
 }

@@ -26,6 +26,14 @@ pub view GossipPanel() {
     <select aria-label="To what" value={edit @draft.what}><Nouns/></select>
     <button class="primary">"Mention it"</button>
   </form>
+  if show.gossip.is_waiting() {
+    <p>"Nothing is going round. The salon is waiting for you to press “Tell it”."</p>
+  } else {
+    <GoingRound/>
+  }
+}
+
+view GoingRound() {
   <h2>
     "Going round "
     <small id="progress">

@@ -10,16 +10,14 @@ import ../rules/salon { Blast, last_chair }
 import ../show
 import ../wording
 
-live salon = show.gossip.salon
-
 pub view SalonPanel() {
   <Card customer={programme.customer}/>
   <Everyone/>
 }
 
 view Card(customer: Customer) {
-  live chair = @salon.chair_of(customer)
-  live dryer = @salon.dryers[@chair]
+  live chair = show.salon.chair_of(customer)
+  live dryer = show.salon.dryers[@chair]
 
   <select aria-label="Customer" value={customer} on.change={programme.introduce(value)}>
     <Seating/>
@@ -64,15 +62,17 @@ view Swap(customer: Customer) {
 }
 
 view Seating() {
-  for chair, customer in @salon.seating key customer {
+  for chair, customer in show.salon.seating key customer {
     <option value={customer.name}>"{chair + 1}. {customer.title}"</option>
   }
 }
 
 view Everyone() {
+  live is_lent = show.attempt is not none
+
   <h2>"The whole salon"</h2>
   <button
-    disabled={@salon.seating[last_chair] == worst_exaggerator}
+    disabled={show.salon.seating[last_chair] == worst_exaggerator}
     on.click={
       show.move(worst_exaggerator, last_chair)
       programme.introduce(worst_exaggerator)
@@ -82,14 +82,14 @@ view Everyone() {
   </button>
   <div class="buttons">
     for blast in Blast.all {
-      <button on.click={show.set_every_blast(blast)}>"All {blast.name}"</button>
+      <button disabled={@is_lent} on.click={show.set_every_blast(blast)}>"All {blast.name}"</button>
     }
   </div>
   <div class="buttons">
-    <button on.click={show.set_all_lifted(true)}>"All hoods up"</button>
-    <button on.click={show.set_all_lifted(false)}>"All hoods down"</button>
+    <button disabled={@is_lent} on.click={show.set_all_lifted(true)}>"All hoods up"</button>
+    <button disabled={@is_lent} on.click={show.set_all_lifted(false)}>"All hoods down"</button>
   </div>
-  <button on.click={await put_back()}>"Put the salon back as it was"</button>
+  <button disabled={@is_lent} on.click={await put_back()}>"Put the salon back as it was"</button>
 }
 
 fn put_back() {

@@ -1,0 +1,141 @@
+import test_tabs { BrowserTab, becomes_true, css, wait }
+import ../art/floor_plan { FloorPlan }
+import ../visits {
+  click_at, click_hood, coat_teal, has_ink, moves_left, open_salon, progress, street, swap_seats,
+  take_up, tell, town_with_ghosts, ghosts, wait_for_last_chair,
+}
+
+with test_tabs
+
+const too_many = "That would take more moves than this wish allows. Undo one, or start again."
+const not_now = "No meddling while it's being told. Wait for chair 40, or press Stop."
+
+fn seats(tab: BrowserTab) -> List<Text> {
+  tab.click("Salon")
+  tab.texts(css("[aria-label=Customer] option"))
+}
+
+test "a lent salon waits, with no bubble to shield a chair" {
+  set_time_limit(120s)
+  tab = open_salon()
+  wait(2s)
+  expect has_ink(tab, 210, 430, 14, coat_teal)
+  take_up(tab, "Vera")
+  wait(30s)
+  expect tab.texts(css("#wished")) == ["The bear has bought nine goats."]
+  expect not has_ink(tab, 210, 430, 14, coat_teal) and street(tab).is_empty()
+  click_hood(tab, 5)
+  expect moves_left(tab) == "0 of 1 move left"
+}
+
+test "a dial costs one move wherever it's turned to, and none once it's back" {
+  set_time_limit(120s)
+  tab = open_salon()
+  take_up(tab, "Vera")
+  seat = FloorPlan.horseshoe.seat(34)
+  click_at(tab, seat.x, seat.y - 56)
+  for (blast, left) in [("Gale", 0), ("Purr", 0), ("Roar", 1)] {
+    click_at(tab, seat.x, seat.y + 24)
+    expect tab.attribute(blast, "aria-pressed") == "true"
+    expect moves_left(tab) == "{left} of 1 move left"
+  }
+}
+
+test "a swap that's over the allowance is refused, but one that undoes another isn't" {
+  set_time_limit(120s)
+  tab = open_salon()
+  take_up(tab, "Mabel")
+  swap_seats(tab, "2. Dot", "3. The Major")
+  swap_seats(tab, "3. Dot", "4. Dr Okafor")
+  expect moves_left(tab) == "0 of 2 moves left" and not tab.is_visible(too_many)
+  swap_seats(tab, "5. Fifi", "6. Beryl")
+  expect tab.is_visible(too_many) and seats(tab)[4] == "5. Fifi"
+  swap_seats(tab, "3. Dr Okafor", "4. Dot")
+  expect moves_left(tab) == "1 of 2 moves left"
+  for name in ["purr", "roar", "gale", "hoods up", "hoods down"] {
+    expect tab.is_disabled("All {name}")
+  }
+
+  expect tab.is_disabled("Put the salon back as it was")
+  tab.click("Start again")
+  expect moves_left(tab) == "2 of 2 moves left" and seats(tab)[1] == "2. Dot"
+  expect tab.stored(:local, "salon") is none
+}
+
+test "meddling is refused during a trip, and one that's stopped or dropped never comes true" {
+  set_time_limit(120s)
+  tab = open_salon()
+  swap_seats(tab, "1. Mrs Pring", "2. Dot")
+  tab.click("All hoods up")
+  take_up(tab, "Vera")
+  click_hood(tab, 35)
+  tab.click("Tell it")
+  tab.click("Gossip")
+  wait(7s)
+  tab.set_frame_rate(10)
+  while progress(tab) != "Chair 10, trip 1" { wait(100ms) }
+  tab.click("Pause")
+  tab.set_frame_rate(2)
+  click_hood(tab, 35)
+  expect tab.is_visible(not_now) and becomes_true(10s, () => not tab.is_visible(not_now))
+  tab.click("Salon")
+  tab.type("Customer", "35. Yuki")
+  tab.press_in("Lower the hood", "enter")
+  expect tab.is_visible(not_now) and tab.is_disabled("Start again")
+  tab.click("Stop")
+  wait(30s)
+  expect tab.is_visible("Lower the hood") and street(tab).is_empty()
+
+  tab.click("Tell it")
+  tab.click("Gossip")
+  wait(10s)
+  expect progress(tab) != "Chair 1, trip 1"
+  tab.click("Mention it")
+  wait_for_last_chair(tab)
+  expect tab.texts(css(".blame")) == ["Dot told the dull truth"] and not tab.is_visible("Leave")
+  expect street(tab) == ["The cook has washed a spoon."]
+}
+
+test "however an attempt ends, the visitor's salon comes back with another tab's changes" {
+  set_time_limit(180s)
+  ending = each("Leave", "a reload", "Mention it", "Get them talking")
+  first = open_salon()
+  first.store(:local, "town", town_with_ghosts())
+  first.click("Salon")
+  first.click("Worst exaggerator to the end")
+  first.click("All gale")
+  take_up(first, "Mabel")
+  click_hood(first, 9)
+  second = open_salon()
+  expect seats(second)[39] == "40. Dame Hyperbola"
+  second.type("Customer", "7. Mr Singh")
+  second.click("Lift the hood")
+  own = second.stored(:local, "salon")
+  expect seats(first)[19] == "20. Dame Hyperbola" and moves_left(first) == "1 of 2 moves left"
+  first.type("Customer", "7. Mr Singh")
+  expect first.is_visible("Lift the hood") and first.attribute("Purr", "aria-pressed") == "true"
+
+  if ending == "Mention it" { first.click("Gossip") }
+  if ending == "Get them talking" {
+    first.click("Town")
+    first.click(ghosts)
+  }
+
+  if ending == "a reload" { first.reload() } else { first.click(ending) }
+  expect seats(first)[39] == "40. Dame Hyperbola" and not first.is_visible("Tell it")
+  first.type("Customer", "7. Mr Singh")
+  expect first.is_visible("Lower the hood") and first.attribute("Gale", "aria-pressed") == "true"
+  first.type("Customer", "9. Zaza")
+  expect first.is_visible("Lift the hood") and first.stored(:local, "salon") == own
+}
+
+test "after Leave, a fresh truth starts, even from the middle of a parade" {
+  set_time_limit(120s)
+  tab = open_salon()
+  take_up(tab, "Vera")
+  tell(tab)
+  tab.click("Leave")
+  tab.click("Gossip")
+  expect tab.texts(css(".blame")) == ["Mrs Pring told the dull truth"]
+  expect becomes_true(5s, () => progress(tab) != "Chair 1, trip 1")
+}
