@@ -178,10 +178,11 @@ button.entry[aria-pressed="true"] { background: #ffefc2; box-shadow: inset 0 0 0
 .habit { font-weight: 700; }
 .doodle { width: 100%; height: auto; }
 .said { display: block; font-weight: 700; }
-.said mark { padding: 0 2px; background: var(--highlighter); color: inherit; }
+mark { padding: 0 2px; background: var(--highlighter); color: inherit; }
 .blame { display: block; margin-top: 2px; color: #595577; font-size: 12px; }
 
 .wishes li { display: grid; gap: 4px; padding-block: 8px 12px; border-top: 3px dotted var(--gold); }
+.moves { margin: 0; padding-inline-start: 1.2em; }
 .terms { color: #595577; font-size: 12px; }
 
 /* The salon gives up some room to the wish that hangs over it. */
@@ -206,6 +207,7 @@ button.entry[aria-pressed="true"] { background: #ffefc2; box-shadow: inset 0 0 0
 .billing { display: grid; grid-area: billing; grid-template-columns: auto 1fr; gap: 0 12px; align-items: baseline; margin: 0; }
 #moves-left { color: var(--wine); }
 #wished { grid-column: span 2; font-size: 16px; }
+#note { grid-area: note; margin: 0; font-size: 13px; }
 #tell { width: 5em; }
 
 @media (max-width: 980px) {

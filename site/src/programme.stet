@@ -31,17 +31,20 @@ tested claim if @traced is some(happening) { show.gossip.town.at(happening.plot)
 pub live is_hushed = @traced is none and show.gossip.is_waiting()
 
 // The story that the salon is showing, and the telling that it has reached.
-pub live story = if @traced is some(happening) { happening.story } else { show.gossip.story }
-pub live links = @story.trace()
-
-pub live link: Link = if @traced is none {
-  show.gossip.story.latest_link()
+pub live story = if @traced is some(happening) {
+  happening.story
+} else if show.attempt is some(attempt) and attempt.trip is :told(told) {
+  told
 } else {
-  @links[@steps_back]
+  show.gossip.story
 }
 
+pub live links = @story.trace()
+
+pub live link: Link = if @traced is none { @story.latest_link() } else { @links[@steps_back] }
+
 // The bubble doesn't change until it has reached the teller.
-pub live in_bubble = if @traced is none and show.seconds < timing.hop_seconds {
+pub live in_bubble = if @traced is none and not @is_hushed and show.seconds < timing.hop_seconds {
   @link.told
 } else {
   @link.said
@@ -56,7 +59,7 @@ tested claim if show.is_paused or @traced is not none {
 pub live speaker = if @traced is none { @link.chair() } else { show.salon.chair_of(@link.teller) }
 
 // The bubble is where the story is, so the last chair is never seen to hear what won't come true.
-tested claim if @traced is none { @speaker == show.gossip.story.chair() }
+tested claim if @traced is none and not @is_hushed { @speaker == show.gossip.story.chair() }
 
 pub live close_up = @traced.map(happening => plots.close_up(happening.plot, happening.sentence()))
 

@@ -113,6 +113,7 @@ pub const gale_red = TestColor { r: 240, g: 75, b: 85 }
 pub const ghost_yellow = TestColor { r: 255, g: 231, b: 75 }
 pub const surtitle_red = TestColor { r: 238, g: 49, b: 64 }
 pub const tag_blue = TestColor { r: 70, g: 128, b: 232 }
+pub const tag_wine = TestColor { r: 178, g: 53, b: 92 }
 
 // Whether some of this square of the picture has the color, give or take a felt-tip's streaks.
 pub fn has_ink(tab: BrowserTab, x: F64, y: F64, reach: F64, ink: TestColor) -> Bool {

@@ -3,7 +3,8 @@ import ./rules/attempt { Attempt, Refusal }
 import ./rules/customers { Customer, Habit }
 import ./rules/gossip { Gossip }
 import ./rules/hearing { Listener }
-import ./rules/salon { Chair, Dryer }
+import ./rules/moves { Move }
+import ./rules/salon { Chair, Dryer, Salon }
 import ./rules/sentence { is_exaggeration }
 import ./rules/story { Link }
 import ./targets { Target }
@@ -13,6 +14,12 @@ pub fn byline(link: Link) -> Text {
   if link.at == 0 { return "{link.teller.title} happens to mention" }
   if link.chair() == 0 { return "{link.teller.title} saw it all and starts talking" }
   "{link.teller.title} hears"
+}
+
+pub fn attempt_byline(attempt: Attempt) -> Text {
+  if attempt.trip is not :told(_) { return "The dull truth is waiting to be told" }
+  name = attempt.wish.customer.title
+  if attempt.is_granted() { "Just what {name} wished for!" } else { "Not what {name} wished for" }
 }
 
 // The words that follow the teller's name.
@@ -44,6 +51,16 @@ pub table refusal(reason: Refusal) -> Str {
 
 pub fn moves_left(attempt: Attempt) -> Text {
   "{attempt.moves_left()} of {attempt.wish.allowance.with_noun("move", "moves")} left"
+}
+
+// `salon` is as it stands once all of the moves have been made.
+pub fn move(made: Move, salon: Salon) -> Text {
+  match made {
+    :swap(one, other) => "Swap {one.title} with {other.title}."
+    :lift(chair) => "Lift {salon.seating[chair].title}’s hood (chair {chair + 1})."
+    :turn(chair, blast) =>
+      "Turn {salon.seating[chair].title}’s dryer (chair {chair + 1}) to {blast.name}."
+  }
 }
 
 // The label beside a hovering pointer.

@@ -40,12 +40,12 @@ pub fn bubble_tail(middle: Point, mouth: Point) -> Mark {
     .edged(:black, width: 6)
 }
 
-// The word that has just changed is in red.
-pub fn surtitle(sentence: Sentence, changed: Slot?) -> Sketch {
+// The marked words are in red.
+pub fn surtitle(sentence: Sentence, marked: [Slot]) -> Sketch {
   size = size_to_fit(sentence.text(), 29, 830)
   var marks = Sketch(), x = -width_of(sentence.text(), size) / 2
   for word in sentence.words() {
-    ink: Ink = if changed is not none and word.slot == changed { :red } else { :black }
+    ink: Ink = if word.slot is some(slot) and marked.has(slot) { :red } else { :black }
     width = width_of(word.text, size)
     marks += placed(written(word.text, size, ink: ink), x + width / 2, 0)
     x += width + size * 0.9

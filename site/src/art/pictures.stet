@@ -25,7 +25,7 @@ pub type Picture =
   | bubble(Sentence)
   | doodle(Sentence)
   | byline(Text)
-  | surtitle(Sentence, Slot?)
+  | surtitle(Sentence, List<Slot>)
   | tag(Text, Bool)
 
 pub fn Picture.sketch(self) -> Sketch {
@@ -55,7 +55,7 @@ pub fn Picture.sketch(self) -> Sketch {
     :bubble(sentence) => captions.bubble(sentence)
     :doodle(sentence) => fitted(tableau(sentence), 194, 124)
     :byline(text) => written(text, 14, ink: :teal)
-    :surtitle(sentence, changed) => captions.surtitle(sentence, changed)
+    :surtitle(sentence, marked) => captions.surtitle(sentence, marked)
     :tag(word, is_exaggerated) => captions.tag(word, is_exaggerated)
   }
 }

@@ -46,26 +46,26 @@ test "any sentence fits in the bubble, and in the programme" (sentence: Sentence
 }
 
 fn fits_the_board(sentence: Sentence) -> Bool {
-  is_within(Picture.surtitle(sentence, none).sketch(), 860, 40)
+  is_within(Picture.surtitle(sentence, []).sketch(), 860, 40)
 }
 
 fn shapes(sketch: [Mark]) -> List<Int> { sketch.map(mark => Int(mark.points.size)) }
 
-test "a surtitle spells its sentence, with just the changed word in red" (
+test "a surtitle spells its sentence, with just the marked words in red" (
   sentence: Sentence,
-  changed: Slot?,
+  marked: List<Slot>,
 ) {
-  surtitle = Picture.surtitle(sentence, changed).sketch()
-  word = changed.map(slot => sentence.word(slot)) else ""
+  surtitle = Picture.surtitle(sentence, marked).sketch()
+  words = Slot.all.filter(slot => marked.has(slot)).map(slot => sentence.word(slot)).join(" ")
   expect shapes(surtitle) == shapes(written(sentence.text(), 10))
-  expect shapes(surtitle.filter(mark => mark.outline == :red)) == shapes(written(word, 10))
+  expect shapes(surtitle.filter(mark => mark.outline == :red)) == shapes(written(words, 10))
   expect fits_the_board(sentence)
 }
 
 test "a surtitle's words are spaced as one line would be" {
   coat = Sentence { who: :mayor, deed: :bought, what: :coat }
   line = written(coat.text(), 29)
-  for at, mark in Picture.surtitle(coat, :what).sketch() {
+  for at, mark in Picture.surtitle(coat, [:what]).sketch() {
     expect mark.points[0].distance_to(line[at].points[0]) < 6
   }
 }

@@ -3,7 +3,7 @@ import ../art/captions { bubble_tail, thread }
 import ../art/sketch { Point }
 import ../programme
 import ../rules/customers { Customer }
-import ../rules/sentence { is_exaggeration }
+import ../rules/sentence { Slot, is_exaggeration }
 import ../rules/story { Link, Telling }
 import ../screen
 import ../show
@@ -54,16 +54,19 @@ fn paint_surtitles(edit easel: Easel, link: Link) {
     == Telling { teller: link.teller, said: link.said }
 
   x = screen.plan.width / 2
-  byline = if programme.is_everyone_staring() {
-    "And sure enough..."
-  } else if programme.is_hushed {
-    "The dull truth is waiting to be told"
-  } else {
-    wording.byline(link)
+  (byline, marked) = commentary(link)
+  easel.show(:byline(byline), Point { x, y: 40 })
+  easel.show(:surtitle(link.said, marked), Point { x, y: 77 })
+}
+
+// The line above a surtitle, and its words to mark: what has just changed, or what missed a wish.
+fn commentary(link: Link) -> (Text, List<Slot>) {
+  if show.attempt is some(attempt) and not programme.has_bubble() {
+    return (wording.attempt_byline(attempt), attempt.missed_slots())
   }
 
-  easel.show(:byline(byline), Point { x, y: 40 })
-  easel.show(:surtitle(link.said, link.changed_slot()), Point { x, y: 77 })
+  byline = if programme.is_everyone_staring() { "And sure enough..." } else { wording.byline(link) }
+  (byline, if link.changed_slot() is some(slot) { [slot] } else { [] })
 }
 
 fn paint_bubble(edit easel: Easel, bubble: Point) {

@@ -2,7 +2,7 @@
 import browser
 import ../art/pictures { Picture }
 import ../canvas/felt_tip
-import ../rules/sentence { Sentence }
+import ../rules/sentence { Sentence, Slot }
 import ../rules/story { Link, Story }
 import ../wording
 
@@ -18,18 +18,22 @@ pub view Telling(link: Link) {
   <Doodle sentence={link.said}/>
   <span>
     <span class="said">
-      for i, word in link.said.words() key i {
-        if i > 0 { " " }
-        if word.slot is not none and word.slot == link.changed_slot() {
-          <mark>{word.text}</mark>
-        } else {
-          {word.text}
-        }
-      }
-      "."
+      <Words sentence={link.said} marked={Slot.all.filter(slot => slot == link.changed_slot())}/>
     </span>
     <small class="blame"><b>{link.teller.title}</b>" {wording.what_they_did(link)}"</small>
   </span>
+}
+
+pub view Words(sentence: Sentence, marked: [Slot]) {
+  for i, word in sentence.words() key i {
+    if i > 0 { " " }
+    if word.slot is some(slot) and marked.has(slot) {
+      <mark>{word.text}</mark>
+    } else {
+      {word.text}
+    }
+  }
+  "."
 }
 
 // The words are always beside it, so a screen reader can skip it.

@@ -3,7 +3,7 @@ import ../programme
 import ../rules/attempt { Attempt }
 import ../show
 import ../wording
-import ./history { Doodle }
+import ./history { Doodle, Words }
 
 pub view Playbill(attempt: Attempt) {
   live is_telling = attempt.trip is :under_way
@@ -15,6 +15,7 @@ pub view Playbill(attempt: Attempt) {
       <b id="moves-left" aria-live="polite">{wording.moves_left(attempt)}</b>
       <b id="wished">{attempt.wish.sentence().text()}</b>
     </p>
+    <p id="note" role="status"><Verdict attempt={attempt}/></p>
     <div class="buttons">
       <button
         id="tell"
@@ -30,4 +31,23 @@ pub view Playbill(attempt: Attempt) {
       <button on.click={show.leave_wish()}>"Leave"</button>
     </div>
   </section>
+}
+
+view Verdict(attempt: Attempt) {
+  match attempt.trip {
+    :untold => "Lift a hood, turn a dial or swap seats. Tell it as often as you like."
+    :under_way => "It's on its way to chair 40…"
+    :told(_) if attempt.is_granted() => <b>"Bravo! The wish is granted."</b>
+    :told(story) => {
+      (heard, missed) = (story.latest().said, attempt.missed_slots())
+      <b>"A miss: "</b>
+      <Words sentence={heard} marked={missed}/>
+
+      // A word that was never said can't be marked where it stands.
+      for i, slot in missed.filter(slot => heard.word(slot).is_empty()) key i {
+        if i == 0 { " Missing: " } else { ", " }
+        <mark>{attempt.wish.sentence().word(slot)}</mark>
+      }
+    }
+  }
 }

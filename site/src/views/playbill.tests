@@ -2,7 +2,8 @@ import test_tabs { BrowserTab, becomes_true, css, wait }
 import ../art/floor_plan { FloorPlan }
 import ../visits {
   click_at, click_hood, coat_teal, has_ink, moves_left, open_salon, progress, street, swap_seats,
-  take_up, tell, town_with_ghosts, ghosts, wait_for_last_chair,
+  take_up, tell, town_with_ghosts, ghosts, opening_blame, surtitle_red, tag_blue, tag_wine,
+  wait_for_last_chair,
 }
 
 with test_tabs
@@ -138,4 +139,52 @@ test "after Leave, a fresh truth starts, even from the middle of a parade" {
   tab.click("Gossip")
   expect tab.texts(css(".blame")) == ["Mrs Pring told the dull truth"]
   expect becomes_true(5s, () => progress(tab) != "Chair 1, trip 1")
+}
+
+const boats = "The bear has bought nine boats."
+
+fn has_tag(tab: BrowserTab, chair: Int) -> Bool {
+  seat = FloorPlan.horseshoe.seat(chair - 1)
+  [tag_blue, tag_wine].any(ink => has_ink(tab, seat.x - 40, seat.y - 8, 4, ink))
+}
+
+test "a miss comes true once, and is marked, and leaves its tags and tellers to study" {
+  set_time_limit(180s)
+  tab = open_salon()
+  take_up(tab, "Vera")
+  tell(tab)
+  wait(60s)
+  expect tab.texts(css("#note")) == ["A miss: {boats}"]
+    and tab.texts(css("#note mark")) == ["boats"]
+  expect has_ink(tab, 1150, 77, 14, surtitle_red)
+  expect tab.texts(css(".blame")) == opening_blame and street(tab) == [boats]
+  expect [2, 3, 12, 20, 22, 24, 35].all(chair => has_tag(tab, chair)) and not has_tag(tab, 36)
+
+  tab.click("Wishes")
+  tab.click("Hurry")
+  tell(tab)
+  expect tab.texts(css(".blame")) == opening_blame
+  tab.reload()
+  take_up(tab, "Vera")
+  tell(tab)
+  expect tab.texts(css(".blame")) == opening_blame and street(tab) == [boats, boats, boats]
+}
+
+test "a miss marks every word that differs, and names any that's missing" {
+  set_time_limit(120s)
+  tab = open_salon()
+  tab.click("Hurry")
+  take_up(tab, "Vera")
+  tab.click("Salon")
+  tab.click("Worst exaggerator to the end")
+  tell(tab)
+  expect tab.texts(css("#note")) == ["A miss: The bear has bought forty boats."]
+  expect tab.texts(css("#note mark")) == ["forty", "boats"]
+  tab.click("Wishes")
+  wait(3s)
+  expect tab.texts(css("#moves-used li")) == ["Swap Dame Hyperbola with Vera."] and has_tag(tab, 40)
+  take_up(tab, "Granny Pearl")
+  tell(tab)
+  expect tab.texts(css("#note")) == ["A miss: The wig has squashed a speedy house. Missing: big"]
+  expect tab.texts(css("#note mark")) == ["wig", "speedy", "big"]
 }

@@ -1,14 +1,42 @@
 // The twelve wishes, and how the one that's being tried is going.
+import ../rules/attempt { Attempt }
+import ../rules/moves { moves_to }
+import ../rules/salon { Salon }
 import ../rules/wishes { Wish }
 import ../show
-import ./history { Doodle }
+import ../wording
+import ./history { Doodle, History }
 
 pub view WishesPanel() {
+  if show.attempt is some(attempt) { <SoFar attempt={attempt}/> }
   <h2>"Wishes"</h2>
   <p>"Pick one, and you'll be lent a salon. Meddle until chair 40 hears those very words."</p>
   <ol class="wishes">
     for wish in Wish.all { <Offer wish={wish}/> }
   </ol>
+}
+
+view SoFar(attempt: Attempt) {
+  <h2>"{attempt.wish.customer.title}’s wish"</h2>
+  <p>{attempt.wish.reason}</p>
+  <p>"The dull truth: " <b>{attempt.wish.truth().text()}</b></p>
+  if attempt.moves_left() < attempt.wish.allowance {
+    <div id="moves-used"><b>"Your moves"</b><Moves salon={attempt.salon}/></div>
+  }
+  match attempt.trip {
+    :untold => {}
+    :under_way => <History story={show.gossip.story}/>
+    :told(story) => {
+      <h2>"The last trip"</h2>
+      <History story={story}/>
+    }
+  }
+}
+
+view Moves(salon: Salon) {
+  <ul class="moves">
+    for i, move in moves_to(salon) key i { <li>{wording.move(move, salon)}</li> }
+  </ul>
 }
 
 view Offer(wish: Wish) {
