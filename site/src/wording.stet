@@ -4,7 +4,7 @@ import ./rules/customers { Customer, Habit }
 import ./rules/gossip { Gossip }
 import ./rules/hearing { Listener }
 import ./rules/moves { Move }
-import ./rules/salon { Chair, Dryer, Salon }
+import ./rules/salon { Blast, Chair, Dryer }
 import ./rules/sentence { is_exaggeration }
 import ./rules/story { Link }
 import ./targets { Target }
@@ -44,6 +44,14 @@ pub fn odds(habit: Habit, chair: Chair, dryer: Dryer) -> Text {
   "Changes {slips} stories in 100."
 }
 
+// In a wish, this takes the place of the odds.
+pub fn luck(slips_at: Blast?, chair: Chair, dryer: Dryer) -> Text {
+  blast = slips_at else return "Won't slip in this wish."
+  usually = if blast == :gale { "Slips at gale" } else { "Slips at {blast.name} or louder" }
+  if chair == 0 { return "{usually}, but not in chair 1." }
+  if dryer.is_lifted { "{usually}, but not while the hood is up." } else { "{usually}." }
+}
+
 pub table refusal(reason: Refusal) -> Str {
   :trip_under_way => "No meddling while it's being told. Wait for chair 40, or press Stop."
   :over_allowance => "That would take more moves than this wish allows. Undo one, or start again."
@@ -53,13 +61,13 @@ pub fn moves_left(attempt: Attempt) -> Text {
   "{attempt.moves_left()} of {attempt.wish.allowance.with_noun("move", "moves")} left"
 }
 
-// `salon` is as it stands once all of the moves have been made.
-pub fn move(made: Move, salon: Salon) -> Text {
+// `seating` is as it stands once all of the moves have been made.
+pub fn move(made: Move, seating: [Customer]) -> Text {
   match made {
     :swap(one, other) => "Swap {one.title} with {other.title}."
-    :lift(chair) => "Lift {salon.seating[chair].title}’s hood (chair {chair + 1})."
+    :lift(chair) => "Lift {seating[chair].title}’s hood (chair {chair + 1})."
     :turn(chair, blast) =>
-      "Turn {salon.seating[chair].title}’s dryer (chair {chair + 1}) to {blast.name}."
+      "Turn {seating[chair].title}’s dryer (chair {chair + 1}) to {blast.name}."
   }
 }
 

@@ -14,3 +14,8 @@ test "each kind of telling has its own description" {
   expect did(1, Sentence { ..coat, amount: :forty }) == "exaggerated “one” to “forty”"
   expect did(1, Sentence { ..coat, stature: :big }) == "exaggerated, and added “big”"
 }
+
+test "a card doesn't foretell a slip under a lifted hood, or in the first chair" {
+  expect luck(:roar, 0, Dryer {}) == "Slips at roar or louder, but not in chair 1."
+  expect luck(:gale, 5, Dryer { is_lifted: true }) == "Slips at gale, but not while the hood is up."
+}

@@ -1,6 +1,7 @@
 // A dryer's hood and its dial. A hood is measured from the middle of the rail, as its customer is.
 import ../rules/salon { Blast, Dryer }
-import ./sketch { Ink, Sketch, ball, blob, both_sides, curve, dot, line, oval, placed }
+import ./lettering { written }
+import ./sketch { Ink, Sketch, ball, blob, both_sides, curve, dot, line, oval, placed, star }
 
 table blast_ink(blast: Blast) -> Ink {
   :purr => :mint
@@ -43,4 +44,13 @@ pub fn dial(blast: Blast) -> Sketch {
   needle = placed([line([0, 1, 0, -11], width: 5)], 0, 0, tilt: 1.3 * F64(Int(blast) - 1))
   [ball(:white, 0, 0, 17).edged(:black, width: 3.5), dot(0, 0, radius: 12, ink: blast_ink(blast))]
     + needle
+}
+
+// It has the initial of the quietest dryer at which its wearer slips, and bristles if she's set to.
+pub fn badge(slips_at: Blast, will_slip: Bool) -> Sketch {
+  ink = blast_ink(slips_at)
+  back = if will_slip { star(ink, 0, 0, 29, spikes: 9, waist: 0.62) } else { ball(ink, 0, 0, 16) }
+  letter =
+    written(slips_at.name.first_bytes(1), 17, ink: if slips_at == :gale { :white } else { :black })
+  [back.edged(:black, width: 3)] + letter
 }

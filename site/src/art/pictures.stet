@@ -17,6 +17,7 @@ pub type Picture =
   | customer(Customer, Mood)
   | hood(Dryer)
   | dial(Blast)
+  | badge(Blast, will_slip: Bool)
   | proscenium
   | happening(Sentence, percent: Int)
   | limelight
@@ -41,6 +42,7 @@ pub fn Picture.sketch(self) -> Sketch {
     :customer(customer, mood) => portrait(customer, mood)
     :hood(dryer) => dryers.hood(dryer)
     :dial(blast) => dryers.dial(blast)
+    :badge(slips_at, will_slip) => dryers.badge(slips_at, will_slip)
     :proscenium => proscenium()
     :happening(sentence, percent) => {
       scale = F64(percent) / 100

@@ -3,10 +3,15 @@ import ../art/portrait { Mood }
 import ../art/sketch { Point }
 import ../pointer
 import ../programme
+import ../rules/customers { Customer }
 import ../rules/salon { Chair, chair_count }
 import ../screen
 import ../show
 import ./easel { Easel }
+
+// In a wish, the quietest dryer at which each customer slips.
+live slips_at =
+  show.attempt.map(attempt => Customer.all.map(customer => attempt.wish.slips_at(customer)))
 
 pub fn paint(edit easel: Easel, clock: F64) {
   if not programme.is_hushed {
@@ -14,6 +19,7 @@ pub fn paint(edit easel: Easel, clock: F64) {
   }
 
   for chair in 0..chair_count { paint_chair(edit easel, chair, clock) }
+  for chair in 0..chair_count { paint_badge(edit easel, chair) }
   if ringed_chair() is some(chair) { easel.show(:ring, head_in(chair)) }
 }
 
@@ -29,6 +35,14 @@ pub fn paint_chair(edit easel: Easel, chair: Chair, clock: F64) {
   if pointer.carried != customer { easel.show(:customer(customer, mood(chair, clock)), seat) }
   if not dryer.is_lifted { easel.show(:hood(dryer), seat, tilt: rattle) }
   easel.show(:dial(dryer.blast), seat.plus(3, 24))
+}
+
+fn paint_badge(edit easel: Easel, chair: Chair) {
+  everyone = @slips_at else return
+  quietest = everyone[Int(show.salon.seating[chair])] else return
+  dryer = show.salon.dryers[chair]
+  will_slip = chair > 0 and not dryer.is_lifted and Int(dryer.blast) >= Int(quietest)
+  easel.show(:badge(quietest, will_slip), screen.plan.seat(chair).plus(-32, -44))
 }
 
 fn mood(chair: Chair, clock: F64) -> Mood {

@@ -1,9 +1,9 @@
 // The twelve wishes, and the fixed luck that makes each of them a puzzle.
 import random
 import ./customers { Customer }
-import ./hearing { Dice }
+import ./hearing { Dice, quietest_slip }
 import ./moves { Move, moves_to, salon_after }
-import ./salon { Salon, chair_count }
+import ./salon { Blast, Salon, chair_count }
 import ./sentence { Sentence }
 import ./story { Story }
 
@@ -80,6 +80,18 @@ pub fn Wish.dice(self, customer: Customer) -> Dice {
   var luck = random.new(@luck)
   for _ in 0..(Int(customer) - 1).floor_mod(chair_count) { _ = Dice.roll(edit luck) }
   Dice.roll(edit luck)
+}
+
+pub fn Wish.slips_at(self, customer: Customer) -> Blast? {
+  quietest_slip(customer.habit, @dice(customer))
+}
+
+// A move of the solution that hasn't been made yet, or else its first.
+pub fn Wish.hint(self, salon: Salon) -> Move {
+  claim @solution().has(result)
+
+  made = moves_to(salon)
+  @solution().first_where(move => not made.has(move)) else @solution()[0]
 }
 
 // What the last chair will hear, if the truth is told in this salon.

@@ -1,4 +1,3 @@
-import ./hearing { quietest_slip }
 import ./salon { Blast, last_chair }
 
 test "twelve customers have a wish each, and four wishes have each allowance" {
@@ -41,7 +40,7 @@ fn every_move() -> List<Move> {
 }
 
 fn quietest_slips(wish: Wish) -> List<Blast?> {
-  Customer.all.map(customer => quietest_slip(customer.habit, wish.dice(customer)))
+  Customer.all.map(customer => wish.slips_at(customer))
 }
 
 // Who slips, in order, and whether each has the last word. An ending depends on nothing else.
@@ -91,4 +90,27 @@ fn will_hoods_do(wish: Wish) -> Bool {
 
 test "hoods alone will do for just two wishes, however many are lifted" {
   expect Wish.all.filter(will_hoods_do) == [:goats, :book]
+}
+
+test "following the hints grants any wish" {
+  for wish in Wish.all {
+    var made = List<Move>()
+    for _ in 0..wish.allowance { made.push(wish.hint(salon_after(made))) }
+    expect wish.is_granted_by(salon_after(made))
+  }
+}
+
+test "a customer slips just when her card says so, if there's anything for her to change" (
+  wish: Wish,
+  moves: List<Move>,
+) {
+  salon = salon_after(moves)
+  foretold = culprits(salon, quietest_slips(wish)).map(((customer, _)) => customer)
+  var story = Story(wish.truth(), salon.seating[0])
+  for customer in salon.seating[1..] {
+    story.pass_on(salon, wish.dice(customer))
+    link = story.latest_link()
+    has_scope = customer.habit.slots().any(slot => not link.told.steps(slot).is_empty())
+    expect (link.told != link.said) == (foretold.has(customer) and has_scope)
+  }
 }

@@ -1,11 +1,14 @@
 // The wish that's being tried. It hangs over the salon, whichever leaf is open.
 import ../programme
 import ../rules/attempt { Attempt }
+import ../rules/customers { Customer }
+import ../rules/moves { Move }
 import ../show
 import ../wording
 import ./history { Doodle, Words }
 
 pub view Playbill(attempt: Attempt) {
+  var hint: Move? = none
   live is_telling = attempt.trip is :under_way
 
   <section class="playbill" aria-label="The wish">
@@ -15,17 +18,28 @@ pub view Playbill(attempt: Attempt) {
       <b id="moves-left" aria-live="polite">{wording.moves_left(attempt)}</b>
       <b id="wished">{attempt.wish.sentence().text()}</b>
     </p>
-    <p id="note" role="status"><Verdict attempt={attempt}/></p>
+    <p id="note" role="status">
+      if @hint is some(move) {
+        <b>"One move of a solution: "</b>
+        {wording.move(move, Customer.all)}
+      } else {
+        <Verdict attempt={attempt}/>
+      }
+    </p>
     <div class="buttons">
       <button
         id="tell"
         class="primary"
         on.click={
+          @hint = none
           programme.close_trace()
           show.set_telling(not @is_telling)
         }
       >
         if @is_telling { "Stop" } else { "Tell it" }
+      </button>
+      <button disabled={@is_telling} on.click={@hint = attempt.wish.hint(attempt.salon)}>
+        "Hint"
       </button>
       <button disabled={@is_telling} on.click={show.take_up(attempt.wish)}>"Start again"</button>
       <button on.click={show.leave_wish()}>"Leave"</button>
@@ -35,7 +49,7 @@ pub view Playbill(attempt: Attempt) {
 
 view Verdict(attempt: Attempt) {
   match attempt.trip {
-    :untold => "Lift a hood, turn a dial or swap seats. Tell it as often as you like."
+    :untold => "Badges show who slips at Purr, Roar or Gale. The spiky ones are set to. Meddle, and then tell it."
     :under_way => "It's on its way to chair 40…"
     :told(_) if attempt.is_granted() => <b>"Bravo! The wish is granted."</b>
     :told(story) => {

@@ -1,9 +1,9 @@
 import test_tabs { BrowserTab, becomes_true, css, wait }
 import ../art/floor_plan { FloorPlan }
 import ../visits {
-  click_at, click_hood, coat_teal, has_ink, moves_left, open_salon, progress, street, swap_seats,
-  take_up, tell, town_with_ghosts, ghosts, opening_blame, surtitle_red, tag_blue, tag_wine,
-  wait_for_last_chair,
+  click_at, click_hood, coat_teal, gale_red, has_ink, moves_left, open_salon, progress, street,
+  swap_seats, take_up, tell, town_with_ghosts, ghosts, opening_blame, surtitle_red, tag_blue,
+  tag_wine, wait_for_last_chair,
 }
 
 with test_tabs
@@ -187,4 +187,47 @@ test "a miss marks every word that differs, and names any that's missing" {
   tell(tab)
   expect tab.texts(css("#note")) == ["A miss: The wig has squashed a speedy house. Missing: big"]
   expect tab.texts(css("#note mark")) == ["wig", "speedy", "big"]
+}
+
+fn card(tab: BrowserTab, customer: Str) -> Text {
+  tab.click("Salon")
+  tab.type("Customer", customer)
+  tab.texts(css("#odds")).join("")
+}
+
+test "in a wish, a card and a badge give the quietest dryer for a slip, and go with the customer" {
+  set_time_limit(120s)
+  tab = open_salon()
+  take_up(tab, "Vera")
+  expect card(tab, "2. Dot") == "Slips at purr or louder."
+  expect card(tab, "35. Yuki") == "Slips at roar or louder."
+  expect card(tab, "38. Miss Dash") == "Slips at gale."
+  expect card(tab, "34. Hattie") == "Won't slip in this wish."
+  for chair in [38, 34] {
+    if chair == 34 { swap_seats(tab, "38. Miss Dash", "34. Hattie") }
+    expect card(tab, "{chair}. Miss Dash") == "Slips at gale."
+    tab.click("Wishes")
+    wait(1s)
+    for other in [38, 34] {
+      seat = FloorPlan.horseshoe.seat(other - 1)
+      expect has_ink(tab, seat.x - 32, seat.y - 44, 12, gale_red) == (other == chair)
+    }
+  }
+
+  tab.click("Leave")
+  expect card(tab, "2. Dot") == "Changes 34 stories in 100."
+}
+
+test "a hint is free, and names a move that's still to be made" {
+  set_time_limit(120s)
+  tab = open_salon()
+  take_up(tab, "Mr Singh")
+  tab.click("Hint")
+  expect tab.texts(css("#note"))
+    == ["One move of a solution: Turn Aunt Maud’s dryer (chair 8) to gale."]
+  expect moves_left(tab) == "2 of 2 moves left" and card(tab, "8. Aunt Maud") == "Slips at gale."
+  tab.click("Gale")
+  tab.click("Hint")
+  expect tab.texts(css("#note"))
+    == ["One move of a solution: Lift Maestro Boris’s hood (chair 27)."]
 }

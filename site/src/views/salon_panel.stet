@@ -34,7 +34,13 @@ view Card(customer: Customer) {
     <div>
       <p class="habit">{customer.habit.label}</p>
       <p>{customer.about}</p>
-      <small class="blame" id="odds">{wording.odds(customer.habit, @chair, @dryer)}</small>
+      <small class="blame" id="odds">
+        if show.attempt is some(attempt) {
+          {wording.luck(attempt.wish.slips_at(customer), @chair, @dryer)}
+        } else {
+          {wording.odds(customer.habit, @chair, @dryer)}
+        }
+      </small>
     </div>
   </div>
   <div class="buttons" role="group" aria-label="This dryer">

@@ -20,6 +20,11 @@ view SoFar(attempt: Attempt) {
   <h2>"{attempt.wish.customer.title}’s wish"</h2>
   <p>{attempt.wish.reason}</p>
   <p>"The dull truth: " <b>{attempt.wish.truth().text()}</b></p>
+  <p class="terms">
+    "Everyone's luck is fixed. A badge shows the quietest dryer at which its wearer slips: "
+    <b>"P"</b>"urr, "<b>"R"</b>"oar or "<b>"G"</b>"ale. It's spiky if they're set to slip now."
+    " Anyone without one won't slip. In chair 40, an exaggeration goes straight to the top."
+  </p>
   if attempt.moves_left() < attempt.wish.allowance {
     <div id="moves-used"><b>"Your moves"</b><Moves salon={attempt.salon}/></div>
   }
@@ -35,7 +40,7 @@ view SoFar(attempt: Attempt) {
 
 view Moves(salon: Salon) {
   <ul class="moves">
-    for i, move in moves_to(salon) key i { <li>{wording.move(move, salon)}</li> }
+    for i, move in moves_to(salon) key i { <li>{wording.move(move, salon.seating)}</li> }
   </ul>
 }
 
