@@ -10,6 +10,7 @@ import ./programme
 import ./rules/attempt { Attempt }
 import ./rules/gossip { Gossip }
 import ./rules/moves
+import ./rules/rosettes { Rosettes }
 import ./rules/salon { Salon }
 import ./rules/town { Town }
 import ./show
@@ -37,8 +38,16 @@ claim never uses Salon.new except [show.tidy_salon, show.saved_salon, moves.salo
 // That last one is only for lending, and for counting moves.
 claim never uses moves.salon_after except [Attempt.new, moves.moves_to]
 
+// Nothing but the end of a wish's trip gives a rosette.
+claim never uses Rosettes.award except [show.judge_wish]
+
 // The town and the salon on show follow the saved ones, so a save could get around those rules.
-claim never uses Storage.set except [show.come_true, show.sweep_street, show.change_own_salon]
+claim never uses Storage.set except [
+  show.come_true,
+  show.sweep_street,
+  show.change_own_salon,
+  show.judge_wish,
+]
 
 view Page() {
   <main

@@ -4,6 +4,7 @@ import storage
 import widgets/toasts
 import ./rules/customers { Customer }
 import ./rules/gossip { Gossip, dull_truth }
+import ./rules/rosettes { Rosettes }
 import ./rules/salon { Blast, Chair, Salon, chair_count }
 import ./rules/sentence { Sentence }
 import ./rules/town { Happening, Town }
@@ -13,9 +14,10 @@ import ./wording
 
 const hurried_speed = 4.0
 
-// Each tab has its own story going round, but they all share one salon and one town.
+// Each tab has its own story going round, but they all share the salon, town and rosettes.
 live saved_salon = storage.slot("salon", Salon())
 live saved_town = storage.slot("town", Town())
+live saved_rosettes = storage.slot("rosettes", Rosettes())
 
 pub var gossip = opening_gossip()
 pub var is_paused = false
@@ -33,6 +35,7 @@ var luck = if @saved_town.value.happenings.is_empty() {
 
 pub live salon: Salon = @gossip.salon_on_show()
 pub live attempt = @gossip.attempt
+pub live rosettes = @saved_rosettes.value
 
 live telling_seconds = timing.telling_seconds(@gossip.story.latest_link())
 
@@ -163,7 +166,21 @@ pub fn tick(elapsed: F64) {
 fn advance() {
   proved require not @gossip.is_waiting()
 
-  if @gossip.is_about_to_come_true() { come_true() } else { @gossip.advance(edit @luck) }
+  if @gossip.is_about_to_come_true() {
+    come_true()
+    judge_wish()
+  } else {
+    @gossip.advance(edit @luck)
+  }
+}
+
+fn judge_wish() {
+  // Only a wish's own trip can grant it, as that comes true.
+  proved require @gossip.has_come_true()
+
+  finished = copy @gossip.attempt else return
+  if not finished.is_granted() { return }
+  @saved_rosettes.change(saved => saved.award(finished))
 }
 
 fn come_true() {

@@ -50,6 +50,8 @@ test "a salon and a town from an earlier version load as they were" {
   expect tab.attribute("Purr", "aria-pressed") == "true" and tab.is_visible("Lift the hood")
   tab.type("Customer", "40. Mrs Pring")
   expect tab.attribute("Gale", "aria-pressed") == "true" and tab.is_visible("Lower the hood")
+  tab.click("Wishes")
+  expect tab.texts(css("#granted")) == ["0 of 12"]
 }
 
 test "a saved history with a leap in it isn't believed" {

@@ -6,6 +6,7 @@ import ./captions
 import ./dryers
 import ./floor_plan { FloorPlan }
 import ./hall { hall, proscenium }
+import ./honours
 import ./lettering { written }
 import ./plots { parade_height, parade_width }
 import ./portrait { Mood, portrait }
@@ -18,6 +19,7 @@ pub type Picture =
   | hood(Dryer)
   | dial(Blast)
   | badge(Blast, will_slip: Bool)
+  | rosette
   | proscenium
   | happening(Sentence, percent: Int)
   | limelight
@@ -43,6 +45,7 @@ pub fn Picture.sketch(self) -> Sketch {
     :hood(dryer) => dryers.hood(dryer)
     :dial(blast) => dryers.dial(blast)
     :badge(slips_at, will_slip) => dryers.badge(slips_at, will_slip)
+    :rosette => honours.rosette()
     :proscenium => proscenium()
     :happening(sentence, percent) => {
       scale = F64(percent) / 100

@@ -35,6 +35,11 @@ pub fn paint_chair(edit easel: Easel, chair: Chair, clock: F64) {
   if pointer.carried != customer { easel.show(:customer(customer, mood(chair, clock)), seat) }
   if not dryer.is_lifted { easel.show(:hood(dryer), seat, tilt: rattle) }
   easel.show(:dial(dryer.blast), seat.plus(3, 24))
+  if pointer.carried != customer { paint_rosette(edit easel, customer, seat) }
+}
+
+pub fn paint_rosette(edit easel: Easel, customer: Customer, seat: Point) {
+  if show.rosettes.is_worn_by(customer) { easel.show(:rosette, seat.plus(29, -42)) }
 }
 
 fn paint_badge(edit easel: Easel, chair: Chair) {

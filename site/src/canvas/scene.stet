@@ -40,7 +40,9 @@ fn paint_trace(edit easel: Easel, clock: F64) {
 
 fn paint_pointer(edit easel: Easel) {
   if pointer.carried is some(customer) {
-    easel.show(:customer(customer, :agog), pointer.carried_to().plus(0, 60), tilt: 0.15)
+    at = pointer.carried_to().plus(0, 60)
+    easel.show(:customer(customer, :agog), at, tilt: 0.15)
+    chairs.paint_rosette(edit easel, customer, at)
     return
   }
 

@@ -1,4 +1,7 @@
 // The twelve wishes, and how the one that's being tried is going.
+import browser
+import ../art/honours
+import ../canvas/felt_tip
 import ../rules/attempt { Attempt }
 import ../rules/moves { moves_to }
 import ../rules/salon { Salon }
@@ -8,8 +11,13 @@ import ../wording
 import ./history { Doodle, History }
 
 pub view WishesPanel() {
-  if show.attempt is some(attempt) { <SoFar attempt={attempt}/> }
-  <h2>"Wishes"</h2>
+  <h2>
+    "Wishes granted " <small id="granted">"{show.rosettes.count()} of {Wish.all.size}"</small>
+  </h2>
+  if show.attempt is some(attempt) {
+    <SoFar attempt={attempt}/>
+    <h2>"All twelve"</h2>
+  }
   <p>"Pick one, and you'll be lent a salon. Meddle until chair 40 hears those very words."</p>
   <ol class="wishes">
     for wish in Wish.all { <Offer wish={wish}/> }
@@ -54,6 +62,18 @@ view Offer(wish: Wish) {
     <p class="terms">
       "From “{wish.truth().text()}” Allows {wish.allowance.with_noun("move", "moves")}."
     </p>
+    if show.rosettes.get(wish) is some(rosette) {
+      <div class="won">
+        <canvas
+          width="80"
+          height="120"
+          role="img"
+          aria-label="Rosette"
+          on.mount={felt_tip.draw_alone(element, honours.rosette(), 54)}
+        ></canvas>
+        <div><b>"Granted! The winning moves:"</b><Moves salon={rosette.salon}/></div>
+      </div>
+    }
     <button
       on.click={
         show.take_up(wish)

@@ -1,0 +1,101 @@
+import json
+import test_tabs { BrowserTab, becomes_true, css, wait }
+import ../art/floor_plan { FloorPlan }
+import ../rules/moves { Move, salon_after }
+import ../visits {
+  click_at, click_hood, ghosts, has_ink, moves_left, open_salon, street, swap_seats, tag_blue,
+  take_up, tell, town_with_ghosts, wait_for_last_chair,
+}
+
+with test_tabs
+
+const goats = "The bear has bought nine goats."
+
+fn granted(tab: BrowserTab) -> Text {
+  tab.click("Wishes")
+  tab.texts(css("#granted")).join("")
+}
+
+fn has_rosette(tab: BrowserTab, chair: Int, plan: FloorPlan = :horseshoe) -> Bool {
+  wait(1s)
+  seat = plan.seat(chair - 1)
+  has_ink(tab, seat.x + 45, seat.y - 42, 4, tag_blue)
+}
+
+test "Yuki's hood grants Vera's wish, and stays the winning move when a swap grants it too" {
+  set_time_limit(180s)
+  tab = open_salon()
+  take_up(tab, "Vera")
+  click_hood(tab, 35)
+  click_hood(tab, 2)
+  expect tab.has_text(css("body"), "That would take more moves than this wish allows.")
+  expect moves_left(tab) == "0 of 1 move left" and not has_rosette(tab, 40)
+  tab.click("Tell it")
+  wait(10s)
+  tab.click("Stop")
+  expect granted(tab) == "0 of 12"
+  tab.click("Hurry")
+  tell(tab)
+  wait(10s)
+  expect granted(tab) == "1 of 12" and has_rosette(tab, 40) and not has_rosette(tab, 39)
+  click_at(tab, 620, 840)
+  expect tab.texts(css("h2")) == [goats]
+  expect tab.texts(css("#truth")) == ["The dull truth: The mayor has bought a coat."]
+
+  for (other, verdict) in [
+    ("34. Hattie", "Bravo! The wish is granted."),
+    ("36. Norma", "A miss: The bear has bought nine boats."),
+  ] {
+    tab.click("Start again")
+    swap_seats(tab, "35. Yuki", other)
+    tell(tab)
+    expect tab.texts(css("#note")).join("") == verdict and granted(tab) == "1 of 12"
+    expect tab.texts(css(".won li")) == ["Lift Yuki’s hood (chair 35)."]
+  }
+}
+
+test "the right sentence grants nothing in ordinary gossip" {
+  set_time_limit(120s)
+  tab = open_salon()
+  click_hood(tab, 35)
+  tab.click("Hurry")
+  wait_for_last_chair(tab)
+  expect street(tab) == [goats] and granted(tab) == "0 of 12"
+}
+
+fn saved_rosette(moves: [Move]) -> Text {
+  `{"won":[{"wish":"goats","salon":` + json.encode(salon_after(moves)) + "}]}"
+}
+
+test "rosettes that can't be read or believed are dropped, and the salon and town are kept" {
+  set_time_limit(180s)
+  tab = open_salon()
+  tab.store(:local, "salon", json.encode(salon_after([:swap(:hyperbola, :vera)])))
+  tab.store(:local, "town", town_with_ghosts())
+  tab.store(:local, "rosettes", saved_rosette([:lift(34)]))
+  expect granted(tab) == "1 of 12"
+  damaged: List<Text> = [`{"won":[`, saved_rosette([]), saved_rosette([:lift(0), :lift(34)])]
+  for text in damaged {
+    tab.store(:local, "rosettes", text)
+    tab.reload()
+    expect granted(tab) == "0 of 12" and street(tab) == [ghosts]
+    tab.click("Salon")
+    expect tab.is_disabled("Worst exaggerator to the end")
+  }
+}
+
+test "a wish can be granted by keyboard, and keeps a rosette that this tab never heard about" {
+  set_time_limit(120s)
+  tab = open_salon()
+  tab.press_in("Hurry", "enter")
+  tab.press_in("Gossip", "end")
+  tab.press_in("Try Peg’s wish", "enter")
+  expect tab.is_focused("Tell it")
+  tab.press_in("Wishes", "left")
+  tab.press("left")
+  tab.press_in("Worst exaggerator to the end", "enter")
+  tab.store(:local, "rosettes", saved_rosette([:lift(34)]), is_heard: false)
+  tab.press_in("Tell it", "enter")
+  expect tab.is_focused("Stop") and becomes_true(60s, () => tab.is_visible("Tell it"))
+  expect tab.is_focused("Tell it") and granted(tab) == "2 of 12"
+}
