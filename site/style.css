@@ -212,6 +212,11 @@ mark { padding: 0 2px; background: var(--highlighter); color: inherit; }
 #note { grid-area: note; margin: 0; font-size: 13px; }
 #tell { width: 5em; }
 
+/* A refusal hangs in the window, where it covers no chair. */
+.refusals { inset: max(27dvh, 110px) 0 auto; margin-inline: auto; }
+
+@media (min-width: 981px) { .refusals { right: 314px; } }
+
 @media (max-width: 980px) {
   main { flex-direction: column; height: auto; padding: 8px; }
   .stage, .wishing .stage, .programme { flex: none; width: 100%; }
@@ -226,9 +231,13 @@ mark { padding: 0 2px; background: var(--highlighter); color: inherit; }
     h1 { display: none; }
   }
 
+  .playbill { position: sticky; top: 0; z-index: 1; }
+
   /* A trace runs all over the salon. So that shrinks to fit beside the list, and the page can't scroll. */
   .tracing {
     height: 100dvh;
+
+    .playbill { display: none; }
 
     .stage {
       display: flex;
@@ -284,11 +293,34 @@ mark { padding: 0 2px; background: var(--highlighter); color: inherit; }
     p { margin: 0; font-size: 3.5vw; }
   }
 
+  .playbill {
+    grid-template: "doodle billing" minmax(54px, auto) "note note" 3.1em "buttons buttons" auto / 76px minmax(0, 1fr);
+    margin: 0;
+    padding: 2px 8px 6px;
+
+    button { min-height: 36px; height: 36px; font-size: 14px; }
+  }
+
+  .billing, .billing small { column-gap: 8px; font-size: 12px; }
+  #wished { font-size: 14px; }
+  #note { font-size: 12px; }
+
+  /* The salon shrinks to fit under the wish, and the other buttons go at its side. */
+  .wishing:not(.tracing) {
+    .stage { display: flex; flex-wrap: wrap; gap: 12px 10px; justify-content: center; align-items: start; container-type: inline-size; }
+    .playbill { width: 100%; }
+    #salon { width: min(100cqw - 66px, max((100svh - 176px) * 960 / 1940, 230px)); }
+    .transport { position: static; width: 54px; margin: 0; }
+  }
+
   /* In a trace, the tall floor plan leaves room at its side, and none below. */
   .tracing {
     .stage { flex-direction: row; }
     #salon { width: min(100cqw - 82px, 100cqh * 960 / 1940); }
     .transport { width: 68px; }
+  }
+
+  .tracing, .wishing {
     .transport button { flex-direction: column; width: 100%; height: auto; padding: 8px 2px; font-size: 13px; white-space: normal; }
   }
 }

@@ -51,6 +51,7 @@ claim never uses Storage.set except [
 
 view Page() {
   <main
+    id="top"
     class="light"
     class.tracing={programme.traced is not none}
     class.wishing={show.attempt is not none}
@@ -69,7 +70,7 @@ view Page() {
     </div>
     <Programme/>
     <dialog.ConfirmDialog/>
-    <toasts.ToastList/>
+    <toasts.ToastList class="refusals"/>
   </main>
 }
 
@@ -85,7 +86,7 @@ view Welcome() {
 }
 
 view Programme() {
-  <aside class="programme" class.raised={programme.leaf != :gossip}>
+  <aside class="programme" class.raised={programme.is_raised}>
     <Title/>
     <tabs.Tabs
       id="leaves"

@@ -94,6 +94,16 @@ pub fn turn_to(wanted: Leaf) {
   @traced = none
 }
 
+// On a narrow screen, these leaves rise over the salon. A wish that's being tried needs every
+// chair.
+pub live is_raised = @leaf != :gossip and not (@leaf == :wishes and show.attempt is not none)
+
+// The list of wishes would rise over the fresh truth.
+pub fn leave_wish() {
+  show.leave_wish()
+  turn_to(if screen.is_narrow() { :gossip } else { :wishes })
+}
+
 pub fn introduce(wanted: Customer) {
   @customer = wanted
   turn_to(:salon)

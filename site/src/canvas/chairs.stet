@@ -47,7 +47,7 @@ fn paint_badge(edit easel: Easel, chair: Chair) {
   quietest = everyone[Int(show.salon.seating[chair])] else return
   dryer = show.salon.dryers[chair]
   will_slip = chair > 0 and not dryer.is_lifted and Int(dryer.blast) >= Int(quietest)
-  easel.show(:badge(quietest, will_slip), screen.plan.seat(chair).plus(-32, -44))
+  easel.show(:badge(quietest, will_slip), screen.plan.seat(chair).plus(-30, -44))
 }
 
 fn mood(chair: Chair, clock: F64) -> Mood {

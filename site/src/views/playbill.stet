@@ -42,7 +42,7 @@ pub view Playbill(attempt: Attempt) {
         "Hint"
       </button>
       <button disabled={@is_telling} on.click={show.take_up(attempt.wish)}>"Start again"</button>
-      <button on.click={show.leave_wish()}>"Leave"</button>
+      <button on.click={programme.leave_wish()}>"Leave"</button>
     </div>
   </section>
 }

@@ -210,7 +210,7 @@ test "in a wish, a card and a badge give the quietest dryer for a slip, and go w
     wait(1s)
     for other in [38, 34] {
       seat = FloorPlan.horseshoe.seat(other - 1)
-      expect has_ink(tab, seat.x - 32, seat.y - 44, 12, gale_red) == (other == chair)
+      expect has_ink(tab, seat.x - 30, seat.y - 44, 12, gale_red) == (other == chair)
     }
   }
 

@@ -78,6 +78,7 @@ view Offer(wish: Wish) {
       on.click={
         show.take_up(wish)
         Window.focus("tell")
+        Window.scroll_to("top")
       }
     >
       "Try {wish.customer.title}’s wish"

@@ -2,9 +2,10 @@ import json
 import test_tabs { BrowserTab, becomes_true, css, wait }
 import ../art/floor_plan { FloorPlan }
 import ../rules/moves { Move, salon_after }
+import ../rules/wishes { Wish }
 import ../visits {
-  click_at, click_hood, ghosts, has_ink, moves_left, open_salon, street, swap_seats, tag_blue,
-  take_up, tell, town_with_ghosts, wait_for_last_chair,
+  click_at, click_hood, ghosts, has_ink, is_inside, moves_left, open_on_phone, phone_screen, tap_at,
+  open_salon, street, swap_seats, tag_blue, take_up, tell, town_with_ghosts, wait_for_last_chair,
 }
 
 with test_tabs
@@ -98,4 +99,56 @@ test "a wish can be granted by keyboard, and keeps a rosette that this tab never
   tab.press_in("Tell it", "enter")
   expect tab.is_focused("Stop") and becomes_true(60s, () => tab.is_visible("Tell it"))
   expect tab.is_focused("Tell it") and granted(tab) == "2 of 12"
+}
+
+// Whether the wish, its buttons and the whole salon are on a phone's screen, with none covered.
+fn is_all_in_sight(tab: BrowserTab) -> Bool {
+  parts = tab.bounding_boxes(css("#wished, #moves-left, #note, #salon, .stage button"))
+  programme = tab.bounding_box(css(".programme"))
+  parts.size == 11 and parts.all(part => {
+    is_inside(part, phone_screen)
+      and not part.overlaps(programme)
+      and parts.count(other => other.overlaps(part)) == 1
+  })
+}
+
+test "on a phone, any wish is seen with all forty chairs, which a hint or a miss doesn't move" {
+  set_time_limit(240s)
+  tab = open_on_phone()
+  tab.click("Hurry")
+  for wish in Wish.all {
+    take_up(tab, wish.customer.title)
+    expect is_all_in_sight(tab)
+    salon = tab.bounding_box(css("#salon"))
+    if wish == :snails { tell(tab) } else { tab.tap("Hint") }
+    expect is_all_in_sight(tab) and tab.bounding_box(css("#salon")) == salon
+  }
+}
+
+test "two tabs share their rosettes, which outlast a sweep, putting the salon back and a reload" {
+  set_time_limit(240s)
+  (phone, second) = (open_on_phone(), open_salon())
+  take_up(phone, "Vera")
+  seat = FloorPlan.stacked.seat(34)
+  tap_at(phone, seat.x, seat.y - 120)
+  take_up(second, "Peg")
+  swap_seats(second, "20. Dame Hyperbola", "40. Vera")
+  phone.tap("Hurry")
+  phone.tap("Tell it")
+  second.click("Hurry")
+  tell(second)
+  wait(3s)
+  expect phone.texts(css("#note")) == ["Bravo! The wish is granted."] and is_all_in_sight(phone)
+  expect granted(phone) == "2 of 12" and granted(second) == "2 of 12"
+  expect street(second).sorted() == [goats, "The vet has found forty cats."]
+
+  for button in ["Sweep the street", "Sweep it", "Leave", "Salon"] { second.click(button) }
+  second.click("Put the salon back as it was")
+  second.click("Put it back")
+  phone.reload()
+  second.reload()
+  expect granted(phone) == "2 of 12" and granted(second) == "2 of 12"
+  swap_seats(second, "20. Dame Hyperbola", "40. Vera")
+  second.click("Gossip")
+  expect has_rosette(second, 20, plan: :stacked) and not has_rosette(second, 40, plan: :stacked)
 }
