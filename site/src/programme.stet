@@ -113,6 +113,7 @@ pub fn trace_back(happening: Happening) {
   @leaf = :town
   @traced = happening
   show.end_parade()
+  show.end_ovation()
   stop_at(0)
   @is_rewinding = true
 }

@@ -26,6 +26,9 @@ pub var is_hurried = false
 // How long the latest telling has been on show.
 pub var seconds = 0.0
 
+// How long the house has been cheering a granted wish, while it still is.
+pub var ovation: F64? = none
+
 // Only a newcomer's first story is rigged.
 var luck = if @saved_town.value.happenings.is_empty() {
   random.new(opening_luck)
@@ -152,10 +155,17 @@ fn start_afresh() {
   @luck = fresh_luck()
   @seconds = 0
   @is_paused = false
+  end_ovation()
 }
+
+pub fn end_ovation() { @ovation = none }
 
 pub fn tick(elapsed: F64) {
   if @is_paused { return }
+  if @ovation is some(so_far) {
+    @ovation = if so_far + elapsed < timing.ovation_seconds { so_far + elapsed } else { none }
+  }
+
   @seconds += if @is_hurried { elapsed * hurried_speed } else { elapsed }
   while not @gossip.is_waiting() and @seconds >= beat_seconds() {
     @seconds -= beat_seconds()
@@ -181,6 +191,7 @@ fn judge_wish() {
   finished = copy @gossip.attempt else return
   if not finished.is_granted() { return }
   @saved_rosettes.change(saved => saved.award(finished))
+  @ovation = 0
 }
 
 fn come_true() {

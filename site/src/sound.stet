@@ -47,6 +47,19 @@ task voices {
   for note in notes_for(programme.link) { play(note) }
 }
 
+// A run up the scale to a top C, which is held over a chord.
+task finale {
+  run while @is_on and show.ovation is not none
+
+  for i, pitch in [523.25, 587.33, 659.25, 698.46, 784, 880, 987.77] {
+    play(Note { from: pitch, to: pitch, seconds: 0.2, delay: 1.4 + 0.11 * F64(i) })
+  }
+
+  for pitch in [261.63, 392, 659.25, 1046.5] {
+    play(Note { from: pitch, to: pitch, seconds: 2.4, volume: 0.05, delay: 2.1 })
+  }
+}
+
 // A note slides from one pitch to another, in hertz, and is loudest halfway.
 data Note { from: F64, to: F64, seconds: F64, volume: F64 = 0.08, delay: F64 = 0.0 }
 

@@ -13,6 +13,9 @@ pub fn telling_seconds(link: Link) -> F64 {
 
 pub const parade_seconds = 5.5
 
+// Nobody hurries an ovation.
+pub const ovation_seconds = 8.0
+
 // How long a trace dwells on each culprit.
 pub const rewind_seconds = 1.8
 

@@ -10,7 +10,7 @@ import ./honours
 import ./lettering { written }
 import ./plots { parade_height, parade_width }
 import ./portrait { Mood, portrait }
-import ./sketch { Mark, Sketch, fitted, haloed, star }
+import ./sketch { Ink, Mark, Sketch, fitted, haloed, star }
 import ./tableau { tableau }
 
 pub type Picture =
@@ -20,6 +20,9 @@ pub type Picture =
   | dial(Blast)
   | badge(Blast, will_slip: Bool)
   | rosette
+  | rose
+  | spangle(Ink)
+  | bravo
   | proscenium
   | happening(Sentence, percent: Int)
   | limelight
@@ -46,6 +49,9 @@ pub fn Picture.sketch(self) -> Sketch {
     :dial(blast) => dryers.dial(blast)
     :badge(slips_at, will_slip) => dryers.badge(slips_at, will_slip)
     :rosette => honours.rosette()
+    :rose => honours.rose()
+    :spangle(ink) => honours.spangle(ink)
+    :bravo => honours.bravo()
     :proscenium => proscenium()
     :happening(sentence, percent) => {
       scale = F64(percent) / 100

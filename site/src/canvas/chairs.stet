@@ -14,7 +14,14 @@ live slips_at =
   show.attempt.map(attempt => Customer.all.map(customer => attempt.wish.slips_at(customer)))
 
 pub fn paint(edit easel: Easel, clock: F64) {
-  if not programme.is_hushed {
+  if show.ovation is not none and show.attempt is some(attempt) {
+    easel.show(
+      :limelight,
+      head_in(show.salon.chair_of(attempt.wish.customer)),
+      scale: 1.4,
+      tilt: clock,
+    )
+  } else if not programme.is_hushed {
     easel.show(:limelight, head_in(programme.speaker), tilt: clock / 2)
   }
 
@@ -51,6 +58,10 @@ fn paint_badge(edit easel: Easel, chair: Chair) {
 }
 
 fn mood(chair: Chair, clock: F64) -> Mood {
+  if show.ovation is not none {
+    return if (clock * 7 + F64(chair)).sin() > 0 { :talking } else { :agog }
+  }
+
   if programme.is_everyone_staring() { return :agog }
   if programme.is_hushed {
     return if show.salon.dryers[chair].is_lifted { :listening } else { :dozing }

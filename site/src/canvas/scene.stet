@@ -9,6 +9,7 @@ import ../wording
 import ./chairs
 import ./easel { Easel }
 import ./outdoors
+import ./ovation
 import ./talk
 
 // `clock` drives the wobbles, and `bubble` is where the bubble has floated to so far.
@@ -22,11 +23,13 @@ pub fn Scene.paint(edit self, elapsed: F64) {
 
   @easel.begin_frame(screen.plan)
   @easel.show(:hall(screen.plan), Point {})
+  ovation.paint_banner(edit @easel)
   outdoors.paint(edit @easel, @clock)
   @easel.show(:proscenium, Point { x: screen.plan.width / 2, y: screen.plan.window().top })
   chairs.paint(edit @easel, @clock)
   paint_trace(edit @easel, @clock)
   talk.paint(edit @easel, @bubble)
+  ovation.paint_tributes(edit @easel)
   paint_pointer(edit @easel)
 }
 
