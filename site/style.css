@@ -212,10 +212,16 @@ mark { padding: 0 2px; background: var(--highlighter); color: inherit; }
 #note { grid-area: note; margin: 0; font-size: 13px; }
 #tell { width: 5em; }
 
-/* A refusal hangs in the window, where it covers no chair. */
-.refusals { inset: max(27dvh, 110px) 0 auto; margin-inline: auto; }
+/* A refusal hangs in the window, where it covers no chair. Only the latest is shown. */
+.toasts {
+  --toasts-inset: max(30dvh, 110px) var(--beside-salon, 0px) auto 0;
+  width: 270px;
+  margin-inline: auto;
 
-@media (min-width: 981px) { .refusals { right: 314px; } }
+  .toast:has(~ .toast) { display: none; }
+}
+
+@media (min-width: 981px) { .toasts { --beside-salon: 314px; } }
 
 @media (max-width: 980px) {
   main { flex-direction: column; height: auto; padding: 8px; }
@@ -304,12 +310,13 @@ mark { padding: 0 2px; background: var(--highlighter); color: inherit; }
   .billing, .billing small { column-gap: 8px; font-size: 12px; }
   #wished { font-size: 14px; }
   #note { font-size: 12px; }
+  .toasts { --beside-salon: 64px; }
 
   /* The salon shrinks to fit under the wish, and the other buttons go at its side. */
   .wishing:not(.tracing) {
     .stage { display: flex; flex-wrap: wrap; gap: 12px 10px; justify-content: center; align-items: start; container-type: inline-size; }
     .playbill { width: 100%; }
-    #salon { width: min(100cqw - 66px, max((100svh - 176px) * 960 / 1940, 230px)); }
+    #salon { width: min(100cqw - 66px, max((100svh - 186px) * 960 / 1940, 230px)); }
     .transport { position: static; width: 54px; margin: 0; }
   }
 

@@ -70,7 +70,7 @@ view Page() {
     </div>
     <Programme/>
     <dialog.ConfirmDialog/>
-    <toasts.ToastList class="refusals"/>
+    <toasts.ToastList/>
   </main>
 }
 

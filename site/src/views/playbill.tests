@@ -1,9 +1,9 @@
 import test_tabs { BrowserTab, becomes_true, css, wait }
 import ../art/floor_plan { FloorPlan }
 import ../visits {
-  click_at, click_hood, coat_teal, gale_red, has_ink, moves_left, open_salon, progress, street,
-  swap_seats, take_up, tell, town_with_ghosts, ghosts, opening_blame, surtitle_red, tag_blue,
-  tag_wine, wait_for_last_chair,
+  click_at, click_hood, coat_teal, gale_red, has_ink, moves_left, is_inside, on_screen,
+  open_on_phone, open_salon, tap_at, progress, street, swap_seats, take_up, tell, town_with_ghosts,
+  ghosts, opening_blame, surtitle_red, tag_blue, tag_wine, wait_for_last_chair,
 }
 
 with test_tabs
@@ -230,4 +230,15 @@ test "a hint is free, and names a move that's still to be made" {
   tab.click("Hint")
   expect tab.texts(css("#note"))
     == ["One move of a solution: Lift Maestro Boris’s hood (chair 27)."]
+}
+
+test "however many refusals there are, they stay in the window and off the chairs" {
+  set_time_limit(120s)
+  plan = each(FloorPlan.horseshoe, :stacked)
+  tab = if plan == :stacked { open_on_phone() } else { open_salon() }
+  take_up(tab, "Vera")
+  for chair in 34..40 { tap_at(tab, plan.seat(chair).x, plan.seat(chair).y - 120) }
+  wait(1s)
+  expect tab.is_visible(too_many)
+  expect is_inside(tab.bounding_box(css(".toasts")), on_screen(tab, plan.window()))
 }
