@@ -45,6 +45,7 @@ main {
 }
 
 .stage {
+  position: relative;
   flex: 0 1 calc((100dvh - 84px) * 1600 / 1136);
   min-width: 0;
 }
@@ -181,6 +182,24 @@ button.entry[aria-pressed="true"] { background: #ffefc2; box-shadow: inset 0 0 0
 mark { padding: 0 2px; background: var(--highlighter); color: inherit; }
 .blame { display: block; margin-top: 2px; color: #595577; font-size: 12px; }
 
+/* It hangs at the top of the window. Its margin is a share of the salon's width. */
+.invitation {
+  display: grid;
+  position: absolute;
+  inset: 0 0 auto;
+  gap: 6px;
+  width: 250px;
+  margin: 11% auto 0;
+  padding: 8px 10px;
+  border: 3px solid var(--ink);
+  border-radius: var(--wobbly);
+  background: var(--paper);
+  line-height: 1.25;
+  text-align: center;
+
+  p { margin: 0; }
+}
+
 .wishes li { display: grid; gap: 4px; padding-block: 8px 12px; border-top: 3px dotted var(--gold); }
 .won { display: grid; grid-template-columns: 36px 1fr; gap: 8px; align-items: center; font-size: 12px; }
 .won canvas { width: 100%; height: auto; }
@@ -276,12 +295,12 @@ mark { padding: 0 2px; background: var(--highlighter); color: inherit; }
 .welcome { display: none; }
 
 @media (max-width: 640px) {
-  .stage { position: relative; }
-
   /* The salon gives up a little width to fit the buttons under it. If that's not enough, they float. */
   #salon { width: clamp(92%, (100svh - 76px) * 960 / 1940, 100%); margin-inline: auto; }
   .transport { position: sticky; bottom: 8px; width: fit-content; margin: 14px auto 0; }
   .transport button { padding-inline: 8px; font-size: 14px; }
+
+  .invitation { margin-top: 15%; font-size: 13px; }
 
   .welcome {
     display: block;

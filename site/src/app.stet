@@ -62,10 +62,11 @@ view Page() {
     <div class="stage">
       if show.attempt is some(attempt) {
         <Playbill key={attempt.wish} attempt={attempt}/>
-      } else if show.gossip.town.happenings.is_empty() {
+      } else if show.gossip.town.happenings.is_empty() and not programme.is_inviting {
         <Welcome/>
       }
       <div role="img" aria-label="The salon, and the street through its window"><Stage/></div>
+      if programme.is_inviting { <Invitation/> }
       <Transport/>
     </div>
     <Programme/>
@@ -83,6 +84,24 @@ view Welcome() {
       " Tap a hood, a dial or a face to meddle. Then tap what turns up here to trace it."
     </p>
   </header>
+}
+
+view Invitation() {
+  <div class="invitation" role="status">
+    <p><b>"Now do it on purpose."</b>" Twelve customers have a wish."</p>
+    <div class="buttons">
+      <button
+        class="primary"
+        on.click={
+          programme.turn_to(:wishes)
+          Window.focus("try-goats")
+        }
+      >
+        "Try a wish"
+      </button>
+      <button on.click={programme.drop_invitation()}>"Not now"</button>
+    </div>
+  </div>
 }
 
 view Programme() {

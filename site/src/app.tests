@@ -1,7 +1,8 @@
 import test_tabs { css, role, wait }
+import ./art/floor_plan { FloorPlan }
 import ./visits {
-  bear_brown, click_at, coat_teal, has_ink, open_salon, opening_blame, progress, surtitle_red,
-  tag_blue, wait_for_last_chair,
+  bear_brown, click_at, click_hood, take_up, coat_teal, has_ink, is_inside, on_screen,
+  open_on_phone, open_salon, opening_blame, progress, surtitle_red, tag_blue, wait_for_last_chair,
 }
 
 with test_tabs
@@ -91,4 +92,36 @@ test "each happening is drawn on the plot that traces it" {
   expect tab.texts(css("h2")) == ["The mayor has bought a coat."]
   click_at(tab, 1065, 810)
   expect tab.texts(css("h2")) == ["The bear has washed a spoon."]
+}
+
+test "a newcomer gets the bear, and is then invited to try a wish, just once" {
+  set_time_limit(120s)
+  (plan, answer) = each((FloorPlan.stacked, "Try a wish"), (FloorPlan.horseshoe, "Not now"))
+  tab = if plan == :stacked { open_on_phone() } else { open_salon() }
+  tab.click("Hurry")
+  wait_for_last_chair(tab)
+  expect tab.texts(css(".blame")) == opening_blame and not tab.is_visible("Try a wish")
+  wait(3s)
+  expect is_inside(tab.bounding_box(css(".invitation")), on_screen(tab, plan.window()))
+  tab.click(answer)
+  expect tab.is_visible("Try Vera’s wish") == (answer == "Try a wish")
+  if answer == "Try a wish" { expect tab.is_focused("Try Vera’s wish") }
+  expect not tab.is_visible("Try a wish")
+  tab.reload()
+  tab.click("Hurry")
+  wait_for_last_chair(tab)
+  wait(3s)
+  expect not tab.is_visible("Try a wish")
+}
+
+test "random prodding doesn't break a wish" {
+  set_time_limit(240s)
+  head_start = each(0s, 3s, 6s)
+  tab = open_salon()
+  take_up(tab, "Vera")
+  click_hood(tab, 35)
+  tab.click("Hurry")
+  if head_start > 0s { tab.click("Tell it") }
+  wait(head_start)
+  tab.run_random_steps(30)
 }

@@ -4,6 +4,7 @@ import ./art/plots
 import ./rules/customers { Customer, worst_exaggerator }
 import ./rules/story { Link }
 import ./rules/town { Happening }
+import ./rules/wishes { Wish }
 import ./screen
 import ./show
 import ./timing
@@ -17,6 +18,12 @@ pub table Leaf | label: Str {
 
 pub var leaf = Leaf.gossip
 pub var customer = worst_exaggerator
+
+// A newcomer is invited to try a wish, once the first thing to come true has gone by.
+var is_owed_invitation = show.is_newcomer()
+pub live is_inviting = @is_owed_invitation and show.has_seen_parade and @traced is none
+
+pub fn drop_invitation() { @is_owed_invitation = false }
 
 // While a happening is being traced, the gossip waits and the salon acts its story out backward.
 pub var traced: Happening? = none
@@ -90,6 +97,7 @@ pub fn has_bubble() -> Bool { not @is_hushed and not is_everyone_staring() }
 pub live is_bubble_resting = has_bubble() and (show.is_paused or seconds() >= timing.hop_seconds)
 
 pub fn turn_to(wanted: Leaf) {
+  if wanted == :wishes and @is_inviting { drop_invitation() }
   @leaf = wanted
   @traced = none
 }
@@ -97,6 +105,11 @@ pub fn turn_to(wanted: Leaf) {
 // On a narrow screen, these leaves rise over the salon. A wish that's being tried needs every
 // chair.
 pub live is_raised = @leaf != :gossip and not (@leaf == :wishes and show.attempt is not none)
+
+pub fn take_up(wish: Wish) {
+  drop_invitation()
+  show.take_up(wish)
+}
 
 // The list of wishes would rise over the fresh truth.
 pub fn leave_wish() {

@@ -40,6 +40,14 @@ pub live salon: Salon = @gossip.salon_on_show()
 pub live attempt = @gossip.attempt
 pub live rosettes = @saved_rosettes.value
 
+// How many stories have come true in this tab.
+var arrivals = 0
+pub live has_seen_parade = @arrivals > (if @gossip.has_come_true() { 1 } else { 0 })
+
+pub fn is_newcomer() -> Bool {
+  @saved_town.value.happenings.is_empty() and @rosettes.count() == 0
+}
+
 live telling_seconds = timing.telling_seconds(@gossip.story.latest_link())
 
 // What a visitor sees is what's kept.
@@ -179,6 +187,7 @@ fn advance() {
   if @gossip.is_about_to_come_true() {
     come_true()
     judge_wish()
+    @arrivals += 1
   } else {
     @gossip.advance(edit @luck)
   }

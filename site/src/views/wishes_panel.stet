@@ -2,6 +2,7 @@
 import browser
 import ../art/honours
 import ../canvas/felt_tip
+import ../programme
 import ../rules/attempt { Attempt }
 import ../rules/moves { moves_to }
 import ../rules/salon { Salon }
@@ -75,8 +76,9 @@ view Offer(wish: Wish) {
       </div>
     }
     <button
+      id="try-{wish.name}"
       on.click={
-        show.take_up(wish)
+        programme.take_up(wish)
         Window.focus("tell")
         Window.scroll_to("top")
       }
