@@ -100,7 +100,7 @@ button:not(.entry, [role="tab"]), select {
   .pause { width: 7em; }
 }
 
-.programme [role="tablist"] { flex: none; justify-content: space-evenly; border-bottom: 3px solid var(--ink); }
+.programme [role="tablist"] { flex: none; gap: 0; justify-content: space-evenly; border-bottom: 3px solid var(--ink); }
 .programme [role="tab"] { font-size: 15px; font-weight: 700; }
 
 .programme [role="tabpanel"] {
@@ -207,7 +207,21 @@ mark { padding: 0 2px; background: var(--highlighter); color: inherit; }
 .terms { color: #595577; font-size: 12px; }
 
 /* The salon gives up some room to the wish that hangs over it. */
-.wishing .stage { flex-basis: calc((100dvh - 184px) * 1600 / 1136); }
+@media (min-width: 981px) {
+  .wishing {
+    .stage {
+      display: flex;
+      flex-basis: max((100dvh - 184px) * 1600 / 1136, 820px);
+      flex-direction: column;
+      justify-content: center;
+      height: 100%;
+
+      > [role="img"] { min-height: 0; aspect-ratio: 1600 / 1136; container-type: size; }
+    }
+
+    #salon { width: min(100cqw, 100cqh * 1600 / 1136); margin-inline: auto; }
+  }
+}
 
 .playbill {
   display: grid;
@@ -226,7 +240,7 @@ mark { padding: 0 2px; background: var(--highlighter); color: inherit; }
 }
 
 .billing { display: grid; grid-area: billing; grid-template-columns: auto 1fr; gap: 0 12px; align-items: baseline; margin: 0; }
-#moves-left { color: var(--wine); }
+#moves-left { color: var(--wine); white-space: nowrap; }
 #wished { grid-column: span 2; font-size: 16px; }
 #note { grid-area: note; margin: 0; font-size: 13px; }
 #tell { width: 5em; }
@@ -244,7 +258,7 @@ mark { padding: 0 2px; background: var(--highlighter); color: inherit; }
 
 @media (max-width: 980px) {
   main { flex-direction: column; height: auto; padding: 8px; }
-  .stage, .wishing .stage, .programme { flex: none; width: 100%; }
+  .stage, .programme { flex: none; width: 100%; }
   .programme { height: 90dvh; }
 
   /* A card or a trace is opened by a tap on the salon, so it has to rise into view. */

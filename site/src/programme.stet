@@ -111,6 +111,12 @@ pub fn take_up(wish: Wish) {
   show.take_up(wish)
 }
 
+// A trip can't be watched during a trace, or from behind a leaf that has risen over the chairs.
+pub fn set_telling(is_telling: Bool) {
+  if @traced is not none or (screen.is_narrow() and @is_raised) { turn_to(:wishes) }
+  show.set_telling(is_telling)
+}
+
 // The list of wishes would rise over the fresh truth.
 pub fn leave_wish() {
   show.leave_wish()

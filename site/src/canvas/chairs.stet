@@ -49,7 +49,7 @@ pub fn paint_rosette(edit easel: Easel, customer: Customer, seat: Point) {
   if show.rosettes.is_worn_by(customer) { easel.show(:rosette, seat.plus(29, -42)) }
 }
 
-fn paint_badge(edit easel: Easel, chair: Chair) {
+pub fn paint_badge(edit easel: Easel, chair: Chair) {
   everyone = @slips_at else return
   quietest = everyone[Int(show.salon.seating[chair])] else return
   dryer = show.salon.dryers[chair]

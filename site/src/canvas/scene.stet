@@ -39,6 +39,7 @@ fn paint_trace(edit easel: Easel, clock: F64) {
   talk.paint_thread(easel)
   outdoors.paint_happening(edit easel, close_up, clock)
   chairs.paint_chair(edit easel, programme.speaker, clock)
+  chairs.paint_badge(edit easel, programme.speaker)
 }
 
 fn paint_pointer(edit easel: Easel) {

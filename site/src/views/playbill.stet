@@ -32,8 +32,8 @@ pub view Playbill(attempt: Attempt) {
         class="primary"
         on.click={
           @hint = none
-          programme.close_trace()
-          show.set_telling(not @is_telling)
+          programme.set_telling(not @is_telling)
+          Window.scroll_to("top")
         }
       >
         if @is_telling { "Stop" } else { "Tell it" }

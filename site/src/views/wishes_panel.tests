@@ -1,11 +1,12 @@
 import json
-import test_tabs { BrowserTab, becomes_true, css, wait }
+import test_tabs { BoundingBox, BrowserTab, becomes_true, css, wait }
 import ../art/floor_plan { FloorPlan }
 import ../rules/moves { Move, salon_after }
 import ../rules/wishes { Wish }
 import ../visits {
-  click_at, click_hood, ghosts, has_ink, is_inside, moves_left, open_on_phone, phone_screen, tap_at,
-  open_salon, street, swap_seats, tag_blue, take_up, tell, town_with_ghosts, wait_for_last_chair,
+  click_at, click_hood, full_town, ghosts, has_ink, is_inside, moves_left, open_on_phone,
+  phone_screen, tap_at, open_salon, street, swap_seats, tag_blue, take_up, tell, town_with_ghosts,
+  wait_for_last_chair,
 }
 
 with test_tabs
@@ -101,12 +102,12 @@ test "a wish can be granted by keyboard, and keeps a rosette that this tab never
   expect tab.is_focused("Tell it") and granted(tab) == "2 of 12"
 }
 
-// Whether the wish, its buttons and the whole salon are on a phone's screen, with none covered.
-fn is_all_in_sight(tab: BrowserTab) -> Bool {
+// Whether the wish, its buttons and the whole salon are on the screen, with none covered.
+fn is_all_in_sight(tab: BrowserTab, whole: BoundingBox = phone_screen) -> Bool {
   parts = tab.bounding_boxes(css("#wished, #moves-left, #note, #salon, .stage button"))
   programme = tab.bounding_box(css(".programme"))
   parts.size == 11 and parts.all(part => {
-    is_inside(part, phone_screen)
+    is_inside(part, whole)
       and not part.overlaps(programme)
       and parts.count(other => other.overlaps(part)) == 1
   })
@@ -151,4 +152,37 @@ test "two tabs share their rosettes, which outlast a sweep, putting the salon ba
   swap_seats(second, "20. Dame Hyperbola", "40. Vera")
   second.click("Gossip")
   expect has_rosette(second, 20, plan: :stacked) and not has_rosette(second, 40, plan: :stacked)
+}
+
+test "a trip is all in sight on a small laptop too, and when it's begun from a phone's card" {
+  set_time_limit(120s)
+  (width, height) = each((390, 800), (1024, 600), (1366, 650))
+  tab = open_salon()
+  tab.resize(width, height)
+  take_up(tab, "The Major")
+  tab.click("Salon")
+  tab.click("Tell it")
+  expect is_all_in_sight(tab, whole: BoundingBox {
+    x: 0,
+    y: 0,
+    width: F64(width),
+    height: F64(height),
+  })
+}
+
+test "a trace holds a wish's trip, which then comes true in a full town" {
+  set_time_limit(180s)
+  tab = open_salon()
+  tab.store(:local, "town", json.encode(full_town()))
+  tab.click("Hurry")
+  take_up(tab, "Vera")
+  click_hood(tab, 35)
+  tab.click("Tell it")
+  wait(2s)
+  click_at(tab, 690, 810)
+  wait(10s)
+  expect tab.is_visible("Stop") and tab.is_visible("Get them talking")
+  tab.click("Close")
+  wait(4s)
+  expect street(tab).size == 22 and street(tab)[0] == goats and granted(tab) == "1 of 12"
 }
