@@ -118,6 +118,7 @@ pub fn Gossip.set_telling(edit self, is_telling: Bool) {
 pub fn Gossip.rearrange_lent_salon(edit self, salon: Salon) -> Refusal? {
   require @attempt is not none
   claim @salon == old @salon and @town == old @town and @story == old @story
+  claim if old @attempt is some(attempt) and attempt.trip is :under_way { result is not none }
   claim if result is none { @salon_on_show() == salon } else { self == old self }
 
   var attempt = @attempt else panic("no salon has been lent")

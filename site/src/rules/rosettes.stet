@@ -30,7 +30,9 @@ pub fn Rosettes.is_worn_by(self, customer: Customer) -> Bool {
 pub fn Rosettes.award(edit self, attempt: Attempt) {
   // It takes that very sentence, within the allowance.
   proved require attempt.trip is :told(story) and story.latest().said == attempt.wish.sentence()
-  claim moves_to(attempt.salon).size <= attempt.wish.allowance
+  claim if (old self).get(attempt.wish) is none and @get(attempt.wish) is some(rosette) {
+    rosette.salon == attempt.salon and moves_to(rosette.salon).size <= attempt.wish.allowance
+  }
 
   // No other wish gets one, and a second win leaves the first one's moves alone.
   claim @get(attempt.wish) is not none

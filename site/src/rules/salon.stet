@@ -41,7 +41,9 @@ pub fn Salon.new() -> Salon {
 
 pub fn Salon.chair_of(self, customer: Customer) -> Chair {
   claim @seating[result] == customer
+  claim never panics
 
+  prove Customer.all[Int(customer)] == customer
   @seating.find(customer) else panic("every customer has a chair")
 }
 
