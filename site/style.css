@@ -200,7 +200,7 @@ mark { padding: 0 2px; background: var(--highlighter); color: inherit; }
   p { margin: 0; }
 }
 
-.wishes li { display: grid; gap: 4px; padding-block: 8px 12px; border-top: 3px dotted var(--gold); }
+.wishes > li { display: grid; gap: 4px; padding-block: 8px 12px; border-top: 3px dotted var(--gold); }
 .won { display: grid; grid-template-columns: 36px 1fr; gap: 8px; align-items: center; font-size: 12px; }
 .won canvas { width: 100%; height: auto; }
 .moves { margin: 0; padding-inline-start: 1.2em; }

@@ -186,3 +186,20 @@ test "a trace holds a wish's trip, which then comes true in a full town" {
   wait(4s)
   expect street(tab).size == 22 and street(tab)[0] == goats and granted(tab) == "1 of 12"
 }
+
+test "all twelve rosettes load together, each with its own moves" {
+  set_time_limit(120s)
+  won = Wish.all.map(wish => {
+    "\{\"wish\":\"{wish.name}\",\"salon\":{json.encode(salon_after(wish.solution()))}}"
+  })
+
+  tab = open_salon()
+  tab.store(:local, "rosettes", `{"won":[` + won.join(",") + "]}")
+  tab.reload()
+  expect granted(tab) == "12 of 12" and tab.count(css(".won li")) == 24
+  expect tab.texts(css("#wish-newts .won li")) == [
+    "Swap Gert with Vera.",
+    "Lift Rocco’s hood (chair 14).",
+    "Turn Bunty’s dryer (chair 24) to gale.",
+  ]
+}
