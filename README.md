@@ -41,13 +41,13 @@ A newcomer gets the bear first, and is then invited to try a wish.
   - That customers do make mistakes, at the odds on their cards, is only tested. So is that the bubble is at the story's chair.
 - **A lifted hood changes nothing.** With the same luck, a louder dryer never prevents a mistake. Setting a chair's dial or hood sets just that, and leaves the rest of the salon alone.
   - That a click or a button sets the right one is only tested.
-- **The salon is never put back without a yes** to that very question. Nothing else makes a new salon, except for want of a saved one that can be read.
+- **The salon is never put back without a yes** to that very question. Nothing else makes a new salon, except for want of a saved one that can be read, or to lend for a wish and count its moves.
   - That a yes restores every seat, dial and hood, and leaves the town and the story alone, is only tested.
 - **The surtitles are only given a telling that really happened,** with the teller and the words that the story's history has for it.
   - That they're painted as given, and that a paused page's bubble has the same words, is only tested.
 - **Whatever the last customer hears comes true.** While chair 40 has a story, that very story is the newest thing in the town on show. It joins the saved town once, and the result is what goes on show. Nothing else joins with it, and no earlier chair changes the town. Nothing leaves unless there's no room left for it on the ground, or in the sky if it flies, and then just the oldest thing there.
   - The town on show can also be swapped for one that was saved, or swept. No other code on the page may hand the gossip a town, and the street is swept only after a yes in a dialog.
-  - The proof stops at the browser's storage, which only an arrival, a sweep or a change to the salon may write to. That each saves what it should and nothing else, and that tabs follow each other, is only tested. So is the clock that moves a story along.
+  - The proof stops at the browser's storage, which only an arrival, a sweep, a rosette or a change to the visitor's own salon may write to. That each saves what it should and nothing else, and that tabs follow each other, is only tested. So is the clock that moves a story along.
 - **A trace goes through each teller.** It runs in order from the latest version to the dull truth, and has every change, even one that was undone later. With those who passed it on unchanged, it names the teller of every telling once. It blames nobody for more than one step, or for words that they didn't say. A story keeps its whole history when it goes round again, or is pointed out.
   - Whoever changed it on the trip that's on show gets just one tag, for their change that's nearest to the current telling.
   - That the programme lists all of that, that the bubble runs back through it, and that the tags are painted, is only tested.
@@ -58,19 +58,29 @@ A newcomer gets the bear first, and is then invited to try a wish.
 - **Any sentence can be drawn.** Working out its felt-tip marks always finishes and never panics, for the street, the bubble, the programme, a surtitle or a tag. The first three have every mark of the sentence's picture, in its own inks, with nothing added on top. Its heap has the marks of as many things as it says.
   - Where those marks fall is only tested: that they fill their frame and stay inside it, that one thing in a heap is large and none is hidden, and that every step changes the picture. Every thing and every doer is tried, but only a sample of whole sentences.
   - That a surtitle or a tag spells its words is only tested, and so is the pen that puts the marks on the canvas.
+- **Every wish can be granted.** The build plays each one's solution through, and it gives that very sentence within the allowance.
+  - That the page's trip ends as that one does is only tested, for all twelve. So is that no allowance could be smaller, by trying every shorter way, and that hoods alone will do for just two.
+- **A rosette is given only for that very sentence, within the allowance,** as the wish's own trip comes true. It's for that wish alone, and a second win leaves the first one's moves as they were.
+- **A lent salon is never over its allowance.** Meddling is refused just when it would be, or during a trip, and then changes nothing. Every lifted hood and turned dial counts as a move.
+  - That nothing is counted twice, and that the swaps are counted and are the fewest, is only tested.
+- **Trying a wish never changes the visitor's own salon.** Taking it up, meddling, telling, stopping and leaving all keep that salon, and the one function that meddles with it can't be called during an attempt.
+  - That another tab's changes reach it meanwhile is only tested.
+- **A wish's trip keeps all of the rules above,** and goes round once, from its own truth. Each customer hears by her own dice, wherever she sits.
+  - That she slips just when her card says, and that badges, rosettes and a miss's marks are painted, is only tested.
 
 The claims about the page's own state, in show.stet and app.stet, rely on Stet's experimental model of a page.
 
 ### Checked as it runs
 
 - A saved salon or town is checked as it's read. If somebody has two chairs, a history has a leap in it, a story stopped short of chair 40 or two things share a plot, the page starts with a new one.
+- A rosette's trip is made again, both when it's given and when it's read. If a saved one doesn't grant its wish within the allowance, the page starts with none.
 - Going from one part to the next, there are checks that a mentioned sentence is dull, that a story is in chair 39 before it comes true, and that one that joins the town or is pointed out has reached chair 40.
 
 ### How the page is tested
 
-Its tests run in Chromium. They read back the programme's lists and a few of the canvas's pixels, and they click or tap in the street and drag customers, on both the wide floor plan and the phone's. That includes every plot of a full town. They also try reloading, full storage, two tabs at once, and each way of meddling in a tab that has missed another's save. After each event in any of them, the salon and the town on show have to equal the ones that the page has saved, or tried to. The bubble has to be bound for the story's chair, or else clear of the close-up of what's being traced, which has to be in town. In a pause or a trace, it has to have the current telling's words.
+Its tests run in Chromium. They read back the programme's lists and a few of the canvas's pixels, and they click or tap in the street and drag customers, on both the wide floor plan and the phone's. That includes every plot of a full town. They also try reloading, full storage, two tabs at once, and each way of meddling in a tab that has missed another's save. After each event in any of them, the visitor's salon and the town have to equal the ones that the page has saved, or tried to. Any bubble has to be bound for the story's chair, or else clear of the close-up of what's being traced, which has to be in town. In a pause or a trace, it has to have the current telling's words.
 
-On eight shapes of screen, they check that each step of a trace has its culprit, bubble, surtitle and buttons in sight. They measure a phone's first screen too.
+On eight shapes of screen, they check that each step of a trace has its culprit, bubble, surtitle and buttons in sight. They measure a phone's first screen too, and each of the twelve wishes on it.
 
 Whether a goat looks like a goat was judged by eye. The sound is tested only not to break the page, and nobody has listened to it.
 
@@ -103,15 +113,28 @@ Whether a goat looks like a goat was judged by eye. The sound is tested only not
 - The town has room for 15 things on the ground and 7 in the sky. After that the oldest leaves.
 - The pale houses and hills were always there, so clicking them just opens the list of what wasn't.
 
+### In wishes
+
+- Mrs Pring needs no luck in a newcomer's first story, so she gets the dice that come after Vera's.
+- A trip ends when chair 40 hears it, so meddling is allowed again during its parade.
+- The last trip's verdict, tags and tellers stay through any meddling, until "Tell it" or "Start again". A stopped trip leaves none. "Hint" and "Start again" are disabled during a trip.
+- Taking up a wish, telling it and stopping it each end a pause. Taking up another drops the first, even during its trip.
+- A hint names a move of one fixed solution that hasn't been made yet, so hints that are followed give it all away. It doesn't say what to undo.
+- A miss doesn't mark "goat" against "goats", since it's the number that's wrong. A word that was never said is named as missing.
+- A badge has the initial of purr, roar or gale, and is spiky if its wearer is set to slip. Someone who won't slip has none.
+- The ovation lasts eight seconds, even with Hurry on. A trace ends it, and it stands still for those who prefer less motion.
+- A newcomer is someone who opens the page with no town and no rosettes. The invitation hangs over the sky after the first parade, until it's answered or Wishes is opened. A newcomer who takes up a wish sooner drops the bear.
+- On a narrow screen, the wish is put away during a trace, "Tell it" lowers a leaf that has risen over the chairs, and "Leave" goes to Gossip.
+
 ## The code
 
 | In site/src | What's there |
 |-|-|
-| rules/ | The words, customers, stories and town, with their claims |
+| rules/ | The words, customers, stories, town, wishes and rosettes, with their claims |
 | art/ | Every picture, as plain lists of marks |
 | canvas/ | The felt-tip, and the painting of each frame |
 | show, programme, pointer | The state: the running gossip, what's open beside it, and hovers and drags |
 | targets, tags | What's under the pointer, and who wears which word |
 | views/ | The markup |
 
-It uses Stet's look, icons, tabs and dialog, and the dragging from extra/sortable. It leaves out that package's list, since the seats are on a canvas and swap rather than shift along. It leaves out extra/zoomable, since the whole salon fits and a drag already carries a customer, and toasts, since the surtitles give the news.
+It uses Stet's look, icons, tabs, dialog and toasts, and the dragging from extra/sortable. It leaves out that package's list, since the seats are on a canvas and swap rather than shift along. It leaves out extra/zoomable, since the whole salon fits and a drag already carries a customer. Toasts only say why meddling was refused, since the surtitles give the news.
