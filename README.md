@@ -16,7 +16,17 @@ It's written in Stet, whose pages are experimental, and it has only been tried i
 - **Click anything in the street.** It's shown large, and the gossip waits while the bubble runs backward through the culprits, and the programme lists every teller back to the dull truth.
 - In the programme beside the salon, **Gossip** lets you mention a dull truth of your own, **Salon** moves the worst exaggerator to the end, and **Town** lists the consequences. Everything that the canvas does can be done there by keyboard.
 
-The salon, the town and the rosettes are kept in your browser between visits.
+The salon, the town with its pins, and the rosettes are kept in your browser between visits.
+
+## Pins
+
+**Pin it**, on a trace or beside an entry on the Town leaf, keeps a happening in town, on its own plot. It wears a drawing pin until **Unpin it**, and is traced and talked about like any other.
+
+- **An arrival that needs room** passes over what's pinned. The oldest unpinned thing on the ground leaves, or in the sky if the arrival flies.
+- **A pin belongs to that one happening,** and not to its twin, its plot or what its story becomes. If it has already left town, nothing is pinned. Unpinning removes nothing, and the happening is as old as it ever was.
+- **"Sweep the street"** leaves what's pinned, and is offered only when something isn't.
+- **Pinning isn't meddling.** It costs no move, is allowed during a wish's trip, and doesn't interrupt a story, pause, parade or trace. Tabs share their pins.
+- **One plot on the ground and one in the sky can't be pinned,** whichever is the last. So there can be 14 pins below and 6 above, and one more is refused with the reason. The ticket gives no such limit, but with every plot pinned, either a pinned happening would have to leave or what chair 40 hears couldn't come true. *This is for the owner to confirm.*
 
 ## Wishes
 
@@ -91,10 +101,11 @@ Whether a goat looks like a goat was judged by eye. The sound is tested only not
 - A trace shows its happening at least twice as wide as on its plot. At every step the culprit, the bubble and the words are seen together, without scrolling.
 - What a heap is made of can be told without reading, and it has as many things as it says.
 - On a phone, a newcomer's first screen has the title, a line on what to do, and Pause, Hurry and Sound.
-- A reload may drop the story that's going round, and the oldest happenings may leave a full town.
+- A reload may drop the story that's going round, and the oldest unpinned happenings may leave a full town.
 - A story is old news after its third trip, so nobody talks about what came true then.
 - The browser's plain storage is enough. Two saves within milliseconds may lose one, and a killed browser may lose its last minute.
 - The bubble may cover the road. A click there goes through it to the street.
+- The choices under "In wishes" stand. The twelve puzzles won't change, so a saved rosette may go on being checked by its trip.
 
 ## Where the brief was silent
 
@@ -110,8 +121,14 @@ Whether a goat looks like a goat was judged by eye. The sound is tested only not
 - On a screen up to 980 pixels wide, the salon shrinks during a trace, to fit beside the list of tellers. The programme's tabs are put away, and Close goes back to the Gossip leaf. The list keeps up with the bubble until it's touched. A double tap in the street doesn't reach the chair that moves under it.
 - On a phone, the title and what to do hang in the window for as long as the town is empty. If the screen is too short for the salon, Pause, Hurry and Sound float over it until it's scrolled.
 - A trace closes if another tab sweeps its happening away, or pushes it out of town.
-- The town has room for 15 things on the ground and 7 in the sky. After that the oldest leaves.
+- The town has room for 15 things on the ground and 7 in the sky. After that the oldest unpinned one leaves.
 - The pale houses and hills were always there, so clicking them just opens the list of what wasn't.
+
+### With pins
+
+- A pin from another tab doesn't interrupt this one either. Another tab's arrival or sweep still ends a parade.
+- The question before a sweep always says that pins stay, since another tab may pin something while it's being asked.
+- A pin is part of its happening's picture, so it's in the parade and the close-up too, and a click on it traces that happening.
 
 ### In wishes
 
