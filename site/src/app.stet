@@ -25,10 +25,12 @@ import ./views/wishes_panel { WishesPanel }
 // Nothing on the page can add to a town, except by telling a story to the last chair.
 claim never uses Town.welcome except [Gossip.advance]
 
-// The town on show is swapped only for the saved one, or for an empty one if the visitor agrees.
+// The town on show is swapped only for the saved one, which is swept only if the visitor agrees.
 claim never uses Gossip.new except [show.opening_gossip]
 claim never uses Gossip.come_true_in except [show.come_true]
-claim never uses Gossip.replace_town except [show.follow_saved_town, show.sweep_street]
+claim never uses Gossip.replace_town except [show.show_saved_town]
+claim never uses Town.new except [show.saved_town]
+claim never uses Town.sweep except [show.sweep_street]
 claim before show.sweep_street() { dialog.confirm returned true }
 
 // The salon is never put back without a yes to that very question.

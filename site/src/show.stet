@@ -64,6 +64,10 @@ task follow_saved_salon {
 task follow_saved_town {
   restart on @saved_town.value
 
+  show_saved_town()
+}
+
+fn show_saved_town() {
   if @gossip.town == @saved_town.value { return }
   end_parade()
   @gossip.replace_town(@saved_town.value)
@@ -132,9 +136,8 @@ pub fn swap(one: Customer, other: Customer) {
 }
 
 pub fn sweep_street() {
-  end_parade()
-  @gossip.replace_town(Town())
-  @saved_town.set(Town())
+  @saved_town.change(town => town.sweep())
+  show_saved_town()
 }
 
 pub fn point_out(happening: Happening) {

@@ -11,13 +11,14 @@ pub const plot_count = 22
 pub type Plot = Int where 0 <= it < plot_count
 
 // A happening is nothing but a story that reached the last chair, so it can't differ from what was
-// heard there, or be parted from its history.
-pub data Happening { key plot: Plot, story: Story }
+// heard there, or be parted from its history. Its serial number tells it from a twin that has the
+// same plot before or after it. Those that were saved before there were numbers all have 0.
+pub data Happening { plot: Plot, story: Story, serial: u64 = 0 }
 
 pub fn Happening.sentence(self) -> Sentence { @story.latest().said }
 
 // The oldest happening comes first.
-pub type Town { pub readonly happenings: List<Happening> }
+pub type Town { pub readonly happenings: List<Happening>, last_serial: u64 = 0 }
   claim every happening in @happenings { happening.story.chair() == last_chair }
   // allow(slow-guard): there are 22 plots, so a longer list fails by its 23rd item.
   claim every later in 0..@happenings.size {
@@ -111,5 +112,9 @@ pub fn Town.welcome(edit self, story: Story) {
     @happenings.remove(leaver)
   }
 
-  @happenings.push(Happening { plot, story })
+  // A serial number is only a name, so it may go round. No saved one can stop the show.
+  @last_serial = @last_serial +% 1
+  @happenings.push(Happening { plot, story, serial: @last_serial })
 }
+
+pub fn Town.sweep(edit self) { @happenings.clear() }

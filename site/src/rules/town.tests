@@ -43,3 +43,15 @@ test "the very same story can come true twice" {
   for _ in 0..2 { town.welcome(finished(:coat)) }
   expect town.happenings.map(happening => happening.plot) == [0, 1]
 }
+
+test "a twin on the same plot is another happening, after a sweep or a push" {
+  var town = Town()
+  town.welcome(finished(:coat))
+  first = copy town.happenings[0]
+  town.sweep()
+  town.welcome(finished(:coat))
+  second = copy town.happenings[0]
+  expect second.plot == first.plot and second != first
+  for _ in 0..ground_plots { town.welcome(finished(:coat)) }
+  expect town.at(first.plot) is some(third) and third != first and third != second
+}

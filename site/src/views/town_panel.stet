@@ -15,7 +15,7 @@ pub view TownPanel() {
     <p>"Click anything, here or in the window, to find out who started it."</p>
   }
   <ol class="happenings">
-    for happening in show.gossip.town.happenings.reversed() {
+    for happening in show.gossip.town.happenings.reversed() key (happening.plot, happening.serial) {
       <li>
         <button class="plain entry" on.click={programme.trace_back(happening)}>
           <Doodle sentence={happening.sentence()}/>

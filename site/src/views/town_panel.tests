@@ -121,3 +121,14 @@ test "a trace outlasts another tab's arrivals, until one of them takes its happe
     expect tab.texts(css("h2")) == [heading]
   }
 }
+
+test "a trace closes when its happening is pushed out by its own twin" {
+  tab = open_salon()
+  var town = full_town()
+  tab.store(:local, "town", json.encode(town))
+  tab.click("Town")
+  tab.click("The bear has bought two mayors.")
+  town.welcome(copy town.happenings[0].story)
+  tab.store(:local, "town", json.encode(town))
+  expect tab.texts(css("h2")) == ["Out in the street"]
+}
