@@ -13,9 +13,14 @@ pub type Plot = Int where 0 <= it < plot_count
 // A happening is nothing but a story that reached the last chair, so it can't differ from what was
 // heard there, or be parted from its history. Its serial number tells it from a twin that has the
 // same plot before or after it. Those that were saved before there were numbers all have 0.
-pub data Happening { plot: Plot, story: Story, serial: u64 = 0 }
+pub data Happening { plot: Plot, story: Story, serial: u64 = 0, is_pinned: Bool = false }
 
 pub fn Happening.sentence(self) -> Sentence { @story.latest().said }
+
+// Whether both are the one happening, with or without its pin.
+pub fn Happening.is_same_as(self, other: Happening) -> Bool {
+  @plot == other.plot and @serial == other.serial and @story == other.story
+}
 
 // The oldest happening comes first.
 pub type Town { pub readonly happenings: List<Happening>, last_serial: u64 = 0 }
@@ -24,6 +29,13 @@ pub type Town { pub readonly happenings: List<Happening>, last_serial: u64 = 0 }
   claim every later in 0..@happenings.size {
     every earlier in 0..later { @happenings[earlier].plot != @happenings[later].plot }
   }
+  // However much is pinned, whatever comes true next has somewhere to go.
+  claim any plot in 0..ground_plots { not is_pinned_down(plot, @happenings) }
+  claim any plot in ground_plots..plot_count { not is_pinned_down(plot, @happenings) }
+
+fn is_pinned_down(plot: Int, happenings: [Happening]) -> Bool {
+  happenings.any(happening => happening.plot == plot and happening.is_pinned)
+}
 
 pub Town is Json
 
@@ -44,7 +56,7 @@ pub fn Town.at(self, plot: Plot) -> read Happening? {
 
 fn suits(plot: Int, sentence: Sentence) -> Bool { (plot >= ground_plots) == sentence.is_airborne() }
 
-// The first free plot of the right kind, or else the one that has been taken for longest.
+// The first free plot of the right kind, or else that of the oldest thing there without a pin.
 fn Town.plot_for(self, sentence: Sentence) -> Plot {
   claim suits(result, sentence)
   claim @is_taken(result) == @is_full_for(sentence)
@@ -56,28 +68,33 @@ fn Town.plot_for(self, sentence: Sentence) -> Plot {
     if suits(plot, sentence) and not @is_taken(plot) { return plot }
   }
 
-  oldest = @happenings.find_where(happening => suits(happening.plot, sentence))
-  @happenings[oldest else panic("a full town isn't empty")].plot
+  oldest = @happenings.find_where(it => suits(it.plot, sentence) and not it.is_pinned)
+  @happenings[oldest else panic("a full town is never all pinned")].plot
 }
 
 spec fn Town.is_full_for(self, sentence: Sentence) -> Bool {
   every plot in 0..plot_count { not suits(plot, sentence) or @is_taken(plot) }
 }
 
-// Whether this happening is the oldest on the ground, or in the sky if the sentence flies.
+// Whether this is the oldest unpinned happening on the ground, or in the sky if the sentence flies.
 spec fn Town.is_oldest_for(self, at: Int, sentence: Sentence) -> Bool {
   0 <= at < @happenings.size
     and suits(@happenings[at].plot, sentence)
-    and every earlier in 0..at { not suits(@happenings[earlier].plot, sentence) }
+    and not @happenings[at].is_pinned
+    and every earlier in 0..at {
+      not suits(@happenings[earlier].plot, sentence) or @happenings[earlier].is_pinned
+    }
 }
 
-// Whether this is what an earlier town becomes when a story comes true. The story joins, and
-// nothing else does. The rest stay in order, but for the oldest of its kind if there was no room.
+// Whether this is what an earlier town becomes when a story comes true. The story joins with no
+// pin, and nothing else does. The rest stay in order, but for the oldest unpinned one of its kind
+// if there was no room.
 pub spec fn Town.has_welcomed(self, story: Story, before: Town) -> Bool {
   newest = @happenings.last() else return false
   (was, stayers) = (before.happenings[..], @happenings[..@happenings.size - 1])
   said = story.latest().said
   newest.story == story
+    and not newest.is_pinned
     and suits(newest.plot, said)
     and if before.is_full_for(said) {
       any at in 0..was.size {
@@ -117,4 +134,26 @@ pub fn Town.welcome(edit self, story: Story) {
   @happenings.push(Happening { plot, story, serial: @last_serial })
 }
 
-pub fn Town.sweep(edit self) { @happenings.clear() }
+pub fn Town.sweep(edit self) { @happenings.retain(happening => happening.is_pinned) }
+
+pub fn Town.has_something_to_sweep(self) -> Bool { @happenings.any(it => not it.is_pinned) }
+
+pub type PinRefusal = has_left | last_plot
+
+// Pins or unpins that very happening, or else says why not.
+pub fn Town.set_pinned(edit self, happening: Happening, is_pinned: Bool) -> PinRefusal? {
+  at = @happenings.find_where(it => it.is_same_as(happening)) else return :has_left
+  if is_pinned and not @has_room_beside(happening.plot) { return :last_plot }
+  @happenings[at].is_pinned = is_pinned
+  none
+}
+
+// Whether an arrival could have some other plot on the ground, or in the sky if this one is there.
+fn Town.has_room_beside(self, plot: Plot) -> Bool {
+  for other in 0..plot_count {
+    is_alike = (other < ground_plots) == (plot < ground_plots)
+    if other != plot and is_alike and not is_pinned_down(other, @happenings) { return true }
+  }
+
+  false
+}
