@@ -141,6 +141,11 @@ button:not(.entry, [role="tab"]), select {
 @media (hover: hover) { button.entry:hover { background: #ffefc2; } }
 button.entry[aria-pressed="true"] { background: #ffefc2; box-shadow: inset 0 0 0 3px #8444cf; }
 
+/* It's as wide for "Pin it" as for "Unpin it", so nothing moves when it's pressed. */
+button.pin { flex: none; width: 5.4em; padding-inline: 0; font-size: 12px; }
+.happenings li { display: grid; grid-template-columns: minmax(0, 1fr) auto; gap: 2px; align-items: center; }
+.happenings .entry { grid-template-columns: 72px 1fr; gap: 6px; }
+
 /* The thread that runs from one culprit to the next. */
 .panel .repeaters {
   margin: 2px 0 2px 40px;
@@ -161,7 +166,9 @@ button.entry[aria-pressed="true"] { background: #ffefc2; box-shadow: inset 0 0 0
 }
 
 /* These stay in reach while a trace's list scrolls under them. */
-.pinned { position: sticky; top: -12px; z-index: 1; margin-block: -6px; padding-block: 6px; background: var(--paper); }
+.in-reach { position: sticky; top: -12px; z-index: 1; margin-block: -6px; padding-block: 6px; background: var(--paper); }
+.in-reach > button { padding: 0 5px; font-size: 13px; line-height: 1; }
+.in-reach > :nth-child(2) { flex-shrink: 1; white-space: normal; }
 .tracing .panel { scroll-padding-block: 56px 4px; }
 
 .mention {

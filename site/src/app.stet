@@ -31,6 +31,7 @@ claim never uses Gossip.come_true_in except [show.come_true]
 claim never uses Gossip.replace_town except [show.show_saved_town]
 claim never uses Town.new except [show.saved_town]
 claim never uses Town.sweep except [show.sweep_street]
+claim never uses Town.set_pinned except [show.set_pinned]
 claim before show.sweep_street() { dialog.confirm returned true }
 
 // The salon is never put back without a yes to that very question.
@@ -47,6 +48,7 @@ claim never uses Rosettes.award except [show.judge_wish]
 claim never uses Storage.set except [
   show.come_true,
   show.sweep_street,
+  show.set_pinned,
   show.change_own_salon,
   show.judge_wish,
 ]

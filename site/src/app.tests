@@ -36,7 +36,7 @@ test "what the last chair hears turns up in the street, and is talked about" {
   expect tab.has_text(css(".panel"), "Nothing has come true yet.")
   expect not has_ink(tab, 620, 840, 16, bear_brown)
   wait(31s)
-  expect tab.texts(css(".happenings li")) == ["The bear has bought nine boats."]
+  expect tab.texts(css(".happenings .said")) == ["The bear has bought nine boats."]
   expect has_ink(tab, 620, 840, 16, bear_brown)
   tab.click("Gossip")
   expect tab.texts(css(".blame")) == ["Mrs Pring saw it through the window"] + opening_blame

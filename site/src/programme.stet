@@ -155,10 +155,12 @@ pub fn close_trace() {
 }
 
 // The gossip waits in this tab, but another may sweep the street or push something out of town.
-task close_stale_trace {
+// Either tab may pin what's being traced.
+task follow_traced {
   restart on show.gossip.town
 
-  if @traced is some(happening) and not show.gossip.town.happenings.has(happening) { close_trace() }
+  happening = @traced else return
+  if show.gossip.town.find(happening) is some(found) { @traced = found } else { close_trace() }
 }
 
 pub fn tick(elapsed: F64) {

@@ -98,7 +98,7 @@ test "on any screen, every step of a long trace is in sight, and so are its butt
     expect accused(tab).starts_with(salon.seating[chair - 1].title)
     expect out_of_sight(tab, chair, whole: whole) == []
     expect is_inside(tab.bounding_box(css(".programme")), whole)
-    for button in ["Close", "Get them talking"] {
+    for button in ["Close", "Get them talking", "Pin it"] {
       expect is_inside(tab.bounding_box(button), tab.bounding_box(css(".panel")))
     }
   }

@@ -68,9 +68,9 @@ task follow_saved_town {
 }
 
 fn show_saved_town() {
-  if @gossip.town == @saved_town.value { return }
-  end_parade()
-  @gossip.replace_town(@saved_town.value)
+  town = copy @saved_town.value
+  if not town.has_same_happenings(@gossip.town) { end_parade() }
+  @gossip.replace_town(town)
 }
 
 pub fn toggle_pause() {
@@ -138,6 +138,13 @@ pub fn swap(one: Customer, other: Customer) {
 pub fn sweep_street() {
   @saved_town.change(town => town.sweep())
   show_saved_town()
+}
+
+// A pin goes in the saved town, since another tab may have only just pushed its happening out.
+pub fn set_pinned(happening: Happening, is_pinned: Bool) {
+  refusal = @saved_town.change(town => town.set_pinned(happening, is_pinned))
+  show_saved_town()
+  if refusal is some(reason) { toasts.show(wording.pin_refusal(reason), kind: :warning) }
 }
 
 pub fn point_out(happening: Happening) {

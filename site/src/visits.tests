@@ -178,5 +178,5 @@ pub fn swap_seats(tab: BrowserTab, one: Str, other: Str) {
 
 pub fn street(tab: BrowserTab) -> List<Text> {
   tab.click("Town")
-  tab.texts(css(".happenings li"))
+  tab.texts(css(".happenings .said"))
 }

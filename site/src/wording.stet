@@ -7,6 +7,7 @@ import ./rules/moves { Move }
 import ./rules/salon { Blast, Chair, Dryer }
 import ./rules/sentence { is_exaggeration }
 import ./rules/story { Link }
+import ./rules/town { PinRefusal }
 import ./targets { Target }
 
 // The small line above the surtitle.
@@ -55,6 +56,11 @@ pub fn luck(slips_at: Blast?, chair: Chair, dryer: Dryer) -> Text {
 pub table refusal(reason: Refusal) -> Str {
   :trip_under_way => "No meddling while it's being told. Wait for chair 40, or press Stop."
   :over_allowance => "That would take more moves than this wish allows. Undo one, or start again."
+}
+
+pub table pin_refusal(reason: PinRefusal) -> Str {
+  :has_left  => "That has already left town."
+  :last_plot => "The gossip needs one unpinned plot on the ground, and one in the sky. Unpin something there first."
 }
 
 pub fn moves_left(attempt: Attempt) -> Text {

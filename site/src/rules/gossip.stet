@@ -217,10 +217,10 @@ pub fn Gossip.come_true_in(self, edit saved: Town, luck: random.Rng) -> Gossip {
   next
 }
 
-// For a street that has been swept, or changed by another tab.
+// For a street that has been swept, pinned, or changed by another tab.
 pub fn Gossip.replace_town(edit self, take town: Town) {
-  proved require not @has_come_true()
-  claim @town == town and @salon == old @salon and @story == old @story
+  proved require not @has_come_true() or town.has_same_happenings(@town)
+  claim @town == town and @salon == old @salon and @story == old @story and @attempt == old @attempt
 
   @town = town
 }

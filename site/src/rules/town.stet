@@ -54,6 +54,21 @@ pub fn Town.at(self, plot: Plot) -> read Happening? {
   @happenings.first_where(happening => happening.plot == plot)
 }
 
+// The happening as it is now, if it's still in town.
+pub fn Town.find(self, happening: Happening) -> read Happening? {
+  @happenings.first_where(it => it.is_same_as(happening))
+}
+
+// Whether nothing has arrived or left, though the pins may differ.
+pub fn Town.has_same_happenings(self, other: Town) -> Bool {
+  if @happenings.size != other.happenings.size { return false }
+  for at, happening in @happenings {
+    if not happening.is_same_as(other.happenings[at]) { return false }
+  }
+
+  true
+}
+
 fn suits(plot: Int, sentence: Sentence) -> Bool { (plot >= ground_plots) == sentence.is_airborne() }
 
 // The first free plot of the right kind, or else that of the oldest thing there without a pin.

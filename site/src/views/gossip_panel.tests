@@ -25,5 +25,5 @@ test "changing the subject can't stop what the last chair has already heard" {
   wait_for_last_chair(tab)
   tab.click("Mention it")
   tab.click("Town")
-  expect tab.texts(css(".happenings li")) == ["The bear has bought nine boats."]
+  expect tab.texts(css(".happenings .said")) == ["The bear has bought nine boats."]
 }

@@ -41,7 +41,7 @@ test "with every hood up, the dull truth comes true, however loud the dryers" {
   tab.click("All hoods up")
   tab.click("Town")
   wait(14s)
-  expect tab.texts(css(".happenings li")) == ["The mayor has bought a coat."]
+  expect tab.texts(css(".happenings .said")) == ["The mayor has bought a coat."]
 }
 
 test "the worst exaggerator makes the most of the last word" {

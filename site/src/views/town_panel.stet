@@ -12,25 +12,39 @@ pub view TownPanel() {
   if show.gossip.town.happenings.is_empty() {
     <p>"Nothing has come true yet. Wait for the gossip to reach chair 40."</p>
   } else {
-    <p>"Click anything, here or in the window, to find out who started it."</p>
+    <p>
+      "Click anything, here or in the window, to find out who started it. Pin it, and it stays."
+    </p>
   }
   <ol class="happenings">
     for happening in show.gossip.town.happenings.reversed() key (happening.plot, happening.serial) {
       <li>
         <button class="plain entry" on.click={programme.trace_back(happening)}>
           <Doodle sentence={happening.sentence()}/>
-          <span class="said">{happening.sentence().text()}</span>
+          <span id="happening-{happening.plot}" class="said">{happening.sentence().text()}</span>
         </button>
+        <PinButton happening={happening}/>
       </li>
     }
   </ol>
-  if not show.gossip.town.happenings.is_empty() {
+  if show.gossip.town.has_something_to_sweep() {
     <button on.click={await sweep()}>"Sweep the street"</button>
   }
 }
 
+// The happening's words describe it, since every entry has a button of this name.
+view PinButton(happening: Happening) {
+  <button
+    class="pin"
+    aria-describedby="happening-{happening.plot}"
+    on.click={show.set_pinned(happening, not happening.is_pinned)}
+  >
+    if happening.is_pinned { "Unpin it" } else { "Pin it" }
+  </button>
+}
+
 fn sweep() {
-  detail = "Everything that has come true will be gone for good."
+  detail = "Everything that has come true will be gone for good, except what's pinned. That stays on its plot."
   if await dialog.confirm(
     "Sweep the street?",
     detail: detail,
@@ -53,9 +67,9 @@ pub view TracePanel(happening: Happening) {
     if screen.is_narrow() { Window.scroll_into_view("telling-{programme.link.at}") }
   }
 
-  <h2>{happening.sentence().text()}</h2>
+  <h2 id="happening-{happening.plot}">{happening.sentence().text()}</h2>
   <p id="truth">"The dull truth: " <b>{happening.story.truth().text()}</b></p>
-  <div class="buttons pinned">
+  <div class="buttons in-reach">
     <button on.click={programme.close_trace()}>"Close"</button>
     <button
       on.click={
@@ -65,6 +79,7 @@ pub view TracePanel(happening: Happening) {
     >
       "Get them talking"
     </button>
+    <PinButton happening={happening}/>
   </div>
   <ol
     class="history"

@@ -100,7 +100,7 @@ test "after two trips, the programme names all eighty tellers, in the seats that
   expect tab.texts(css(".blame")) == ["Vera saw it through the window"] + opening_blame
   wait_for_last_chair(tab)
   tab.click("Town")
-  tab.click(css(".happenings li:first-child button"))
+  tab.click(css(".happenings li:first-child .entry"))
 
   var swapped = Customer.all
   swapped.swap(0, 39)

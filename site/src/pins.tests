@@ -1,0 +1,206 @@
+// Pins, from end to end.
+import json
+import test_tabs { BrowserTab, becomes_true, css, wait }
+import ./rules/moves { salon_after }
+import ./rules/town { Happening, Town }
+import ./visits {
+  click_at, click_hood, full_town, gale_red, ghosts, has_ink, is_inside, moves_left, open_on_phone,
+  open_salon, phone_screen, progress, street, swap_seats, take_up, tap_at, tell, town_with_ghosts,
+  wait_for_last_chair, bear_brown,
+}
+
+with test_tabs
+
+const goats = "The bear has bought nine goats."
+const boats = "The bear has bought nine boats."
+
+fn saved_town(tab: BrowserTab) -> Town {
+  json.decode<Town>(tab.stored(:local, "town") else panic("the town wasn't saved"))
+}
+
+// The plots of what's in town, and of what's pinned. The oldest comes first.
+fn plots_taken(tab: BrowserTab) -> List<Int> { saved_town(tab).happenings.map(it => Int(it.plot)) }
+
+fn plots_pinned(tab: BrowserTab) -> List<Int> {
+  saved_town(tab).happenings.filter(it => it.is_pinned).map(it => Int(it.plot))
+}
+
+// Presses the button beside an entry on the Town leaf.
+fn press_pin(tab: BrowserTab, plot: Int) {
+  tab.click("Town")
+  tab.click(css(".pin[aria-describedby=happening-{plot}]"))
+}
+
+fn pin_buttons(tab: BrowserTab) -> List<Text> {
+  tab.click("Town")
+  tab.texts(css(".happenings .pin"))
+}
+
+// It's in a hurry, and Vera's wish is waiting.
+fn open_with_wish() -> BrowserTab {
+  tab = open_salon()
+  tab.click("Hurry")
+  take_up(tab, "Vera")
+  tab
+}
+
+test "pinned goats outlast fifteen misses, and leave with the next once they're unpinned" {
+  set_time_limit(400s)
+  tab = open_with_wish()
+  click_hood(tab, 35)
+  tell(tab)
+  tab.click("Town")
+  tab.click(goats)
+  tab.press_in("Pin it", "enter")
+  expect tab.texts(css("h2")) == [goats] and tab.is_focused("Unpin it")
+  tab.click("Close")
+  tab.click("Start again")
+  tab.click("Salon")
+  tab.click("Worst exaggerator to the end")
+  tell(tab)
+  tab.click("Start again")
+  for _ in 0..13 { tell(tab) }
+  expect street(tab) == List.filled(13, Text(boats)) + ["The bear has bought forty boats.", goats]
+  tell(tab)
+  fifteen = street(tab)
+  expect fifteen == List.filled(14, Text(boats)) + [goats]
+  expect plots_taken(tab) == [0, 2, 3, 4, 5, 6, 7, 8, 9, 10, 11, 12, 13, 14, 1]
+  expect plots_pinned(tab) == [0]
+
+  order = plots_taken(tab)
+  tab.focus(goats)
+  tab.press("tab")
+  expect tab.is_focused("Unpin it")
+  tab.press("space")
+  expect tab.texts(css("h2")) == ["Out in the street"] and plots_pinned(tab).is_empty()
+  expect street(tab) == fifteen and plots_taken(tab) == order
+  tell(tab)
+  expect street(tab) == List.filled(15, Text(boats)) and plots_taken(tab) == order[1..] + [0]
+  expect plots_pinned(tab).is_empty()
+}
+
+test "pinned pigs keep their plot in the sky through seven lots of snails" {
+  set_time_limit(300s)
+  tab = open_salon()
+  tab.click("Hurry")
+  take_up(tab, "Amelia")
+  tab.click("Salon")
+  tab.type("Customer", "14. Rocco")
+  tab.click("Gale")
+  click_hood(tab, 29)
+  tell(tab)
+  press_pin(tab, 15)
+  take_up(tab, "Miss Dash")
+  swap_seats(tab, "30. Amelia", "40. Vera")
+  for chair in [24, 25] { click_hood(tab, chair) }
+  for _ in 0..7 { tell(tab) }
+  snails = List.filled(6, Text("The vet has led three supersonic snails."))
+  expect street(tab) == snails + ["The mayor has bought two flying pigs."]
+  expect plots_taken(tab) == [15, 17, 18, 19, 20, 21, 16] and plots_pinned(tab) == [15]
+}
+
+test "a sweep leaves just the pinned one of three twins, which outlasts a reload" {
+  set_time_limit(240s)
+  tab = open_with_wish()
+  for _ in 0..3 { tell(tab) }
+  press_pin(tab, 1)
+  expect pin_buttons(tab) == ["Pin it", "Unpin it", "Pin it"]
+  tab.click("Sweep the street")
+  expect tab.has_text(css("dialog"), "except what's pinned. That stays on its plot.")
+  tab.click("Sweep it")
+  expect street(tab) == [boats] and plots_taken(tab) == [1]
+  expect not tab.is_visible("Sweep the street")
+
+  tab.reload()
+  expect pin_buttons(tab) == ["Unpin it"]
+  tab.click(boats)
+  expect tab.texts(css("#truth")) == ["The dull truth: The mayor has bought a coat."]
+  for button in ["Unpin it", "Close", "Sweep the street", "Sweep it"] { tab.click(button) }
+  expect street(tab).is_empty() and not tab.is_visible("Sweep the street")
+}
+
+test "pinning costs no move, and holds up neither a wish's trip, its parade nor its ovation" {
+  set_time_limit(240s)
+  tab = open_with_wish()
+  tell(tab)
+  wait(3s)  // Until then, chair 40's bubble is over Yuki.
+  tab.click("Hurry")
+  click_hood(tab, 35)
+  tab.click("Tell it")
+  tab.click("Gossip")
+  wait(7s)
+  tab.set_frame_rate(10)
+  while progress(tab) != "Chair 10, trip 1" { wait(100ms) }
+  tab.click("Pause")
+  tab.set_frame_rate(2)
+  press_pin(tab, 0)
+  wait(2s)
+  expect plots_pinned(tab) == [0] and tab.count(css(".toast")) == 0
+  tab.click("Gossip")
+  expect moves_left(tab) == "0 of 1 move left" and progress(tab) == "Chair 10, trip 1"
+  tab.click("Play")
+  expect becomes_true(60s, () => tab.is_visible("Bravo! The wish is granted."))
+
+  // The goats sail past the empty pavement until 7.3 s, and the banner hangs until 8 s.
+  wait(4s)
+  press_pin(tab, 1)
+  wait(1s)
+  expect plots_pinned(tab) == [0, 1] and has_ink(tab, 600, 664, 60, bear_brown)
+  wait(1500ms)
+  expect has_ink(tab, 600, 300, 20, gale_red)
+  wait(2s)
+  expect not has_ink(tab, 600, 300, 20, gale_red) and not has_ink(tab, 600, 664, 60, bear_brown)
+}
+
+test "a pin in one tab is seen and kept by another" {
+  set_time_limit(240s)
+  (first, second) = (open_with_wish(), open_salon())
+  second.click("Pause")
+  first.store(:local, "town", json.encode(full_town()))
+  second.click("Salon")
+  second.click("All hoods up")
+  before = street(second)
+  press_pin(first, 0)
+  expect pin_buttons(second) == List.filled(21, Text("Pin it")) + ["Unpin it"]
+  for button in ["Gossip", "Hurry", "Play"] { second.click(button) }
+  wait_for_last_chair(second)
+  expect street(second)[1..] == before[..20] + [before[21]] and street(first) == street(second)
+  expect plots_taken(first).last() == 1 and plots_pinned(first) == [0]
+}
+
+test "a town that was saved before pins has none, and its twins are pinned one at a time" {
+  set_time_limit(120s)
+  entry = town_with_ghosts().replace(`{"happenings":[`, "").replace("]}}]}", "]}}")
+  salon = json.encode(salon_after([:lift(34)]))
+  rosettes = `{"won":[{"wish":"goats","salon":` + salon + "}]}"
+  tab = open_salon()
+  tab.store(:local, "town", `{"happenings":[` + entry.replace(":15,", ":19,") + ",{entry}]}")
+  tab.store(:local, "salon", salon)
+  tab.store(:local, "rosettes", rosettes)
+  tab.reload()
+  expect street(tab) == [ghosts, ghosts] and pin_buttons(tab) == ["Pin it", "Pin it"]
+  press_pin(tab, 15)
+  expect plots_taken(tab) == [19, 15] and plots_pinned(tab) == [15]
+  expect tab.stored(:local, "salon") == salon and tab.stored(:local, "rosettes") == rosettes
+  tab.click("Wishes")
+  expect tab.texts(css("#granted")) == ["1 of 12"]
+}
+
+test "on a phone, the bear is pinned from its trace, and what its story becomes isn't" {
+  set_time_limit(240s)
+  tab = open_on_phone()
+  wait(31s)
+  tap_at(tab, 306, 840)
+  wait(1s)
+  (salon, panel) = (tab.bounding_box(css("#salon")), tab.bounding_box(css(".panel")))
+  expect is_inside(salon, phone_screen)
+    and is_inside(panel, phone_screen)
+    and not salon.overlaps(panel)
+  for button in ["Close", "Get them talking", "Pin it"] {
+    expect is_inside(tab.bounding_box(button), panel)
+  }
+
+  for button in ["Pin it", "Get them talking", "Hurry"] { tab.tap(button) }
+  wait_for_last_chair(tab)
+  expect pin_buttons(tab) == ["Pin it", "Unpin it"] and plots_pinned(tab) == [0]
+}
