@@ -143,8 +143,9 @@ button.entry[aria-pressed="true"] { background: #ffefc2; box-shadow: inset 0 0 0
 
 /* It's as wide for "Pin it" as for "Unpin it", so nothing moves when it's pressed. */
 button.pin { flex: none; width: 5.4em; padding-inline: 0; font-size: 12px; }
-.happenings li { display: grid; grid-template-columns: minmax(0, 1fr) auto; gap: 2px; align-items: center; }
+.happenings li { display: grid; position: relative; grid-template-columns: minmax(0, 1fr) auto; gap: 2px; align-items: center; }
 .happenings .entry { grid-template-columns: 72px 1fr; gap: 6px; }
+.drawing-pin { position: absolute; top: calc(50% - 36px); left: 20px; width: 26px; height: auto; pointer-events: none; }
 
 /* The thread that runs from one culprit to the next. */
 .panel .repeaters {
@@ -167,7 +168,7 @@ button.pin { flex: none; width: 5.4em; padding-inline: 0; font-size: 12px; }
 
 /* These stay in reach while a trace's list scrolls under them. */
 .in-reach { position: sticky; top: -12px; z-index: 1; margin-block: -6px; padding-block: 6px; background: var(--paper); }
-.in-reach > button { padding: 0 5px; font-size: 13px; line-height: 1; }
+.in-reach > button { min-height: 38px; padding: 0 5px; font-size: 13px; line-height: 1; }
 .in-reach > :nth-child(2) { flex-shrink: 1; white-space: normal; }
 .tracing .panel { scroll-padding-block: 56px 4px; }
 

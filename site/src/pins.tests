@@ -1,8 +1,11 @@
 // Pins, from end to end.
 import json
 import test_tabs { BrowserTab, becomes_true, css, wait }
+import ./art/floor_plan { FloorPlan }
+import ./art/plots { Spot }
+import ./art/sketch { Point, bounds }
 import ./rules/moves { salon_after }
-import ./rules/town { Happening, Town }
+import ./rules/town { Plot, Town }
 import ./visits {
   click_at, click_hood, full_town, gale_red, ghosts, has_ink, is_inside, moves_left, open_on_phone,
   open_salon, phone_screen, progress, street, swap_seats, take_up, tap_at, tell, town_with_ghosts,
@@ -36,6 +39,21 @@ fn pin_buttons(tab: BrowserTab) -> List<Text> {
   tab.texts(css(".happenings .pin"))
 }
 
+// Where a pin's waist would be on the floor plan. Only its top and a glint are drawn later.
+fn pin_place(spot: Spot, plan: FloorPlan = :horseshoe) -> Point {
+  marks = Spot { ..spot, is_pinned: true }.picture().0.sketch()
+  waist = bounds([marks[marks.size - 3]]).middle()
+  spot.middle.plus(plan.window().left + waist.x, plan.window().top + waist.y)
+}
+
+fn is_pin_painted(tab: BrowserTab, plot: Plot, plan: FloorPlan = :horseshoe) -> Bool {
+  wait(3s)  // A hurried parade is over by then.
+  town = saved_town(tab)
+  happening = town.at(plot) else panic("that plot is empty")
+  place = pin_place(plots.home(plot, happening.sentence()), plan: plan)
+  has_ink(tab, place.x, place.y, 6, gale_red)
+}
+
 // It's in a hurry, and Vera's wish is waiting.
 fn open_with_wish() -> BrowserTab {
   tab = open_salon()
@@ -65,7 +83,7 @@ test "pinned goats outlast fifteen misses, and leave with the next once they're 
   fifteen = street(tab)
   expect fifteen == List.filled(14, Text(boats)) + [goats]
   expect plots_taken(tab) == [0, 2, 3, 4, 5, 6, 7, 8, 9, 10, 11, 12, 13, 14, 1]
-  expect plots_pinned(tab) == [0]
+  expect plots_pinned(tab) == [0] and is_pin_painted(tab, 0) and not is_pin_painted(tab, 1)
 
   order = plots_taken(tab)
   tab.focus(goats)
@@ -73,10 +91,10 @@ test "pinned goats outlast fifteen misses, and leave with the next once they're 
   expect tab.is_focused("Unpin it")
   tab.press("space")
   expect tab.texts(css("h2")) == ["Out in the street"] and plots_pinned(tab).is_empty()
-  expect street(tab) == fifteen and plots_taken(tab) == order
+  expect street(tab) == fifteen and plots_taken(tab) == order and not is_pin_painted(tab, 0)
   tell(tab)
   expect street(tab) == List.filled(15, Text(boats)) and plots_taken(tab) == order[1..] + [0]
-  expect plots_pinned(tab).is_empty()
+  expect plots_pinned(tab).is_empty() and not is_pin_painted(tab, 0)
 }
 
 test "pinned pigs keep their plot in the sky through seven lots of snails" {
@@ -97,6 +115,7 @@ test "pinned pigs keep their plot in the sky through seven lots of snails" {
   snails = List.filled(6, Text("The vet has led three supersonic snails."))
   expect street(tab) == snails + ["The mayor has bought two flying pigs."]
   expect plots_taken(tab) == [15, 17, 18, 19, 20, 21, 16] and plots_pinned(tab) == [15]
+  expect is_pin_painted(tab, 15)
 }
 
 test "a sweep leaves just the pinned one of three twins, which outlasts a reload" {
@@ -105,6 +124,9 @@ test "a sweep leaves just the pinned one of three twins, which outlasts a reload
   for _ in 0..3 { tell(tab) }
   press_pin(tab, 1)
   expect pin_buttons(tab) == ["Pin it", "Unpin it", "Pin it"]
+  expect [0, 1, 2].map(plot => is_pin_painted(tab, plot)) == [false, true, false]
+  expect tab.count(css(".drawing-pin")) == 1
+  expect tab.color_at(css(".happenings li:nth-child(2) .drawing-pin"), 12, 12).g < 130
   tab.click("Sweep the street")
   expect tab.has_text(css("dialog"), "except what's pinned. That stays on its plot.")
   tab.click("Sweep it")
@@ -112,7 +134,7 @@ test "a sweep leaves just the pinned one of three twins, which outlasts a reload
   expect not tab.is_visible("Sweep the street")
 
   tab.reload()
-  expect pin_buttons(tab) == ["Unpin it"]
+  expect pin_buttons(tab) == ["Unpin it"] and is_pin_painted(tab, 1)
   tab.click(boats)
   expect tab.texts(css("#truth")) == ["The dull truth: The mayor has bought a coat."]
   for button in ["Unpin it", "Close", "Sweep the street", "Sweep it"] { tab.click(button) }
@@ -160,7 +182,9 @@ test "a pin in one tab is seen and kept by another" {
   second.click("Salon")
   second.click("All hoods up")
   before = street(second)
+  expect not is_pin_painted(second, 0)
   press_pin(first, 0)
+  expect is_pin_painted(second, 0)
   expect pin_buttons(second) == List.filled(21, Text("Pin it")) + ["Unpin it"]
   for button in ["Gossip", "Hurry", "Play"] { second.click(button) }
   wait_for_last_chair(second)
@@ -203,4 +227,24 @@ test "on a phone, the bear is pinned from its trace, and what its story becomes 
   for button in ["Pin it", "Get them talking", "Hurry"] { tab.tap(button) }
   wait_for_last_chair(tab)
   expect pin_buttons(tab) == ["Pin it", "Unpin it"] and plots_pinned(tab) == [0]
+  tab.tap("Gossip")
+
+  // The bubble covers the road until it's past the first row.
+  expect becomes_true(30s, () => is_pin_painted(tab, 0, plan: :stacked))
+}
+
+test "a close-up wears its pin, and a click on that doesn't go through to what's behind" {
+  set_time_limit(120s)
+  tab = open_salon()
+  town = full_town()
+  tab.store(:local, "town", json.encode(town))
+  click_at(tab, 690, 810)
+  place = pin_place(plots.close_up(0, town.happenings[0].sentence()))
+  wait(1s)
+  expect not has_ink(tab, place.x, place.y, 6, gale_red)
+  tab.click("Pin it")
+  wait(1s)
+  expect has_ink(tab, place.x, place.y, 6, gale_red)
+  click_at(tab, place.x, place.y)
+  expect tab.texts(css("h2")) == ["The bear has bought two mayors."]
 }

@@ -68,7 +68,8 @@ pub live speaker = if @traced is none { @link.chair() } else { show.salon.chair_
 // The bubble is where the story is, so the last chair is never seen to hear what won't come true.
 tested claim if @traced is none and not @is_hushed { @speaker == show.gossip.story.chair() }
 
-pub live close_up = @traced.map(happening => plots.close_up(happening.plot, happening.sentence()))
+pub live close_up =
+  @traced.map(it => plots.close_up(it.plot, it.sentence(), is_pinned: it.is_pinned))
 
 // Where the close-up is, on the floor plan.
 pub live traced_area = @close_up.map(spot => {

@@ -3,14 +3,16 @@ import ../rules/customers { Customer }
 import ../rules/salon { Blast, Dryer }
 import ../rules/sentence { Sentence, Slot }
 import ./captions
+import ./deeds
 import ./dryers
 import ./floor_plan { FloorPlan }
 import ./hall { hall, proscenium }
 import ./honours
 import ./lettering { written }
+import ./pin
 import ./plots { parade_height, parade_width }
 import ./portrait { Mood, portrait }
-import ./sketch { Ink, Mark, Sketch, fitted, haloed, star }
+import ./sketch { Ink, Mark, Sketch, bounds, fitted, haloed, star }
 import ./tableau { tableau }
 
 pub type Picture =
@@ -25,6 +27,7 @@ pub type Picture =
   | bravo
   | proscenium
   | happening(Sentence, percent: Int)
+  | pinned(Sentence, percent: Int)
   | limelight
   | ring
   | hint(Text)
@@ -53,12 +56,14 @@ pub fn Picture.sketch(self) -> Sketch {
     :spangle(ink) => honours.spangle(ink)
     :bravo => honours.bravo()
     :proscenium => proscenium()
-    :happening(sentence, percent) => {
+    :happening(sentence, percent) => framed(sentence, F64(percent) / 100)
+    :pinned(sentence, percent) => {
       scale = F64(percent) / 100
-      haloed(
-        fitted(tableau(sentence), parade_width * scale - 10, parade_height * scale - 10),
-        2 + 7 * scale,
-      )
+      picture = framed(sentence, scale)
+
+      // The prop's marks are the last to be made.
+      prop = bounds(picture[picture.size - deeds.prop(sentence.deed).size..])
+      picture + pin.stuck_in(prop, -parade_height * scale / 2, 28 + 100 * scale)
     }
     :ring => captions.ring()
     :hint(text) => captions.hint(text)
@@ -69,6 +74,13 @@ pub fn Picture.sketch(self) -> Sketch {
     :surtitle(sentence, marked) => captions.surtitle(sentence, marked)
     :tag(word, is_exaggerated) => captions.tag(word, is_exaggerated)
   }
+}
+
+fn framed(sentence: Sentence, scale: F64) -> Sketch {
+  haloed(
+    fitted(tableau(sentence), parade_width * scale - 10, parade_height * scale - 10),
+    2 + 7 * scale,
+  )
 }
 
 // Whether the last marks to be made, and so the topmost, are the original's. They may have been

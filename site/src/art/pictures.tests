@@ -89,3 +89,32 @@ test "any word fits on a tag" (sentence: Sentence, slot: Slot, is_exaggerated: B
   expect shapes(tag[1..]) == shapes(written(sentence.word(slot), 10))
   expect is_within(tag[1..], 90, 28)
 }
+
+test "a pin stays in its happening's frame, where it can be clicked, and is fat on any plot" (
+  sentence: Sentence,
+  plot: Plot,
+) {
+  for spot in [home(plot, sentence, is_pinned: true), close_up(plot, sentence, is_pinned: true)] {
+    (pinned, bare) =
+      (spot.picture().0.sketch(), plots.Spot { ..spot, is_pinned: false }.picture().0.sketch())
+    expect pinned[..bare.size] == bare and bounds(pinned[bare.size..]).height() > 45
+    expect is_within(pinned, spot.area().width(), spot.area().height())
+    head = pinned[pinned.size - 1].points[0]
+    expect spot.distance_to(spot.middle.plus(head.x, head.y)) == 0
+  }
+}
+
+test "a pin hides none of the things in a heap" (sentence: Sentence, plot: Plot) {
+  for spot in [home(plot, sentence, is_pinned: true), close_up(plot, sentence, is_pinned: true)] {
+    pinned = spot.picture().0.sketch()
+    pin_at = pinned.size - pin.drawing_pin().size
+
+    // The heap is drawn just before the prop.
+    heap_end = pin_at - deeds.prop(sentence.deed).size
+    one = tableau(Sentence { ..sentence, amount: :two }).size
+      - tableau(Sentence { ..sentence, amount: :one }).size
+    for thing in pinned[heap_end - one * sentence.amount.count..heap_end].chunks(one) {
+      expect pinned[pin_at..].all(mark => mark.distance_to(bounds(thing).middle()) > 0)
+    }
+  }
+}

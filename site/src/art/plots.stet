@@ -34,6 +34,7 @@ pub data Spot {
   middle: Point,
   scale: F64,
   is_parading: Bool = false,
+  is_pinned: Bool = false,
 }
 
 pub fn Spot.area(self) -> Area {
@@ -48,8 +49,14 @@ pub fn Spot.area(self) -> Area {
 
 // What's painted here, and the scale to paint it at. A parade keeps one picture as it shrinks.
 pub fn Spot.picture(self) -> (Picture, F64) {
-  if @is_parading { return (:happening(@sentence, 100), @scale) }
-  (:happening(@sentence, (@scale * 100).to_int_clamped(1, close_up_percent)), 1)
+  percent = if @is_parading { 100 } else { (@scale * 100).to_int_clamped(1, close_up_percent) }
+  picture: Picture = if @is_pinned {
+    :pinned(@sentence, percent)
+  } else {
+    :happening(@sentence, percent)
+  }
+
+  (picture, if @is_parading { @scale } else { 1 })
 }
 
 // How far a point in the window is from this happening's ink, rounded up.
@@ -64,18 +71,19 @@ pub fn Spot.distance_to(self, point: Point) -> Size {
   nearest.ceil().to_int_clamped(0, 1000)
 }
 
-pub fn home(plot: Plot, sentence: Sentence) -> Spot {
+pub fn home(plot: Plot, sentence: Sentence, is_pinned: Bool = false) -> Spot {
   (row, x) = plots[plot]
-  Spot { plot, sentence, middle: Point { x, y: row.y }, scale: row.scale }
+  Spot { plot, sentence, middle: Point { x, y: row.y }, scale: row.scale, is_pinned }
 }
 
 // Whatever is being traced is also shown large, too high in the window for the bubble to cover it.
-pub fn close_up(plot: Plot, sentence: Sentence) -> Spot {
+pub fn close_up(plot: Plot, sentence: Sentence, is_pinned: Bool = false) -> Spot {
   Spot {
     plot,
     sentence,
     middle: Point { x: window_width / 2, y: 262 },
     scale: F64(close_up_percent) / 100,
+    is_pinned,
   }
 }
 
@@ -87,7 +95,7 @@ pub fn spots(town: Town, parade: F64?) -> List<Spot> {
   claim every at in 0..result.size { result[at].sentence == town.happenings[at].sentence() }
   claim never panics
 
-  var found = town.happenings.map(happening => home(happening.plot, happening.sentence()))
+  var found = town.happenings.map(it => home(it.plot, it.sentence(), is_pinned: it.is_pinned))
   if parade is some(progress) and town.happenings.last() is some(newest) {
     found[found.size - 1] = on_parade(newest, progress)
   }
@@ -101,7 +109,7 @@ fn on_parade(happening: Happening, progress: F64) -> Spot {
   x = window_width + parade_width / 2 - 590 * entering - 330 * max(progress, 0)
   passing = Point { x, y: if happening.sentence().is_airborne() { 290 } else { 540 } }
   settling = ((progress - 0.8) / 0.2).clamp(0, 1).pow(2)
-  goal = home(happening.plot, happening.sentence())
+  goal = home(happening.plot, happening.sentence(), is_pinned: happening.is_pinned)
   Spot {
     ..goal,
     middle: passing.toward(goal.middle, settling),

@@ -1,5 +1,9 @@
 // What has come true so far, and how any of it came about.
+import browser
 import widgets/dialog
+import ../art/pin { drawing_pin }
+import ../art/sketch { fitted }
+import ../canvas/felt_tip
 import ../programme
 import ../rules/town { Happening }
 import ../screen
@@ -23,6 +27,7 @@ pub view TownPanel() {
           <Doodle sentence={happening.sentence()}/>
           <span id="happening-{happening.plot}" class="said">{happening.sentence().text()}</span>
         </button>
+        if happening.is_pinned { <DrawingPin/> }
         <PinButton happening={happening}/>
       </li>
     }
@@ -30,6 +35,17 @@ pub view TownPanel() {
   if show.gossip.town.has_something_to_sweep() {
     <button on.click={await sweep()}>"Sweep the street"</button>
   }
+}
+
+view DrawingPin() {
+  <canvas
+    class="drawing-pin"
+    width="64"
+    height="80"
+    role="img"
+    aria-label="Pinned"
+    on.mount={felt_tip.draw_alone(element, fitted(drawing_pin(), 60, 76), 64)}
+  ></canvas>
 }
 
 // The happening's words describe it, since every entry has a button of this name.
