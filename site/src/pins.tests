@@ -248,3 +248,95 @@ test "a close-up wears its pin, and a click on that doesn't go through to what's
   click_at(tab, place.x, place.y)
   expect tab.texts(css("h2")) == ["The bear has bought two mayors."]
 }
+
+fn open_full_town() -> BrowserTab {
+  tab = open_salon()
+  tab.store(:local, "town", json.encode(full_town()))
+  tab.click("Town")
+  tab
+}
+
+test "nothing is pinned if another tab has only just put a twin in the happening's place" {
+  set_time_limit(120s)
+  is_traced = each(false, true)
+  tab = open_full_town()
+  if is_traced { tab.click("The bear has bought two mayors.") }
+  var town = full_town()
+  town.welcome(copy town.happenings[0].story)
+  tab.store(:local, "town", json.encode(town), is_heard: false)
+  tab.click(css(".pin[aria-describedby=happening-0]"))
+  expect tab.is_visible("That has already left town.") and saved_town(tab) == town
+  expect tab.texts(css("h2")) == ["Out in the street"] and tab.count(css(".drawing-pin")) == 0
+}
+
+test "a pin that this tab never heard about outlasts whatever it does next" {
+  set_time_limit(120s)
+  deed = each("the same pin", "another pin", "a sweep", "an arrival")
+  tab = open_full_town()
+  if deed == "a sweep" { tab.click("Sweep the street") }
+  var town = full_town()
+  expect town.set_pinned(copy town.happenings[0], true) is none
+  tab.store(:local, "town", json.encode(town), is_heard: false)
+  match deed {
+    "the same pin" => press_pin(tab, 0)
+    "another pin" => press_pin(tab, 5)
+    "a sweep" => tab.click("Sweep it")
+    else => {
+      for button in ["Gossip", "Hurry"] { tab.click(button) }
+      wait_for_last_chair(tab)
+    }
+  }
+
+  expect saved_town(tab).happenings[0] == town.happenings[0]
+  expect plots_pinned(tab).size == if deed == "another pin" { 2 } else { 1 }
+}
+
+test "another tab's pins end neither a parade nor a trace" {
+  set_time_limit(120s)
+  first = open_salon()
+  first.click("Hurry")
+  wait_for_last_chair(first)
+  first.click("Pause")
+  second = open_salon()
+  press_pin(second, 0)
+  expect progress(first) == "Chair 40, trip 1" and pin_buttons(first) == ["Unpin it"]
+  first.click(boats)
+  first.click(css("button.entry", showing: "Bunty"))
+  press_pin(second, 0)
+  expect first.texts(css("[aria-pressed=true] .blame b")) == ["Bunty"]
+    and first.is_visible("Pin it")
+}
+
+test "with all the pins that a town can take, one more is refused, and the bear still arrives" {
+  set_time_limit(120s)
+  var town = full_town()
+  for happening in full_town().happenings.reversed() { _ = town.set_pinned(happening, true) }
+  tab = open_salon()
+  tab.store(:local, "town", json.encode(town))
+  for plot in [0, 15] { press_pin(tab, plot) }
+  expect tab.has_text(css(".toasts"), "Unpin something there first.") and saved_town(tab) == town
+  expect tab.count(css(".drawing-pin")) == 20
+  for button in ["Gossip", "Hurry"] { tab.click(button) }
+  wait_for_last_chair(tab)
+  expect street(tab)[0] == boats and saved_town(tab).happenings[..21] == town.happenings[1..]
+}
+
+test "the keyboard's place isn't handed to an arrival on the same plot" {
+  set_time_limit(120s)
+  tab = open_full_town()
+  tab.focus(css(".pin[aria-describedby=happening-0]"))
+  var town = full_town()
+  town.welcome(copy town.happenings[0].story)
+  tab.store(:local, "town", json.encode(town))
+  tab.press("enter")
+  expect plots_pinned(tab).is_empty()
+}
+
+test "a pin holds when there's no room to save it" {
+  set_time_limit(120s)
+  tab = open_full_town()
+  tab.set_storage_full(true)
+  press_pin(tab, 3)
+  for button in ["Sweep the street", "Sweep it"] { tab.click(button) }
+  expect pin_buttons(tab) == ["Unpin it"]
+}
