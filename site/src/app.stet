@@ -28,7 +28,8 @@ claim never uses Town.welcome except [Gossip.advance]
 // The town on show is swapped only for the saved one, which is swept only if the visitor agrees.
 claim never uses Gossip.new except [show.opening_gossip]
 claim never uses Gossip.come_true_in except [show.come_true]
-claim never uses Gossip.replace_town except [show.show_saved_town]
+claim never uses Gossip.replace_town except [show.show_town]
+claim never uses show.show_town except [show.show_saved_town]
 claim never uses Town.new except [show.saved_town]
 claim never uses Town.sweep except [show.sweep_street]
 claim never uses Town.set_pinned except [show.set_pinned]

@@ -67,8 +67,21 @@ task follow_saved_town {
   show_saved_town()
 }
 
-fn show_saved_town() {
-  town = copy @saved_town.value
+fn show_saved_town() { show_town(copy @saved_town.value) }
+
+fn show_town(take town: Town) {
+  claim @gossip.town == town
+
+  // If only the pins have changed, the show goes on from just where it was.
+  claim if town.has_same_happenings(old @gossip.town) {
+    @gossip.story == old @gossip.story
+      and @gossip.attempt == old @gossip.attempt
+      and @gossip.salon == old @gossip.salon
+      and identical(@seconds, old @seconds)
+      and @is_paused == old @is_paused
+      and identical(@ovation, old @ovation)
+  }
+
   if not town.has_same_happenings(@gossip.town) { end_parade() }
   @gossip.replace_town(town)
 }

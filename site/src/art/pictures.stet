@@ -45,6 +45,12 @@ pub fn Picture.sketch(self) -> Sketch {
     ends_with_marks_of(result, tableau(sentence))
   }
 
+  // A pinned happening has all of those marks too, with just the pin on top.
+  claim if self is :pinned(sentence, _) {
+    ends_with_marks_of(result, pin.drawing_pin())
+      and ends_with_marks_of(result[..result.size - pin.drawing_pin().size], tableau(sentence))
+  }
+
   match self {
     :hall(plan) => hall(plan)
     :customer(customer, mood) => portrait(customer, mood)

@@ -93,6 +93,7 @@ pub fn spots(town: Town, parade: F64?) -> List<Spot> {
   claim result.size == town.happenings.size
   claim every at in 0..result.size { result[at].plot == town.happenings[at].plot }
   claim every at in 0..result.size { result[at].sentence == town.happenings[at].sentence() }
+  claim every at in 0..result.size { result[at].is_pinned == town.happenings[at].is_pinned }
   claim never panics
 
   var found = town.happenings.map(it => home(it.plot, it.sentence(), is_pinned: it.is_pinned))

@@ -145,6 +145,8 @@ pub fn Gossip.advance(edit self, edit luck: random.Rng) {
     identical(@town, old @town)
   }
 
+  claim @town.keeps_pins_of(old @town)
+
   // No chair is skipped, and the teller is whoever sits in it.
   claim @story.chair() == if old @has_come_true() { 0 } else { old @story.chair() + 1 }
   claim @story.latest().teller == @salon_on_show().seating[@story.chair()]
@@ -202,6 +204,7 @@ pub fn Gossip.come_true_in(self, edit saved: Town, luck: random.Rng) -> Gossip {
 
   // The town that's seen is the one that's saved, and the story has joined it once.
   claim result.town == saved and saved.has_welcomed(result.story, old saved)
+  claim saved.keeps_pins_of(old saved)
   claim result.has_come_true() and result.has_same_salons(self)
   claim result.story.tellings == @story.tellings + [result.story.latest()]
   claim result.story.latest().teller == @salon_on_show().seating[last_chair]

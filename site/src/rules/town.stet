@@ -32,6 +32,12 @@ pub type Town { pub readonly happenings: List<Happening>, last_serial: u64 = 0 }
   // However much is pinned, whatever comes true next has somewhere to go.
   claim any plot in 0..ground_plots { not is_pinned_down(plot, @happenings) }
   claim any plot in ground_plots..plot_count { not is_pinned_down(plot, @happenings) }
+  // A pinned happening stays in town, on its own plot, until it's unpinned.
+  claim every method except [set_pinned] { @keeps_pins_of(old self) }
+
+pub spec fn Town.keeps_pins_of(self, before: Town) -> Bool {
+  every happening in before.happenings { not happening.is_pinned or @happenings.has(happening) }
+}
 
 fn is_pinned_down(plot: Int, happenings: [Happening]) -> Bool {
   happenings.any(happening => happening.plot == plot and happening.is_pinned)
@@ -56,11 +62,17 @@ pub fn Town.at(self, plot: Plot) -> read Happening? {
 
 // The happening as it is now, if it's still in town.
 pub fn Town.find(self, happening: Happening) -> read Happening? {
+  claim (result is none) == not @happenings.any(it => it.is_same_as(happening))
+
   @happenings.first_where(it => it.is_same_as(happening))
 }
 
 // Whether nothing has arrived or left, though the pins may differ.
 pub fn Town.has_same_happenings(self, other: Town) -> Bool {
+  claim result
+    == (@happenings.size == other.happenings.size
+      and every at in 0..@happenings.size { @happenings[at].is_same_as(other.happenings[at]) })
+
   if @happenings.size != other.happenings.size { return false }
   for at, happening in @happenings {
     if not happening.is_same_as(other.happenings[at]) { return false }
@@ -126,6 +138,9 @@ pub fn Town.welcome(edit self, story: Story) {
   claim @happenings.size >= 1 and @happenings[@happenings.size - 1].story == story
   claim @has_welcomed(story, old self)
 
+  // It has the next serial number, so a pin that's meant for an earlier twin can't find it.
+  claim @last_serial == old @last_serial +% 1 and @happenings.last()?.serial == @last_serial
+
   // An arrival never leaves the town emptier, or brings anything else with it.
   claim @happenings.size >= old @happenings.size
   claim every happening in @happenings {
@@ -149,7 +164,12 @@ pub fn Town.welcome(edit self, story: Story) {
   @happenings.push(Happening { plot, story, serial: @last_serial })
 }
 
-pub fn Town.sweep(edit self) { @happenings.retain(happening => happening.is_pinned) }
+pub fn Town.sweep(edit self) {
+  claim @happenings == (old @happenings).filter(happening => happening.is_pinned)
+  claim @last_serial == old @last_serial and not @has_something_to_sweep()
+
+  @happenings.retain(happening => happening.is_pinned)
+}
 
 pub fn Town.has_something_to_sweep(self) -> Bool { @happenings.any(it => not it.is_pinned) }
 
@@ -157,6 +177,27 @@ pub type PinRefusal = has_left | last_plot
 
 // Pins or unpins that very happening, or else says why not.
 pub fn Town.set_pinned(edit self, happening: Happening, is_pinned: Bool) -> PinRefusal? {
+  // Nothing changes but that happening's pin: not its age, and not a twin or a later tenant.
+  claim @happenings.size == old @happenings.size and @last_serial == old @last_serial
+  claim every at, was in old @happenings {
+    is_meant = Happening { ..was, is_pinned: happening.is_pinned } == happening
+    @happenings[at]
+      == if is_meant and result is none { Happening { ..was, is_pinned } } else { was }
+  }
+
+  // It's refused only if it has left, or if every other plot of its kind is pinned.
+  claim (result == :has_left) == ((old self).find(happening) is none)
+  claim if result != :has_left {
+    (result == :last_plot)
+      == (is_pinned and every other in 0..plot_count {
+        other == happening.plot
+          or (other < ground_plots) != (happening.plot < ground_plots)
+          or is_pinned_down(other, old @happenings)
+      })
+  }
+
+  claim never panics
+
   at = @happenings.find_where(it => it.is_same_as(happening)) else return :has_left
   if is_pinned and not @has_room_beside(happening.plot) { return :last_plot }
   @happenings[at].is_pinned = is_pinned
