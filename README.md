@@ -55,9 +55,14 @@ A newcomer gets the bear first, and is then invited to try a wish.
   - That a yes restores every seat, dial and hood, and leaves the town and the story alone, is only tested.
 - **The surtitles are only given a telling that really happened,** with the teller and the words that the story's history has for it.
   - That they're painted as given, and that a paused page's bubble has the same words, is only tested.
-- **Whatever the last customer hears comes true.** While chair 40 has a story, that very story is the newest thing in the town on show. It joins the saved town once, and the result is what goes on show. Nothing else joins with it, and no earlier chair changes the town. Nothing leaves unless there's no room left for it on the ground, or in the sky if it flies, and then just the oldest thing there.
-  - The town on show can also be swapped for one that was saved, or swept. No other code on the page may hand the gossip a town, and the street is swept only after a yes in a dialog.
-  - The proof stops at the browser's storage, which only an arrival, a sweep, a rosette or a change to the visitor's own salon may write to. That each saves what it should and nothing else, and that tabs follow each other, is only tested. So is the clock that moves a story along.
+- **Whatever the last customer hears comes true.** While chair 40 has a story, that very story is the newest thing in the town on show. It joins the saved town once, and the result is what goes on show. Nothing else joins with it, and no earlier chair changes the town. Nothing leaves unless there's no room left for it on the ground, or in the sky if it flies, and then just the oldest unpinned thing there. Pins never take up all of the room.
+  - The town on show can also be swapped for the saved one, as it is after a sweep or a pin. No other code on the page may hand the gossip a town, and the street is swept only after a yes in a dialog.
+  - The proof stops at the browser's storage, which only an arrival, a sweep, a pin, a rosette or a change to the visitor's own salon may write to. That each saves what it should and nothing else, and that tabs follow each other, is only tested. So is the clock that moves a story along.
+- **A pinned happening stays in town, on its own plot,** through any arrival and any sweep. A sweep takes everything else, and an arrival has no pin.
+  - That pins outlast a reload, and another tab's saves, is only tested.
+- **Pinning or unpinning changes nothing in the town but that happening's pin.** It's refused just when that happening has left, or a pin would take the last unpinned plot of its kind. Each arrival has the next serial number, and nothing puts the count back, so a twin can't stand in for it.
+  - Showing a town in which only the pins differ leaves the story, its clock, the pause, the ovation, the wish and both salons as they were.
+  - That a button pins the right happening and does nothing else, and that a trace stays open, is only tested.
 - **A trace goes through each teller.** It runs in order from the latest version to the dull truth, and has every change, even one that was undone later. With those who passed it on unchanged, it names the teller of every telling once. It blames nobody for more than one step, or for words that they didn't say. A story keeps its whole history when it goes round again, or is pointed out.
   - Whoever changed it on the trip that's on show gets just one tag, for their change that's nearest to the current telling.
   - That the programme lists all of that, that the bubble runs back through it, and that the tags are painted, is only tested.
@@ -65,8 +70,8 @@ A newcomer gets the bear first, and is then invited to try a wish.
   - Where the frames are, that a close-up has one, that each picture is painted in its own, how the distance to ink is measured, and where a click or a tap lands on the floor plan, are only tested.
 - **A point on a resting bubble never finds the chair behind it.**
   - Which points the bubble covers, when it's resting, and that a chair in view can be found, are only tested.
-- **Any sentence can be drawn.** Working out its felt-tip marks always finishes and never panics, for the street, the bubble, the programme, a surtitle or a tag. The first three have every mark of the sentence's picture, in its own inks, with nothing added on top. Its heap has the marks of as many things as it says.
-  - Where those marks fall is only tested: that they fill their frame and stay inside it, that one thing in a heap is large and none is hidden, and that every step changes the picture. Every thing and every doer is tried, but only a sample of whole sentences.
+- **Any sentence can be drawn.** Working out its felt-tip marks always finishes and never panics, for the street, the bubble, the programme, a surtitle or a tag. The first three have every mark of the sentence's picture, in its own inks, with nothing added on top but a pinned happening's pin. Its heap has the marks of as many things as it says.
+  - Where those marks fall is only tested: that they fill their frame and stay inside it, that one thing in a heap is large and none is hidden, that every step changes the picture, and that a pin stays in the frame and off the middle of each thing. Every thing and every doer is tried, but only a sample of whole sentences.
   - That a surtitle or a tag spells its words is only tested, and so is the pen that puts the marks on the canvas.
 - **Every wish can be granted.** The build plays each one's solution through, and it gives that very sentence within the allowance.
   - That the page's trip ends as that one does is only tested, for all twelve. So is that no allowance could be smaller, by trying every shorter way, and that hoods alone will do for just two.
@@ -82,13 +87,13 @@ The claims about the page's own state, in show.stet and app.stet, rely on Stet's
 
 ### Checked as it runs
 
-- A saved salon or town is checked as it's read. If somebody has two chairs, a history has a leap in it, a story stopped short of chair 40 or two things share a plot, the page starts with a new one.
+- A saved salon or town is checked as it's read. If somebody has two chairs, a history has a leap in it, a story stopped short of chair 40, two things share a plot or pins leave no room for an arrival, the page starts with a new one.
 - A rosette's trip is made again, both when it's given and when it's read. If a saved one doesn't grant its wish within the allowance, the page starts with none.
 - Going from one part to the next, there are checks that a mentioned sentence is dull, that a story is in chair 39 before it comes true, and that one that joins the town or is pointed out has reached chair 40.
 
 ### How the page is tested
 
-Its tests run in Chromium. They read back the programme's lists and a few of the canvas's pixels, and they click or tap in the street and drag customers, on both the wide floor plan and the phone's. That includes every plot of a full town. They also try reloading, full storage, two tabs at once, and each way of meddling in a tab that has missed another's save. After each event in any of them, the visitor's salon and the town have to equal the ones that the page has saved, or tried to. Any bubble has to be bound for the story's chair, or else clear of the close-up of what's being traced, which has to be in town. In a pause or a trace, it has to have the current telling's words.
+Its tests run in Chromium. They read back the programme's lists and a few of the canvas's pixels, and they click or tap in the street and drag customers, on both the wide floor plan and the phone's. That includes every plot of a full town. They also try reloading, full storage, two tabs at once, and each way of meddling, pinning or sweeping in a tab that has missed another's save. Apart from the page, a town of twins is compared with a plain model, through random arrivals, pins and sweeps. After each event in any of them, the visitor's salon and the town have to equal the ones that the page has saved, or tried to. Any bubble has to be bound for the story's chair, or else clear of the close-up of what's being traced, which has to be in town. In a pause or a trace, it has to have the current telling's words.
 
 On eight shapes of screen, they check that each step of a trace has its culprit, bubble, surtitle and buttons in sight. They measure a phone's first screen too, and each of the twelve wishes on it.
 
@@ -128,7 +133,8 @@ Whether a goat looks like a goat was judged by eye. The sound is tested only not
 
 - A pin from another tab doesn't interrupt this one either. Another tab's arrival or sweep still ends a parade.
 - The question before a sweep always says that pins stay, since another tab may pin something while it's being asked.
-- A pin is part of its happening's picture, so it's in the parade and the close-up too, and a click on it traces that happening.
+- A pin is part of its happening's picture, so it's in the parade and the close-up too, and a click on it traces that happening. It's stuck in the prop, between the doer and the heap.
+- A tab that's still running the page from before pins knows nothing of them, and drops them all when it next saves the town.
 
 ### In wishes
 
@@ -154,4 +160,4 @@ Whether a goat looks like a goat was judged by eye. The sound is tested only not
 | targets, tags | What's under the pointer, and who wears which word |
 | views/ | The markup |
 
-It uses Stet's look, icons, tabs, dialog and toasts, and the dragging from extra/sortable. It leaves out that package's list, since the seats are on a canvas and swap rather than shift along. It leaves out extra/zoomable, since the whole salon fits and a drag already carries a customer. Toasts only say why meddling was refused, since the surtitles give the news.
+It uses Stet's look, icons, tabs, dialog and toasts, and the dragging from extra/sortable. It leaves out that package's list, since the seats are on a canvas and swap rather than shift along. It leaves out extra/zoomable, since the whole salon fits and a drag already carries a customer. Toasts only say why meddling or a pin was refused, since the surtitles give the news.
