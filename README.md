@@ -45,45 +45,63 @@ A newcomer gets the bear first, and is then invited to try a wish.
 
 ### Proved
 
-- **Every change is a single step.** In any story, each telling is the same as the one before, or has one word swapped for one that sounds like it, or has one thing exaggerated. Every story begins with a sentence that has no exaggeration in it.
-  - Which words sound alike is only tested. Each is spelled by hand as a start, a vowel and an end, and two are alike if just one of those differs.
-- **A particular customer makes it.** Whoever is in chair 1 starts a story, and it moves one chair at a time. The teller is whoever sits there at that moment, and any change is of that teller's own kind. Swapping seats never loses or doubles anyone.
-  - That customers do make mistakes, at the odds on their cards, is only tested. So is that the bubble is at the story's chair.
-- **A lifted hood changes nothing.** With the same luck, a louder dryer never prevents a mistake. Setting a chair's dial or hood sets just that, and leaves the rest of the salon alone.
-  - That a click or a button sets the right one is only tested.
-- **The salon is never put back without a yes** to that very question. Nothing else makes a new salon, except for want of a saved one that can be read, or to lend for a wish and count its moves.
-  - That a yes restores every seat, dial and hood, and leaves the town and the story alone, is only tested.
-- **The surtitles are only given a telling that really happened,** with the teller and the words that the story's history has for it.
-  - That they're painted as given, and that a paused page's bubble has the same words, is only tested.
-- **Whatever the last customer hears comes true.** While chair 40 has a story, that very story is the newest thing in the town on show. It joins the saved town once, and the result is what goes on show. Nothing else joins with it, and no earlier chair changes the town. Nothing leaves unless there's no room left for it on the ground, or in the sky if it flies, and then just the oldest unpinned thing there. Pins never take up all of the room.
-  - The town on show can also be swapped for the saved one, as it is after a sweep or a pin. No other code on the page may hand the gossip a town, and the street is swept only after a yes in a dialog.
-  - The proof stops at the browser's storage, which only an arrival, a sweep, a pin, a rosette or a change to the visitor's own salon may write to. That each saves what it should and nothing else, and that tabs follow each other, is only tested. So is the clock that moves a story along.
-- **A pinned happening stays in town, on its own plot,** through any arrival and any sweep. A sweep takes everything else, and an arrival has no pin.
-  - That pins outlast a reload, and another tab's saves, is only tested.
-- **Pinning or unpinning changes nothing in the town but that happening's pin.** It's refused just when that happening has left, or a pin would take the last unpinned plot of its kind. Each arrival has the next serial number, and nothing puts the count back, so a twin can't stand in for it.
-  - Showing a town in which only the pins differ leaves the story, its clock, the pause, the ovation, the wish and both salons as they were.
-  - That a button pins the right happening and does nothing else, and that a trace stays open, is only tested.
-- **A trace goes through each teller.** It runs in order from the latest version to the dull truth, and has every change, even one that was undone later. With those who passed it on unchanged, it names the teller of every telling once. It blames nobody for more than one step, or for words that they didn't say. A story keeps its whole history when it goes round again, or is pointed out.
-  - Whoever changed it on the trip that's on show gets just one tag, for their change that's nearest to the current telling.
-  - That the programme lists all of that, that the bubble runs back through it, and that the tags are painted, is only tested.
-- **Anything in the street can be pointed at.** Every happening has a frame, and a point in the window that's in a frame always finds one of them. Where frames overlap, it finds the one whose ink is nearest, or the frontmost if that's a tie. A plot finds the happening that's on it.
-  - Where the frames are, that a close-up has one, that each picture is painted in its own, how the distance to ink is measured, and where a click or a tap lands on the floor plan, are only tested.
-- **A point on a resting bubble never finds the chair behind it.**
-  - Which points the bubble covers, when it's resting, and that a chair in view can be found, are only tested.
-- **Any sentence can be drawn.** Working out its felt-tip marks always finishes and never panics, for the street, the bubble, the programme, a surtitle or a tag. The first three have every mark of the sentence's picture, in its own inks, with nothing added on top but a pinned happening's pin. Its heap has the marks of as many things as it says.
-  - Where those marks fall is only tested: that they fill their frame and stay inside it, that one thing in a heap is large and none is hidden, that every step changes the picture, and that a pin stays in the frame and off the middle of each thing. Every thing and every doer is tried, but only a sample of whole sentences.
-  - That a surtitle or a tag spells its words is only tested, and so is the pen that puts the marks on the canvas.
-- **Every wish can be granted.** The build plays each one's solution through, and it gives that very sentence within the allowance.
-  - That the page's trip ends as that one does is only tested, for all twelve. So is that no allowance could be smaller, by trying every shorter way, and that hoods alone will do for just two.
-- **A rosette is given only for that very sentence, within the allowance,** as the wish's own trip comes true. It's for that wish alone, and a second win leaves the first one's moves as they were.
-- **A lent salon is never over its allowance.** Meddling is refused just when it would be, or during a trip, and then changes nothing. Every lifted hood and turned dial counts as a move.
-  - That nothing is counted twice, and that the swaps are counted and are the fewest, is only tested.
-- **Trying a wish never changes the visitor's own salon.** Taking it up, meddling, telling, stopping and leaving all keep that salon, and the one function that meddles with it can't be called during an attempt.
-  - That another tab's changes reach it meanwhile is only tested.
-- **A wish's trip keeps all of the rules above,** and goes round once, from its own truth. Each customer hears by her own dice, wherever she sits.
-  - That she slips just when her card says, and that badges, rosettes and a miss's marks are painted, is only tested.
+The proofs are about the gossip, the salon, the town and the wishes. These are **only tested**, for every rule below:
 
-The claims about the page's own state, in show.stet and app.stet, rely on Stet's experimental model of a page.
+- **The controls:** that a click, tap, drag or button acts on the thing that was aimed at, and does nothing else. On a phone, a double tap can miss (see REVIEWS.md).
+- **What's shown:** that the canvas and the programme show what the rules worked out, and that the clock moves a story along.
+- **Saving:** that the salon, town, pins and rosettes are saved rightly, outlast a reload, and are shared by tabs. It's proved just that nothing saves except an arrival, a sweep, a pin, a rosette or a change to your own salon.
+
+Stet's proofs about a page are experimental, and the claims in show.stet and app.stet rely on them.
+
+#### The gossip
+
+- **Every change is a single step.** A customer repeats the story, swaps one word for one that sounds like it, or exaggerates one thing. Every story begins with no exaggeration in it.
+  - Which words sound alike is only tested. Each is spelled by hand as a start, a vowel and an end, and two are alike if just one of those differs.
+- **A particular customer makes each change.** A story starts in chair 1 and moves one chair at a time. Whoever sits there at that moment tells it, and makes only their own kind of mistake.
+  - That customers do make mistakes, at the odds on their cards, is only tested.
+- **A customer whose hood is lifted hears perfectly.** With the same luck, turning a customer's dryer up never prevents their mistake.
+- **The surtitles are given only a teller and words from the story's history.**
+- **Whatever chair 40 hears comes true.** That very story joins the town, once, as the newest thing there. Nothing else ever joins.
+
+#### The salon
+
+- **Setting a dial or a hood changes nothing else.** Swapping seats never loses or doubles anyone.
+- **Your salon is put back only after a yes** to that very question, or if the saved one can't be read.
+  - That a yes restores every seat, dial and hood, and leaves the town and the story alone, is only tested.
+
+#### The town and its pins
+
+- **An arrival pushes something out only when there's no room** on the ground, or in the sky if it flies. Then just the oldest unpinned thing there leaves. Pins never take up all of the room.
+- **The street is swept only after a yes.** A sweep takes everything that isn't pinned.
+- **A pinned happening stays on its own plot** through any arrival or sweep. An arrival has no pin.
+- **Pinning or unpinning changes nothing in the town but that happening's pin.** Arrivals are numbered, to tell twins apart. It's refused only if the happening has left, or if a pin would take the last unpinned plot on the ground or in the sky.
+- **A change of pins doesn't disturb the show.** The story, a pause, an ovation, a wish and the salon stay as they were.
+  - That a trace stays open is only tested.
+
+#### Tracing and drawing
+
+- **A trace goes through each teller,** in order, from the latest version back to the dull truth. It has every change, even one that was undone later, and blames nobody for more than one step or for words that they didn't say. A story keeps its whole history when it goes round again.
+- **Each customer who changed the story on the trip being shown gets one tag.** If they changed it twice, it's for the change that's nearest to the telling being shown.
+- **A click within a happening's frame finds a happening.** Each has an unseen frame round its picture. Where frames overlap, the nearest ink wins, or the one in front if that's a tie.
+  - That everything in the street can be reached is only tested. So are where the frames are, including a close-up's, and how near the ink is.
+- **A click on a resting bubble never reaches the chair behind it.**
+  - What the bubble covers, when it's resting, and that a chair in view can be clicked, are only tested.
+- **Any sentence can be drawn.** Working out its felt-tip marks always finishes without a crash. The street, the bubble and the programme each get the whole picture, with nothing on top but a pin. A heap has as many things as the sentence says.
+  - How it looks is only tested: that it fills its frame and stays inside, that nothing in a heap is hidden, that every step changes the picture, and that surtitles and tags spell their words. Every thing and every doer is tried, but only a sample of whole sentences.
+
+#### Wishes
+
+- **Every wish can be granted** within its allowance. The build plays each one's solution through.
+  - That the page's trip ends the same way, that no allowance could be smaller, and that hoods alone will do for just two, is only tested.
+- **A rosette is given only when a wish's own trip ends in that very sentence,** within the allowance. It's for that wish alone, and a second win keeps the first one's moves.
+  - That winning does give you the rosette is only tested.
+- **A lent salon is never over its allowance,** and can't be meddled with during a trip. A refused move changes nothing.
+  - That every other move is let through is only tested.
+- **Every lifted hood and turned dial counts as a move.**
+  - That swaps are counted, as the fewest that will do, and that nothing is counted twice, is only tested. The three rules above go by this count.
+- **Trying a wish never changes your own salon.**
+- **A wish's trip keeps the gossip's rules,** and goes round once, from its own truth. Each customer's luck goes with them, wherever they sit.
+  - That they slip just when their card says is only tested.
 
 ### Checked as it runs
 
@@ -134,7 +152,7 @@ Whether a goat looks like a goat was judged by eye. The sound is tested only not
 - A pin from another tab doesn't interrupt this one either. Another tab's arrival or sweep still ends a parade.
 - The question before a sweep always says that pins stay, since another tab may pin something while it's being asked.
 - A pin is part of its happening's picture, so it's in the parade and the close-up too, and a click on it traces that happening. It's stuck in the prop, between the doer and the heap.
-- A tab that's still running the page from before pins knows nothing of them, and drops them all when it next saves the town.
+- A tab that was left open from before pins can't save over them, and says that it couldn't save. If that older page is served again, it drops them all when it next saves the town.
 
 ### In wishes
 
