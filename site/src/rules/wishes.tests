@@ -1,4 +1,5 @@
 import ./salon { Blast, last_chair }
+import ./words { Noun }
 
 test "twelve customers have a wish each, and four wishes have each allowance" {
   expect Set.of(Wish.all.map(wish => wish.customer)).size == 12
@@ -37,6 +38,21 @@ fn every_move() -> List<Move> {
   }
 
   moves
+}
+
+// A saved rosette is lost if its moves stop winning. Words can sound different in the plural only
+// if they're among the spoon's, and just one wish has both those and a plural.
+test "every rosette that could have been won with a plural of goose or mouse still wins" {
+  var nouns: List<Noun> = [:spoon]
+  for _ in Noun.all {
+    nouns = Noun.all.filter(noun => nouns.any(it => it == noun or it.sounds_like(noun)))
+  }
+
+  expect nouns == [:spoon, :moon, :moose, :goose, :mouse, :house]
+  expect Wish.all.filter(wish => nouns.has(wish.truth().what) and wish.sentence().amount != :one)
+    == [:moons]
+  expect every_move().filter(move => Wish.moons.is_granted_by(salon_after([move])))
+    == [9, 12, 17, 20, 25, 30, 34, 39].map(chair => Move.turn(chair, :gale))
 }
 
 fn quietest_slips(wish: Wish) -> List<Blast?> {

@@ -1,0 +1,90 @@
+// Words that sound alike in the singular but not in the plural, from end to end.
+import json
+import test_tabs { BrowserTab, becomes_true, css }
+import ./rules/customers { Customer }
+import ./rules/moves { salon_after }
+import ./rules/sentence { Sentence }
+import ./rules/town { Town }
+import ./visits { open_salon, street, wait_for_last_chair }
+
+with test_tabs
+
+const goats = "The bear has bought nine goats."
+const mice = "The wig has squashed two speedy mice."
+
+// One trip through a newcomer's salon, as it's saved. `change` is what each customer does to it.
+fn saved_trip(truth: Sentence, change: fn(Customer, Sentence) -> Sentence) -> Text {
+  var said = truth, tellings = List<Text>()
+  for teller in Customer.all {
+    said = change(teller, said)
+    tellings.push("""
+      \{"teller":"{teller.name}","said":\{"stature":"{said.stature.name}","who":"{said.who.name}",
+      "deed":"{said.deed.name}","amount":"{said.amount.name}","pace":"{said.pace.name}",
+      "finery":"{said.finery.name}","what":"{said.what.name}"}}
+      """)
+  }
+
+  `{"tellings":[` + tellings.join(",") + "]}"
+}
+
+// Vera's goats and some pinned mice, from a release that let Lola take houses for them.
+fn older_town() -> Text {
+  veras = saved_trip(Sentence { who: :mayor, deed: :bought, what: :coat }, (teller, said) => {
+    match teller {
+      :dot => Sentence { ..said, what: :goat }
+      :major => Sentence { ..said, amount: :two }
+      :gloria => Sentence { ..said, amount: :three }
+      :hyperbola => Sentence { ..said, amount: :five }
+      :patel => Sentence { ..said, amount: :nine }
+      :bunty => Sentence { ..said, who: :bear }
+      else => said
+    }
+  })
+
+  pearls = saved_trip(Sentence { who: :pig, deed: :washed, what: :mouse }, (teller, said) => {
+    match teller {
+      :beryl => Sentence { ..said, what: :house }
+      :vicar => Sentence { ..said, who: :wig }
+      :hyperbola => Sentence { ..said, pace: :speedy }
+      :patel => Sentence { ..said, amount: :two }
+      :lola => Sentence { ..said, what: :mouse }
+      :norma => Sentence { ..said, deed: :squashed }
+      else => said
+    }
+  })
+
+  """
+    \{"happenings":[\{"plot":0,"story":{veras},"serial":1,"is_pinned":false},
+    \{"plot":1,"story":{pearls},"serial":2,"is_pinned":true}],"last_serial":2}
+    """
+}
+
+fn plots_and_pins(tab: BrowserTab) -> List<(Int, Bool)> {
+  town = json.decode<Town>(tab.stored(:local, "town") else panic("the town wasn't saved"))
+  town.happenings.map(it => (Int(it.plot), it.is_pinned))
+}
+
+test "a town that was saved with mice for houses keeps everything, and can talk about them" {
+  set_time_limit(180s)
+  tab = open_salon()
+  tab.store(:local, "town", older_town())
+  rosette = `{"wish":"goats","salon":` + json.encode(salon_after([:lift(34)])) + "}"
+  tab.store(:local, "rosettes", `{"won":[` + rosette + "]}")
+  tab.reload()
+  expect street(tab) == [mice, goats] and tab.texts(css(".pin")) == ["Unpin it", "Pin it"]
+  tab.click(mice)
+  expect tab.texts(css(".blame"))[1] == "Lola misheard “houses” as “mice”"
+  expect tab.texts(css("#truth")) == ["The dull truth: The pig has washed a mouse."]
+
+  tab.click("Get them talking")
+  tab.click("Hurry")
+  wait_for_last_chair(tab)
+  tab.reload()
+  expect street(tab)[1..] == [mice, goats]
+  expect plots_and_pins(tab).size == 3 and plots_and_pins(tab)[..2] == [(0, false), (1, true)]
+  tab.click(css(".happenings li:first-child .entry"))
+  expect tab.texts(css(".blame")).has("Lola misheard “houses” as “mice”")
+  tab.click("Close")
+  tab.click("Wishes")
+  expect tab.texts(css("#granted")) == ["1 of 12"]
+}
