@@ -1,16 +1,60 @@
 // Words that sound alike in the singular but not in the plural, from end to end.
 import json
 import test_tabs { BrowserTab, becomes_true, css }
+import ./art/floor_plan { FloorPlan }
 import ./rules/customers { Customer }
 import ./rules/moves { salon_after }
+import ./rules/salon { Blast, Salon }
 import ./rules/sentence { Sentence }
 import ./rules/town { Town }
-import ./visits { open_salon, street, wait_for_last_chair }
+import ./visits { click_at, click_hood, open_salon, street, take_up, tell, wait_for_last_chair }
 
 with test_tabs
 
 const goats = "The bear has bought nine goats."
 const mice = "The wig has squashed two speedy mice."
+
+// Chairs count from 1 here.
+fn turn_to_gale(tab: BrowserTab, chair: Int) {
+  seat = FloorPlan.horseshoe.seat(chair - 1)
+  for _ in Int(Salon().dryers[chair - 1].blast)..Int(Blast.gale) {
+    click_at(tab, seat.x, seat.y + 24)
+  }
+}
+
+// Tells the wish, and traces what comes true.
+fn blame_for(tab: BrowserTab, ending: Str) -> List<Text> {
+  tell(tab)
+  expect street(tab)[0] == ending
+  tab.click(ending)
+  blame = tab.texts(css(".blame"))
+  tab.click("Close")
+  blame
+}
+
+test "Lola passes houses on as they are, but takes mice for moose" {
+  set_time_limit(180s)
+  tab = open_salon()
+  tab.click("Hurry")
+  take_up(tab, "Granny Pearl")
+  for chair in [22, 26] { turn_to_gale(tab, chair) }
+  blame = blame_for(tab, "The wig has squashed two speedy houses.")
+  expect blame.has("Beryl misheard “mouse” as “house”")
+  expect not blame.any(line => line.starts_with("Lola"))
+  click_hood(tab, 6)
+  expect blame_for(tab, "The wig has squashed two speedy moose.")
+    .has("Lola misheard “mice” as “moose”")
+}
+
+test "one goose is still taken for a moose, which grants the Vicar's wish" {
+  set_time_limit(120s)
+  tab = open_salon()
+  tab.click("Hurry")
+  take_up(tab, "The Vicar")
+  turn_to_gale(tab, 36)
+  expect blame_for(tab, "The big cat has wed a moose.").has("Dot misheard “goose” as “moose”")
+  expect tab.texts(css("#note")) == ["Bravo! The wish is granted."]
+}
 
 // One trip through a newcomer's salon, as it's saved. `change` is what each customer does to it.
 fn saved_trip(truth: Sentence, change: fn(Customer, Sentence) -> Sentence) -> Text {
