@@ -1,3 +1,5 @@
+import ./sentence { Amount, Sentence, Slot }
+
 fn mishearings(noun: Noun) -> List<Noun> { Noun.all.filter(other => noun.sounds_like(other)) }
 
 test "a word is mistaken only for its near neighbours" {
@@ -15,4 +17,34 @@ test "every word can be misheard" {
 
 test "a mistake can be made in either direction" (a: Noun, b: Noun) {
   expect a.sounds_like(b) == b.sounds_like(a)
+}
+
+// How a word sounds, going only by how it's written in a sentence. A plural's ending doesn't count.
+fn pronounced(word: Str) -> Sound {
+  if word == "geese" { return Sound { start: "g", vowel: "ee", end: "s" } }
+  if word == "mice" { return Sound { start: "m", vowel: "eye", end: "s" } }
+  if Deed.from_name(word) is some(deed) { return deed.sound() }
+  noun = Noun.all.first_where(
+    it => word == it.name or word == "{it.name}s" or word == "{it.name}es"
+  ) else panic("nobody has said how to pronounce {word}")
+  Sound { start: noun.start, vowel: noun.vowel, end: noun.end }
+}
+
+test "a word can be misheard as just those that sound like it, as they're spoken in that sentence" {
+  amount = Amount.all[each(0..Amount.all.size)]
+  var wrong = List<Text>()
+  for at, noun in Noun.all {
+    said = Sentence { who: noun, deed: Deed.all[at % Deed.all.size], amount, what: noun }
+    others = Noun.all.map(who => (Slot.who, Sentence { ..said, who }))
+      + Deed.all.map(deed => (Slot.deed, Sentence { ..said, deed }))
+      + Noun.all.map(what => (Slot.what, Sentence { ..said, what }))
+    for (slot, heard) in others {
+      (before, after) = (said.word(slot), heard.word(slot))
+      if said.steps(slot).has(heard) != pronounced(before).is_like(pronounced(after)) {
+        wrong.push("{before} as {after}")
+      }
+    }
+  }
+
+  expect wrong == []
 }
