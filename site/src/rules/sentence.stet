@@ -48,6 +48,8 @@ pub data Sentence {
 // The places in a sentence where a word can change, in the order that they're spoken.
 pub type Slot = stature | who | deed | amount | pace | finery | what
 
+fn Sentence.is_plural(self) -> Bool { @amount != :one }
+
 // The word in a slot, which is empty if there's nothing to remark on.
 pub fn Sentence.word(self, slot: Slot) -> Text {
   match slot {
@@ -57,7 +59,7 @@ pub fn Sentence.word(self, slot: Slot) -> Text {
     :amount => @amount.word
     :pace => @pace.word
     :finery => @finery.word
-    :what => if @amount == :one { @what.name } else { @what.plural }
+    :what => if @is_plural() { @what.plural } else { @what.name }
   }
 }
 
@@ -88,11 +90,13 @@ pub proof fn dull_is_not_exaggerated(said: Sentence, heard: Sentence) {
 
 pub fn Sentence.is_airborne(self) -> Bool { @pace is :flying | :supersonic }
 
-// One word has become another that sounds like it, and the rest is as it was.
+// One word has become another that sounds like it as they're spoken here, and the rest is as it
+// was.
 pub fn is_mishearing(said: Sentence, heard: Sentence) -> Bool {
   (heard == Sentence { ..said, who: heard.who } and said.who.sounds_like(heard.who))
     or (heard == Sentence { ..said, deed: heard.deed } and said.deed.sounds_like(heard.deed))
-    or (heard == Sentence { ..said, what: heard.what } and said.what.sounds_like(heard.what))
+    or (heard == Sentence { ..said, what: heard.what }
+      and said.what.sounds_like(heard.what, are_plural: said.is_plural()))
 }
 
 // One thing has gone up its ladder, and the rest is as it was.

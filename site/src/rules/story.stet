@@ -12,11 +12,23 @@ pub data Telling { teller: Customer, said: Sentence }
 pub type Story { pub readonly tellings: List<Telling> }
   claim @tellings.size >= 1 and @tellings[0].said.is_dull()
   claim every at in 1..@tellings.size { follows(@tellings[at - 1].said, @tellings[at].said) }
+  // Whatever is added to a story, even to one from an older save, is a repeat or a single step.
+  claim every method {
+    every at in old @tellings.size..@tellings.size {
+      (before, after) = (@tellings[at - 1].said, @tellings[at].said)
+      after == before or is_single_step(before, after)
+    }
+  }
 
 pub Story is Json
 
 fn follows(before: Sentence, after: Sentence) -> Bool {
-  after == before or is_single_step(before, after)
+  after == before or is_single_step(before, after) or is_alike_in_singular(before, after)
+}
+
+// Older releases took houses for mice and geese for moose, and their towns still have to be read.
+fn is_alike_in_singular(before: Sentence, after: Sentence) -> Bool {
+  after == Sentence { ..before, what: after.what } and before.what.sounds_like(after.what)
 }
 
 pub fn Story.new(truth: Sentence, teller: Customer) -> Story {

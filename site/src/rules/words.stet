@@ -73,13 +73,23 @@ fn Sound.is_like(self, other: Sound) -> Bool {
   }
 }
 
-fn Noun.sound(self) -> Sound { Sound { start: @start, vowel: @vowel, end: @end } }
+// A plural's ending is lost under a dryer, but a change of vowel isn't.
+table Noun.plural_vowel(self) -> Str {
+  :goose => "ee"
+  :mouse => "eye"
+  else   => @vowel
+}
+
+fn Noun.sound(self, is_plural: Bool) -> Sound {
+  Sound { start: @start, vowel: if is_plural { @plural_vowel() } else { @vowel }, end: @end }
+}
+
 fn Deed.sound(self) -> Sound { Sound { start: @start, vowel: @vowel, end: @end } }
 
-pub fn Noun.sounds_like(self, other: Noun) -> Bool {
+pub fn Noun.sounds_like(self, other: Noun, are_plural: Bool = false) -> Bool {
   claim if result { self != other }
 
-  @sound().is_like(other.sound())
+  @sound(are_plural).is_like(other.sound(are_plural))
 }
 
 pub fn Deed.sounds_like(self, other: Deed) -> Bool {

@@ -10,7 +10,16 @@ test "a word is mistaken only for its near neighbours" {
   expect Deed.all.filter(deed => deed.sounds_like(:washed)) == [:squashed, :watched]
 }
 
-test "every word can be misheard" {
+test "houses and geese can't be misheard, but mice and moose can" {
+  heard = [Noun.house, :goose, :mouse, :moose].map(what => {
+    said = Sentence { who: :cat, deed: :fed, amount: :two, what }
+    said.steps(:what).map(next => next.word(:what)).join(", ")
+  })
+
+  expect heard == ["", "", "moose", "moons, mice"]
+}
+
+test "every word can be misheard in the singular" {
   expect Noun.all.all(noun => not mishearings(noun).is_empty())
   expect Deed.all.all(deed => Deed.all.any(other => deed.sounds_like(other)))
 }
