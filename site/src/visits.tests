@@ -1,7 +1,7 @@
 // Steps and questions that the page tests share.
 import test_tabs { BoundingBox, BrowserTab, TestColor, becomes_true, css, open_blank_tab, open_tab }
 import ./art/floor_plan { FloorPlan }
-import ./art/sketch { Area }
+import ./art/sketch { Area, Point }
 import ./rules/customers { Customer }
 import ./rules/hearing { Dice }
 import ./rules/salon { Salon, last_chair }
@@ -147,6 +147,22 @@ pub fn click_at(tab: BrowserTab, x: F64, y: F64) {
 pub fn tap_at(tab: BrowserTab, x: F64, y: F64) {
   tab.finger_down(css("#salon"), x * zoom(tab), y * zoom(tab))
   tab.finger_up()
+}
+
+// Puts a finger on a place in the browser's window, whatever is there.
+pub fn touch(tab: BrowserTab, place: Point) {
+  page = tab.bounding_box(css("html"))
+  tab.finger_down(css("html"), place.x - page.x, place.y - page.y)
+}
+
+// Where a point of the floor plan is in the browser's window.
+pub fn place_of(tab: BrowserTab, point: Point) -> Point {
+  salon = tab.bounding_box(css("#salon"))
+  Point { x: salon.x + point.x * zoom(tab), y: salon.y + point.y * zoom(tab) }
+}
+
+pub fn middle_of(box: BoundingBox) -> Point {
+  Point { x: box.x + box.width / 2, y: box.y + box.height / 2 }
 }
 
 pub fn take_up(tab: BrowserTab, customer: Str) {
