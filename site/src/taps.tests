@@ -6,7 +6,10 @@ import ./art/plots
 import ./art/sketch { Point }
 import ./rules/salon { Salon }
 import ./rules/town { Happening }
-import ./visits { full_town, middle_of, moves_left, open_on_phone, place_of, progress, touch }
+import ./visits {
+  ghosts, is_inside, phone_screen, town_with_ghosts, full_town, middle_of, moves_left,
+  open_on_phone, place_of, progress, touch,
+}
 
 with test_tabs
 
@@ -91,6 +94,52 @@ test "a double tap on a button that gives way to the chairs presses it once, and
           == if button == "Close" { "Chair 1, trip 1" } else { "Chair 1, trip 2" }
       }
     }
+  }
+}
+
+// All that a tap could change.
+fn outcome(tab: BrowserTab) -> (Text, Text?, Text?) {
+  (tab.screen(), tab.stored(:local, "salon"), tab.stored(:local, "town"))
+}
+
+// Starts afresh with one happening, and presses these buttons.
+fn set_scene(tab: BrowserTab, buttons: [Text]) {
+  tab.store(:local, "salon", none)
+  tab.store(:local, "town", town_with_ghosts())
+  tab.reload()
+  tab.set_frame_rate(1)
+  tab.press_in("Pause", "enter")
+  for button in buttons { tab.press_in(button, "enter") }
+}
+
+const scenes: List<List<Text>> = [
+  [],
+  ["Salon"],
+  ["Town"],
+  ["Town", ghosts],
+  ["Town", "Sweep the street"],
+  ["Wishes", "Try Vera’s wish"],
+]
+
+// Hurry, Sound, dials and hoods are left out, since they stay put and are meant to be tapped twice.
+test "whatever is tapped, a second tap there adds nothing, even if it strays and is held" {
+  set_time_limit(240s)
+  scene = scenes[each(0..scenes.size)]
+  tab = open_on_phone()
+  set_scene(tab, scene)
+  buttons = tab.bounding_boxes(css("button")).filter(box => {
+    is_inside(box, phone_screen)
+      and not ["Hurry", "Sound"].any(name => tab.bounding_box(name) == box)
+  })
+
+  faces = [2, 10, 18, 26, 34].map(chair => FloorPlan.stacked.seat(chair).plus(0, -42))
+  street = [Point { x: 618, y: 371 }, Point { x: 200, y: 700 }]
+  for place in buttons.map(middle_of) + (faces + street).map(point => place_of(tab, point)) {
+    set_scene(tab, scene)
+    tap(tab, place)
+    once = outcome(tab)
+    tap(tab, place.plus(5, 3), hold: 600ms)
+    expect outcome(tab) == once
   }
 }
 
