@@ -13,6 +13,7 @@ It's written in Stet, whose pages are experimental, and it has only been tried i
 
 - **Click a hood** to lift it, and that customer hears perfectly. **Click a dial** to turn a dryer from purr to roar to gale.
 - **Drag a customer** onto another to swap their seats. With a finger, rest on the customer first. **Click a face** to learn who it is, and what they get wrong.
+- **A double tap counts once** if the first tap moves or replaces what's under the finger. A second that starts there within half a second does nothing, however long it's held. A tap elsewhere or later works as ever, and so do two quick taps on a dial or a hood.
 - **Click anything in the street.** It's shown large, and the gossip waits while the bubble runs backward through the culprits, and the programme lists every teller back to the dull truth.
 - In the programme beside the salon, **Gossip** lets you mention a dull truth of your own, **Salon** moves the worst exaggerator to the end, and **Town** lists the consequences. Everything that the canvas does can be done there by keyboard.
 
@@ -47,7 +48,7 @@ A newcomer gets the bear first, and is then invited to try a wish.
 
 The proofs are about the gossip, the salon, the town and the wishes. These are **only tested**, for every rule below:
 
-- **The controls:** that a click, tap, drag or button acts on the thing that was aimed at, and does nothing else. On a phone, a double tap can miss (see REVIEWS.md).
+- **The controls:** that a click, tap, drag or button acts on the thing that was aimed at, and does nothing else.
 - **What's shown:** that the canvas and the programme show what the rules worked out, and that the clock moves a story along.
 - **Saving:** that the salon, town, pins and rosettes are saved rightly, outlast a reload, and are shared by tabs. It's proved just that nothing saves except an arrival, a sweep, a pin, a rosette or a change to your own salon.
 
@@ -139,10 +140,11 @@ Whether a goat looks like a goat was judged by eye. The sound is tested only not
 - An exaggeration goes up one rung, as from five to nine. In the last chair it goes straight to the top, which is the reason to move Dame Hyperbola there. An exaggerator who has nothing left to exaggerate passes the story on as it is.
 - A dryer's settings stay with its chair, and so does a story that's going round. A customer who is moved further along hears it again.
 - A click goes to whatever was pressed. The bubble shields the chairs behind it unless it's flying past, though a customer can be dropped there.
+- A second tap is in the same place if it's within 30 pixels. A button whose label changes has been replaced, so a double tap on Pause, "Pin it" or "Tell it" counts once. A mouse follows this rule only if its first click was on the canvas.
 - What a customer hears is the story with her own change in it, even if that's an exaggeration.
 - A heap of three or more has one large thing at its head, which counts as one of them.
 - A trace's close-up takes the clicks on its own ink, as a parade does. Whatever can be seen round it or through it can be clicked, and the rest can once the trace is closed.
-- On a screen up to 980 pixels wide, the salon shrinks during a trace, to fit beside the list of tellers. The programme's tabs are put away, and Close goes back to the Gossip leaf. The list keeps up with the bubble until it's touched. A double tap in the street doesn't reach the chair that moves under it.
+- On a screen up to 980 pixels wide, the salon shrinks during a trace, to fit beside the list of tellers. The programme's tabs are put away, and Close goes back to the Gossip leaf. The list keeps up with the bubble until it's touched.
 - On a phone, the title and what to do hang in the window for as long as the town is empty. If the screen is too short for the salon, Pause, Hurry and Sound float over it until it's scrolled.
 - A trace closes if another tab sweeps its happening away, or pushes it out of town.
 - The town has room for 15 things on the ground and 7 in the sky. After that the oldest unpinned one leaves.
@@ -176,7 +178,7 @@ Whether a goat looks like a goat was judged by eye. The sound is tested only not
 | art/ | Every picture, as plain lists of marks |
 | canvas/ | The felt-tip, and the painting of each frame |
 | show, programme, pointer | The state: the running gossip, what's open beside it, and hovers and drags |
-| targets, tags | What's under the pointer, and who wears which word |
+| targets, taps, tags | What's under the pointer, which taps to ignore, and who wears which word |
 | views/ | The markup |
 
 It uses Stet's look, icons, tabs, dialog and toasts, and the dragging from extra/sortable. It leaves out that package's list, since the seats are on a canvas and swap rather than shift along. It leaves out extra/zoomable, since the whole salon fits and a drag already carries a customer. Toasts only say why meddling or a pin was refused, since the surtitles give the news.

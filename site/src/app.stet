@@ -14,6 +14,7 @@ import ./rules/rosettes { Rosettes }
 import ./rules/salon { Salon }
 import ./rules/town { Town }
 import ./show
+import ./taps
 import ./views/gossip_panel { GossipPanel }
 import ./views/playbill { Playbill }
 import ./views/salon_panel { SalonPanel }
@@ -60,6 +61,8 @@ view Page() {
     class="light"
     class.tracing={programme.traced is not none}
     class.wishing={show.attempt is not none}
+    on.mount={taps.watch()}
+    on.pointerdown={_ = taps.admit(event)}
     on.keydown.escape={
       if pointer.carried is none { programme.close_trace() } else { pointer.let_go() }
     }

@@ -44,6 +44,9 @@ fn under(point: Point) -> Target {
   target_at(point, screen.plan, spots, bubble: bubble)
 }
 
+// `place` is in the browser's window.
+pub fn target_under(place: Point) -> Target { under(on_plan(place.x, place.y)) }
+
 pub fn hover(event: PointerEvent) {
   @hovering = if event.touch { none } else { on_plan(event.client_x, event.client_y) }
 }
@@ -54,13 +57,6 @@ pub fn press(event: PointerEvent) {
   if @carried is not none { return }
   @pressed = under(on_plan(event.client_x, event.client_y))
   chair = @pressed.chair() else return
-
-  // The salon has just shrunk for a trace, so this is a double tap that was aimed at the street.
-  if screen.is_narrow() and programme.has_trace_just_begun() {
-    @pressed = :nothing
-    return
-  }
-
   @drag.begin(show.salon.seating[chair], event.handle)
 }
 

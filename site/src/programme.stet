@@ -138,10 +138,6 @@ pub fn trace_back(happening: Happening) {
   @is_rewinding = true
 }
 
-pub fn has_trace_just_begun() -> Bool {
-  @traced is not none and @steps_back == 0 and @step_seconds < timing.double_tap_seconds
-}
-
 pub fn stop_at(step: Int) {
   @steps_back = step
   @step_seconds = 0

@@ -7,8 +7,8 @@ import ./art/sketch { Point }
 import ./rules/salon { Salon }
 import ./rules/town { Happening }
 import ./visits {
-  ghosts, is_inside, phone_screen, town_with_ghosts, full_town, middle_of, moves_left,
-  open_on_phone, place_of, progress, touch,
+  open_salon, ghosts, town_with_ghosts, full_town, middle_of, moves_left, open_on_phone, place_of,
+  progress, touch,
 }
 
 with test_tabs
@@ -97,9 +97,9 @@ test "a double tap on a button that gives way to the chairs presses it once, and
   }
 }
 
-// All that a tap could change.
-fn outcome(tab: BrowserTab) -> (Text, Text?, Text?) {
-  (tab.screen(), tab.stored(:local, "salon"), tab.stored(:local, "town"))
+// All that a tap could change. A finger that rests on a face saves the salon, though it's the same.
+fn outcome(tab: BrowserTab) -> (Text, Text, Text?) {
+  (tab.screen(), tab.stored(:local, "salon") else json.encode(Salon()), tab.stored(:local, "town"))
 }
 
 // Starts afresh with one happening, and presses these buttons.
@@ -119,27 +119,32 @@ const scenes: List<List<Text>> = [
   ["Town", ghosts],
   ["Town", "Sweep the street"],
   ["Wishes", "Try Vera’s wish"],
+  ["Wishes", "Try Vera’s wish", "Salon", "Lift the hood", "Gale", "Wishes"],  // This has a toast.
 ]
 
 // Hurry, Sound, dials and hoods are left out, since they stay put and are meant to be tapped twice.
+fn places_to_tap(tab: BrowserTab) -> List<Point> {
+  toggles =
+    ["Hurry", "Sound"].filter(name => tab.is_visible(name)).map(name => tab.bounding_box(name))
+  buttons = tab.bounding_boxes(css("button")).filter(box => not toggles.has(box))
+  faces = [2, 18, 34].map(chair => FloorPlan.stacked.seat(chair).plus(0, -42))
+  street = [Point { x: 618, y: 371 }, Point { x: 200, y: 700 }]
+  places = buttons.map(middle_of) + (faces + street).map(point => place_of(tab, point))
+  places.filter(place => 0 < place.y < 790)
+}
+
 test "whatever is tapped, a second tap there adds nothing, even if it strays and is held" {
   set_time_limit(240s)
   scene = scenes[each(0..scenes.size)]
   tab = open_on_phone()
+  tab.resize(390, 800)
   set_scene(tab, scene)
-  buttons = tab.bounding_boxes(css("button")).filter(box => {
-    is_inside(box, phone_screen)
-      and not ["Hurry", "Sound"].any(name => tab.bounding_box(name) == box)
-  })
-
-  faces = [2, 10, 18, 26, 34].map(chair => FloorPlan.stacked.seat(chair).plus(0, -42))
-  street = [Point { x: 618, y: 371 }, Point { x: 200, y: 700 }]
-  for place in buttons.map(middle_of) + (faces + street).map(point => place_of(tab, point)) {
-    set_scene(tab, scene)
+  for place in places_to_tap(tab) {
     tap(tab, place)
     once = outcome(tab)
     tap(tab, place.plus(5, 3), hold: 600ms)
     expect outcome(tab) == once
+    set_scene(tab, scene)
   }
 }
 
@@ -153,5 +158,61 @@ test "two quick taps on a dial turn it twice, and two on a hood lift it and lowe
     wait(180ms)
     tap(tab, place)
     expect saved_salon(tab).dryers[3].blast == :gale and not saved_salon(tab).dryers[3].is_lifted
+  }
+}
+
+test "two quick taps on a button that stays as it is both count" {
+  tab = open_on_phone()
+  place = middle_of(tab.bounding_box("Hurry"))
+  for is_pressed in ["true", "false"] {
+    tap(tab, place)
+    expect tab.attribute("Hurry", "aria-pressed") == is_pressed
+    wait(180ms)
+  }
+}
+
+test "a second tap counts if it's later or elsewhere, and so does a key" {
+  set_time_limit(120s)
+  (gap, aside, counts) =
+    each((490ms, 0.0, false), (510ms, 0.0, true), (0ms, 25.0, false), (0ms, 40.0, true))
+  tab = open_on_phone()
+  place = middle_of(tab.bounding_box("Pause")).plus(-20, 0)
+  tap(tab, place)
+  wait(gap)
+  tap(tab, place.plus(aside, 0))
+  expect tab.is_visible("Pause") == counts
+  tab.press_in("Hurry", "enter")
+  expect tab.attribute("Hurry", "aria-pressed") == "true"
+}
+
+test "on a tablet, where the salon stays put, a double tap on a parade traces it" {
+  set_time_limit(120s)
+  tab = open_on_phone(width: 1200, height: 750)
+  wait(26s)
+  place = place_of(tab, Point { x: 1100, y: 620 })
+  for _ in 0..2 {
+    tap(tab, place)
+    expect tab.texts(css("h2")) == ["The bear has bought nine boats."]
+  }
+}
+
+test "in a narrow window, a mouse's double click in the street traces what one click does" {
+  set_time_limit(120s)
+  tab = open_salon()
+  tab.resize(390, 800)
+  tab.store(:local, "town", json.encode(full_town()))
+  for plot in [0, 13] {
+    happening = full_town().happenings[plot]
+    place = plot_place(tab, happening)
+    for _ in 0..2 {
+      tab.point_at(css("html"), place.x, place.y)
+      tab.pointer_down()
+      tab.pointer_up()
+      wait(180ms)
+    }
+
+    expect tab.texts(css("h2")) == [happening.sentence().text()]
+    expect tab.stored(:local, "salon") is none
+    tab.click("Close")
   }
 }

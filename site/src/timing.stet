@@ -18,6 +18,3 @@ pub const ovation_seconds = 8.0
 
 // How long a trace dwells on each culprit.
 pub const rewind_seconds = 1.8
-
-// Two taps that are closer together than this are aimed at the same thing.
-pub const double_tap_seconds = 0.6

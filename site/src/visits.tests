@@ -151,8 +151,9 @@ pub fn tap_at(tab: BrowserTab, x: F64, y: F64) {
 
 // Puts a finger on a place in the browser's window, whatever is there.
 pub fn touch(tab: BrowserTab, place: Point) {
-  page = tab.bounding_box(css("html"))
-  tab.finger_down(css("html"), place.x - page.x, place.y - page.y)
+  front = css(if tab.count(css("dialog[open]")) > 0 { "dialog[open]" } else { "html" })
+  box = tab.bounding_box(front)
+  tab.finger_down(front, place.x - box.x, place.y - box.y)
 }
 
 // Where a point of the floor plan is in the browser's window.

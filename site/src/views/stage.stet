@@ -5,6 +5,7 @@ import ../canvas/scene
 import ../pointer
 import ../programme
 import ../screen
+import ../taps
 
 fn animate(canvas: HTMLCanvasElement) {
   var picture = scene.Scene(Easel(canvas.get_context("2d") else return))
@@ -28,7 +29,7 @@ pub view Stage() {
     role="presentation"
     class.pointing={pointer.hovered != :nothing}
     class.carrying={pointer.carried is not none}
-    on.pointerdown={pointer.press(event)}
+    on.pointerdown={if taps.admit(event) { pointer.press(event) }}
     on.touchmove={if pointer.carried is not none { event.prevent_default() }}
     on.pointermove={pointer.hover(event)}
     on.pointerleave={pointer.leave()}
