@@ -216,3 +216,19 @@ test "in a narrow window, a mouse's double click in the street traces what one c
     tab.click("Close")
   }
 }
+
+test "a tap on something that goes from under the finger doesn't act on an earlier press in the salon" {
+  set_time_limit(120s)
+  is_cancelled = each(false, true)
+  tab = open_on_phone()
+  tab.click("Pause")
+  touch(tab, place_of(tab, FloorPlan.stacked.seat(3).plus(0, -120)))
+  if is_cancelled { tab.cancel_touch() } else { tab.finger_up() }
+  wait(1s)
+  salon = tab.stored(:local, "salon")
+  expect (salon is none) == is_cancelled
+  touch(tab, middle_of(tab.bounding_box(css(".welcome"))))
+  tab.store(:local, "town", town_with_ghosts())
+  tab.finger_up()
+  expect tab.stored(:local, "salon") == salon
+}
