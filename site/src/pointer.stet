@@ -53,6 +53,9 @@ pub fn hover(event: PointerEvent) {
 
 pub fn leave() { @hovering = none }
 
+// A press on a panel ends in a click on the salon, if the panel goes meanwhile.
+pub fn forget_press() { @pressed = :nothing }
+
 pub fn press(event: PointerEvent) {
   if @carried is not none { return }
   @pressed = under(on_plan(event.client_x, event.client_y))

@@ -48,7 +48,7 @@ fn press_of(event: PointerEvent) -> Press? {
 
 // These listeners hear what comes of a press before any part of the page does.
 pub fn watch() {
-  window.on_pointerdown(_ => @is_ignoring = false, capture: true)
+  window.on_pointerdown(_ => begin(), capture: true)
   window.on_click(event => end(event), capture: true)
   window.on_keydown(_ => forget(), capture: true)
 
@@ -56,6 +56,11 @@ pub fn watch() {
   window.on_mousedown(event => screen_out(event), capture: true)
   window.on_contextmenu(event => screen_out(event), capture: true)
   document.on_selectstart(event => screen_out(event), capture: true)
+}
+
+fn begin() {
+  @is_ignoring = false
+  pointer.forget_press()
 }
 
 fn end(event: Event) {
