@@ -2,7 +2,12 @@ import json
 import test_tabs { BrowserTab, css, wait }
 import ./art/captions
 import ./art/floor_plan { FloorPlan }
-import ./visits { click_at, full_town, open_on_phone, open_salon, point_at, progress }
+import ./art/sketch { Point }
+import ./rules/customers { Customer }
+import ./rules/salon { Salon }
+import ./visits {
+  click_at, full_town, open_on_phone, open_salon, place_of, point_at, progress, tap_at, touch,
+}
 
 with test_tabs
 
@@ -98,6 +103,37 @@ test "a customer can be dropped behind the bubble" {
   point_at(tab, 160, 430)
   tab.pointer_up()
   expect first_three(tab) == "1. Mrs Pring, 2. Fifi, 3. The Major"
+}
+
+// Chairs count from 0 here, and are on the phone's floor plan.
+fn face_in(tab: BrowserTab, chair: Int) -> Point {
+  place_of(tab, FloorPlan.stacked.seat(chair).plus(0, -42))
+}
+
+fn carry(tab: BrowserTab, from: Point, to: Point) {
+  touch(tab, from)
+  wait(500ms)
+  expect tab.count(css("#salon.carrying")) == 1
+  page = tab.bounding_box(css("html"))
+  tab.finger_move(css("html"), to.x - page.x, to.y - page.y)
+  tab.finger_up()
+}
+
+fn seating(tab: BrowserTab) -> List<Customer> {
+  json.decode<Salon>(tab.stored(:local, "salon") else return Customer.all).seating
+}
+
+test "on a phone, a customer who is dropped on her card goes back, but swaps with one in sight" {
+  set_time_limit(120s)
+  tab = open_on_phone()
+  tab.tap("Pause")
+  seat = FloorPlan.stacked.seat(5)
+  tap_at(tab, seat.x, seat.y - 42)
+  carry(tab, face_in(tab, 5), Point { x: 195, y: 620 })
+  expect seating(tab)[5] == :beryl and seating(tab)[27] == :peg
+  expect tab.stored(:local, "salon") is none and tab.value("Customer") == "beryl"
+  carry(tab, face_in(tab, 5), face_in(tab, 3))
+  expect seating(tab)[3] == :beryl and seating(tab)[5] == :okafor
 }
 
 test "a bubble doesn't take a click while it's flying past, or once it has gone" {
