@@ -1,12 +1,13 @@
 import json
-import test_tabs { BrowserTab, css, wait }
+import test_tabs { BoundingBox, BrowserTab, css, wait }
 import ./art/captions
 import ./art/floor_plan { FloorPlan }
 import ./art/sketch { Point }
 import ./rules/customers { Customer }
 import ./rules/salon { Salon }
 import ./visits {
-  click_at, full_town, open_on_phone, open_salon, place_of, point_at, progress, tap_at, touch,
+  moves_left, take_up, click_at, full_town, open_on_phone, open_salon, place_of, point_at, progress,
+  tap_at, touch,
 }
 
 with test_tabs
@@ -134,6 +135,46 @@ test "on a phone, a customer who is dropped on her card goes back, but swaps wit
   expect tab.stored(:local, "salon") is none and tab.value("Customer") == "beryl"
   carry(tab, face_in(tab, 5), face_in(tab, 3))
   expect seating(tab)[3] == :beryl and seating(tab)[5] == :okafor
+}
+
+fn is_under(place: Point, covers: [BoundingBox]) -> Bool {
+  covers.any(box => 0 <= place.x - box.x <= box.width and 0 <= place.y - box.y <= box.height)
+}
+
+type Cover = card | buttons | wish
+
+test "a drop swaps with whoever is in sight, and with nobody who is covered or off the screen" {
+  set_time_limit(180s)
+  (cover, height) = each((Cover.card, 800), (Cover.buttons, 600), (Cover.wish, 500))
+  tab = open_salon()
+  tab.resize(390, height)
+  tab.click("Pause")
+  if cover == :card {
+    click_at(tab, FloorPlan.stacked.seat(5).x, FloorPlan.stacked.seat(5).y - 42)
+  }
+
+  if cover == :wish {
+    take_up(tab, "Vera")
+    tab.scroll_by(css("#wished"), 0, 300)
+  }
+
+  wait(1s)
+  covers = tab.bounding_boxes(css(".programme, .playbill, .transport"))
+  faces = List.filled_by(40, chair => face_in(tab, chair))
+  are_in_sight = faces.map(face => 0 < face.y < F64(height) and not is_under(face, covers))
+  expect faces.any(face => 0 < face.y < F64(height) and is_under(face, covers))
+  from = are_in_sight.find(true) else panic("nobody is in sight")
+  page = tab.bounding_box(css("html"))
+  for chair, face in faces {
+    if chair == from { continue }
+    tab.point_at(css("html"), faces[from].x - page.x, faces[from].y - page.y)
+    tab.pointer_down()
+    tab.point_at(css("html"), face.x - page.x, face.y - page.y)
+    tab.pointer_up()
+    has_swapped = tab.stored(:local, "salon") is not none or moves_left(tab) == "0 of 1 move left"
+    expect (chair, has_swapped) == (chair, are_in_sight[chair])
+    if cover == :wish { tab.click("Start again") } else { tab.store(:local, "salon", none) }
+  }
 }
 
 test "a bubble doesn't take a click while it's flying past, or once it has gone" {
