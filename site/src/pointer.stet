@@ -1,4 +1,5 @@
 // What the pointer is doing in the salon.
+import browser
 import page
 import extra/sortable/dragging
 import ./art/plots
@@ -70,8 +71,11 @@ fn pick_up(customer: Customer) {
 
 pub fn carried_to() -> Point { on_plan(@drag.pointer.x, @drag.pointer.y) }
 
-// A customer can be put in any chair, even one that's behind the bubble.
-pub fn chair_under_carried() -> Chair? { target_at(carried_to(), screen.plan, []).chair() }
+// A customer can be put in a chair that's behind the bubble, but not behind a panel or a button.
+pub fn chair_under_carried() -> Chair? {
+  if document.element_from_point(@drag.pointer.x, @drag.pointer.y)?.id != "salon" { return none }
+  target_at(carried_to(), screen.plan, []).chair()
+}
 
 fn put_down() {
   customer = @carried.take() else return
