@@ -162,6 +162,13 @@ def check(page, address):
     page.press("The bear has bought a goat.")
     reset_graphics(page, "in a trace")
 
+    # Every canvas is compared, so this covers whatever a leaf or a wish may come to show.
+    page.press("Wishes")
+    page.press("Try Vera’s wish")
+    for leaf in page.run("[...document.querySelectorAll('[role=tab]')].map(tab => tab.textContent)"):
+        page.press(leaf)
+        reset_graphics(page, f"in a wish, on the {leaf} leaf")
+
 
 class Files(http.server.SimpleHTTPRequestHandler):
     def log_message(self, *_):

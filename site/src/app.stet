@@ -4,6 +4,7 @@ import widgets/tabs
 import widgets/toasts
 import ./art/lettering { written }
 import ./art/sketch { Sketch, placed }
+import ./canvas/easel { Easel }
 import ./canvas/felt_tip
 import ./pointer
 import ./programme
@@ -54,6 +55,9 @@ claim never uses Storage.set except [
   show.change_own_salon,
   show.judge_wish,
 ]
+
+// The browser may wipe any canvas, so nothing is drawn but by those who see that it's drawn again.
+claim never uses felt_tip.draw except [felt_tip.draw_alone, easel.cut_out, Easel.draw]
 
 view Page() {
   <main
