@@ -7,6 +7,7 @@ It's written in Stet, whose pages are experimental, and it has only been tried i
     stet run --watch    # serves it at http://127.0.0.1:8080 (needs Node 22.15 or later)
     stet prove          # proves the claims
     stet test           # runs the tests (the page's need Chromium)
+    stet test --scripts # also resets the graphics (needs Python 3)
     stet release        # writes the site to site/dist
 
 ## How to meddle
@@ -17,7 +18,7 @@ It's written in Stet, whose pages are experimental, and it has only been tried i
 - **Click anything in the street.** It's shown large, and the gossip waits while the bubble runs backward through the culprits, and the programme lists every teller back to the dull truth.
 - In the programme beside the salon, **Gossip** lets you mention a dull truth of your own, **Salon** moves the worst exaggerator to the end, and **Town** lists the consequences. Everything that the canvas does can be done there by keyboard.
 
-The salon, the town with its pins, and the rosettes are kept in your browser between visits.
+The salon, the town with its pins, and the rosettes are kept in your browser between visits. If the browser resets its graphics, every picture comes back by itself within two seconds, even in a pause or a trace.
 
 ## Pins
 
@@ -116,6 +117,8 @@ Stet's proofs about a page are experimental, and the claims in show.stet and app
 Its tests run in Chromium. They read back the programme's lists and a few of the canvas's pixels, and they click or tap in the street and drag customers, on both the wide floor plan and the phone's. That includes every plot of a full town. They also try reloading, full storage, two tabs at once, and each way of meddling, pinning or sweeping in a tab that has missed another's save. Apart from the page, a town of twins is compared with a plain model, through random arrivals, pins and sweeps. After each event in any of them, the visitor's salon and the town have to equal the ones that the page has saved, or tried to. Any bubble has to be bound for the story's chair, or else clear of the close-up of what's being traced, which has to be in town. In a pause or a trace, it has to have the current telling's words.
 
 On eight shapes of screen, they check that each step of a trace has its culprit, bubble, surtitle and buttons in sight. They measure a phone's first screen too, and each of the twelve wishes on it.
+
+A script in test/ crashes Chromium's GPU process under the built site, and then wipes every canvas, in a pause, in a trace and on each leaf of a wish. It compares each picture with how it was, and looks for a trail. How long they take to come back was measured by hand, on a GPU that's drawn in software.
 
 Whether a goat looks like a goat was judged by eye. The sound is tested only not to break the page, and nobody has listened to it.
 

@@ -44,6 +44,18 @@ HELPERS = """
 
   let restores = 0;
   addEventListener("contextrestored", () => restores++, true);
+
+  // A crash spares any canvas that's off the GPU, but the standard lets a browser wipe them all.
+  const pens = new Set(), getContext = HTMLCanvasElement.prototype.getContext;
+  HTMLCanvasElement.prototype.getContext = function (...options) {
+    const pen = getContext.apply(this, options);
+    pens.add(pen);
+    return pen;
+  };
+  const wipeAll = () => [...pens].forEach(pen => {
+    pen.reset();
+    pen.canvas.dispatchEvent(new Event("contextrestored"));
+  });
 """
 
 
@@ -131,6 +143,8 @@ def reset_graphics(page, when):
     page.wait_for("restores > 0")
     page.run("sleep(2000).then(frame)")
     expect_unchanged(page, f"After a reset {when}")
+    page.run("wipeAll(); frame().then(frame)")
+    expect_unchanged(page, f"After every canvas was wiped {when}")
     assert page.run("text('main')") == words, f"A reset {when} changed the programme"
 
 
@@ -165,6 +179,7 @@ def check(page, address):
     # Every canvas is compared, so this covers whatever a leaf or a wish may come to show.
     page.press("Wishes")
     page.press("Try Vera’s wish")
+    page.press("Pause")
     for leaf in page.run("[...document.querySelectorAll('[role=tab]')].map(tab => tab.textContent)"):
         page.press(leaf)
         reset_graphics(page, f"in a wish, on the {leaf} leaf")

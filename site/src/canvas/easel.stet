@@ -12,7 +12,10 @@ const margin = 3.0
 const most_cutouts = 400
 const recent_frames = 600
 
-data Cutout { canvas: HTMLCanvasElement, corner: Point, last_used: Int = 0 }
+data Cutout { pen: Pen, corner: Point, last_used: Int = 0 }
+
+// A reset of the browser's graphics may wipe any canvas, and that squares off its pen's nib too.
+fn Cutout.is_wiped(self) -> Bool { @pen.line_cap != :round }
 
 // `zoom` is how many of the canvas's pixels there are to a unit of the drawing.
 pub type Easel { pen: Pen, zoom: F64 = 1.0, frame: Int = 0, cutouts: Map<Picture, Cutout> = Map() }
@@ -40,13 +43,16 @@ pub fn Easel.begin_frame(edit self, plan: FloorPlan) {
 }
 
 pub fn Easel.show(edit self, picture: Picture, at: Point, scale: F64 = 1.0, tilt: F64 = 0.0) {
-  if not @cutouts.has(picture) { @cutouts[picture] = cut_out(picture.sketch(), @zoom) }
+  if @cutouts.get(picture)?.is_wiped() else true {
+    @cutouts[picture] = cut_out(picture.sketch(), @zoom)
+  }
+
   edit cutout = @cutouts[picture]
   cutout.last_used = @frame
   @pen.save()
   @pen.set_transform(scale, 0, 0, scale, (at.x * @zoom).round(), (at.y * @zoom).round())
   @pen.rotate(tilt)
-  @pen.draw_image(cutout.canvas, cutout.corner.x, cutout.corner.y)
+  @pen.draw_image(cutout.pen.canvas, cutout.corner.x, cutout.corner.y)
   @pen.restore()
 }
 
@@ -77,8 +83,8 @@ fn cut_out(sketch: Sketch, zoom: F64) -> Cutout {
   canvas = document.create_element("canvas")
   canvas.width = (area.width() + 2 * margin) * zoom + 2
   canvas.height = (area.height() + 2 * margin) * zoom + 2
-  pen = canvas.get_context("2d") else panic("a new canvas has a 2D context")
+  pen = felt_tip.still_pen(canvas) else panic("a new canvas has a 2D context")
   pen.set_transform(zoom, 0, 0, zoom, -corner.x, -corner.y)
   felt_tip.draw(pen, sketch)
-  Cutout { canvas, corner }
+  Cutout { pen, corner }
 }

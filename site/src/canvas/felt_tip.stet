@@ -1,6 +1,6 @@
 // Puts sketches on a canvas, with a shaky outline and the streaks of a pen that's colouring in.
 import browser
-import ../art/sketch { Ink, Mark, Point, bounds, jitter }
+import ../art/sketch { Ink, Mark, Point, Sketch, bounds, jitter }
 
 pub type Pen = CanvasRenderingContext2D
 
@@ -75,9 +75,21 @@ fn scribble(pen: Pen, ink: Ink, radius: F64, nib: F64) {
   }
 }
 
+// For a canvas that's drawn on once. This keeps it off the GPU, where a reset would lose it, and
+// where drawing them all again can take many seconds.
+pub fn still_pen(canvas: HTMLCanvasElement) -> Pen? {
+  canvas.get_context("2d", will_read_frequently: true)
+}
+
 // Draws a sketch that's centered on its origin, on a small canvas of its own that's `width` across.
-pub fn draw_alone(canvas: HTMLCanvasElement, sketch: [Mark], width: F64) {
-  pen = canvas.get_context("2d") else return
+// It's drawn again whenever the browser resets its graphics, which wipes the canvas.
+pub fn draw_alone(canvas: HTMLCanvasElement, take sketch: Sketch, width: F64) {
+  draw_centered(canvas, sketch, width)
+  canvas.on_contextrestored(_ => draw_centered(canvas, sketch, width))
+}
+
+fn draw_centered(canvas: HTMLCanvasElement, sketch: [Mark], width: F64) {
+  pen = still_pen(canvas) else return
   scale = F64(canvas.width) / width
   pen.set_transform(scale, 0, 0, scale, F64(canvas.width) / 2, F64(canvas.height) / 2)
   draw(pen, sketch)
