@@ -1,7 +1,7 @@
 // When a tap moves or replaces what's under the finger, a quick second one there does nothing.
 // Stet drops such a click by itself, but not a press that's held or that picks a customer up.
 import browser
-import ./art/sketch { Area, Point }
+import ./art/sketch { Point }
 import ./pointer
 import ./targets { Target }
 
@@ -11,7 +11,12 @@ const double_tap_ms = 500.0
 const fingertip = 30.0
 
 // A button with another label is another button, to the visitor.
-data Sight { area: Area, is_on_top: Bool, label: Text?, target: Target? }
+data Sight { middle: Point, width: Int, is_on_top: Bool, label: Text?, target: Target? }
+
+// A pressed button shrinks a little about its middle, which isn't a move.
+fn Sight.is_like(self, other: Sight) -> Bool {
+  @middle.distance_to(other.middle) < 1 and Sight { ..self, middle: other.middle } == other
+}
 
 // `sight` is from before the press had any effect. `ended` is none unless it became a tap.
 data Press { place: Point, element: Element, sight: Sight, ended: F64? = none }
@@ -26,7 +31,7 @@ fn is_stray(event: PointerEvent) -> Bool {
   ended = first.ended else return false
   event.time_stamp - ended <= double_tap_ms
     and first.place.distance_to(Point { x: event.client_x, y: event.client_y }) <= fingertip
-    and sight_of(first.element, first.place) != first.sight
+    and not sight_of(first.element, first.place).is_like(first.sight)
 }
 
 // Takes note of a press, and says whether it counts. If not, nor does the click that ends it.
@@ -63,7 +68,9 @@ fn begin() {
   pointer.forget_press()
 }
 
-fn end(event: Event) {
+fn end(event: UIEvent) {
+  // A screen reader's click comes of no press.
+  if event.detail == 0 { return }
   screen_out(event)
   if edit @latest is some(tap) and tap.ended is none { tap.ended = window.performance.now() }
 }
@@ -82,7 +89,8 @@ fn screen_out(event: Event) {
 fn sight_of(element: Element, place: Point) -> Sight {
   box = element.get_bounding_client_rect()
   Sight {
-    area: Area { left: box.left, top: box.top, right: box.right, bottom: box.bottom },
+    middle: Point { x: box.x + box.width / 2, y: box.y + box.height / 2 },
+    width: element.client_width,
     is_on_top: element.contains(document.element_from_point(place.x, place.y)),
     label: if element.matches("button") { element.text_content } else { none },
     target: if element.id == "salon" { pointer.target_under(place) } else { none },
