@@ -28,7 +28,7 @@ The salon, the town with its pins, and the rosettes are kept in your browser bet
 - **A pin belongs to that one happening,** and not to its twin, its plot or what its story becomes. If it has already left town, nothing is pinned. Unpinning removes nothing, and the happening is as old as it ever was.
 - **"Sweep the street"** leaves what's pinned, and is offered only when something isn't.
 - **Pinning isn't meddling.** It costs no move, is allowed during a wish's trip, and doesn't interrupt a story, pause, parade or trace. Tabs share their pins.
-- **One plot on the ground and one in the sky can't be pinned,** whichever is the last. So there can be 14 pins below and 6 above, and one more is refused with the reason. The ticket gives no such limit, but with every plot pinned, either a pinned happening would have to leave or what chair 40 hears couldn't come true. *This is for the owner to confirm.*
+- **One plot on the ground and one in the sky can't be pinned,** whichever is the last. So there can be 14 pins below and 6 above, and one more is refused with the reason. With every plot pinned, either a pinned happening would have to leave or what chair 40 hears couldn't come true.
 
 ## Wishes
 
@@ -83,7 +83,7 @@ Stet's proofs about a page are experimental, and the claims in show.stet and app
 
 #### Tracing and drawing
 
-- **A trace goes through each teller,** in order, from the latest version back to the dull truth. It has every change, even one that was undone later, and blames nobody for more than one step or for words that they didn't say. A story keeps its whole history when it goes round again.
+- **A trace goes through each teller,** in order, from the latest version back to the dull truth. It has every change, even one that was undone later, and blames nobody for more than one step (or one of the older mishearings) or for words that they didn't say. A story keeps its whole history when it goes round again.
 - **Each customer who changed the story on the trip being shown gets one tag.** If they changed it twice, it's for the change that's nearest to the telling being shown.
 - **A click within a happening's frame finds a happening.** Each has an unseen frame round its picture. Where frames overlap, the nearest ink wins, or the one in front if that's a tie.
   - That everything in the street can be reached is only tested. So are where the frames are, including a close-up's, and how near the ink is.
@@ -108,13 +108,13 @@ Stet's proofs about a page are experimental, and the claims in show.stet and app
 
 ### Checked as it runs
 
-- A saved salon or town is checked as it's read. If somebody has two chairs, a history has a leap in it other than that exception, a story stopped short of chair 40, two things share a plot or pins leave no room for an arrival, the page starts with a new one.
+- A saved salon or town is checked as it's read. If somebody has two chairs, a history has a leap in it (other than the older mishearings above), a story stopped short of chair 40, two things share a plot or pins leave no room for an arrival, the page starts with a new one.
 - A rosette's trip is made again, both when it's given and when it's read. If a saved one doesn't grant its wish within the allowance, the page starts with none.
 - Going from one part to the next, there are checks that a mentioned sentence is dull, that a story is in chair 39 before it comes true, and that one that joins the town or is pointed out has reached chair 40.
 
 ### How the page is tested
 
-Its tests run in Chromium. They read back the programme's lists and a few of the canvas's pixels, and they click or tap in the street and drag customers, on both the wide floor plan and the phone's. That includes every plot of a full town. They also try reloading, full storage, two tabs at once, and each way of meddling, pinning or sweeping in a tab that has missed another's save. Apart from the page, a town of twins is compared with a plain model, through random arrivals, pins and sweeps. After each event in any of them, the visitor's salon and the town have to equal the ones that the page has saved, or tried to. Any bubble has to be bound for the story's chair, or else clear of the close-up of what's being traced, which has to be in town. In a pause or a trace, it has to have the current telling's words.
+Its tests run in Chromium. They read back the programme's lists and a few of the canvas's pixels, and they click or tap in the street and drag customers, on both the wide floor plan and the phone's. That includes every plot of a full town, double taps on those and on the buttons of seven screens, and drops on covered chairs. They also try reloading, full storage, two tabs at once, and each way of meddling, pinning or sweeping in a tab that has missed another's save. Apart from the page, a town of twins is compared with a plain model, through random arrivals, pins and sweeps. After each event in any of them, the visitor's salon and the town have to equal the ones that the page has saved, or tried to. Any bubble has to be bound for the story's chair, or else clear of the close-up of what's being traced, which has to be in town. In a pause or a trace, it has to have the current telling's words.
 
 On eight shapes of screen, they check that each step of a trace has its culprit, bubble, surtitle and buttons in sight. They measure a phone's first screen too, and each of the twelve wishes on it.
 
@@ -134,6 +134,9 @@ Whether a goat looks like a goat was judged by eye. The sound is tested only not
 - The browser's plain storage is enough. Two saves within milliseconds may lose one, and a killed browser may lose its last minute.
 - The bubble may cover the road. A click there goes through it to the street.
 - The choices under "In wishes" stand. The twelve puzzles won't change, so a saved rosette may go on being checked by its trip.
+- The limit of 14 pins on the ground and 6 in the sky is confirmed, and the choices under "With pins" stand.
+- A hint replaces the last verdict until "Tell it", and a phone held sideways may need scrolling.
+- One warning of full storage is enough. A broken save may cost the whole town, and a release from before pins may drop them.
 
 ## Where the brief was silent
 
@@ -164,7 +167,7 @@ Whether a goat looks like a goat was judged by eye. The sound is tested only not
 
 - Mrs Pring needs no luck in a newcomer's first story, so she gets the dice that come after Vera's.
 - A trip ends when chair 40 hears it, so meddling is allowed again during its parade.
-- The last trip's verdict, tags and tellers stay through any meddling, until "Tell it" or "Start again". A stopped trip leaves none. "Hint" and "Start again" are disabled during a trip.
+- The last trip's verdict, tags and tellers stay through any meddling, until "Tell it" or "Start again", though a hint takes the verdict's place. A stopped trip leaves none. "Hint" and "Start again" are disabled during a trip.
 - Taking up a wish, telling it and stopping it each end a pause. Taking up another drops the first, even during its trip.
 - A hint names a move of one fixed solution that hasn't been made yet, so hints that are followed give it all away. It doesn't say what to undo.
 - A miss doesn't mark "goat" against "goats", since it's the number that's wrong. A word that was never said is named as missing.

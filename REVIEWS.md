@@ -1,5 +1,7 @@
 # Reviews
 
+The five bugs below have since been fixed, and the owner's answers to the questions are in README.md.
+
 ## 2027-01-08, a second look (aba91cc)
 
 Three more bugs, all seen on the built site in Chromium 156. None loses a town, a pin or a rosette. The code hasn't changed since the review below, so its bugs and questions are still open.
