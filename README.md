@@ -59,7 +59,7 @@ Stet's proofs about a page are experimental, and the claims in show.stet and app
 
 - **Every change is a single step.** A customer repeats the story, swaps one word for one that sounds like it, or exaggerates one thing. Every story begins with no exaggeration in it.
   - Which words sound alike is only tested. Each is spelled by hand as a start, a vowel and an end, and two are alike if just one of those differs. They're compared as they're spoken in that sentence, but for a plural's ending. So "mice" can be taken for "moose", but "houses" and "geese" can't be misheard, and a customer who has nothing to mishear passes the story on.
-  - **The one exception is in older saves.** A history may have "houses" and "mice", or "geese" and "moose", taken for each other. That town keeps its happenings, histories and pins, and the story can go round again. No such step is ever added, even to that story.
+  - **The one exception is in older saves.** A history may have "houses" and "mice", or "geese" and "moose", taken for each other. That town keeps its happenings, histories and pins, and the story can go round again, which is only tested. No such step is ever added, even to that story.
 - **A particular customer makes each change.** A story starts in chair 1 and moves one chair at a time. Whoever sits there at that moment tells it, and makes only their own kind of mistake.
   - That customers do make mistakes, at the odds on their cards, is only tested.
 - **A customer whose hood is lifted hears perfectly.** With the same luck, turning a customer's dryer up never prevents their mistake.
