@@ -13,7 +13,7 @@ It's written in Stet, whose pages are experimental, and it has only been tried i
 ## How to meddle
 
 - **Click a hood** to lift it, and that customer hears perfectly. **Click a dial** to turn a dryer from purr to roar to gale.
-- **Drag a customer** onto another to swap their seats. With a finger, rest on the customer first. Dropped on the programme, or on any panel or button that covers the chairs, she goes back to her seat, and no move is spent. **Click a face** to learn who it is, and what they get wrong.
+- **Drag a customer** onto another to swap their seats. With a finger, rest on the customer first. Dropped on the programme, or on any panel or button that covers the chairs, she goes back to her seat, and no move is spent. The gaps between a phone's floating buttons count as covered. **Click a face** to learn who it is, and what they get wrong.
 - **A double tap counts once** if the first tap moves or replaces what's under the finger. A second that starts there within half a second does nothing, however long it's held. A tap elsewhere or later works as ever, and so do two quick taps on a dial or a hood.
 - **Click anything in the street.** It's shown large, and the gossip waits while the bubble runs backward through the culprits, and the programme lists every teller back to the dull truth.
 - In the programme beside the salon, **Gossip** lets you mention a dull truth of your own, **Salon** moves the worst exaggerator to the end, and **Town** lists the consequences. Everything that the canvas does can be done there by keyboard.
