@@ -4,29 +4,20 @@ import test_tabs { BrowserTab, becomes_true, css, wait }
 import ./art/floor_plan { FloorPlan }
 import ./art/plots { Spot }
 import ./art/sketch { Point, bounds }
-import ./rules/moves { salon_after }
-import ./rules/town { Plot, Town }
+import ./rules/town { Plot }
+import ./saves {
+  ghosts, old_salon_after, plots_pinned, plots_taken, saved_town, town_with_ghosts, veras_rosette,
+}
 import ./visits {
-  click_at, click_hood, full_town, gale_red, ghosts, has_ink, is_inside, moves_left, open_on_phone,
-  open_salon, phone_screen, progress, street, swap_seats, take_up, tap_at, tell, town_with_ghosts,
-  wait_for_last_chair, bear_brown,
+  bear_brown, click_at, click_hood, full_town, gale_red, has_ink, is_inside, moves_left,
+  open_on_phone, open_salon, phone_screen, progress, street, swap_seats, take_up, tap_at, tell,
+  wait_for_last_chair,
 }
 
 with test_tabs
 
 const goats = "The bear has bought nine goats."
 const boats = "The bear has bought nine boats."
-
-fn saved_town(tab: BrowserTab) -> Town {
-  json.decode<Town>(tab.stored(:local, "town") else panic("the town wasn't saved"))
-}
-
-// The plots of what's in town, and of what's pinned. The oldest comes first.
-fn plots_taken(tab: BrowserTab) -> List<Int> { saved_town(tab).happenings.map(it => Int(it.plot)) }
-
-fn plots_pinned(tab: BrowserTab) -> List<Int> {
-  saved_town(tab).happenings.filter(it => it.is_pinned).map(it => Int(it.plot))
-}
 
 // Presses the button beside an entry on the Town leaf.
 fn press_pin(tab: BrowserTab, plot: Int) {
@@ -194,11 +185,9 @@ test "a pin in one tab is seen and kept by another" {
 
 test "a town that was saved before pins has none, and its twins are pinned one at a time" {
   set_time_limit(120s)
-  entry = town_with_ghosts().replace(`{"happenings":[`, "").replace("]}}]}", "]}}")
-  salon = json.encode(salon_after([:lift(34)]))
-  rosettes = `{"won":[{"wish":"goats","salon":` + salon + "}]}"
+  (salon, rosettes) = (old_salon_after([:lift(34)]), veras_rosette())
   tab = open_salon()
-  tab.store(:local, "town", `{"happenings":[` + entry.replace(":15,", ":19,") + ",{entry}]}")
+  tab.store(:local, "town", town_with_ghosts(plots: [19, 15]))
   tab.store(:local, "salon", salon)
   tab.store(:local, "rosettes", rosettes)
   tab.reload()

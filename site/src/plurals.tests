@@ -1,12 +1,9 @@
 // Words that sound alike in the singular but not in the plural, from end to end.
-import json
 import test_tabs { BrowserTab, becomes_true, css }
 import ./art/floor_plan { FloorPlan }
-import ./rules/customers { Customer }
-import ./rules/moves { salon_after }
 import ./rules/salon { Blast, Salon }
 import ./rules/sentence { Sentence }
-import ./rules/town { Town }
+import ./saves { old_story, plots_pinned, plots_taken, veras_rosette }
 import ./visits { click_at, click_hood, open_salon, street, take_up, tell, wait_for_last_chair }
 
 with test_tabs
@@ -56,24 +53,9 @@ test "one goose is still taken for a moose, which grants the Vicar's wish" {
   expect tab.texts(css("#note")) == ["Bravo! The wish is granted."]
 }
 
-// One trip through a newcomer's salon, as it's saved. `change` is what each customer does to it.
-fn saved_trip(truth: Sentence, change: fn(Customer, Sentence) -> Sentence) -> Text {
-  var said = truth, tellings = List<Text>()
-  for teller in Customer.all {
-    said = change(teller, said)
-    tellings.push("""
-      \{"teller":"{teller.name}","said":\{"stature":"{said.stature.name}","who":"{said.who.name}",
-      "deed":"{said.deed.name}","amount":"{said.amount.name}","pace":"{said.pace.name}",
-      "finery":"{said.finery.name}","what":"{said.what.name}"}}
-      """)
-  }
-
-  `{"tellings":[` + tellings.join(",") + "]}"
-}
-
 // Vera's goats and some pinned mice, from a release that let Lola take houses for them.
 fn older_town() -> Text {
-  veras = saved_trip(Sentence { who: :mayor, deed: :bought, what: :coat }, (teller, said) => {
+  veras = old_story(Sentence { who: :mayor, deed: :bought, what: :coat }, (teller, said) => {
     match teller {
       :dot => Sentence { ..said, what: :goat }
       :major => Sentence { ..said, amount: :two }
@@ -85,7 +67,7 @@ fn older_town() -> Text {
     }
   })
 
-  pearls = saved_trip(Sentence { who: :pig, deed: :washed, what: :mouse }, (teller, said) => {
+  pearls = old_story(Sentence { who: :pig, deed: :washed, what: :mouse }, (teller, said) => {
     match teller {
       :beryl => Sentence { ..said, what: :house }
       :vicar => Sentence { ..said, who: :wig }
@@ -103,17 +85,11 @@ fn older_town() -> Text {
     """
 }
 
-fn plots_and_pins(tab: BrowserTab) -> List<(Int, Bool)> {
-  town = json.decode<Town>(tab.stored(:local, "town") else panic("the town wasn't saved"))
-  town.happenings.map(it => (Int(it.plot), it.is_pinned))
-}
-
 test "a town that was saved with mice for houses keeps everything, and can talk about them" {
   set_time_limit(180s)
   tab = open_salon()
   tab.store(:local, "town", older_town())
-  rosette = `{"wish":"goats","salon":` + json.encode(salon_after([:lift(34)])) + "}"
-  tab.store(:local, "rosettes", `{"won":[` + rosette + "]}")
+  tab.store(:local, "rosettes", veras_rosette())
   tab.reload()
   expect street(tab) == [mice, goats] and tab.texts(css(".pin")) == ["Unpin it", "Pin it"]
   tab.click(mice)
@@ -125,7 +101,7 @@ test "a town that was saved with mice for houses keeps everything, and can talk 
   wait_for_last_chair(tab)
   tab.reload()
   expect street(tab)[1..] == [mice, goats]
-  expect plots_and_pins(tab).size == 3 and plots_and_pins(tab)[..2] == [(0, false), (1, true)]
+  expect plots_taken(tab).size == 3 and plots_taken(tab)[..2] == [0, 1] and plots_pinned(tab) == [1]
   tab.click(css(".happenings li:first-child .entry"))
   expect tab.texts(css(".blame")).has("Lola misheard “houses” as “mice”")
   tab.click("Close")

@@ -4,7 +4,7 @@ import ./art/captions
 import ./art/floor_plan { FloorPlan }
 import ./art/sketch { Point }
 import ./rules/customers { Customer }
-import ./rules/salon { Salon }
+import ./saves { saved_salon }
 import ./visits {
   moves_left, take_up, click_at, full_town, open_on_phone, open_salon, place_of, point_at, progress,
   tap_at, touch,
@@ -121,7 +121,7 @@ fn carry(tab: BrowserTab, from: Point, to: Point) {
 }
 
 fn seating(tab: BrowserTab) -> List<Customer> {
-  json.decode<Salon>(tab.stored(:local, "salon") else return Customer.all).seating
+  if tab.stored(:local, "salon") is none { Customer.all } else { saved_salon(tab).seating }
 }
 
 test "on a phone, a customer who is dropped on her card goes back, but swaps with one in sight" {

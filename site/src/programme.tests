@@ -4,9 +4,10 @@ import test_tabs { BoundingBox, BrowserTab, becomes_true, css, wait }
 import ./art/floor_plan { FloorPlan }
 import ./art/sketch { Area, Point }
 import ./rules/salon { Salon }
+import ./saves { ghosts, town_with_ghosts }
 import ./visits {
-  bear_brown, coat_teal, ghosts, has_ink, is_inside, on_screen, open_on_phone, opening_blame,
-  phone_screen, progress, surtitle_red, tap_at, town_with_ghosts,
+  bear_brown, coat_teal, has_ink, is_inside, on_screen, open_on_phone, opening_blame, phone_screen,
+  progress, surtitle_red, tap_at,
 }
 
 with test_tabs

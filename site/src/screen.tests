@@ -1,7 +1,6 @@
 // Places here are on the phone's floor plan, unless a test says otherwise.
-import json
 import test_tabs { css, wait }
-import ./rules/salon { Salon }
+import ./saves { saved_salon }
 import ./visits {
   bear_brown, coat_teal, gale_red, has_ink, is_inside, on_screen, open_on_phone, opening_blame,
   phone_screen, surtitle_red, tag_blue, tap_at, zoom,
@@ -89,8 +88,7 @@ test "on a phone, a newcomer's first screen has the title, what to do, the butto
   // Norma's chair is the nearest to the buttons.
   seat = FloorPlan.stacked.seat(35)
   for down in [-120.0, 24, -56] { tap_at(tab, seat.x, seat.y + down) }
-  dryer =
-    json.decode<Salon>(tab.stored(:local, "salon") else panic("the salon wasn't saved")).dryers[35]
+  dryer = saved_salon(tab).dryers[35]
   expect dryer.is_lifted and dryer.blast == :gale and tab.value("Customer") == "norma"
 }
 

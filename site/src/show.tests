@@ -1,8 +1,9 @@
 import json
 import test_tabs { BrowserTab, css, wait }
+import ./rules/salon { Dryer }
+import ./saves { ghosts, old_salon, saved_text, town_with_ghosts }
 import ./visits {
-  click_at, ghosts, open_salon, opening_blame, point_at, progress, street, town_with_ghosts,
-  wait_for_last_chair,
+  click_at, open_salon, opening_blame, point_at, progress, street, wait_for_last_chair,
 }
 
 with test_tabs
@@ -30,12 +31,10 @@ test "the seats, the town and its history outlast a reload" {
   expect tab.is_disabled("Worst exaggerator to the end")
 }
 
-// These are spelled out as the first version of the page saved them, and not encoded by this one.
 test "a salon and a town from an earlier version load as they were" {
-  seating = Customer.all.reversed().map(customer => "\"{customer.name}\"").join(",")
-  dryers = `{"blast":"purr","is_lifted":false},`.repeat(39) + `{"blast":"gale","is_lifted":true}`
+  dryers = List.filled(39, Dryer { blast: :purr }) + [Dryer { blast: :gale, is_lifted: true }]
   tab = open_salon()
-  tab.store(:local, "salon", "\{\"seating\":[{seating}],\"dryers\":[{dryers}]}")
+  tab.store(:local, "salon", old_salon(Customer.all.reversed(), dryers))
   tab.store(:local, "town", town_with_ghosts())
   tab.reload()
   expect street(tab) == [ghosts]
@@ -56,7 +55,7 @@ test "a salon and a town from an earlier version load as they were" {
 
 test "a saved history with a leap in it isn't believed" {
   tab = open_with_bear()
-  tab.store(:local, "town", stored_town(tab).replace("goat", "whale"))
+  tab.store(:local, "town", saved_text(tab, "town").replace("goat", "whale"))
   tab.reload()
   expect street(tab).is_empty()
 }
@@ -99,15 +98,10 @@ test "a saved salon with somebody in two chairs isn't believed" {
   tab = open_salon()
   tab.click("Salon")
   tab.click("Worst exaggerator to the end")
-  saved = tab.stored(:local, "salon") else panic("the salon wasn't saved")
-  tab.store(:local, "salon", saved.replace("vera", "dot"))
+  tab.store(:local, "salon", saved_text(tab, "salon").replace("vera", "dot"))
   tab.reload()
   tab.click("Salon")
   expect tab.texts(css("[aria-label=Customer] option")).last() == "40. Vera"
-}
-
-fn stored_town(tab: BrowserTab) -> Text {
-  tab.stored(:local, "town") else panic("the town wasn't saved")
 }
 
 fn mention_under_lifted_hoods(tab: BrowserTab) {
@@ -119,7 +113,7 @@ fn mention_under_lifted_hoods(tab: BrowserTab) {
 
 test "a story joins a town that another tab has only just saved, and still gets its parade" {
   tab = open_with_bear()
-  town_with_bear = stored_town(tab)
+  town_with_bear = saved_text(tab, "town")
   tab.store(:local, "town", none)
   expect street(tab).is_empty()
   tab.click("Hurry")

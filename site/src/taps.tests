@@ -6,9 +6,9 @@ import ./art/plots
 import ./art/sketch { Point }
 import ./rules/salon { Salon }
 import ./rules/town { Happening }
+import ./saves { ghosts, saved_salon, town_with_ghosts }
 import ./visits {
-  open_salon, ghosts, town_with_ghosts, full_town, middle_of, moves_left, open_on_phone, place_of,
-  progress, touch,
+  full_town, middle_of, moves_left, open_on_phone, open_salon, place_of, progress, touch,
 }
 
 with test_tabs
@@ -32,10 +32,6 @@ fn plot_place(tab: BrowserTab, happening: Happening) -> Point {
     tab,
     plots.home(happening.plot, happening.sentence()).middle.plus(window.left, window.top),
   )
-}
-
-fn saved_salon(tab: BrowserTab) -> Salon {
-  json.decode<Salon>(tab.stored(:local, "salon") else panic("the salon wasn't saved"))
 }
 
 test "a double tap on any plot traces what one tap does, and a later tap traces another" {

@@ -2,7 +2,6 @@
 import test_tabs { BoundingBox, BrowserTab, TestColor, becomes_true, css, open_blank_tab, open_tab }
 import ./art/floor_plan { FloorPlan }
 import ./art/sketch { Area, Point }
-import ./rules/customers { Customer }
 import ./rules/hearing { Dice }
 import ./rules/salon { Salon, last_chair }
 import ./rules/sentence { Sentence }
@@ -59,24 +58,6 @@ pub fn full_town() -> Town {
   }
 
   town
-}
-
-pub const ghosts = "The colossal bone has found forty supersonic golden ghosts."
-
-// A saved town with just those in it, on the first plot in the sky. Every other chair exaggerates.
-pub fn town_with_ghosts() -> Text {
-  var said = Sentence { who: :bone, deed: :found, what: :ghost }, tellings = List<Text>()
-  for chair, teller in Customer.all {
-    steps = said.steps(:amount) + said.steps(:stature) + said.steps(:pace) + said.steps(:finery)
-    if chair % 2 == 1 and steps.first() is some(next) { said = next }
-    tellings.push("""
-      \{"teller":"{teller.name}","said":\{"stature":"{said.stature.name}","who":"bone",
-      "deed":"found","amount":"{said.amount.name}","pace":"{said.pace.name}",
-      "finery":"{said.finery.name}","what":"ghost"}}
-      """)
-  }
-
-  `{"happenings":[{"plot":15,"story":{"tellings":[` + tellings.join(",") + "]}}]}"
 }
 
 // How many pixels there are to a unit of the floor plan. The wide one is 1600 across, and the

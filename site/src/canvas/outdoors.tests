@@ -1,8 +1,9 @@
 import json
 import test_tabs { css, wait }
+import ../saves { ghosts, town_with_ghosts }
 import ../visits {
-  bear_brown, click_at, coat_teal, full_town, ghost_yellow, ghosts, has_ink, open_on_phone,
-  open_salon, tap_at, town_with_ghosts,
+  bear_brown, click_at, coat_teal, full_town, ghost_yellow, has_ink, open_on_phone, open_salon,
+  tap_at,
 }
 
 with test_tabs

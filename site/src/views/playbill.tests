@@ -1,9 +1,10 @@
 import test_tabs { BrowserTab, becomes_true, css, wait }
 import ../art/floor_plan { FloorPlan }
+import ../saves { ghosts, town_with_ghosts }
 import ../visits {
-  click_at, click_hood, coat_teal, gale_red, has_ink, moves_left, is_inside, on_screen,
-  open_on_phone, open_salon, tap_at, progress, street, swap_seats, take_up, tell, town_with_ghosts,
-  ghosts, opening_blame, surtitle_red, tag_blue, tag_wine, wait_for_last_chair,
+  click_at, click_hood, coat_teal, gale_red, has_ink, is_inside, moves_left, on_screen,
+  open_on_phone, open_salon, opening_blame, progress, street, surtitle_red, swap_seats, tag_blue,
+  tag_wine, take_up, tap_at, tell, wait_for_last_chair,
 }
 
 with test_tabs

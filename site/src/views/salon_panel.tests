@@ -1,6 +1,7 @@
 import json
 import test_tabs { BrowserTab, css, wait }
 import ../rules/salon { Salon }
+import ../saves { saved_salon }
 import ../visits {
   click_at, full_town, gale_red, has_ink, open_salon, opening_blame, progress, wait_for_last_chair,
 }
@@ -86,10 +87,6 @@ fn open_rearranged() -> BrowserTab {
 fn chairs_20_and_40(tab: BrowserTab) -> Text {
   seats = tab.texts(css("[aria-label=Customer] option"))
   "{seats[19]}, {seats[39]}"
-}
-
-fn saved_salon(tab: BrowserTab) -> Salon {
-  json.decode<Salon>(tab.stored(:local, "salon") else panic("the salon wasn't saved"))
 }
 
 test "the salon isn't put back without a yes" {

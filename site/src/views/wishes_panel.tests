@@ -1,12 +1,12 @@
 import json
 import test_tabs { BoundingBox, BrowserTab, becomes_true, css, wait }
 import ../art/floor_plan { FloorPlan }
-import ../rules/moves { Move, salon_after }
+import ../rules/moves { salon_after }
 import ../rules/wishes { Wish }
+import ../saves { ghosts, old_rosette, old_rosettes, town_with_ghosts, veras_rosette }
 import ../visits {
-  click_at, click_hood, full_town, ghosts, has_ink, is_inside, moves_left, open_on_phone,
-  phone_screen, tap_at, open_salon, street, swap_seats, tag_blue, take_up, tell, town_with_ghosts,
-  wait_for_last_chair,
+  click_at, click_hood, full_town, has_ink, is_inside, moves_left, open_on_phone, open_salon,
+  phone_screen, street, swap_seats, tag_blue, take_up, tap_at, tell, wait_for_last_chair,
 }
 
 with test_tabs
@@ -65,18 +65,18 @@ test "the right sentence grants nothing in ordinary gossip" {
   expect street(tab) == [goats] and granted(tab) == "0 of 12"
 }
 
-fn saved_rosette(moves: [Move]) -> Text {
-  `{"won":[{"wish":"goats","salon":` + json.encode(salon_after(moves)) + "}]}"
-}
-
 test "rosettes that can't be read or believed are dropped, and the salon and town are kept" {
   set_time_limit(180s)
   tab = open_salon()
   tab.store(:local, "salon", json.encode(salon_after([:swap(:hyperbola, :vera)])))
   tab.store(:local, "town", town_with_ghosts())
-  tab.store(:local, "rosettes", saved_rosette([:lift(34)]))
+  tab.store(:local, "rosettes", veras_rosette())
   expect granted(tab) == "1 of 12"
-  damaged: List<Text> = [`{"won":[`, saved_rosette([]), saved_rosette([:lift(0), :lift(34)])]
+  damaged: List<Text> = [
+    `{"won":[`,
+    veras_rosette(moves: []),
+    veras_rosette(moves: [:lift(0), :lift(34)]),
+  ]
   for text in damaged {
     tab.store(:local, "rosettes", text)
     tab.reload()
@@ -96,7 +96,7 @@ test "a wish can be granted by keyboard, and keeps a rosette that this tab never
   tab.press_in("Wishes", "left")
   tab.press("left")
   tab.press_in("Worst exaggerator to the end", "enter")
-  tab.store(:local, "rosettes", saved_rosette([:lift(34)]), is_heard: false)
+  tab.store(:local, "rosettes", veras_rosette(), is_heard: false)
   tab.press_in("Tell it", "enter")
   expect tab.is_focused("Stop") and becomes_true(60s, () => tab.is_visible("Tell it"))
   expect tab.is_focused("Tell it") and granted(tab) == "2 of 12"
@@ -189,12 +189,9 @@ test "a trace holds a wish's trip, which then comes true in a full town" {
 
 test "all twelve rosettes load together, each with its own moves" {
   set_time_limit(120s)
-  won = Wish.all.map(wish => {
-    "\{\"wish\":\"{wish.name}\",\"salon\":{json.encode(salon_after(wish.solution()))}}"
-  })
-
+  won = Wish.all.map(wish => old_rosette(wish.name, wish.solution()))
   tab = open_salon()
-  tab.store(:local, "rosettes", `{"won":[` + won.join(",") + "]}")
+  tab.store(:local, "rosettes", old_rosettes(won))
   tab.reload()
   expect granted(tab) == "12 of 12" and tab.count(css(".won li")) == 24
   expect tab.texts(css("#wish-newts .won li")) == [
