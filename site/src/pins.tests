@@ -9,15 +9,12 @@ import ./saves {
   ghosts, old_salon_after, plots_pinned, plots_taken, saved_town, town_with_ghosts, veras_rosette,
 }
 import ./visits {
-  bear_brown, click_at, click_hood, full_town, gale_red, has_ink, is_inside, moves_left,
-  open_on_phone, open_salon, phone_screen, progress, street, swap_seats, take_up, tap_at, tell,
-  wait_for_last_chair,
+  bear_brown, boats, click_at, click_hood, full_town, gale_red, goats, granted, has_ink, is_inside,
+  moves_left, open_on_phone, open_salon, phone_screen, progress, street, swap_seats, take_up,
+  tap_at, tell, wait_for_last_chair,
 }
 
 with test_tabs
-
-const goats = "The bear has bought nine goats."
-const boats = "The bear has bought nine boats."
 
 // Presses the button beside an entry on the Town leaf.
 fn press_pin(tab: BrowserTab, plot: Int) {
@@ -195,8 +192,7 @@ test "a town that was saved before pins has none, and its twins are pinned one a
   press_pin(tab, 15)
   expect plots_taken(tab) == [19, 15] and plots_pinned(tab) == [15]
   expect tab.stored(:local, "salon") == salon and tab.stored(:local, "rosettes") == rosettes
-  tab.click("Wishes")
-  expect tab.texts(css("#granted")) == ["1 of 12"]
+  expect granted(tab) == "1 of 12"
 }
 
 test "on a phone, the bear is pinned from its trace, and what its story becomes isn't" {
@@ -238,7 +234,7 @@ test "a close-up wears its pin, and a click on that doesn't go through to what's
   expect tab.texts(css("h2")) == ["The bear has bought two mayors."]
 }
 
-fn open_full_town() -> BrowserTab {
+fn open_list_of_full_town() -> BrowserTab {
   tab = open_salon()
   tab.store(:local, "town", json.encode(full_town()))
   tab.click("Town")
@@ -248,7 +244,7 @@ fn open_full_town() -> BrowserTab {
 test "nothing is pinned if another tab has only just put a twin in the happening's place" {
   set_time_limit(120s)
   is_traced = each(false, true)
-  tab = open_full_town()
+  tab = open_list_of_full_town()
   if is_traced { tab.click("The bear has bought two mayors.") }
   var town = full_town()
   town.welcome(copy town.happenings[0].story)
@@ -261,7 +257,7 @@ test "nothing is pinned if another tab has only just put a twin in the happening
 test "a pin that this tab never heard about outlasts whatever it does next" {
   set_time_limit(120s)
   deed = each("the same pin", "another pin", "a sweep", "an arrival")
-  tab = open_full_town()
+  tab = open_list_of_full_town()
   if deed == "a sweep" { tab.click("Sweep the street") }
   var town = full_town()
   expect town.set_pinned(copy town.happenings[0], true) is none
@@ -312,7 +308,7 @@ test "with all the pins that a town can take, one more is refused, and the bear 
 
 test "the keyboard's place isn't handed to an arrival on the same plot" {
   set_time_limit(120s)
-  tab = open_full_town()
+  tab = open_list_of_full_town()
   tab.focus(css(".pin[aria-describedby=happening-0]"))
   var town = full_town()
   town.welcome(copy town.happenings[0].story)
@@ -323,7 +319,7 @@ test "the keyboard's place isn't handed to an arrival on the same plot" {
 
 test "a pin holds when there's no room to save it" {
   set_time_limit(120s)
-  tab = open_full_town()
+  tab = open_list_of_full_town()
   tab.set_storage_full(true)
   press_pin(tab, 3)
   for button in ["Sweep the street", "Sweep it"] { tab.click(button) }

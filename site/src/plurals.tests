@@ -4,11 +4,12 @@ import ./art/floor_plan { FloorPlan }
 import ./rules/salon { Blast, Salon }
 import ./rules/sentence { Sentence }
 import ./saves { old_story, plots_pinned, plots_taken, veras_rosette }
-import ./visits { click_at, click_hood, open_salon, street, take_up, tell, wait_for_last_chair }
+import ./visits {
+  click_at, click_hood, goats, granted, open_salon, street, take_up, tell, wait_for_last_chair,
+}
 
 with test_tabs
 
-const goats = "The bear has bought nine goats."
 const mice = "The wig has squashed two speedy mice."
 
 // Chairs count from 1 here.
@@ -105,6 +106,5 @@ test "a town that was saved with mice for houses keeps everything, and can talk 
   tab.click(css(".happenings li:first-child .entry"))
   expect tab.texts(css(".blame")).has("Lola misheard “houses” as “mice”")
   tab.click("Close")
-  tab.click("Wishes")
-  expect tab.texts(css("#granted")) == ["1 of 12"]
+  expect granted(tab) == "1 of 12"
 }

@@ -6,16 +6,13 @@ import ./art/sketch { Point }
 import ./rules/customers { Customer }
 import ./saves { saved_salon }
 import ./visits {
-  moves_left, take_up, click_at, full_town, open_on_phone, open_salon, place_of, point_at, progress,
-  tap_at, touch,
+  click_at, full_town, moves_left, open_on_phone, open_salon, place_of, point_at, progress, seats,
+  take_up, tap_at, touch,
 }
 
 with test_tabs
 
-fn first_three(tab: BrowserTab) -> Text {
-  tab.click("Salon")
-  tab.texts(css("[aria-label=Customer] option"))[..3].join(", ")
-}
+fn first_three(tab: BrowserTab) -> Text { seats(tab)[..3].join(", ") }
 
 fn pick_up_dot(tab: BrowserTab) {
   point_at(tab, 160, 225)
@@ -211,18 +208,5 @@ test "a drag that begins away from the chairs does nothing to the one that it en
       expect tab.stored(:local, "salon") is none and not tab.is_visible("Customer")
       tab.click("Gossip")
     }
-  }
-}
-
-test "on a phone, a double tap in the street doesn't meddle with the chair that moves under it" {
-  set_time_limit(120s)
-  tab = open_on_phone()
-  tab.store(:local, "town", json.encode(full_town()))
-  for is_deliberate in [false, false, true] {
-    if is_deliberate { wait(1s) }
-    tab.finger_down(css("#salon"), 125, 320)
-    tab.finger_up()
-    expect tab.texts(css("h2")) == ["The bear has bought two mayors."]
-    expect (tab.stored(:local, "salon") is not none) == is_deliberate
   }
 }

@@ -6,8 +6,8 @@ import ./art/sketch { Area, Point }
 import ./rules/salon { Salon }
 import ./saves { ghosts, town_with_ghosts }
 import ./visits {
-  bear_brown, coat_teal, has_ink, is_inside, on_screen, open_on_phone, opening_blame, phone_screen,
-  progress, surtitle_red, tap_at,
+  accused, bear_brown, coat_teal, has_ink, is_inside, on_screen, open_on_phone, opening_blame,
+  phone_screen, progress, surtitle_red, tap_at,
 }
 
 with test_tabs
@@ -36,8 +36,6 @@ fn out_of_sight(tab: BrowserTab, chair: Int, whole: BoundingBox = phone_screen) 
     }
   })
 }
-
-fn accused(tab: BrowserTab) -> Text { tab.texts(css("[aria-pressed=true] .blame")).join("") }
 
 test "on a phone, each of the bear's culprits is seen in turn, however the trace is begun" {
   set_time_limit(180s)

@@ -3,15 +3,16 @@ import test_tabs { BrowserTab, css, wait }
 import ./rules/salon { Dryer }
 import ./saves { ghosts, old_salon, saved_text, town_with_ghosts }
 import ./visits {
-  click_at, open_salon, opening_blame, point_at, progress, street, wait_for_last_chair,
+  boats, click_at, granted, open_salon, opening_blame, point_at, progress, seats, street,
+  wait_for_last_chair,
 }
 
 with test_tabs
 
-const bear = "The bear has bought nine boats."
 const spoon = "The cook has washed a spoon."
 
-fn open_with_bear() -> BrowserTab {
+// The first story has only just come true, and its parade is still to come.
+fn open_paused_at_last_chair() -> BrowserTab {
   tab = open_salon()
   tab.click("Hurry")
   wait_for_last_chair(tab)
@@ -20,12 +21,12 @@ fn open_with_bear() -> BrowserTab {
 }
 
 test "the seats, the town and its history outlast a reload" {
-  tab = open_with_bear()
+  tab = open_paused_at_last_chair()
   tab.click("Salon")
   tab.click("Worst exaggerator to the end")
   tab.reload()
-  expect street(tab) == [bear]
-  tab.click(bear)
+  expect street(tab) == [boats]
+  tab.click(boats)
   expect tab.texts(css(".blame")) == opening_blame
   tab.click("Salon")
   expect tab.is_disabled("Worst exaggerator to the end")
@@ -42,30 +43,27 @@ test "a salon and a town from an earlier version load as they were" {
   blame = tab.texts(css(".blame"))
   expect blame.size == 16 and blame[0] == "Amelia exaggerated “fancy” to “golden”"
   expect tab.texts(css("#truth")) == ["The dull truth: The bone has found a ghost."]
-  tab.click("Salon")
-  expect tab.texts(css("[aria-label=Customer] option"))
-    == List.filled_by(40, chair => "{chair + 1}. {Customer.all[39 - chair].title}")
+  expect seats(tab) == List.filled_by(40, chair => "{chair + 1}. {Customer.all[39 - chair].title}")
   tab.type("Customer", "39. Dot")
   expect tab.attribute("Purr", "aria-pressed") == "true" and tab.is_visible("Lift the hood")
   tab.type("Customer", "40. Mrs Pring")
   expect tab.attribute("Gale", "aria-pressed") == "true" and tab.is_visible("Lower the hood")
-  tab.click("Wishes")
-  expect tab.texts(css("#granted")) == ["0 of 12"]
+  expect granted(tab) == "0 of 12"
 }
 
 test "a saved history with a leap in it isn't believed" {
-  tab = open_with_bear()
+  tab = open_paused_at_last_chair()
   tab.store(:local, "town", saved_text(tab, "town").replace("goat", "whale"))
   tab.reload()
   expect street(tab).is_empty()
 }
 
 test "the street is swept only after asking, and stays swept" {
-  tab = open_with_bear()
+  tab = open_paused_at_last_chair()
   tab.click("Town")
   tab.click("Sweep the street")
   tab.click("Cancel")
-  expect street(tab) == [bear]
+  expect street(tab) == [boats]
   tab.click("Sweep the street")
   tab.click("Sweep it")
   wait(1s)
@@ -100,8 +98,7 @@ test "a saved salon with somebody in two chairs isn't believed" {
   tab.click("Worst exaggerator to the end")
   tab.store(:local, "salon", saved_text(tab, "salon").replace("vera", "dot"))
   tab.reload()
-  tab.click("Salon")
-  expect tab.texts(css("[aria-label=Customer] option")).last() == "40. Vera"
+  expect seats(tab).last() == "40. Vera"
 }
 
 fn mention_under_lifted_hoods(tab: BrowserTab) {
@@ -112,7 +109,7 @@ fn mention_under_lifted_hoods(tab: BrowserTab) {
 }
 
 test "a story joins a town that another tab has only just saved, and still gets its parade" {
-  tab = open_with_bear()
+  tab = open_paused_at_last_chair()
   town_with_bear = saved_text(tab, "town")
   tab.store(:local, "town", none)
   expect street(tab).is_empty()
@@ -121,13 +118,13 @@ test "a story joins a town that another tab has only just saved, and still gets 
   tab.store(:local, "town", town_with_bear, is_heard: false)
   wait(15s)
   expect progress(tab) == "Chair 40, trip 1"
-  expect street(tab) == [spoon, bear]
+  expect street(tab) == [spoon, boats]
   tab.reload()
-  expect street(tab) == [spoon, bear]
+  expect street(tab) == [spoon, boats]
 }
 
 test "a story doesn't bring back what another tab has only just swept away" {
-  tab = open_with_bear()
+  tab = open_paused_at_last_chair()
   mention_under_lifted_hoods(tab)
   tab.store(:local, "town", none, is_heard: false)
   wait_for_last_chair(tab)
@@ -137,8 +134,8 @@ test "a story doesn't bring back what another tab has only just swept away" {
 }
 
 test "a parade ends if another tab sweeps the street" {
-  (first, second) = (open_with_bear(), open_salon())
-  expect progress(first) == "Chair 40, trip 1" and street(second) == [bear]
+  (first, second) = (open_paused_at_last_chair(), open_salon())
+  expect progress(first) == "Chair 40, trip 1" and street(second) == [boats]
   second.click("Sweep the street")
   second.click("Sweep it")
   expect progress(first) == "Chair 1, trip 2" and street(first).is_empty()
@@ -152,9 +149,9 @@ test "what couldn't be saved stays in town, and is saved with the next arrival o
   tab.set_storage_full(false)
   mention_under_lifted_hoods(tab)
   wait_for_last_chair(tab)
-  expect street(tab) == [spoon, bear]
+  expect street(tab) == [spoon, boats]
   tab.reload()
-  expect street(tab) == [spoon, bear]
+  expect street(tab) == [spoon, boats]
 }
 
 test "lifting a hood keeps a swap of seats that this tab never heard about" {
@@ -167,10 +164,11 @@ test "lifting a hood keeps a swap of seats that this tab never heard about" {
   tab.reload()
   tab.click("Salon")
   expect tab.is_visible("Lower the hood")
-  expect tab.texts(css("[aria-label=Customer] option")).last() == "40. Dot"
+  expect seats(tab).last() == "40. Dot"
 }
 
-fn salon_after(tab: BrowserTab, meddling: Str, is_heard: Bool = true) -> Text? {
+// The salon that's saved once this tab has meddled with one that another tab saved.
+fn saved_after_meddling(tab: BrowserTab, meddling: Str, is_heard: Bool = true) -> Text? {
   tab.store(:local, "salon", none)
   tab.click("Salon")
   var elsewhere = Salon()
@@ -212,5 +210,5 @@ test "any meddling leaves the same salon, whether or not the tab had heard of an
     "Put the salon back as it was",
   )
   tab = open_salon()
-  expect salon_after(tab, meddling, is_heard: false) == salon_after(tab, meddling)
+  expect saved_after_meddling(tab, meddling, is_heard: false) == saved_after_meddling(tab, meddling)
 }

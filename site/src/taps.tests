@@ -13,7 +13,8 @@ import ./visits {
 
 with test_tabs
 
-fn open_full_town(width: Int = 390, height: Int = 800) -> BrowserTab {
+// The town is full.
+fn open_paused_on_phone(width: Int = 390, height: Int = 800) -> BrowserTab {
   tab = open_on_phone(width: width, height: height)
   tab.click("Pause")
   tab.store(:local, "town", json.encode(full_town()))
@@ -36,7 +37,7 @@ fn plot_place(tab: BrowserTab, happening: Happening) -> Point {
 
 test "a double tap on any plot traces what one tap does, and a later tap traces another" {
   set_time_limit(240s)
-  tab = open_full_town()
+  tab = open_paused_on_phone()
   town = full_town()
   for happening in town.happenings {
     place = plot_place(tab, happening)
@@ -59,11 +60,24 @@ test "a double tap on any plot traces what one tap does, and a later tap traces 
   expect tab.stored(:local, "salon") is none
 }
 
+test "on a phone, a double tap in the street doesn't meddle with the chair that moves under it" {
+  set_time_limit(120s)
+  tab = open_on_phone()
+  tab.store(:local, "town", json.encode(full_town()))
+  for is_deliberate in [false, false, true] {
+    if is_deliberate { wait(1s) }
+    tab.finger_down(css("#salon"), 125, 320)
+    tab.finger_up()
+    expect tab.texts(css("h2")) == ["The bear has bought two mayors."]
+    expect (tab.stored(:local, "salon") is not none) == is_deliberate
+  }
+}
+
 test "a double tap on a button that gives way to the chairs presses it once, and meddles with nobody" {
   set_time_limit(240s)
   (width, height) = each((390, 800), (412, 915))
   button = each("Get them talking", "Close", "Try Vera’s wish")
-  tab = open_full_town(width: width, height: height)
+  tab = open_paused_on_phone(width: width, height: height)
   for gap in [120ms, 300ms, 450ms] {
     for hold in [50ms, 350ms] {
       if button == "Try Vera’s wish" {
@@ -146,7 +160,7 @@ test "whatever is tapped, a second tap there adds nothing, even if it strays and
 
 test "two quick taps on a dial turn it twice, and two on a hood lift it and lower it" {
   set_time_limit(120s)
-  tab = open_full_town()
+  tab = open_paused_on_phone()
   for down in [24.0, -120] {
     place = place_of(tab, FloorPlan.stacked.seat(3).plus(0, down))
     tap(tab, place)

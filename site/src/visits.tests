@@ -30,6 +30,10 @@ pub fn wait_for_last_chair(tab: BrowserTab) {
   expect becomes_true(90s, () => progress(tab).starts_with("Chair 40,"))
 }
 
+// What a newcomer's first story becomes, and what Vera wishes for.
+pub const boats = "The bear has bought nine boats."
+pub const goats = "The bear has bought nine goats."
+
 // Who does what on the first trip, if the salon is left alone.
 pub const opening_blame: List<Text> = [
   "Yuki misheard “goats” as “boats”",
@@ -177,4 +181,18 @@ pub fn swap_seats(tab: BrowserTab, one: Str, other: Str) {
 pub fn street(tab: BrowserTab) -> List<Text> {
   tab.click("Town")
   tab.texts(css(".happenings .said"))
+}
+
+// The teller that a trace has reached, and what she did.
+pub fn accused(tab: BrowserTab) -> Text { tab.texts(css("[aria-pressed=true] .blame")).join("") }
+
+// Everyone in the order that they sit, as in "35. Yuki".
+pub fn seats(tab: BrowserTab) -> List<Text> {
+  tab.click("Salon")
+  tab.texts(css("[aria-label=Customer] option"))
+}
+
+pub fn granted(tab: BrowserTab) -> Text {
+  tab.click("Wishes")
+  tab.texts(css("#granted")).join("")
 }

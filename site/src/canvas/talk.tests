@@ -1,8 +1,8 @@
 import json
 import test_tabs { BrowserTab, TestColor, becomes_true, css, wait }
 import ../visits {
-  coat_teal, full_town, has_ink, open_on_phone, open_salon, progress, surtitle_red, tag_blue,
-  wait_for_last_chair, zoom,
+  accused, coat_teal, full_town, has_ink, open_on_phone, open_salon, progress, surtitle_red,
+  tag_blue, wait_for_last_chair, zoom,
 }
 
 with test_tabs
@@ -52,7 +52,7 @@ test "on a phone, a trace doesn't end with the bubble on top of what's being tra
   wait(1s)
   expect has_ink(tab, 660, 520, 14, coat_teal)
   wait(3s)
-  expect tab.texts(css("[aria-pressed=true] .blame")) == ["Mrs Pring told the dull truth"]
+  expect accused(tab) == "Mrs Pring told the dull truth"
   expect has_ink(tab, 660, 520, 14, coat_teal)
 }
 

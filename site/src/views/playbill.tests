@@ -2,20 +2,15 @@ import test_tabs { BrowserTab, becomes_true, css, wait }
 import ../art/floor_plan { FloorPlan }
 import ../saves { ghosts, town_with_ghosts }
 import ../visits {
-  click_at, click_hood, coat_teal, gale_red, has_ink, is_inside, moves_left, on_screen,
-  open_on_phone, open_salon, opening_blame, progress, street, surtitle_red, swap_seats, tag_blue,
-  tag_wine, take_up, tap_at, tell, wait_for_last_chair,
+  boats, click_at, click_hood, coat_teal, gale_red, has_ink, is_inside, moves_left, on_screen,
+  open_on_phone, open_salon, opening_blame, progress, seats, street, surtitle_red, swap_seats,
+  tag_blue, tag_wine, take_up, tap_at, tell, wait_for_last_chair,
 }
 
 with test_tabs
 
 const too_many = "That would take more moves than this wish allows. Undo one, or start again."
 const not_now = "No meddling while it's being told. Wait for chair 40, or press Stop."
-
-fn seats(tab: BrowserTab) -> List<Text> {
-  tab.click("Salon")
-  tab.texts(css("[aria-label=Customer] option"))
-}
 
 test "a lent salon waits, with no bubble to shield a chair" {
   set_time_limit(120s)
@@ -141,8 +136,6 @@ test "after Leave, a fresh truth starts, even from the middle of a parade" {
   expect tab.texts(css(".blame")) == ["Mrs Pring told the dull truth"]
   expect becomes_true(5s, () => progress(tab) != "Chair 1, trip 1")
 }
-
-const boats = "The bear has bought nine boats."
 
 fn has_tag(tab: BrowserTab, chair: Int) -> Bool {
   seat = FloorPlan.horseshoe.seat(chair - 1)

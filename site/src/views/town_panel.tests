@@ -2,23 +2,23 @@ import json
 import test_tabs { BrowserTab, css, wait }
 import ../rules/customers { Customer }
 import ../visits {
-  click_at, coat_teal, full_town, has_ink, open_salon, opening_blame, progress, wait_for_last_chair,
+  accused, click_at, coat_teal, full_town, has_ink, open_salon, opening_blame, progress,
+  wait_for_last_chair,
 }
 
 with test_tabs
 
 // The first story has come true and settled in the road.
-fn open_with_bear() -> BrowserTab {
+fn open_with_bear_in_road() -> BrowserTab {
   tab = open_salon()
   wait(31s)
   tab
 }
 
 fn click_bear(tab: BrowserTab) { click_at(tab, 690, 810) }
-fn accused(tab: BrowserTab) -> List<Text> { tab.texts(css("[aria-pressed=true] .blame")) }
 
 test "clicking the bear traces it through all forty tellers to the dull truth" {
-  tab = open_with_bear()
+  tab = open_with_bear_in_road()
   click_bear(tab)
   expect tab.texts(css("h2")) == ["The bear has bought nine boats."]
   expect tab.texts(css("#truth")) == ["The dull truth: The mayor has bought a coat."]
@@ -30,21 +30,21 @@ test "clicking the bear traces it through all forty tellers to the dull truth" {
 
 test "the bubble runs back to the first chair, and a click on a teller holds it there" {
   set_time_limit(120s)
-  tab = open_with_bear()
+  tab = open_with_bear_in_road()
   click_bear(tab)
   wait(1s)
-  expect accused(tab) == ["Yuki misheard “goats” as “boats”"]
+  expect accused(tab) == "Yuki misheard “goats” as “boats”"
   expect not has_ink(tab, 210, 430, 14, coat_teal)
   wait(20s)
-  expect accused(tab) == ["Mrs Pring told the dull truth"]
+  expect accused(tab) == "Mrs Pring told the dull truth"
   expect has_ink(tab, 210, 430, 14, coat_teal)
   tab.click(css("button.entry", showing: "Bunty"))
   wait(5s)
-  expect accused(tab) == ["Bunty misheard “mayor” as “bear”"]
+  expect accused(tab) == "Bunty misheard “mayor” as “bear”"
 }
 
 test "a trace blames the same people after they've changed seats" {
-  tab = open_with_bear()
+  tab = open_with_bear_in_road()
   tab.click("Salon")
   tab.click("Worst exaggerator to the end")
   tab.click("Town")
@@ -55,7 +55,7 @@ test "a trace blames the same people after they've changed seats" {
 test "the gossip waits for a trace, and goes on however that's closed" {
   set_time_limit(120s)
   way = each("Close", "Back to the gossip", "Salon", "escape", "the sky")
-  tab = open_with_bear()
+  tab = open_with_bear_in_road()
   click_bear(tab)
   wait(6s)
   match way {
@@ -79,7 +79,7 @@ test "a happening can be clicked while it's still sailing past" {
 }
 
 test "something in the street can be pointed out again" {
-  tab = open_with_bear()
+  tab = open_with_bear_in_road()
   wait(12s)
   click_bear(tab)
   tab.click("Get them talking")

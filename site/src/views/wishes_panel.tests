@@ -5,18 +5,12 @@ import ../rules/moves { salon_after }
 import ../rules/wishes { Wish }
 import ../saves { ghosts, old_rosette, old_rosettes, town_with_ghosts, veras_rosette }
 import ../visits {
-  click_at, click_hood, full_town, has_ink, is_inside, moves_left, open_on_phone, open_salon,
-  phone_screen, street, swap_seats, tag_blue, take_up, tap_at, tell, wait_for_last_chair,
+  click_at, click_hood, full_town, goats, granted, has_ink, is_inside, moves_left, open_on_phone,
+  open_salon, phone_screen, street, swap_seats, tag_blue, take_up, tap_at, tell,
+  wait_for_last_chair,
 }
 
 with test_tabs
-
-const goats = "The bear has bought nine goats."
-
-fn granted(tab: BrowserTab) -> Text {
-  tab.click("Wishes")
-  tab.texts(css("#granted")).join("")
-}
 
 fn has_rosette(tab: BrowserTab, chair: Int, plan: FloorPlan = :horseshoe) -> Bool {
   wait(1s)
