@@ -1,8 +1,9 @@
 import test_tabs { css, role, wait }
 import ./art/floor_plan { FloorPlan }
 import ./visits {
-  bear_brown, click_at, click_hood, take_up, coat_teal, has_ink, is_inside, on_screen,
-  open_on_phone, open_salon, opening_blame, progress, surtitle_red, tag_blue, wait_for_last_chair,
+  bear_brown, click_at, click_on, coat_teal, has_ink, has_ink_on, is_inside, on_screen,
+  open_on_phone, open_salon, opening_blame, progress, surtitle_red, tag_blue, take_up, tap_on,
+  wait_for_last_chair,
 }
 
 with test_tabs
@@ -54,8 +55,7 @@ test "on a phone, a tapped customer's card rises into view" {
   tab = open_salon()
   tab.resize(390, 800)
   wait(1s)
-  tab.finger_down(css("#salon"), 73, 400)
-  tab.finger_up()
+  tap_on(tab, :face, 2)
   expect tab.value("Customer") == "dot"
   expect tab.bounding_box(css("#odds")).y < 780
 }
@@ -70,10 +70,10 @@ test "when Dot mishears, the coat leaves the bubble, and she's tagged with the w
   tab = open_salon()
   wait(2s)
   expect has_ink(tab, 210, 430, 14, coat_teal)
-  expect not has_ink(tab, 1090, 77, 14, surtitle_red) and not has_ink(tab, 120, 272, 4, tag_blue)
+  expect not has_ink(tab, 1090, 77, 14, surtitle_red) and not has_ink_on(tab, :tag, 2, 4, tag_blue)
   wait(2500ms)
   expect not has_ink(tab, 272, 430, 14, coat_teal)
-  expect has_ink(tab, 1090, 77, 14, surtitle_red) and has_ink(tab, 120, 272, 4, tag_blue)
+  expect has_ink(tab, 1090, 77, 14, surtitle_red) and has_ink_on(tab, :tag, 2, 4, tag_blue)
 }
 
 test "each happening is drawn on the plot that traces it" {
@@ -119,7 +119,7 @@ test "random prodding doesn't break a wish" {
   head_start = each(0s, 3s, 6s)
   tab = open_salon()
   take_up(tab, "Vera")
-  click_hood(tab, 35)
+  click_on(tab, :hood, 35)
   tab.click("Hurry")
   if head_start > 0s { tab.click("Tell it") }
   wait(head_start)

@@ -9,7 +9,7 @@ import ./saves {
   ghosts, old_salon_after, plots_pinned, plots_taken, saved_town, town_with_ghosts, veras_rosette,
 }
 import ./visits {
-  bear_brown, boats, click_at, click_hood, full_town, gale_red, goats, granted, has_ink, is_inside,
+  bear_brown, boats, click_at, click_on, full_town, gale_red, goats, granted, has_ink, is_inside,
   moves_left, open_on_phone, open_salon, phone_screen, progress, street, swap_seats, take_up,
   tap_at, tell, wait_for_last_chair,
 }
@@ -53,7 +53,7 @@ fn open_with_wish() -> BrowserTab {
 test "pinned goats outlast fifteen misses, and leave with the next once they're unpinned" {
   set_time_limit(400s)
   tab = open_with_wish()
-  click_hood(tab, 35)
+  click_on(tab, :hood, 35)
   tell(tab)
   tab.click("Town")
   tab.click(goats)
@@ -93,12 +93,12 @@ test "pinned pigs keep their plot in the sky through seven lots of snails" {
   tab.click("Salon")
   tab.type("Customer", "14. Rocco")
   tab.click("Gale")
-  click_hood(tab, 29)
+  click_on(tab, :hood, 29)
   tell(tab)
   press_pin(tab, 15)
   take_up(tab, "Miss Dash")
   swap_seats(tab, "30. Amelia", "40. Vera")
-  for chair in [24, 25] { click_hood(tab, chair) }
+  for chair in [24, 25] { click_on(tab, :hood, chair) }
   for _ in 0..7 { tell(tab) }
   snails = List.filled(6, Text("The vet has led three supersonic snails."))
   expect street(tab) == snails + ["The mayor has bought two flying pigs."]
@@ -135,7 +135,7 @@ test "pinning costs no move, and holds up neither a wish's trip, its parade nor 
   tell(tab)
   wait(3s)  // Until then, chair 40's bubble is over Yuki.
   tab.click("Hurry")
-  click_hood(tab, 35)
+  click_on(tab, :hood, 35)
   tab.click("Tell it")
   tab.click("Gossip")
   wait(7s)

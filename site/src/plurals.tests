@@ -1,23 +1,16 @@
 // Words that sound alike in the singular but not in the plural, from end to end.
 import test_tabs { BrowserTab, becomes_true, css }
-import ./art/floor_plan { FloorPlan }
 import ./rules/salon { Blast, Salon }
 import ./rules/sentence { Sentence }
 import ./saves { old_story, plots_pinned, plots_taken, veras_rosette }
-import ./visits {
-  click_at, click_hood, goats, granted, open_salon, street, take_up, tell, wait_for_last_chair,
-}
+import ./visits { click_on, goats, granted, open_salon, street, take_up, tell, wait_for_last_chair }
 
 with test_tabs
 
 const mice = "The wig has squashed two speedy mice."
 
-// Chairs count from 1 here.
 fn turn_to_gale(tab: BrowserTab, chair: Int) {
-  seat = FloorPlan.horseshoe.seat(chair - 1)
-  for _ in Int(Salon().dryers[chair - 1].blast)..Int(Blast.gale) {
-    click_at(tab, seat.x, seat.y + 24)
-  }
+  for _ in Int(Salon().dryers[chair - 1].blast)..Int(Blast.gale) { click_on(tab, :dial, chair) }
 }
 
 // Tells the wish, and traces what comes true.
@@ -39,7 +32,7 @@ test "Lola passes houses on as they are, but takes mice for moose" {
   blame = blame_for(tab, "The wig has squashed two speedy houses.")
   expect blame.has("Beryl misheard “mouse” as “house”")
   expect not blame.any(line => line.starts_with("Lola"))
-  click_hood(tab, 6)
+  click_on(tab, :hood, 6)
   expect blame_for(tab, "The wig has squashed two speedy moose.")
     .has("Lola misheard “mice” as “moose”")
 }

@@ -4,10 +4,11 @@ import ./art/captions
 import ./art/floor_plan { FloorPlan }
 import ./art/sketch { Point }
 import ./rules/customers { Customer }
+import ./rules/salon { Salon }
 import ./saves { saved_salon }
 import ./visits {
-  click_at, full_town, moves_left, open_on_phone, open_salon, place_of, point_at, progress, seats,
-  take_up, tap_at, touch,
+  Part, Part, click_at, click_on, full_town, moves_left, open_on_phone, open_salon, place_of_part,
+  point_at, point_to, progress, seats, take_up, tap_on, touch,
 }
 
 with test_tabs
@@ -15,7 +16,7 @@ with test_tabs
 fn first_three(tab: BrowserTab) -> Text { seats(tab)[..3].join(", ") }
 
 fn pick_up_dot(tab: BrowserTab) {
-  point_at(tab, 160, 225)
+  point_to(tab, :face, 2)
   tab.pointer_down()
   point_at(tab, 200, 200)
 }
@@ -23,13 +24,13 @@ fn pick_up_dot(tab: BrowserTab) {
 test "dragging a customer onto another swaps them, and isn't taken for a click on the hood" {
   tab = open_salon()
   pick_up_dot(tab)
-  point_at(tab, 258, 160)
+  point_to(tab, :hood, 3)
   tab.pointer_up()
   wait(5500ms)
   expect tab.texts(css(".blame"))[..2]
     == ["Dot misheard “coats” as “cats”", "The Major exaggerated “one” to “two”"]
   expect first_three(tab) == "1. Mrs Pring, 2. The Major, 3. Dot"
-  click_at(tab, 160, 225)
+  click_on(tab, :face, 2)
   expect tab.value("Customer") == "major"
 }
 
@@ -39,10 +40,15 @@ test "a customer who is dropped in the street, or let go by Escape, goes back to
   point_at(tab, 800, 500)
   tab.pointer_up()
   pick_up_dot(tab)
-  point_at(tab, 258, 225)
+  point_to(tab, :face, 3)
   tab.press("escape")
   tab.pointer_up()
   expect first_three(tab) == "1. Mrs Pring, 2. Dot, 3. The Major"
+}
+
+fn slide(tab: BrowserTab, to: Point) {
+  page = tab.bounding_box(css("html"))
+  tab.finger_move(css("html"), to.x - page.x, to.y - page.y)
 }
 
 test "on a phone, a resting finger carries a customer, unless it's interrupted" {
@@ -51,9 +57,9 @@ test "on a phone, a resting finger carries a customer, unless it's interrupted" 
   tab.resize(390, 800)
   wait(1s)
   expect not tab.overflows_horizontally(css("html"))
-  tab.finger_down(css("#salon"), 73, 400)
+  touch(tab, place_of_part(tab, :face, 2))
   wait(1s)
-  tab.finger_move(css("#salon"), 118, 400)
+  slide(tab, place_of_part(tab, :face, 3))
   if is_interrupted { tab.cancel_touch() } else { tab.finger_up() }
   expect first_three(tab)
     == if is_interrupted {
@@ -66,7 +72,7 @@ test "on a phone, a resting finger carries a customer, unless it's interrupted" 
 test "a click on the bubble doesn't lift a hood that's hidden behind it" {
   tab = open_salon()
   wait(1s)
-  click_at(tab, 160, 380)
+  click_on(tab, :hood, 5)
   tab.click("Salon")
   tab.type("Customer", "5. Fifi")
   expect tab.texts(css("#odds")) == ["Changes 8 stories in 100."]
@@ -86,7 +92,7 @@ test "wherever the bubble rests, no click or drag on it reaches the chairs behin
     }
 
     tab.pointer_down()
-    point_at(tab, plan.seat(0).x, plan.seat(0).y)
+    point_to(tab, :face, 1)
     tab.pointer_up()
     expect tab.stored(:local, "salon") is none and not tab.is_visible("Customer")
     tab.click("Gossip")
@@ -98,40 +104,34 @@ test "a customer can be dropped behind the bubble" {
   tab = open_salon()
   wait(1s)
   pick_up_dot(tab)
-  point_at(tab, 160, 430)
+  point_to(tab, :face, 5)
   tab.pointer_up()
   expect first_three(tab) == "1. Mrs Pring, 2. Fifi, 3. The Major"
-}
-
-// Chairs count from 0 here, and are on the phone's floor plan.
-fn face_in(tab: BrowserTab, chair: Int) -> Point {
-  place_of(tab, FloorPlan.stacked.seat(chair).plus(0, -42))
 }
 
 fn carry(tab: BrowserTab, from: Point, to: Point) {
   touch(tab, from)
   wait(500ms)
   expect tab.count(css("#salon.carrying")) == 1
-  page = tab.bounding_box(css("html"))
-  tab.finger_move(css("html"), to.x - page.x, to.y - page.y)
+  slide(tab, to)
   tab.finger_up()
 }
 
-fn seating(tab: BrowserTab) -> List<Customer> {
-  if tab.stored(:local, "salon") is none { Customer.all } else { saved_salon(tab).seating }
+fn sitter(tab: BrowserTab, chair: Int) -> Customer {
+  salon = if tab.stored(:local, "salon") is none { Salon() } else { saved_salon(tab) }
+  salon.seating[chair - 1]
 }
 
 test "on a phone, a customer who is dropped on her card goes back, but swaps with one in sight" {
   set_time_limit(120s)
   tab = open_on_phone()
   tab.tap("Pause")
-  seat = FloorPlan.stacked.seat(5)
-  tap_at(tab, seat.x, seat.y - 42)
-  carry(tab, face_in(tab, 5), Point { x: 195, y: 620 })
-  expect seating(tab)[5] == :beryl and seating(tab)[27] == :peg
+  tap_on(tab, :face, 6)
+  carry(tab, place_of_part(tab, :face, 6), Point { x: 195, y: 620 })
+  expect sitter(tab, 6) == :beryl and sitter(tab, 28) == :peg
   expect tab.stored(:local, "salon") is none and tab.value("Customer") == "beryl"
-  carry(tab, face_in(tab, 5), face_in(tab, 3))
-  expect seating(tab)[3] == :beryl and seating(tab)[5] == :okafor
+  carry(tab, place_of_part(tab, :face, 6), place_of_part(tab, :face, 4))
+  expect sitter(tab, 4) == :beryl and sitter(tab, 6) == :okafor
 }
 
 fn is_under(place: Point, covers: [BoundingBox]) -> Bool {
@@ -146,10 +146,7 @@ test "a drop swaps with whoever is in sight, and with nobody who is covered" {
   tab = open_salon()
   tab.resize(390, height)
   tab.click("Pause")
-  if cover == :card {
-    click_at(tab, FloorPlan.stacked.seat(5).x, FloorPlan.stacked.seat(5).y - 42)
-  }
-
+  if cover == :card { click_on(tab, :face, 6) }
   if cover == :wish {
     take_up(tab, "Vera")
     tab.scroll_by(css("#wished"), 0, 300)
@@ -160,7 +157,7 @@ test "a drop swaps with whoever is in sight, and with nobody who is covered" {
 
   // Every third chair's, a little off centre, since one's middle is on the very edge of a button.
   faces = List
-    .filled_by(14, at => face_in(tab, at * 3).plus(8, 0))
+    .filled_by(14, at => place_of_part(tab, :face, 1 + at * 3).plus(8, 0))
     .filter(face => 0 < face.y < F64(height))
   are_in_sight = faces.map(face => not is_under(face, covers))
   expect are_in_sight.has(false)
@@ -200,10 +197,10 @@ test "a drag that begins away from the chairs does nothing to the one that it en
 
   // From the sky, a happening, the surtitles and the bubble, to the Major's hood, face and dial.
   for (x, y) in [(800.0, 300.0), (690.0, 810.0), (800.0, 60.0), (150.0, 430.0)] {
-    for end in [160.0, 225, 304] {
+    for end in [Part.hood, :face, :dial] {
       point_at(tab, x, y)
       tab.pointer_down()
-      point_at(tab, 258, end)
+      point_to(tab, end, 3)
       tab.pointer_up()
       expect tab.stored(:local, "salon") is none and not tab.is_visible("Customer")
       tab.click("Gossip")

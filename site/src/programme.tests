@@ -16,7 +16,7 @@ fn around(point: Point, across: F64, down: F64) -> Area {
   Area { left: -across, top: -down, right: across, bottom: down }.moved(point.x, point.y)
 }
 
-// Which parts of a step are off the screen or covered. Chairs count from 1 here.
+// Which parts of a step are off the screen or covered.
 fn out_of_sight(tab: BrowserTab, chair: Int, whole: BoundingBox = phone_screen) -> List<Text> {
   plan: FloorPlan = if whole.width <= 640 { :stacked } else { :horseshoe }
   parts: List<(Text, Area)> = [

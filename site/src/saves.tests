@@ -14,6 +14,8 @@ pub fn saved_text(tab: BrowserTab, key: Str) -> Text {
 pub fn saved_salon(tab: BrowserTab) -> Salon { json.decode<Salon>(saved_text(tab, "salon")) }
 pub fn saved_town(tab: BrowserTab) -> Town { json.decode<Town>(saved_text(tab, "town")) }
 
+pub fn saved_dryer(tab: BrowserTab, chair: Int) -> Dryer { saved_salon(tab).dryers[chair - 1] }
+
 // The plots of what's in town, and of what's pinned. The oldest comes first.
 pub fn plots_taken(tab: BrowserTab) -> List<Int> {
   saved_town(tab).happenings.map(it => Int(it.plot))

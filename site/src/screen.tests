@@ -1,9 +1,9 @@
 // Places here are on the phone's floor plan, unless a test says otherwise.
 import test_tabs { css, wait }
-import ./saves { saved_salon }
+import ./saves { saved_dryer }
 import ./visits {
-  bear_brown, coat_teal, gale_red, has_ink, is_inside, on_screen, open_on_phone, opening_blame,
-  phone_screen, surtitle_red, tag_blue, tap_at, zoom,
+  Part, Part, bear_brown, coat_teal, gale_red, has_ink, is_inside, on_screen, open_on_phone,
+  opening_blame, phone_screen, surtitle_red, tag_blue, tap_at, tap_on, zoom,
 }
 
 with test_tabs
@@ -42,6 +42,7 @@ test "on a phone, a happening can be tapped while it's still sailing past" {
   expect tab.texts(css("h2")) == ["The bear has bought nine boats."]
 }
 
+// The places in chair 11 are written out, since the floor plan's own answer is what's being tested.
 test "on a phone, a dial and a hood belong to their own chair in a row that runs backward" {
   set_time_limit(120s)
   tab = open_on_phone()
@@ -86,9 +87,8 @@ test "on a phone, a newcomer's first screen has the title, what to do, the butto
   }
 
   // Norma's chair is the nearest to the buttons.
-  seat = FloorPlan.stacked.seat(35)
-  for down in [-120.0, 24, -56] { tap_at(tab, seat.x, seat.y + down) }
-  dryer = saved_salon(tab).dryers[35]
+  for part in [Part.hood, :dial, :face] { tap_on(tab, part, 36) }
+  dryer = saved_dryer(tab, 36)
   expect dryer.is_lifted and dryer.blast == :gale and tab.value("Customer") == "norma"
 }
 

@@ -3,7 +3,7 @@ import test_tabs { BrowserTab, css, wait }
 import ./rules/salon { Dryer }
 import ./saves { ghosts, old_salon, saved_text, town_with_ghosts }
 import ./visits {
-  boats, click_at, granted, open_salon, opening_blame, point_at, progress, seats, street,
+  boats, click_on, granted, open_salon, opening_blame, point_to, progress, seats, street,
   wait_for_last_chair,
 }
 
@@ -177,12 +177,12 @@ fn saved_after_meddling(tab: BrowserTab, meddling: Str, is_heard: Bool = true) -
   elsewhere.set_blast(31, :gale)
   tab.store(:local, "salon", json.encode(elsewhere), is_heard: is_heard)
   match meddling {
-    "a hood" => click_at(tab, 258, 160)
-    "a dial" => click_at(tab, 261, 304)
+    "a hood" => click_on(tab, :hood, 3)
+    "a dial" => click_on(tab, :dial, 3)
     "a drag" => {
-      point_at(tab, 258, 225)
+      point_to(tab, :face, 3)
       tab.pointer_down()
-      point_at(tab, 160, 225)
+      point_to(tab, :face, 2)
       tab.pointer_up()
     }
     else => tab.click(meddling)

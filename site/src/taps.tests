@@ -6,9 +6,10 @@ import ./art/plots
 import ./art/sketch { Point }
 import ./rules/salon { Salon }
 import ./rules/town { Happening }
-import ./saves { ghosts, saved_salon, town_with_ghosts }
+import ./saves { ghosts, saved_dryer, town_with_ghosts }
 import ./visits {
-  full_town, middle_of, moves_left, open_on_phone, open_salon, place_of, progress, touch,
+  Part, Part, full_town, middle_of, moves_left, open_on_phone, open_salon, place_of, place_of_part,
+  progress, touch,
 }
 
 with test_tabs
@@ -137,7 +138,7 @@ fn places_to_tap(tab: BrowserTab) -> List<Point> {
   toggles =
     ["Hurry", "Sound"].filter(name => tab.is_visible(name)).map(name => tab.bounding_box(name))
   buttons = tab.bounding_boxes(css("button")).filter(box => not toggles.has(box))
-  faces = [2, 18, 34].map(chair => FloorPlan.stacked.seat(chair).plus(0, -42))
+  faces = [3, 19, 35].map(chair => Part.face.on_plan(chair, plan: :stacked))
   street = [Point { x: 618, y: 371 }, Point { x: 200, y: 700 }]
   places = buttons.map(middle_of) + (faces + street).map(point => place_of(tab, point))
   places.filter(place => 0 < place.y < 790)
@@ -161,13 +162,13 @@ test "whatever is tapped, a second tap there adds nothing, even if it strays and
 test "two quick taps on a dial turn it twice, and two on a hood lift it and lower it" {
   set_time_limit(120s)
   tab = open_paused_on_phone()
-  for down in [24.0, -120] {
-    place = place_of(tab, FloorPlan.stacked.seat(3).plus(0, down))
+  for part in [Part.dial, :hood] {
+    place = place_of_part(tab, part, 4)
     tap(tab, place)
-    expect saved_salon(tab).dryers[3].is_lifted == (down < 0)
+    expect saved_dryer(tab, 4).is_lifted == (part == :hood)
     wait(180ms)
     tap(tab, place)
-    expect saved_salon(tab).dryers[3].blast == :gale and not saved_salon(tab).dryers[3].is_lifted
+    expect saved_dryer(tab, 4).blast == :gale and not saved_dryer(tab, 4).is_lifted
   }
 }
 
@@ -232,7 +233,7 @@ test "a tap on something that goes from under the finger doesn't act on an earli
   is_cancelled = each(false, true)
   tab = open_on_phone()
   tab.click("Pause")
-  touch(tab, place_of(tab, FloorPlan.stacked.seat(3).plus(0, -120)))
+  touch(tab, place_of_part(tab, :hood, 4))
   if is_cancelled { tab.cancel_touch() } else { tab.finger_up() }
   wait(1s)
   salon = tab.stored(:local, "salon")

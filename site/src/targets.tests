@@ -6,13 +6,17 @@ import ./rules/gossip { Gossip, dull_truth }
 import ./rules/hearing { Roll }
 import ./rules/salon { Salon }
 import ./rules/sentence { Sentence }
-import ./visits { full_town }
+import ./visits { Part, Part, full_town }
 
 test "each chair's hood, face and dial can be pointed at" (plan: FloorPlan, chair: Chair) {
-  seat = plan.seat(chair)
-  expect target_at(seat.plus(-30, -120), plan, []) == :hood(chair)
-  expect target_at(seat.plus(20, -56), plan, []) == :customer(chair)
-  expect target_at(seat.plus(3, 24), plan, []) == :dial(chair)
+  hood = Part.hood.on_plan(chair + 1, plan: plan)
+  face = Part.face.on_plan(chair + 1, plan: plan)
+  dial = Part.dial.on_plan(chair + 1, plan: plan)
+
+  // Nobody aims at the very middle.
+  expect target_at(hood.plus(-30, 0), plan, []) == :hood(chair)
+  expect target_at(face.plus(20, -14), plan, []) == :customer(chair)
+  expect target_at(dial.plus(3, 0), plan, []) == :dial(chair)
 }
 
 test "a click in the window finds whatever is in front" {

@@ -64,6 +64,26 @@ pub fn full_town() -> Town {
   town
 }
 
+// How far each part of a chair is from the middle of its rail. The last three are places where
+// there's ink only if the customer is wearing one.
+pub table Part | across: F64 | down: F64 {
+  hood         | 0.0         | -120.0
+  face         | 0.0         | -42.0
+  dial         | 0.0         | 24.0
+  badge        | -30.0       | -44.0
+  tag          | -40.0       | -8.0
+  rosette      | 45.0        | -42.0
+}
+
+// In the page tests, chairs count from 1, as they do for a visitor.
+pub fn Part.on_plan(self, chair: Int, plan: FloorPlan = :horseshoe) -> Point {
+  plan.seat(chair - 1).plus(@across, @down)
+}
+
+pub fn plan_of(tab: BrowserTab) -> FloorPlan {
+  if tab.count(css("#salon.stacked")) > 0 { :stacked } else { :horseshoe }
+}
+
 // How many pixels there are to a unit of the floor plan. The wide one is 1600 across, and the
 // phone's is 960.
 pub fn zoom(tab: BrowserTab) -> F64 {
@@ -119,6 +139,11 @@ pub fn has_ink(tab: BrowserTab, x: F64, y: F64, reach: F64, ink: TestColor) -> B
   false
 }
 
+pub fn has_ink_on(tab: BrowserTab, part: Part, chair: Int, reach: F64, ink: TestColor) -> Bool {
+  Point { x, y } = part.on_plan(chair, plan: plan_of(tab))
+  has_ink(tab, x, y, reach, ink)
+}
+
 pub fn point_at(tab: BrowserTab, x: F64, y: F64) {
   tab.point_at(css("#salon"), x * zoom(tab), y * zoom(tab))
 }
@@ -134,6 +159,21 @@ pub fn tap_at(tab: BrowserTab, x: F64, y: F64) {
   tab.finger_up()
 }
 
+pub fn point_to(tab: BrowserTab, part: Part, chair: Int) {
+  Point { x, y } = part.on_plan(chair, plan: plan_of(tab))
+  point_at(tab, x, y)
+}
+
+pub fn click_on(tab: BrowserTab, part: Part, chair: Int) {
+  Point { x, y } = part.on_plan(chair, plan: plan_of(tab))
+  click_at(tab, x, y)
+}
+
+pub fn tap_on(tab: BrowserTab, part: Part, chair: Int) {
+  Point { x, y } = part.on_plan(chair, plan: plan_of(tab))
+  tap_at(tab, x, y)
+}
+
 // Puts a finger on a place in the browser's window, whatever is there.
 pub fn touch(tab: BrowserTab, place: Point) {
   front = css(if tab.count(css("dialog[open]")) > 0 { "dialog[open]" } else { "html" })
@@ -145,6 +185,10 @@ pub fn touch(tab: BrowserTab, place: Point) {
 pub fn place_of(tab: BrowserTab, point: Point) -> Point {
   salon = tab.bounding_box(css("#salon"))
   Point { x: salon.x + point.x * zoom(tab), y: salon.y + point.y * zoom(tab) }
+}
+
+pub fn place_of_part(tab: BrowserTab, part: Part, chair: Int) -> Point {
+  place_of(tab, part.on_plan(chair, plan: plan_of(tab)))
 }
 
 pub fn middle_of(box: BoundingBox) -> Point {
@@ -163,12 +207,6 @@ pub fn tell(tab: BrowserTab) {
 }
 
 pub fn moves_left(tab: BrowserTab) -> Text { tab.texts(css("#moves-left")).join("") }
-
-// Chairs count from 1 here, and are on the wide floor plan.
-pub fn click_hood(tab: BrowserTab, chair: Int) {
-  seat = FloorPlan.horseshoe.seat(chair - 1)
-  click_at(tab, seat.x, seat.y - 120)
-}
 
 // Each is named with her chair, as in "35. Yuki".
 pub fn swap_seats(tab: BrowserTab, one: Str, other: Str) {

@@ -1,5 +1,5 @@
 import test_tabs { BrowserTab, wait }
-import ../visits { click_at, click_hood, gale_red, has_ink, open_salon, take_up, tell }
+import ../visits { click_at, click_on, gale_red, has_ink, open_salon, take_up, tell }
 
 with test_tabs
 
@@ -16,7 +16,7 @@ test "only a granted wish gets an ovation, which isn't hurried, but gives way to
   take_up(tab, "Vera")
   tell(tab)
   expect not has_banner(tab, 2s)
-  click_hood(tab, 35)
+  click_on(tab, :hood, 35)
   tell(tab)
   expect has_banner(tab, 2s) and has_banner(tab, 4s) and not has_banner(tab, 3s)
   tell(tab)

@@ -1,8 +1,8 @@
 import json
 import test_tabs { BrowserTab, TestColor, becomes_true, css, wait }
 import ../visits {
-  accused, coat_teal, full_town, has_ink, open_on_phone, open_salon, progress, surtitle_red,
-  tag_blue, wait_for_last_chair, zoom,
+  accused, coat_teal, full_town, has_ink, has_ink_on, open_on_phone, open_salon, progress,
+  surtitle_red, tag_blue, wait_for_last_chair, zoom,
 }
 
 with test_tabs
@@ -67,7 +67,7 @@ test "a page that's paused as the story reaches Dot has the goat in all three pl
   // The last word is red only if it's "goat".
   expect has_ink(tab, 1090, 77, 14, surtitle_red)
   wait(1s)
-  expect has_ink(tab, 1090, 77, 14, surtitle_red) and has_ink(tab, 120, 272, 4, tag_blue)
+  expect has_ink(tab, 1090, 77, 14, surtitle_red) and has_ink_on(tab, :tag, 2, 4, tag_blue)
   expect not has_ink(tab, 272, 430, 14, coat_teal)
   expect tab.texts(css(".said"))[0] == "The mayor has bought a goat."
 

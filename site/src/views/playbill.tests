@@ -2,9 +2,9 @@ import test_tabs { BrowserTab, becomes_true, css, wait }
 import ../art/floor_plan { FloorPlan }
 import ../saves { ghosts, town_with_ghosts }
 import ../visits {
-  boats, click_at, click_hood, coat_teal, gale_red, has_ink, is_inside, moves_left, on_screen,
+  boats, click_on, coat_teal, gale_red, has_ink, has_ink_on, is_inside, moves_left, on_screen,
   open_on_phone, open_salon, opening_blame, progress, seats, street, surtitle_red, swap_seats,
-  tag_blue, tag_wine, take_up, tap_at, tell, wait_for_last_chair,
+  tag_blue, tag_wine, take_up, tap_on, tell, wait_for_last_chair,
 }
 
 with test_tabs
@@ -21,7 +21,7 @@ test "a lent salon waits, with no bubble to shield a chair" {
   wait(30s)
   expect tab.texts(css("#wished")) == ["The bear has bought nine goats."]
   expect not has_ink(tab, 210, 430, 14, coat_teal) and street(tab).is_empty()
-  click_hood(tab, 5)
+  click_on(tab, :hood, 5)
   expect moves_left(tab) == "0 of 1 move left"
 }
 
@@ -29,10 +29,9 @@ test "a dial costs one move wherever it's turned to, and none once it's back" {
   set_time_limit(120s)
   tab = open_salon()
   take_up(tab, "Vera")
-  seat = FloorPlan.horseshoe.seat(34)
-  click_at(tab, seat.x, seat.y - 56)
+  click_on(tab, :face, 35)
   for (blast, left) in [("Gale", 0), ("Purr", 0), ("Roar", 1)] {
-    click_at(tab, seat.x, seat.y + 24)
+    click_on(tab, :dial, 35)
     expect tab.attribute(blast, "aria-pressed") == "true"
     expect moves_left(tab) == "{left} of 1 move left"
   }
@@ -65,7 +64,7 @@ test "meddling is refused during a trip, and one that's stopped or dropped never
   swap_seats(tab, "1. Mrs Pring", "2. Dot")
   tab.click("All hoods up")
   take_up(tab, "Vera")
-  click_hood(tab, 35)
+  click_on(tab, :hood, 35)
   tab.click("Tell it")
   tab.click("Gossip")
   wait(7s)
@@ -73,7 +72,7 @@ test "meddling is refused during a trip, and one that's stopped or dropped never
   while progress(tab) != "Chair 10, trip 1" { wait(100ms) }
   tab.click("Pause")
   tab.set_frame_rate(2)
-  click_hood(tab, 35)
+  click_on(tab, :hood, 35)
   expect tab.is_visible(not_now) and becomes_true(10s, () => not tab.is_visible(not_now))
   tab.click("Salon")
   tab.type("Customer", "35. Yuki")
@@ -102,7 +101,7 @@ test "however an attempt ends, the visitor's salon comes back with another tab's
   first.click("Worst exaggerator to the end")
   first.click("All gale")
   take_up(first, "Mabel")
-  click_hood(first, 9)
+  click_on(first, :hood, 9)
   second = open_salon()
   expect seats(second)[39] == "40. Dame Hyperbola"
   second.type("Customer", "7. Mr Singh")
@@ -138,8 +137,7 @@ test "after Leave, a fresh truth starts, even from the middle of a parade" {
 }
 
 fn has_tag(tab: BrowserTab, chair: Int) -> Bool {
-  seat = FloorPlan.horseshoe.seat(chair - 1)
-  [tag_blue, tag_wine].any(ink => has_ink(tab, seat.x - 40, seat.y - 8, 4, ink))
+  [tag_blue, tag_wine].any(ink => has_ink_on(tab, :tag, chair, 4, ink))
 }
 
 test "a miss comes true once, and is marked, and leaves its tags and tellers to study" {
@@ -203,8 +201,7 @@ test "in a wish, a card and a badge give the quietest dryer for a slip, and go w
     tab.click("Wishes")
     wait(1s)
     for other in [38, 34] {
-      seat = FloorPlan.horseshoe.seat(other - 1)
-      expect has_ink(tab, seat.x - 30, seat.y - 44, 12, gale_red) == (other == chair)
+      expect has_ink_on(tab, :badge, other, 12, gale_red) == (other == chair)
     }
   }
 
@@ -231,7 +228,7 @@ test "however many refusals there are, they stay in the window and off the chair
   plan = each(FloorPlan.horseshoe, :stacked)
   tab = if plan == :stacked { open_on_phone() } else { open_salon() }
   take_up(tab, "Vera")
-  for chair in 34..40 { tap_at(tab, plan.seat(chair).x, plan.seat(chair).y - 120) }
+  for chair in 35..=40 { tap_on(tab, :hood, chair) }
   wait(1s)
   expect tab.is_visible(too_many)
   expect is_inside(tab.bounding_box(css(".toasts")), on_screen(tab, plan.window()))

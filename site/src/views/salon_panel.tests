@@ -3,15 +3,15 @@ import test_tabs { BrowserTab, css, wait }
 import ../rules/salon { Salon }
 import ../saves { saved_salon }
 import ../visits {
-  click_at, full_town, gale_red, has_ink, open_salon, opening_blame, progress, wait_for_last_chair,
+  click_on, full_town, gale_red, has_ink, open_salon, opening_blame, progress, wait_for_last_chair,
 }
 
 with test_tabs
 
 test "a customer whose hood is lifted hears perfectly" {
   tab = open_salon()
-  click_at(tab, 160, 160)
-  click_at(tab, 160, 225)
+  click_on(tab, :hood, 2)
+  click_on(tab, :face, 2)
   expect tab.value("Customer") == "dot"
   expect tab.texts(css("#odds")) == ["Hears perfectly while the hood is up."]
   tab.click("Gossip")
@@ -23,15 +23,15 @@ test "a customer whose hood is lifted hears perfectly" {
 test "a dial turns its own dryer up, and then back to the start" {
   set_time_limit(120s)
   tab = open_salon()
-  click_at(tab, 160, 225)
+  click_on(tab, :face, 2)
   expect tab.texts(css("#odds")) == ["Changes 34 stories in 100."]
   wait(1s)
   expect not has_ink(tab, 160, 158, 10, gale_red)
-  click_at(tab, 163, 304)
+  click_on(tab, :dial, 2)
   wait(1s)
   expect tab.texts(css("#odds")) == ["Changes 85 stories in 100."]
   expect has_ink(tab, 160, 158, 10, gale_red) and not has_ink(tab, 258, 158, 10, gale_red)
-  click_at(tab, 163, 304)
+  click_on(tab, :dial, 2)
   expect tab.attribute("Purr", "aria-pressed") == "true"
 }
 

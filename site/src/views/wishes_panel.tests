@@ -1,29 +1,27 @@
 import json
 import test_tabs { BoundingBox, BrowserTab, becomes_true, css, wait }
-import ../art/floor_plan { FloorPlan }
 import ../rules/moves { salon_after }
 import ../rules/wishes { Wish }
 import ../saves { ghosts, old_rosette, old_rosettes, town_with_ghosts, veras_rosette }
 import ../visits {
-  click_at, click_hood, full_town, goats, granted, has_ink, is_inside, moves_left, open_on_phone,
-  open_salon, phone_screen, street, swap_seats, tag_blue, take_up, tap_at, tell,
+  click_at, click_on, full_town, goats, granted, has_ink_on, is_inside, moves_left, open_on_phone,
+  open_salon, phone_screen, street, swap_seats, tag_blue, take_up, tap_on, tell,
   wait_for_last_chair,
 }
 
 with test_tabs
 
-fn has_rosette(tab: BrowserTab, chair: Int, plan: FloorPlan = :horseshoe) -> Bool {
+fn has_rosette(tab: BrowserTab, chair: Int) -> Bool {
   wait(1s)
-  seat = plan.seat(chair - 1)
-  has_ink(tab, seat.x + 45, seat.y - 42, 4, tag_blue)
+  has_ink_on(tab, :rosette, chair, 4, tag_blue)
 }
 
 test "Yuki's hood grants Vera's wish, and stays the winning move when a swap grants it too" {
   set_time_limit(180s)
   tab = open_salon()
   take_up(tab, "Vera")
-  click_hood(tab, 35)
-  click_hood(tab, 2)
+  click_on(tab, :hood, 35)
+  click_on(tab, :hood, 2)
   expect tab.has_text(css("body"), "That would take more moves than this wish allows.")
   expect moves_left(tab) == "0 of 1 move left" and not has_rosette(tab, 40)
   tab.click("Tell it")
@@ -53,7 +51,7 @@ test "Yuki's hood grants Vera's wish, and stays the winning move when a swap gra
 test "the right sentence grants nothing in ordinary gossip" {
   set_time_limit(120s)
   tab = open_salon()
-  click_hood(tab, 35)
+  click_on(tab, :hood, 35)
   tab.click("Hurry")
   wait_for_last_chair(tab)
   expect street(tab) == [goats] and granted(tab) == "0 of 12"
@@ -124,8 +122,7 @@ test "two tabs share their rosettes, which outlast a sweep, putting the salon ba
   set_time_limit(240s)
   (phone, second) = (open_on_phone(), open_salon())
   take_up(phone, "Vera")
-  seat = FloorPlan.stacked.seat(34)
-  tap_at(phone, seat.x, seat.y - 120)
+  tap_on(phone, :hood, 35)
   take_up(second, "Peg")
   swap_seats(second, "20. Dame Hyperbola", "40. Vera")
   phone.tap("Hurry")
@@ -145,7 +142,7 @@ test "two tabs share their rosettes, which outlast a sweep, putting the salon ba
   expect granted(phone) == "2 of 12" and granted(second) == "2 of 12"
   swap_seats(second, "20. Dame Hyperbola", "40. Vera")
   second.click("Gossip")
-  expect has_rosette(second, 20, plan: :stacked) and not has_rosette(second, 40, plan: :stacked)
+  expect has_rosette(second, 20) and not has_rosette(second, 40)
 }
 
 test "a trip is all in sight on a small laptop too, and when it's begun from a phone's card" {
@@ -170,7 +167,7 @@ test "a trace holds a wish's trip, which then comes true in a full town" {
   tab.store(:local, "town", json.encode(full_town()))
   tab.click("Hurry")
   take_up(tab, "Vera")
-  click_hood(tab, 35)
+  click_on(tab, :hood, 35)
   tab.click("Tell it")
   wait(2s)
   click_at(tab, 690, 810)
