@@ -1,9 +1,10 @@
 import test_tabs { css, role, wait }
 import ./art/floor_plan { FloorPlan }
+import ./saves { ghosts, town_with_ghosts }
 import ./visits {
   bear_brown, click_at, click_on, coat_teal, has_ink, has_ink_on, is_inside, on_screen,
-  open_on_phone, open_salon, opening_blame, progress, surtitle_red, tag_blue, take_up, tap_on,
-  wait_for_last_chair,
+  open_on_phone, open_salon, opening_blame, progress, street, surtitle_red, tag_blue, take_up,
+  tap_on, wait_for_last_chair,
 }
 
 with test_tabs
@@ -112,6 +113,19 @@ test "a newcomer gets the bear, and is then invited to try a wish, just once" {
   wait_for_last_chair(tab)
   wait(3s)
   expect not tab.is_visible("Try a wish")
+}
+
+test "on a phone, the title hangs in the window once an old town is swept, with no invitation" {
+  set_time_limit(120s)
+  tab = open_on_phone()
+  tab.store(:local, "town", town_with_ghosts())
+  tab.reload()
+  expect street(tab) == [ghosts] and not tab.is_visible(css(".welcome"))
+  tab.click("Sweep the street")
+  tab.click("Sweep it")
+  expect tab.name_of(css(".welcome canvas")) == "Heard Under the Dryers"
+  expect is_inside(tab.bounding_box(css(".welcome")), on_screen(tab, FloorPlan.stacked.window()))
+  expect tab.is_visible(css(".welcome")) and not tab.is_visible("Try a wish")
 }
 
 test "random prodding doesn't break a wish" {

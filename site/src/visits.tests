@@ -234,3 +234,10 @@ pub fn granted(tab: BrowserTab) -> Text {
   tab.click("Wishes")
   tab.texts(css("#granted")).join("")
 }
+
+// What her card says of her chances of slipping.
+pub fn card(tab: BrowserTab, customer: Str) -> Text {
+  tab.click("Salon")
+  tab.type("Customer", customer)
+  tab.texts(css("#odds")).join("")
+}

@@ -2,7 +2,7 @@ import test_tabs { BrowserTab, becomes_true, css, wait }
 import ../art/floor_plan { FloorPlan }
 import ../saves { ghosts, town_with_ghosts }
 import ../visits {
-  boats, click_on, coat_teal, gale_red, has_ink, has_ink_on, is_inside, moves_left, on_screen,
+  boats, card, click_on, coat_teal, gale_red, has_ink, has_ink_on, is_inside, moves_left, on_screen,
   open_on_phone, open_salon, opening_blame, progress, seats, street, surtitle_red, swap_seats,
   tag_blue, tag_wine, take_up, tap_on, tell, wait_for_last_chair,
 }
@@ -181,12 +181,6 @@ test "a miss marks every word that differs, and names any that's missing" {
   expect tab.texts(css("#note mark")) == ["wig", "speedy", "big"]
 }
 
-fn card(tab: BrowserTab, customer: Str) -> Text {
-  tab.click("Salon")
-  tab.type("Customer", customer)
-  tab.texts(css("#odds")).join("")
-}
-
 test "in a wish, a card and a badge give the quietest dryer for a slip, and go with the customer" {
   set_time_limit(120s)
   tab = open_salon()
@@ -221,6 +215,43 @@ test "a hint is free, and names a move that's still to be made" {
   tab.click("Hint")
   expect tab.texts(css("#note"))
     == ["One move of a solution: Lift Maestro Boris’s hood (chair 27)."]
+}
+
+test "a hint stays through meddling and starting again, until the wish is told" {
+  set_time_limit(120s)
+  mauds: List<Text> = ["One move of a solution: Turn Aunt Maud’s dryer (chair 8) to gale."]
+  tab = open_salon()
+  take_up(tab, "Mr Singh")
+  tab.click("Hint")
+  expect tab.texts(css("#note")) == mauds
+  click_on(tab, :hood, 27)
+  expect tab.texts(css("#note")) == mauds and moves_left(tab) == "1 of 2 moves left"
+  tab.click("Start again")
+  expect tab.texts(css("#note")) == mauds and moves_left(tab) == "2 of 2 moves left"
+
+  // Another hint comes between, to show that hers is given afresh once there's none left to give.
+  click_on(tab, :dial, 8)
+  tab.click("Hint")
+  expect tab.texts(css("#note")) != mauds
+  click_on(tab, :hood, 27)
+  tab.click("Hint")
+  expect tab.texts(css("#note")) == mauds and moves_left(tab) == "0 of 2 moves left"
+  tab.click("Tell it")
+  expect tab.texts(css("#note")) == ["It's on its way to chair 40…"] and tab.is_disabled("Hint")
+}
+
+test "taking up a wish, telling it and stopping it each end a pause" {
+  set_time_limit(120s)
+  waiting = "Nothing is going round. The salon is waiting for you to press “Tell it”."
+  tab = open_salon()
+  for button in ["Try Vera’s wish", "Tell it", "Stop"] {
+    tab.click("Pause")
+    expect tab.is_visible("Play")
+    tab.click("Wishes")
+    tab.click(button)
+    tab.click("Gossip")
+    expect tab.is_visible("Pause") and tab.is_visible(waiting) == (button != "Tell it")
+  }
 }
 
 test "however many refusals there are, they stay in the window and off the chairs" {

@@ -3,7 +3,8 @@ import test_tabs { BrowserTab, css, wait }
 import ../rules/salon { Salon }
 import ../saves { saved_salon }
 import ../visits {
-  click_on, full_town, gale_red, has_ink, open_salon, opening_blame, progress, wait_for_last_chair,
+  card, click_on, full_town, gale_red, has_ink, open_salon, opening_blame, progress, swap_seats,
+  wait_for_last_chair,
 }
 
 with test_tabs
@@ -122,4 +123,20 @@ test "a yes puts back the seats, dials and hoods, and leaves the town and the st
   tab.click("Gossip")
   wait(2s)
   expect progress(tab) == chair and tab.texts(css(".history li")) == history
+}
+
+test "whoever is in chair 1 gets it right, whatever her dryer and her hood" {
+  first_hand = "Sees the news first hand, and gets it right."
+  tab = open_salon()
+  expect card(tab, "1. Mrs Pring") == first_hand
+  for button in ["Gale", "Lift the hood"] {
+    tab.click(button)
+    expect card(tab, "1. Mrs Pring") == first_hand
+  }
+
+  swap_seats(tab, "1. Mrs Pring", "2. Dot")
+  expect card(tab, "1. Dot") == first_hand
+  tab.click("Lower the hood")
+  expect card(tab, "1. Dot") == first_hand
+  expect card(tab, "2. Mrs Pring") == "Changes 26 stories in 100."
 }
