@@ -114,6 +114,8 @@ pub fn is_inside(inner: BoundingBox, outer: BoundingBox) -> Bool {
 
 pub const coat_teal = TestColor { r: 45, g: 170, b: 177 }
 pub const bear_brown = TestColor { r: 175, g: 118, b: 80 }
+pub const purr_mint = TestColor { r: 125, g: 226, b: 196 }
+pub const roar_yellow = TestColor { r: 255, g: 231, b: 75 }
 pub const gale_red = TestColor { r: 240, g: 75, b: 85 }
 pub const ghost_yellow = TestColor { r: 255, g: 231, b: 75 }
 pub const surtitle_red = TestColor { r: 238, g: 49, b: 64 }

@@ -1,8 +1,9 @@
 import json
 import test_tabs { BrowserTab, TestColor, becomes_true, css, wait }
+import ../reading { is_painted, open_for_reading }
 import ../visits {
-  accused, coat_teal, full_town, has_ink, has_ink_on, open_on_phone, open_salon, progress,
-  surtitle_red, tag_blue, wait_for_last_chair, zoom,
+  accused, click_on, coat_teal, full_town, has_ink, has_ink_on, open_on_phone, open_salon, progress,
+  surtitle_red, tag_blue, take_up, tell, wait_for_last_chair, zoom,
 }
 
 with test_tabs
@@ -75,4 +76,39 @@ test "a page that's paused as the story reaches Dot has the goat in all three pl
   tab.click("Play")
   wait(50ms)
   expect not has_ink(tab, 272, 430, 14, coat_teal)
+}
+
+fn has_byline(tab: BrowserTab, text: Text) -> Bool {
+  is_painted(tab, :byline(text), Point { x: 800, y: 40 })
+}
+
+test "the line above the surtitle follows a newcomer's story round to its second trip" {
+  set_time_limit(120s)
+  tab = open_for_reading()
+  wait(1s)
+  expect has_byline(tab, "Mrs Pring happens to mention") and not has_byline(tab, "Dot hears")
+  wait(3s)
+  expect progress(tab) == "Chair 2, trip 1" and has_byline(tab, "Dot hears")
+  wait_for_last_chair(tab)
+  wait(3s)
+  expect has_byline(tab, "And sure enough...")
+  wait(5s)
+  expect progress(tab) == "Chair 1, trip 2"
+  expect has_byline(tab, "Mrs Pring saw it all and starts talking")
+}
+
+test "in a wish, the line above the surtitle waits for the trip, and then gives its verdict" {
+  set_time_limit(120s)
+  tab = open_for_reading()
+  tab.click("Hurry")
+  take_up(tab, "Vera")
+  wait(1s)
+  expect has_byline(tab, "The dull truth is waiting to be told")
+  for is_lifted in [false, true] {
+    if is_lifted { click_on(tab, :hood, 35) }
+    tell(tab)
+    wait(3s)
+    expect has_byline(tab, "Not what Vera wished for") == not is_lifted
+    expect has_byline(tab, "Just what Vera wished for!") == is_lifted
+  }
 }
