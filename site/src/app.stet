@@ -16,6 +16,7 @@ import ./rules/salon { Salon }
 import ./rules/town { Town }
 import ./show
 import ./taps
+import ./tracing
 import ./views/gossip_panel { GossipPanel }
 import ./views/playbill { Playbill }
 import ./views/salon_panel { SalonPanel }
@@ -63,7 +64,7 @@ view Page() {
   <main
     id="top"
     class="light"
-    class.tracing={programme.traced is not none}
+    class.tracing={tracing.is_open}
     class.wishing={show.attempt is not none}
     on.mount={taps.watch()}
     on.pointerdown={_ = taps.admit(event)}
@@ -132,7 +133,7 @@ view Programme() {
       match programme.leaf {
         :gossip => <div class="panel"><GossipPanel/></div>
         :salon => <div class="panel"><SalonPanel/></div>
-        :town => if programme.traced is some(happening) {
+        :town => if tracing.traced is some(happening) {
           <div class="panel" key={happening.plot}><TracePanel happening={happening}/></div>
         } else {
           <div class="panel"><TownPanel/></div>

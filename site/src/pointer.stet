@@ -4,12 +4,14 @@ import page
 import extra/sortable/dragging
 import ./art/plots
 import ./art/sketch { Point }
+import ./on_stage
 import ./programme
 import ./rules/customers { Customer }
 import ./rules/salon { Chair }
 import ./screen
 import ./show
 import ./targets { Target, target_at }
+import ./tracing
 
 // Where a mouse is hovering, in the floor plan's units.
 pub var hovering: Point? = none
@@ -39,9 +41,9 @@ fn on_plan(x: F64, y: F64) -> Point {
 
 // A bubble that's flying past mustn't take a click that was aimed at something else.
 fn under(point: Point) -> Target {
-  bubble = if programme.is_bubble_resting { some(programme.bubble) } else { none }
+  bubble = if on_stage.is_bubble_resting { some(on_stage.bubble) } else { none }
   var spots = plots.spots(show.gossip.town, show.parade())
-  if programme.close_up is some(spot) { spots.push(spot) }
+  if tracing.close_up is some(spot) { spots.push(spot) }
   target_at(point, screen.plan, spots, bubble: bubble)
 }
 

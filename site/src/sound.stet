@@ -1,6 +1,6 @@
 // The drone of the dryers, the mutter of the customers, and the squeak of the pen.
 import browser
-import ./programme
+import ./on_stage
 import ./rules/salon { last_chair }
 import ./rules/story { Link }
 import ./show
@@ -41,10 +41,10 @@ task drone {
 }
 
 task voices {
-  run while @is_on and not programme.is_hushed
-  restart on programme.link
+  run while @is_on and not on_stage.is_hushed
+  restart on on_stage.link
 
-  for note in notes_for(programme.link) { play(note) }
+  for note in notes_for(on_stage.link) { play(note) }
 }
 
 // A run up the scale to a top C, which is held over a chord.

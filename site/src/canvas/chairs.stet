@@ -1,6 +1,7 @@
 // Paints the customers under their dryers.
 import ../art/portrait { Mood }
 import ../art/sketch { Point }
+import ../on_stage
 import ../pointer
 import ../programme
 import ../rules/customers { Customer }
@@ -21,8 +22,8 @@ pub fn paint(edit easel: Easel, clock: F64) {
       scale: 1.4,
       tilt: clock,
     )
-  } else if not programme.is_hushed {
-    easel.show(:limelight, head_in(programme.speaker), tilt: clock / 2)
+  } else if not on_stage.is_hushed {
+    easel.show(:limelight, head_in(on_stage.speaker), tilt: clock / 2)
   }
 
   for chair in 0..chair_count { paint_chair(edit easel, chair, clock) }
@@ -62,15 +63,15 @@ fn mood(chair: Chair, clock: F64) -> Mood {
     return if (clock * 7 + F64(chair)).sin() > 0 { :talking } else { :agog }
   }
 
-  if programme.is_everyone_staring() { return :agog }
-  if programme.is_hushed {
+  if on_stage.is_everyone_staring() { return :agog }
+  if on_stage.is_hushed {
     return if show.salon.dryers[chair].is_lifted { :listening } else { :dozing }
   }
 
-  if chair == programme.speaker and (clock * 20).sin() > -0.4 { return :talking }
-  if chair == programme.speaker + 1 or show.salon.dryers[chair].is_lifted { return :listening }
+  if chair == on_stage.speaker and (clock * 20).sin() > -0.4 { return :talking }
+  if chair == on_stage.speaker + 1 or show.salon.dryers[chair].is_lifted { return :listening }
 
-  if chair <= programme.speaker { :smug } else { :dozing }
+  if chair <= on_stage.speaker { :smug } else { :dozing }
 }
 
 fn ringed_chair() -> Chair? {

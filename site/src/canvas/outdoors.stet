@@ -1,15 +1,15 @@
 // Paints the happenings in the window.
 import ../art/plots { Spot }
-import ../programme
 import ../screen
 import ../show
+import ../tracing
 import ./easel { Easel }
 
 pub fn paint(edit easel: Easel, clock: F64) {
   easel.mask(screen.plan.window())
 
   // The whole town fades behind a close-up.
-  if programme.close_up is not none { easel.set_opacity(0.35) }
+  if tracing.is_open { easel.set_opacity(0.35) }
   for spot in plots.spots(show.gossip.town, show.parade()) {
     paint_happening(edit easel, spot, clock)
   }

@@ -1,10 +1,11 @@
 // Puts one frame together, from the back to the front.
 import ../art/captions { hint_width }
 import ../art/sketch { Point }
+import ../on_stage
 import ../pointer
-import ../programme
 import ../screen
 import ../show
+import ../tracing
 import ../wording
 import ./chairs
 import ./easel { Easel }
@@ -15,11 +16,11 @@ import ./talk
 // `clock` drives the wobbles, and `bubble` is where the bubble has floated to so far.
 pub type Scene { easel: Easel, clock: F64 = 0.0, bubble: Point }
 
-pub fn Scene.new(take easel: Easel) -> Scene { Scene { easel, bubble: programme.bubble } }
+pub fn Scene.new(take easel: Easel) -> Scene { Scene { easel, bubble: on_stage.bubble } }
 
 pub fn Scene.paint(edit self, elapsed: F64) {
   if not show.is_paused and not screen.prefers_stillness() { @clock += elapsed }
-  @bubble = @bubble.toward(programme.bubble, min(elapsed * 14, 1))
+  @bubble = @bubble.toward(on_stage.bubble, min(elapsed * 14, 1))
 
   @easel.begin_frame(screen.plan)
   @easel.show(:hall(screen.plan), Point {})
@@ -35,11 +36,11 @@ pub fn Scene.paint(edit self, elapsed: F64) {
 
 // The thread runs behind the close-up and the culprit, so as to hide neither.
 fn paint_trace(edit easel: Easel, clock: F64) {
-  close_up = programme.close_up else return
+  close_up = tracing.close_up else return
   talk.paint_thread(easel)
   outdoors.paint_happening(edit easel, close_up, clock)
-  chairs.paint_chair(edit easel, programme.speaker, clock)
-  chairs.paint_badge(edit easel, programme.speaker)
+  chairs.paint_chair(edit easel, on_stage.speaker, clock)
+  chairs.paint_badge(edit easel, on_stage.speaker)
 }
 
 fn paint_pointer(edit easel: Easel) {
@@ -53,7 +54,7 @@ fn paint_pointer(edit easel: Easel) {
   point = pointer.hovering else return
 
   // A label would only cover the close-up.
-  if programme.traced is some(traced) and pointer.hovered == :happening(traced.plot) { return }
+  if tracing.traced is some(traced) and pointer.hovered == :happening(traced.plot) { return }
   text = wording.hint(pointer.hovered, show.gossip) else return
   reach = hint_width(text) / 2 + 6
   x = point.x.clamp(reach, screen.plan.width - reach)

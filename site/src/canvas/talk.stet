@@ -1,7 +1,7 @@
 // Paints what's being said, and who is to blame for it.
 import ../art/captions { bubble_tail, thread }
 import ../art/sketch { Point }
-import ../programme
+import ../on_stage
 import ../rules/customers { Customer }
 import ../rules/sentence { Slot, is_exaggeration }
 import ../rules/story { Link, Telling }
@@ -9,32 +9,33 @@ import ../screen
 import ../show
 import ../tags { tagged }
 import ../timing { hop_seconds }
+import ../tracing
 import ../wording
 import ./easel { Easel }
 
 pub fn paint(edit easel: Easel, bubble: Point) {
-  for link in tagged(programme.links, programme.link) { paint_tag(edit easel, as_yet(link)) }
-  paint_surtitles(edit easel, programme.link)
-  if programme.has_bubble() { paint_bubble(edit easel, bubble) }
+  for link in tagged(on_stage.links, on_stage.link) { paint_tag(edit easel, as_yet(link)) }
+  paint_surtitles(edit easel, on_stage.link)
+  if on_stage.has_bubble() { paint_bubble(edit easel, bubble) }
 }
 
 // A telling, as far as the bubble has got with it.
 fn as_yet(link: Link) -> Link {
-  if link == programme.link { Link { ..link, said: programme.in_bubble } } else { link }
+  if link == on_stage.link { Link { ..link, said: on_stage.in_bubble } } else { link }
 }
 
 fn seat_of(customer: Customer) -> Point { screen.plan.seat(show.salon.chair_of(customer)) }
 
 // A detective's thread, from the street to each culprit that the trace has reached on this trip.
 pub fn paint_thread(easel: Easel) {
-  traced = programme.traced else return
+  traced = tracing.traced else return
   var pins = List<Point>()
-  if programme.link.trip() == traced.story.trip() and programme.traced_area is some(area) {
+  if on_stage.link.trip() == traced.story.trip() and tracing.close_up_area is some(area) {
     pins.push(area.middle().plus(0, area.height() / 4))
   }
 
-  for link in programme.links {
-    if link.trip() == programme.link.trip() and link.at >= programme.link.at {
+  for link in on_stage.links {
+    if link.trip() == on_stage.link.trip() and link.at >= on_stage.link.at {
       pins.push(seat_of(link.teller).plus(0, -10))
     }
   }
@@ -50,7 +51,7 @@ fn paint_tag(edit easel: Easel, link: Link) {
 
 fn paint_surtitles(edit easel: Easel, link: Link) {
   // The words under a customer's name are the ones that the story's history has for her.
-  proved require programme.story.tellings.get(link.at)
+  proved require on_stage.story.tellings.get(link.at)
     == Telling { teller: link.teller, said: link.said }
 
   x = screen.plan.width / 2
@@ -61,22 +62,22 @@ fn paint_surtitles(edit easel: Easel, link: Link) {
 
 // The line above a surtitle, and its words to mark: what has just changed, or what missed a wish.
 fn commentary(link: Link) -> (Text, List<Slot>) {
-  if show.attempt is some(attempt) and not programme.has_bubble() {
+  if show.attempt is some(attempt) and not on_stage.has_bubble() {
     return (wording.attempt_byline(attempt), attempt.missed_slots())
   }
 
-  byline = if programme.is_everyone_staring() { "And sure enough..." } else { wording.byline(link) }
+  byline = if on_stage.is_everyone_staring() { "And sure enough..." } else { wording.byline(link) }
   (byline, if link.changed_slot() is some(slot) { [slot] } else { [] })
 }
 
 fn paint_bubble(edit easel: Easel, bubble: Point) {
-  seat = screen.plan.seat(programme.speaker)
+  seat = screen.plan.seat(on_stage.speaker)
   mouth = seat.plus(16, if bubble.y > seat.y { -30.0 } else { -90.0 })
   easel.draw([bubble_tail(bubble, mouth)])
   easel.show(
-    :bubble(programme.in_bubble),
+    :bubble(on_stage.in_bubble),
     bubble,
-    scale: 1 + boing(programme.seconds() - hop_seconds) / 4,
+    scale: 1 + boing(on_stage.seconds() - hop_seconds) / 4,
   )
 }
 

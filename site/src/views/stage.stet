@@ -3,9 +3,10 @@ import browser
 import ../canvas/easel { Easel }
 import ../canvas/scene
 import ../pointer
-import ../programme
 import ../screen
+import ../show
 import ../taps
+import ../tracing
 
 fn animate(canvas: HTMLCanvasElement) {
   var picture = scene.Scene(Easel(canvas.get_context("2d") else return))
@@ -16,7 +17,9 @@ fn animate(canvas: HTMLCanvasElement) {
     // A hidden tab gets no frames, so a long gap counts as a short one.
     elapsed = min(now - last_frame, 500) / 1000
     last_frame = now
-    programme.tick(elapsed)
+
+    // The gossip waits for as long as a trace is open.
+    if tracing.is_open { tracing.tick(elapsed) } else { show.tick(elapsed) }
     picture.paint(elapsed)
   }
 }

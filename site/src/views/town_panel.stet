@@ -4,10 +4,12 @@ import widgets/dialog
 import ../art/pin { drawing_pin }
 import ../art/sketch { fitted }
 import ../canvas/felt_tip
+import ../on_stage
 import ../programme
 import ../rules/town { Happening }
 import ../screen
 import ../show
+import ../tracing
 import ../wording
 import ./history { Doodle, Telling }
 
@@ -77,10 +79,10 @@ pub view TracePanel(happening: Happening) {
   // A narrow screen's surtitles are small, so the list keeps up until the visitor takes it over.
   task follow_trace {
     run while not @is_browsing
-    restart on programme.link
+    restart on on_stage.link
 
     await next_draw()
-    if screen.is_narrow() { Window.scroll_into_view("telling-{programme.link.at}") }
+    if screen.is_narrow() { Window.scroll_into_view("telling-{on_stage.link.at}") }
   }
 
   <h2 id="happening-{happening.plot}">{happening.sentence().text()}</h2>
@@ -103,7 +105,7 @@ pub view TracePanel(happening: Happening) {
     on.wheel={@is_browsing = true}
     on.focusin={@is_browsing = true}
   >
-    for step, link in programme.links {
+    for step, link in tracing.links {
       repeaters = happening.story.repeaters(link).reversed()
       <li>
         if not repeaters.is_empty() {
@@ -112,8 +114,8 @@ pub view TracePanel(happening: Happening) {
         <button
           id="telling-{link.at}"
           class="plain entry"
-          aria-pressed={link == programme.link}
-          on.click={programme.stop_at(step)}
+          aria-pressed={link == on_stage.link}
+          on.click={tracing.stop_at(step)}
         >
           <Telling link={link}/>
         </button>

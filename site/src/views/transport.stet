@@ -3,15 +3,16 @@ import icons { Icon }
 import ../programme
 import ../show
 import ../sound
+import ../tracing
 
 pub view Transport() {
   <div class="transport">
-    if programme.traced is none {
-      <Pace/>
-    } else {
+    if tracing.is_open {
       <button class="primary" on.click={programme.turn_to(:gossip)}>
         <Icon name={icons.play}/>"Back to the gossip"
       </button>
+    } else {
+      <Pace/>
     }
     <button aria-pressed={sound.is_on} on.click={sound.toggle()}>
       <Icon name={if sound.is_on { icons.volume_2 } else { icons.volume_x }}/>"Sound"

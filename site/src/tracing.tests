@@ -9,6 +9,7 @@ import ./visits {
   accused, bear_brown, coat_teal, has_ink, is_inside, on_screen, open_on_phone, opening_blame,
   phone_screen, progress, surtitle_red, tap_at,
 }
+import ./art/captions
 
 with test_tabs
 
