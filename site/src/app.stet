@@ -6,7 +6,7 @@ import ./art/lettering { written }
 import ./art/sketch { Sketch, placed }
 import ./canvas/easel { Easel }
 import ./canvas/felt_tip
-import ./pointer
+import ./press
 import ./programme
 import ./rules/attempt { Attempt }
 import ./rules/gossip { Gossip }
@@ -15,7 +15,6 @@ import ./rules/rosettes { Rosettes }
 import ./rules/salon { Salon }
 import ./rules/town { Town }
 import ./show
-import ./taps
 import ./tracing
 import ./views/gossip_panel { GossipPanel }
 import ./views/playbill { Playbill }
@@ -66,11 +65,9 @@ view Page() {
     class="light"
     class.tracing={tracing.is_open}
     class.wishing={show.attempt is not none}
-    on.mount={taps.watch()}
-    on.pointerdown={_ = taps.admit(event)}
-    on.keydown.escape={
-      if pointer.carried is none { programme.close_trace() } else { pointer.let_go() }
-    }
+    on.mount={press.watch()}
+    on.pointerdown={press.begin_elsewhere(event)}
+    on.keydown.escape={if press.carried is none { programme.close_trace() } else { press.let_go() }}
   >
     <div class="stage">
       if show.attempt is some(attempt) {

@@ -18,72 +18,29 @@ fn Sight.is_like(self, other: Sight) -> Bool {
   @middle.distance_to(other.middle) < 1 and Sight { ..self, middle: other.middle } == other
 }
 
-// `sight` is from before the press had any effect. `ended` is none unless it became a tap.
-data Press { place: Point, element: Element, sight: Sight, ended: F64? = none }
+// `sight` is from before the press had any effect. `ended` is none until it has become a click.
+pub type Tap { place: Point, element: Element, sight: Sight, ended: F64? = none }
 
-var latest: Press? = none
-var is_ignoring = false
-
-// Whether this press was aimed at what the last tap took away. It goes by when the finger came
-// down, since the page may have been too busy redrawing to hear of that until later.
-fn is_stray(event: PointerEvent) -> Bool {
-  first = @latest else return false
-  ended = first.ended else return false
-  event.time_stamp - ended <= double_tap_ms
-    and first.place.distance_to(Point { x: event.client_x, y: event.client_y }) <= fingertip
-    and not sight_of(first.element, first.place).is_like(first.sight)
-}
-
-// Takes note of a press, and says whether it counts. If not, nor does the click that ends it.
-pub fn admit(event: PointerEvent) -> Bool {
-  @is_ignoring = is_stray(event)
-  if not @is_ignoring { @latest = press_of(event) }
-  not @is_ignoring
-}
-
-fn press_of(event: PointerEvent) -> Press? {
+// This is none for a mouse, except on the salon. Its double click on a button is left to Stet.
+pub fn Tap.begun_by(event: PointerEvent) -> Tap? {
   touched = try browser.event_of(event.handle)?.target_element
   element = touched.closest("button") else touched
-
-  // A mouse's double click on a button is left to Stet.
   if not event.touch and not event.pen and element.id != "salon" { return none }
   place = Point { x: event.client_x, y: event.client_y }
-  Press { place, element, sight: sight_of(element, place) }
+  Tap { place, element, sight: sight_of(element, place) }
 }
 
-// These listeners hear what comes of a press before any part of the page does.
-pub fn watch() {
-  window.on_pointerdown(_ => begin(), capture: true)
-  window.on_click(event => end(event), capture: true)
-  window.on_keydown(_ => forget(), capture: true)
-
-  // Or else the browser would move the focus, open a list or a menu, or select a word.
-  window.on_mousedown(event => screen_out(event), capture: true)
-  window.on_contextmenu(event => screen_out(event), capture: true)
-  document.on_selectstart(event => screen_out(event), capture: true)
+pub fn Tap.end(edit self) {
+  if @ended is none { @ended = window.performance.now() }
 }
 
-fn begin() {
-  @is_ignoring = false
-  pointer.forget_press()
-}
-
-fn end(event: UIEvent) {
-  // A screen reader's click comes of no press.
-  if event.detail == 0 { return }
-  screen_out(event)
-  if edit @latest is some(tap) and tap.ended is none { tap.ended = window.performance.now() }
-}
-
-fn forget() {
-  @latest = none
-  @is_ignoring = false
-}
-
-fn screen_out(event: Event) {
-  if not @is_ignoring { return }
-  event.prevent_default()
-  event.stop_propagation()
+// Whether this press was aimed at what the tap took away. It goes by when the finger came down,
+// since the page may have been too busy redrawing to hear of that until later.
+pub fn Tap.is_doubled_by(self, event: PointerEvent) -> Bool {
+  ended = @ended else return false
+  event.time_stamp - ended <= double_tap_ms
+    and @place.distance_to(Point { x: event.client_x, y: event.client_y }) <= fingertip
+    and not sight_of(@element, @place).is_like(@sight)
 }
 
 fn sight_of(element: Element, place: Point) -> Sight {

@@ -2,7 +2,7 @@
 import ../art/portrait { Mood }
 import ../art/sketch { Point }
 import ../on_stage
-import ../pointer
+import ../press
 import ../programme
 import ../rules/customers { Customer }
 import ../rules/salon { Chair, chair_count }
@@ -40,10 +40,10 @@ pub fn paint_chair(edit easel: Easel, chair: Chair, clock: F64) {
   rattle = F64(dryer.blast.loudness - 1) * 0.006 * (clock * 31 + F64(chair) * 2).sin()
 
   if dryer.is_lifted { easel.show(:hood(dryer), seat) }
-  if pointer.carried != customer { easel.show(:customer(customer, mood(chair, clock)), seat) }
+  if press.carried != customer { easel.show(:customer(customer, mood(chair, clock)), seat) }
   if not dryer.is_lifted { easel.show(:hood(dryer), seat, tilt: rattle) }
   easel.show(:dial(dryer.blast), seat.plus(3, 24))
-  if pointer.carried != customer { paint_rosette(edit easel, customer, seat) }
+  if press.carried != customer { paint_rosette(edit easel, customer, seat) }
 }
 
 pub fn paint_rosette(edit easel: Easel, customer: Customer, seat: Point) {
@@ -75,6 +75,6 @@ fn mood(chair: Chair, clock: F64) -> Mood {
 }
 
 fn ringed_chair() -> Chair? {
-  if pointer.carried is not none { return pointer.chair_under_carried() }
+  if press.carried is not none { return press.chair_under_carried() }
   if programme.leaf == :salon { show.salon.chair_of(programme.customer) } else { none }
 }

@@ -3,6 +3,7 @@ import ../art/captions { hint_width }
 import ../art/sketch { Point }
 import ../on_stage
 import ../pointer
+import ../press
 import ../screen
 import ../show
 import ../tracing
@@ -44,8 +45,8 @@ fn paint_trace(edit easel: Easel, clock: F64) {
 }
 
 fn paint_pointer(edit easel: Easel) {
-  if pointer.carried is some(customer) {
-    at = pointer.carried_to().plus(0, 60)
+  if press.carried is some(customer) {
+    at = press.carried_to().plus(0, 60)
     easel.show(:customer(customer, :agog), at, tilt: 0.15)
     chairs.paint_rosette(edit easel, customer, at)
     return

@@ -3,9 +3,9 @@ import browser
 import ../canvas/easel { Easel }
 import ../canvas/scene
 import ../pointer
+import ../press
 import ../screen
 import ../show
-import ../taps
 import ../tracing
 
 fn animate(canvas: HTMLCanvasElement) {
@@ -31,12 +31,12 @@ pub view Stage() {
     class={screen.plan.name}
     role="presentation"
     class.pointing={pointer.hovered != :nothing}
-    class.carrying={pointer.carried is not none}
-    on.pointerdown={if taps.admit(event) { pointer.press(event) }}
-    on.touchmove={if pointer.carried is not none { event.prevent_default() }}
+    class.carrying={press.carried is not none}
+    on.pointerdown={press.begin_on_salon(event)}
+    on.touchmove={if press.carried is not none { event.prevent_default() }}
     on.pointermove={pointer.hover(event)}
     on.pointerleave={pointer.leave()}
-    on.click={pointer.click()}
+    on.click={press.act()}
     on.mount={await animate(element)}
   ></canvas>
 }
