@@ -64,7 +64,7 @@ pub fn Gossip.new(take salon: Salon, take town: Town) -> Gossip {
   Gossip { salon, story, town }
 }
 
-pub fn Gossip.has_come_true(self) -> Bool { @story.chair() == last_chair }
+pub fn Gossip.has_come_true(self) -> Bool { @story.has_come_true() }
 pub fn Gossip.is_about_to_come_true(self) -> Bool { @story.chair() == last_chair - 1 }
 
 pub fn Gossip.salon_on_show(self) -> read Salon {
@@ -173,28 +173,39 @@ pub fn Gossip.advance(edit self, edit luck: random.Rng) {
   // A panic here would stop the show for good.
   claim never panics
 
-  if @attempt is some(attempt) {
-    var next = attempt
-    if @has_come_true() {
-      @begin(next)
-      return
-    }
-
-    @story.pass_on(next.salon, next.wish.dice(next.salon.seating[@story.chair() + 1]))
-    if @story.chair() == last_chair { next.trip = :told(@story) }
-    @attempt = next
+  // After the last chair, a wish waits to be told again, and old news gives way to a fresh truth.
+  // Any other story goes on, to the first chair if it has just come true.
+  if @has_come_true() and @attempt is some(attempt) {
+    @begin(attempt)
   } else if @has_come_true() and @story.trip() >= trips_until_stale {
     @change_subject(dull_truth(edit luck))
   } else {
-    @story.pass_on(@salon, Dice.roll(edit luck))
+    @tell_next_chair(@next_dice(edit luck))
   }
-
-  if @story.chair() == last_chair { @town.welcome(@story) }
 }
 
-fn passed_on(take story: Story, salon: Salon, dice: Dice) -> Story {
-  story.pass_on(salon, dice)
-  story
+// A wish's luck is fixed, and goes with the customer.
+fn Gossip.next_dice(self, edit luck: random.Rng) -> Dice {
+  attempt = @attempt else return Dice.roll(edit luck)
+  attempt.wish.dice(attempt.salon.seating[@story.chair() + 1])
+}
+
+fn Gossip.tell_next_chair(edit self, dice: Dice) {
+  // A wish's story never goes round a second time.
+  proved require @attempt is none or not @has_come_true()
+
+  @story.pass_on(@salon_on_show(), dice)
+  if @story.has_come_true() {
+    @town.welcome(@story)
+    if edit @attempt is some(attempt) { attempt.trip = :told(@story) }
+  }
+}
+
+// This is only for the claim on `advance`, which needs the story that `pass_on` leaves as a value.
+spec fn passed_on(story: Story, salon: Salon, dice: Dice) -> Story {
+  var passed = story
+  passed.pass_on(salon, dice)
+  passed
 }
 
 // The gossip once the last chair has heard it. It comes true in the saved town, which another tab
@@ -239,5 +250,7 @@ pub fn Gossip.point_out(edit self, take story: Story) {
 
   @attempt = none
   @story = story
-  @story.pass_on(@salon, Dice { slip: 99 })
+
+  // The first chair never slips, so any dice will do.
+  @story.pass_on(@salon, Dice { slip: 0 })
 }

@@ -43,6 +43,9 @@ pub fn Story.latest(self) -> Telling { @tellings[@tellings.size - 1] }
 // The chair that it has got to.
 pub fn Story.chair(self) -> Chair { (@tellings.size - 1) % chair_count }
 
+// Whatever the last chair hears comes true.
+pub fn Story.has_come_true(self) -> Bool { @chair() == last_chair }
+
 // Which trip along the row it's on, counting from 1.
 pub fn Story.trip(self) -> Int { (@tellings.size - 1) / chair_count + 1 }
 
