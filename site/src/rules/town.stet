@@ -135,23 +135,14 @@ pub spec fn Town.has_welcomed(self, story: Story, before: Town) -> Bool {
 pub fn Town.welcome(edit self, story: Story) {
   require story.chair() == last_chair
   claim never panics
-  claim @happenings.size >= 1 and @happenings[@happenings.size - 1].story == story
   claim @has_welcomed(story, old self)
 
   // It has the next serial number, so a pin that's meant for an earlier twin can't find it.
   claim @last_serial == old @last_serial +% 1 and @happenings.last()?.serial == @last_serial
 
-  // An arrival never leaves the town emptier, or brings anything else with it.
-  claim @happenings.size >= old @happenings.size
-  claim every happening in @happenings {
-    happening.story == story or (old @happenings).has(happening)
-  }
-
-  // Nothing leaves town unless there's no room left, and the newcomer needs its very plot.
+  // `has_welcomed` says what leaves, but not that the newcomer takes its very plot.
   claim every happening in old @happenings {
-    @happenings.has(happening)
-      or ((old self).is_full_for(story.latest().said)
-        and happening.plot == @happenings[@happenings.size - 1].plot)
+    @happenings.has(happening) or @happenings.last()?.plot == happening.plot
   }
 
   plot = @plot_for(story.latest().said)
