@@ -1,10 +1,10 @@
 // The words that the page uses for what customers do, and for what can be done to them.
 import ./rules/attempt { Attempt, Refusal }
-import ./rules/customers { Customer, Habit }
+import ./rules/customers { Customer }
 import ./rules/gossip { Gossip }
 import ./rules/hearing { Listener }
 import ./rules/moves { Move }
-import ./rules/salon { Blast, Chair, Dryer }
+import ./rules/salon { Blast }
 import ./rules/sentence { is_exaggeration }
 import ./rules/story { Link }
 import ./rules/town { PinRefusal }
@@ -38,19 +38,23 @@ pub fn what_they_did(link: Link) -> Text {
 
 pub fn names(customers: [Customer]) -> Text { customers.map(customer => customer.title).join(", ") }
 
-pub fn odds(habit: Habit, chair: Chair, dryer: Dryer) -> Text {
-  if chair == 0 { return "Sees the news first hand, and gets it right." }
-  if dryer.is_lifted { return "Hears perfectly while the hood is up." }
-  slips = Listener { habit, dryer }.slips_in_a_hundred()
-  "Changes {slips} stories in 100."
+pub fn odds(listener: Listener) -> Text {
+  match listener.safeguard() {
+    :first_chair => "Sees the news first hand, and gets it right."
+    :lifted_hood => "Hears perfectly while the hood is up."
+    none => "Changes {listener.slips_in_a_hundred()} stories in 100."
+  }
 }
 
 // In a wish, this takes the place of the odds.
-pub fn luck(slips_at: Blast?, chair: Chair, dryer: Dryer) -> Text {
+pub fn luck(slips_at: Blast?, listener: Listener) -> Text {
   blast = slips_at else return "Won't slip in this wish."
   usually = if blast == :gale { "Slips at gale" } else { "Slips at {blast.name} or louder" }
-  if chair == 0 { return "{usually}, but not in chair 1." }
-  if dryer.is_lifted { "{usually}, but not while the hood is up." } else { "{usually}." }
+  match listener.safeguard() {
+    :first_chair => "{usually}, but not in chair 1."
+    :lifted_hood => "{usually}, but not while the hood is up."
+    none => "{usually}."
+  }
 }
 
 pub table refusal(reason: Refusal) -> Str {

@@ -1,3 +1,4 @@
+import ./rules/salon { Dryer }
 import ./rules/sentence { Sentence }
 
 const coat = Sentence { who: :mayor, deed: :bought, what: :coat }
@@ -16,6 +17,8 @@ test "each kind of telling has its own description" {
 }
 
 test "a card doesn't foretell a slip under a lifted hood, or in the first chair" {
-  expect luck(:roar, 0, Dryer {}) == "Slips at roar or louder, but not in chair 1."
-  expect luck(:gale, 5, Dryer { is_lifted: true }) == "Slips at gale, but not while the hood is up."
+  first = Listener { habit: :things, chair: 0, dryer: Dryer {} }
+  lifted = Listener { habit: :things, chair: 5, dryer: Dryer { is_lifted: true } }
+  expect luck(:roar, first) == "Slips at roar or louder, but not in chair 1."
+  expect luck(:gale, lifted) == "Slips at gale, but not while the hood is up."
 }

@@ -10,9 +10,9 @@ import ../screen
 import ../show
 import ./easel { Easel }
 
-// In a wish, the quietest dryer at which each customer slips.
-live slips_at =
-  show.attempt.map(attempt => Customer.all.map(customer => attempt.wish.slips_at(customer)))
+// A wish's dice are slow to deal, so its badges aren't worked out for each frame.
+live badges =
+  show.attempt.map(attempt => List.filled_by(chair_count, chair => attempt.badge(chair)))
 
 pub fn paint(edit easel: Easel, clock: F64) {
   if show.ovation is not none and show.attempt is some(attempt) {
@@ -51,11 +51,9 @@ pub fn paint_rosette(edit easel: Easel, customer: Customer, seat: Point) {
 }
 
 pub fn paint_badge(edit easel: Easel, chair: Chair) {
-  everyone = @slips_at else return
-  quietest = everyone[Int(show.salon.seating[chair])] else return
-  dryer = show.salon.dryers[chair]
-  will_slip = chair > 0 and not dryer.is_lifted and Int(dryer.blast) >= Int(quietest)
-  easel.show(:badge(quietest, will_slip), screen.plan.seat(chair).plus(-30, -44))
+  worn = @badges else return
+  badge = worn[chair] else return
+  easel.show(:badge(badge.slips_at, badge.will_slip), screen.plan.seat(chair).plus(-30, -44))
 }
 
 fn mood(chair: Chair, clock: F64) -> Mood {

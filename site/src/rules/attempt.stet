@@ -1,6 +1,7 @@
 // A visitor's attempt at a wish, in a salon that's lent for it.
+import ./hearing { Listener, quietest_slip }
 import ./moves { moves_to, salon_after }
-import ./salon { Salon }
+import ./salon { Blast, Chair, Salon }
 import ./sentence { Slot, differ_at }
 import ./story { Story }
 import ./wishes { Wish }
@@ -30,6 +31,16 @@ pub fn Attempt.rearrange(edit self, salon: Salon) -> Refusal? {
   if moves_to(salon).size > @wish.allowance { return :over_allowance }
   @salon = salon
   none
+}
+
+// The quietest dryer at which its wearer slips, and whether she's set to, where she sits now.
+pub data Badge { slips_at: Blast, will_slip: Bool }
+
+// Someone who won't slip under any dryer has none.
+pub fn Attempt.badge(self, chair: Chair) -> Badge? {
+  listener = Listener.seated(@salon, chair)
+  dice = @wish.dice(@salon.seating[chair])
+  Badge { slips_at: try quietest_slip(listener.habit, dice), will_slip: listener.will_slip(dice) }
 }
 
 pub fn Attempt.is_granted(self) -> Bool {

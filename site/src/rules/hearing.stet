@@ -1,7 +1,7 @@
 // What one customer makes of what her neighbour says.
 import random
 import ./customers { Habit }
-import ./salon { Blast, Dryer }
+import ./salon { Blast, Chair, Dryer, Salon, chair_count, last_chair }
 import ./sentence { Sentence, Slot, differ_at, is_single_step }
 
 pub type Roll = Int where 0 <= it < 100
@@ -13,17 +13,35 @@ pub fn Dice.roll(edit luck: random.Rng) -> Dice {
   Dice { slip: luck.below(100), slot: luck.below(100), word: luck.below(100) }
 }
 
-pub data Listener { habit: Habit, dryer: Dryer, has_last_word: Bool = false }
+pub data Listener { habit: Habit, chair: Chair, dryer: Dryer }
+
+pub fn Listener.seated(salon: Salon, chair: Chair) -> Listener {
+  Listener { habit: salon.seating[chair].habit, chair, dryer: salon.dryers[chair] }
+}
+
+// What keeps a customer from slipping, however bad her luck.
+pub type Safeguard = first_chair | lifted_hood
+
+// The first chair sees the news through the window, so there's nothing for her to mishear.
+pub fn Listener.safeguard(self) -> Safeguard? {
+  if @chair == 0 { return :first_chair }
+  if @dryer.is_lifted { :lifted_hood } else { none }
+}
 
 pub fn Listener.slips_in_a_hundred(self) -> Int {
-  if @dryer.is_lifted { 0 } else { min(@habit.proneness * @dryer.blast.loudness, 100) }
+  if @safeguard() is none { min(@habit.proneness * @dryer.blast.loudness, 100) } else { 0 }
 }
+
+// She may still pass the story on as it is, if it has nothing that she could get wrong.
+pub fn Listener.will_slip(self, dice: Dice) -> Bool { dice.slip < @slips_in_a_hundred() }
 
 // The quietest dryer under which this luck is bad enough for a slip, if there is one.
 pub fn quietest_slip(habit: Habit, dice: Dice) -> Blast? {
-  claim every blast: Blast {
-    (dice.slip < Listener { habit, dryer: Dryer { blast } }.slips_in_a_hundred())
-      == (result is some(quietest) and Int(blast) >= Int(quietest))
+  claim every chair in 1..chair_count {
+    every blast: Blast {
+      Listener { habit, chair, dryer: Dryer { blast } }.will_slip(dice)
+        == (result is some(quietest) and Int(blast) >= Int(quietest))
+    }
   }
 
   Blast.all.first_where(blast => dice.slip < habit.proneness * blast.loudness)
@@ -33,9 +51,9 @@ pub fn quietest_slip(habit: Habit, dice: Dice) -> Blast? {
 pub fn Listener.hear(self, said: Sentence, earlier: [Sentence], dice: Dice) -> Sentence {
   claim result == said or is_single_step(said, result)
   claim result == said or @habit.slots().any(slot => differ_at(said, result, slot))
-  claim if @dryer.is_lifted { result == said }
+  claim if @dryer.is_lifted or @chair == 0 { result == said }
 
-  if dice.slip >= @slips_in_a_hundred() { return said }
+  if not @will_slip(dice) { return said }
   open_slots = @habit.slots().filter(slot => not said.steps(slot).is_empty())
   if open_slots.is_empty() { return said }
 
@@ -43,7 +61,7 @@ pub fn Listener.hear(self, said: Sentence, earlier: [Sentence], dice: Dice) -> S
   if slot is :who | :deed | :what {
     mishear(said, slot, earlier, dice.word)
   } else {
-    exaggerate(said, slot, @has_last_word)
+    exaggerate(said, slot, @chair == last_chair)
   }
 }
 

@@ -4,8 +4,8 @@ import ./sentence { is_exaggeration }
 const coat = Sentence { who: :mayor, deed: :bought, what: :coat }
 const unlucky = Dice { slip: 0 }
 
-fn heard_by(habit: Habit, has_last_word: Bool = false) -> Text {
-  Listener { habit, dryer: Dryer {}, has_last_word }.hear(coat, [], unlucky).text()
+fn heard_by(habit: Habit, chair: Chair = 1) -> Text {
+  Listener { habit, chair, dryer: Dryer {} }.hear(coat, [], unlucky).text()
 }
 
 test "each habit goes wrong in its own way" {
@@ -19,8 +19,8 @@ test "each habit goes wrong in its own way" {
 }
 
 test "an exaggerator with the last word goes straight to the top" {
-  expect heard_by(:shameless, has_last_word: true) == "The mayor has bought forty coats."
-  expect heard_by(:sizes, has_last_word: true) == "The colossal mayor has bought a coat."
+  expect heard_by(:shameless, chair: last_chair) == "The mayor has bought forty coats."
+  expect heard_by(:sizes, chair: last_chair) == "The colossal mayor has bought a coat."
 }
 
 test "the worst exaggerator exaggerates whenever there's room to" (
@@ -28,7 +28,7 @@ test "the worst exaggerator exaggerates whenever there's room to" (
   blast: Blast,
   dice: Dice,
 ) {
-  heard = Listener { habit: :shameless, dryer: Dryer { blast } }.hear(said, [], dice)
+  heard = Listener { habit: :shameless, chair: 1, dryer: Dryer { blast } }.hear(said, [], dice)
   tallest = Sentence {
     ..said,
     stature: :colossal,
@@ -41,7 +41,7 @@ test "the worst exaggerator exaggerates whenever there's room to" (
 }
 
 fn mistakes_in_a_hundred(dryer: Dryer) -> Int {
-  listener = Listener { habit: :things, dryer }
+  listener = Listener { habit: :things, chair: 1, dryer }
   var mistakes = 0
   for slip in 0..100 {
     if listener.hear(coat, [], Dice { slip }) != coat { mistakes += 1 }
@@ -57,6 +57,10 @@ test "a louder dryer causes more mistakes, and a lifted one causes none" {
 
 test "a word that the story hasn't had is preferred" (word: Roll) {
   goat = Sentence { ..coat, what: :goat }
-  heard = Listener { habit: :things, dryer: Dryer {} }.hear(goat, [coat], Dice { slip: 0, word })
+  heard = Listener { habit: :things, chair: 1, dryer: Dryer {} }.hear(goat, [coat], Dice {
+    slip: 0,
+    word,
+  })
+
   expect heard.what is :boat | :ghost
 }

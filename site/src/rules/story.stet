@@ -65,23 +65,9 @@ pub fn Story.pass_on(edit self, salon: Salon, dice: Dice) {
   }
 
   chair = @tellings.size % chair_count
-  teller = salon.seating[chair]
-  listener = Listener {
-    habit: teller.habit,
-    dryer: salon.dryers[chair],
-    has_last_word: chair == last_chair,
-  }
-
-  news = @latest().said
-
-  // The first chair sees the news through the window, so there's nothing for her to mishear.
-  said = if chair == 0 {
-    news
-  } else {
-    listener.hear(news, @tellings.map(telling => telling.said), dice)
-  }
-
-  @tellings.push(Telling { teller, said })
+  versions = @tellings.map(telling => telling.said)
+  said = Listener.seated(salon, chair).hear(@latest().said, versions, dice)
+  @tellings.push(Telling { teller: salon.seating[chair], said })
 }
 
 // One telling, beside what its teller was told. `at` is its position in the story.

@@ -1,3 +1,4 @@
+import ./attempt { Attempt }
 import ./salon { Blast, last_chair }
 import ./words { Noun }
 
@@ -128,5 +129,19 @@ test "a customer slips just when her card says so, if there's anything for her t
     link = story.latest_link()
     has_scope = customer.habit.slots().any(slot => not link.told.steps(slot).is_empty())
     expect (link.told != link.said) == (foretold.has(customer) and has_scope)
+  }
+}
+
+test "a badge is spiky on just the culprits, after any one move" {
+  wish = Wish.all[each(0..12)]
+  slips = quietest_slips(wish)
+  for move in every_move() {
+    var attempt = Attempt(wish)
+    expect attempt.rearrange(salon_after([move])) is none
+    foretold = culprits(attempt.salon, slips).map(((customer, _)) => customer)
+    for chair, customer in attempt.salon.seating {
+      expect attempt.badge(chair)?.slips_at == slips[Int(customer)]
+      expect (attempt.badge(chair)?.will_slip else false) == foretold.has(customer)
+    }
   }
 }

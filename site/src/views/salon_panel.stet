@@ -6,6 +6,7 @@ import ../art/sketch { fitted }
 import ../canvas/felt_tip
 import ../programme
 import ../rules/customers { Customer, worst_exaggerator }
+import ../rules/hearing { Listener }
 import ../rules/salon { Blast, last_chair }
 import ../show
 import ../wording
@@ -18,6 +19,7 @@ pub view SalonPanel() {
 view Card(customer: Customer) {
   live chair = show.salon.chair_of(customer)
   live dryer = show.salon.dryers[@chair]
+  live listener = Listener.seated(show.salon, @chair)
 
   <select aria-label="Customer" value={customer} on.change={programme.introduce(value)}>
     <Seating/>
@@ -36,9 +38,9 @@ view Card(customer: Customer) {
       <p>{customer.about}</p>
       <small class="blame" id="odds">
         if show.attempt is some(attempt) {
-          {wording.luck(attempt.wish.slips_at(customer), @chair, @dryer)}
+          {wording.luck(attempt.wish.slips_at(customer), @listener)}
         } else {
-          {wording.odds(customer.habit, @chair, @dryer)}
+          {wording.odds(@listener)}
         }
       </small>
     </div>
