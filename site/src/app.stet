@@ -38,8 +38,8 @@ claim never uses Town.set_pinned except [show.set_pinned]
 claim before show.sweep_street() { dialog.confirm returned true }
 
 // The salon is never put back without a yes to that very question.
-claim before show.tidy_salon() { dialog.confirm(title: "Put the salon back?") returned true }
-claim never uses Salon.new except [show.tidy_salon, show.saved_salon, moves.salon_after]
+claim before show.put_salon_back() { dialog.confirm(title: "Put the salon back?") returned true }
+claim never uses Salon.new except [show.put_salon_back, show.saved_salon, moves.salon_after]
 
 // That last one is only for lending, and for counting moves.
 claim never uses moves.salon_after except [Attempt.new, moves.moves_to]

@@ -104,7 +104,7 @@ fn meddle(change: pure fn(edit Salon)) {
   var lent = copy @gossip.salon_on_show()
   change(edit lent)
   if @gossip.rearrange_lent_salon(lent) is some(reason) {
-    toasts.show(wording.refusal(reason), kind: :warning)
+    toasts.show(wording.meddling_refusal(reason), kind: :warning)
   }
 }
 
@@ -135,7 +135,7 @@ pub fn set_all_lifted(is_lifted: Bool) {
   })
 }
 
-pub fn tidy_salon() {
+pub fn put_salon_back() {
   meddle(salon => { salon = Salon() })
 }
 

@@ -1,5 +1,5 @@
 // The words that the page uses for what customers do, and for what can be done to them.
-import ./rules/attempt { Attempt, Refusal }
+import ./rules/attempt { Attempt, MeddlingRefusal }
 import ./rules/customers { Customer }
 import ./rules/gossip { Gossip }
 import ./rules/hearing { Listener }
@@ -57,7 +57,7 @@ pub fn luck(slips_at: Blast?, listener: Listener) -> Text {
   }
 }
 
-pub table refusal(reason: Refusal) -> Str {
+pub table meddling_refusal(reason: MeddlingRefusal) -> Str {
   :trip_under_way => "No meddling while it's being told. Wait for chair 40, or press Stop."
   :over_allowance => "That would take more moves than this wish allows. Undo one, or start again."
 }
@@ -82,7 +82,7 @@ pub fn move(made: Move, seating: [Customer]) -> Text {
 }
 
 // The label beside a hovering pointer.
-pub fn hint(target: Target, gossip: Gossip) -> Text? {
+pub fn hover_label(target: Target, gossip: Gossip) -> Text? {
   salon = gossip.salon_on_show()
   dryers = salon.dryers
   match target {

@@ -61,13 +61,13 @@ pub fn tag(word: Str, is_exaggerated: Bool) -> Sketch {
   placed([slab(paper, -47, -15, 47, 15).edged(:white, width: 3.5)] + lettering, 0, 0, tilt: -0.07)
 }
 
-const hint_size = 17.0
+const hover_label_size = 17.0
 
-pub fn hint_width(text: Str) -> F64 { min(width_of(text, hint_size), 860) + 30 }
+pub fn hover_label_width(text: Str) -> F64 { min(width_of(text, hover_label_size), 860) + 30 }
 
-pub fn hint(text: Str) -> Sketch {
-  reach = hint_width(text) / 2
-  [slab(:cream, -reach, -20, reach, 20)] + written(text, size_to_fit(text, hint_size, 860))
+pub fn hover_label(text: Str) -> Sketch {
+  reach = hover_label_width(text) / 2
+  [slab(:cream, -reach, -20, reach, 20)] + written(text, size_to_fit(text, hover_label_size, 860))
 }
 
 // A quick loop of the pen, round whoever has been picked out.
@@ -84,11 +84,11 @@ pub fn ring() -> Sketch {
   )
 }
 
-// It sags between each pin and the next.
-pub fn thread(pins: [Point]) -> Sketch {
+// It sags between each knot and the next.
+pub fn thread(knots: [Point]) -> Sketch {
   var lengths = Sketch()
-  for i in 1..pins.size {
-    (from, to) = (pins[i - 1], pins[i])
+  for i in 1..knots.size {
+    (from, to) = (knots[i - 1], knots[i])
     sag = from.toward(to, 0.5).plus(0, from.distance_to(to) * 0.07)
     lengths.push(curve([from.x, from.y, sag.x, sag.y, to.x, to.y], ink: :purple, width: 7))
   }

@@ -30,7 +30,7 @@ pub type Picture =
   | pinned(Sentence, percent: Int)
   | limelight
   | ring
-  | hint(Text)
+  | hover_label(Text)
   | bubble(Sentence)
   | doodle(Sentence)
   | byline(Text)
@@ -72,7 +72,7 @@ pub fn Picture.sketch(self) -> Sketch {
       picture + pin.stuck_in(prop, -parade_height * scale / 2, 28 + 100 * scale)
     }
     :ring => captions.ring()
-    :hint(text) => captions.hint(text)
+    :hover_label(text) => captions.hover_label(text)
     :limelight => [star(:white, 0, 0, 88, spikes: 14, waist: 0.75).edged(:orange)]
     :bubble(sentence) => captions.bubble(sentence)
     :doodle(sentence) => fitted(tableau(sentence), 194, 124)

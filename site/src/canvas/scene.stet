@@ -1,5 +1,5 @@
 // Puts one frame together, from the back to the front.
-import ../art/captions { hint_width }
+import ../art/captions { hover_label_width }
 import ../art/sketch { Point }
 import ../on_stage
 import ../pointer
@@ -56,8 +56,8 @@ fn paint_pointer(edit easel: Easel) {
 
   // A label would only cover the close-up.
   if tracing.traced is some(traced) and pointer.hovered == :happening(traced.plot) { return }
-  text = wording.hint(pointer.hovered, show.gossip) else return
-  reach = hint_width(text) / 2 + 6
+  text = wording.hover_label(pointer.hovered, show.gossip) else return
+  reach = hover_label_width(text) / 2 + 6
   x = point.x.clamp(reach, screen.plan.width - reach)
-  easel.show(:hint(text), Point { x, y: point.y - 60 })
+  easel.show(:hover_label(text), Point { x, y: point.y - 60 })
 }

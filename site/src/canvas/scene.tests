@@ -10,8 +10,8 @@ with test_tabs
 fn is_labelled(tab: BrowserTab, point: Point, text: Text) -> Bool {
   point_at(tab, point.x, point.y)
   wait(1s)
-  x = max(point.x, captions.hint_width(text) / 2 + 6)
-  is_painted(tab, :hint(text), Point { x, y: point.y - 60 })
+  x = max(point.x, captions.hover_label_width(text) / 2 + 6)
+  is_painted(tab, :hover_label(text), Point { x, y: point.y - 60 })
 }
 
 test "the label beside the mouse says what a click on a chair would do, or who is there" {

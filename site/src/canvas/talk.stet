@@ -29,18 +29,18 @@ fn seat_of(customer: Customer) -> Point { screen.plan.seat(show.salon.chair_of(c
 // A detective's thread, from the street to each culprit that the trace has reached on this trip.
 pub fn paint_thread(easel: Easel) {
   traced = tracing.traced else return
-  var pins = List<Point>()
+  var knots = List<Point>()
   if on_stage.link.trip() == traced.story.trip() and tracing.close_up_area is some(area) {
-    pins.push(area.middle().plus(0, area.height() / 4))
+    knots.push(area.middle().plus(0, area.height() / 4))
   }
 
   for link in on_stage.links {
     if link.trip() == on_stage.link.trip() and link.at >= on_stage.link.at {
-      pins.push(seat_of(link.teller).plus(0, -10))
+      knots.push(seat_of(link.teller).plus(0, -10))
     }
   }
 
-  easel.draw(thread(pins))
+  easel.draw(thread(knots))
 }
 
 fn paint_tag(edit easel: Easel, link: Link) {

@@ -9,7 +9,7 @@ import ./wishes { Wish }
 // A trip that reached the last chair is kept until the next, for the visitor to study.
 pub type Trip = untold | under_way | told(Story)
 
-pub type Refusal = trip_under_way | over_allowance
+pub type MeddlingRefusal = trip_under_way | over_allowance
 
 pub type Attempt { pub readonly wish: Wish, pub readonly salon: Salon, pub trip: Trip }
   claim moves_to(@salon).size <= @wish.allowance
@@ -21,7 +21,7 @@ pub fn Attempt.new(wish: Wish) -> Attempt {
 pub fn Attempt.moves_left(self) -> Int { @wish.allowance - moves_to(@salon).size }
 
 // Takes this arrangement, or else says why not.
-pub fn Attempt.rearrange(edit self, salon: Salon) -> Refusal? {
+pub fn Attempt.rearrange(edit self, salon: Salon) -> MeddlingRefusal? {
   claim (result is none) == (@trip is not :under_way and moves_to(salon).size <= @wish.allowance)
   claim (result == :trip_under_way) == (@trip is :under_way)
   claim @salon == if result is none { salon } else { old @salon }

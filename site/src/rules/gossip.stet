@@ -1,6 +1,6 @@
 // The whole game: a salon, the story that's going along it, and the town that suffers for it.
 import random
-import ./attempt { Attempt, Refusal }
+import ./attempt { Attempt, MeddlingRefusal }
 import ./hearing { Dice }
 import ./salon { Salon, last_chair }
 import ./sentence { Sentence }
@@ -115,7 +115,7 @@ pub fn Gossip.set_telling(edit self, is_telling: Bool) {
   @begin(attempt)
 }
 
-pub fn Gossip.rearrange_lent_salon(edit self, salon: Salon) -> Refusal? {
+pub fn Gossip.rearrange_lent_salon(edit self, salon: Salon) -> MeddlingRefusal? {
   require @attempt is not none
   claim @salon == old @salon and @town == old @town and @story == old @story
   claim if old @attempt is some(attempt) and attempt.trip is :under_way { result is not none }

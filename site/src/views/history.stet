@@ -9,12 +9,12 @@ import ../wording
 pub view History(story: Story) {
   <ol class="history">
     for link in story.trace() {
-      <li><div class="entry"><Telling link={link}/></div></li>
+      <li><div class="entry"><TellingEntry link={link}/></div></li>
     }
   </ol>
 }
 
-pub view Telling(link: Link) {
+pub view TellingEntry(link: Link) {
   <Doodle sentence={link.said}/>
   <span>
     <span class="said">

@@ -108,6 +108,6 @@ fn put_back() {
     accept: "Put it back",
     is_destructive: true,
   ) {
-    show.tidy_salon()
+    show.put_salon_back()
   }
 }

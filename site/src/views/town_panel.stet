@@ -11,7 +11,7 @@ import ../screen
 import ../show
 import ../tracing
 import ../wording
-import ./history { Doodle, Telling }
+import ./history { Doodle, TellingEntry }
 
 pub view TownPanel() {
   <h2>"Out in the street"</h2>
@@ -117,7 +117,7 @@ pub view TracePanel(happening: Happening) {
           aria-pressed={link == on_stage.link}
           on.click={tracing.stop_at(step)}
         >
-          <Telling link={link}/>
+          <TellingEntry link={link}/>
         </button>
       </li>
     }
