@@ -93,7 +93,8 @@ pub fn Sentence.is_airborne(self) -> Bool { @pace is :flying | :supersonic }
 // One word has become another that sounds like it as they're spoken here, and the rest is as it
 // was.
 pub fn is_mishearing(said: Sentence, heard: Sentence) -> Bool {
-  (heard == Sentence { ..said, who: heard.who } and said.who.sounds_like(heard.who))
+  (heard == Sentence { ..said, who: heard.who }
+      and said.who.sounds_like(heard.who, are_plural: false))
     or (heard == Sentence { ..said, deed: heard.deed } and said.deed.sounds_like(heard.deed))
     or (heard == Sentence { ..said, what: heard.what }
       and said.what.sounds_like(heard.what, are_plural: said.is_plural()))

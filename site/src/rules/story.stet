@@ -26,9 +26,11 @@ fn follows(before: Sentence, after: Sentence) -> Bool {
   after == before or is_single_step(before, after) or is_alike_in_singular(before, after)
 }
 
-// Older releases took houses for mice and geese for moose, and their towns still have to be read.
+// Older releases compared even a plural by its singular, and so took houses for mice and geese for
+// moose. Their towns still have to be read.
 fn is_alike_in_singular(before: Sentence, after: Sentence) -> Bool {
-  after == Sentence { ..before, what: after.what } and before.what.sounds_like(after.what)
+  after == Sentence { ..before, what: after.what }
+    and before.what.sounds_like(after.what, are_plural: false)
 }
 
 pub fn Story.new(truth: Sentence, teller: Customer) -> Story {

@@ -46,7 +46,9 @@ fn every_move() -> List<Move> {
 test "every rosette that could have been won with a plural of goose or mouse still wins" {
   var nouns: List<Noun> = [:spoon]
   for _ in Noun.all {
-    nouns = Noun.all.filter(noun => nouns.any(it => it == noun or it.sounds_like(noun)))
+    nouns = Noun.all.filter(
+      noun => nouns.any(it => it == noun or it.sounds_like(noun, are_plural: false))
+    )
   }
 
   expect nouns == [:spoon, :moon, :moose, :goose, :mouse, :house]

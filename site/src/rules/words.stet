@@ -86,7 +86,9 @@ fn Noun.sound(self, is_plural: Bool) -> Sound {
 
 fn Deed.sound(self) -> Sound { Sound { start: @start, vowel: @vowel, end: @end } }
 
-pub fn Noun.sounds_like(self, other: Noun, are_plural: Bool = false) -> Bool {
+// The caller has to say which is spoken, since a house sounds like a mouse, but not houses like
+// mice.
+pub fn Noun.sounds_like(self, other: Noun, are_plural: Bool) -> Bool {
   claim if result { self != other }
 
   @sound(are_plural).is_like(other.sound(are_plural))

@@ -1,6 +1,8 @@
 import ./sentence { Amount, Sentence, Slot }
 
-fn mishearings(noun: Noun) -> List<Noun> { Noun.all.filter(other => noun.sounds_like(other)) }
+fn mishearings(noun: Noun) -> List<Noun> {
+  Noun.all.filter(other => noun.sounds_like(other, are_plural: false))
+}
 
 test "a word is mistaken only for its near neighbours" {
   expect mishearings(:mayor) == [:bear, :pear, :chair, :hare]
@@ -24,8 +26,8 @@ test "every word can be misheard in the singular" {
   expect Deed.all.all(deed => Deed.all.any(other => deed.sounds_like(other)))
 }
 
-test "a mistake can be made in either direction" (a: Noun, b: Noun) {
-  expect a.sounds_like(b) == b.sounds_like(a)
+test "a mistake can be made in either direction" (a: Noun, b: Noun, are_plural: Bool) {
+  expect a.sounds_like(b, are_plural) == b.sounds_like(a, are_plural)
 }
 
 // How a word sounds, going only by how it's written in a sentence. A plural's ending doesn't count.
