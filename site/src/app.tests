@@ -2,9 +2,9 @@ import test_tabs { css, role, wait }
 import ./art/floor_plan { FloorPlan }
 import ./saves { ghosts, town_with_ghosts }
 import ./visits {
-  bear_brown, click_at, click_on, coat_teal, has_ink, has_ink_on, is_inside, on_screen,
-  open_on_phone, open_salon, opening_blame, progress, street, surtitle_red, tag_blue, take_up,
-  tap_on, wait_for_last_chair,
+  bear_brown, boats, click_at, click_on, coat_teal, goats, granted, has_ink, has_ink_on, is_inside,
+  on_screen, open_on_phone, open_salon, opening_blame, progress, street, surtitle_red, tag_blue,
+  take_up, tap_on, tell, wait_for_last_chair,
 }
 
 with test_tabs
@@ -16,6 +16,24 @@ test "the mayor's coat becomes a bear with nine boats" {
   wait_for_last_chair(tab)
   expect tab.texts(css(".said"))[0] == "The bear has bought nine boats."
   expect tab.texts(css(".blame")) == opening_blame
+}
+
+test "the README's example runs as it's shown" {
+  set_time_limit(120s)
+  tab = open_salon()
+  for button in ["Wishes", "Try Vera’s wish", "Tell it"] { tab.click(button) }
+  wait(22s)
+  expect tab.is_visible("Stop")
+  wait(2s)
+  expect tab.texts(css("#note")) == ["A miss: {boats}"]
+  expect tab.texts(css(".blame"))[0] == "Yuki misheard “goats” as “boats”"
+  tab.click("Salon")
+  tab.type("Customer", "35. Yuki")
+  tab.click("Lift the hood")
+  tell(tab)
+  expect granted(tab) == "1 of 12" and street(tab) == [goats, boats]
+  tab.click(goats)
+  expect tab.texts(css("#truth")) == ["The dull truth: The mayor has bought a coat."]
 }
 
 test "Pause holds the story, and Hurry speeds it up" {
