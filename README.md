@@ -192,7 +192,7 @@ This is proved:
 
 These are only tested:
 
-- Your salon, the town with its pins, and the rosettes are kept in the browser between visits, and tabs share them. They never get each other's lent salon. Another tab's arrival or sweep ends a parade.
+- Your salon, the town with its pins, and the rosettes are kept in the browser between visits, and tabs share them. A lent salon stays in its own tab. Another tab's arrival or sweep ends a parade.
 - Rosettes outlast a sweep, and putting the salon back.
 - Older saves still load. A history in one may have "houses" and "mice", or "geese" and "moose", taken for each other. That town keeps its happenings, histories and pins, and the story can go round again. It's proved that no such step is ever added, even to that story.
 
