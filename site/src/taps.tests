@@ -14,8 +14,7 @@ import ./visits {
 
 with test_tabs
 
-// The town is full.
-fn open_paused_on_phone(width: Int = 390, height: Int = 800) -> BrowserTab {
+fn open_full_town_on_phone(width: Int = 390, height: Int = 800) -> BrowserTab {
   tab = open_on_phone(width: width, height: height)
   tab.click("Pause")
   tab.store(:local, "town", json.encode(full_town()))
@@ -38,7 +37,7 @@ fn plot_place(tab: BrowserTab, happening: Happening) -> Point {
 
 test "a double tap on any plot traces what one tap does, and a later tap traces another" {
   set_time_limit(240s)
-  tab = open_paused_on_phone()
+  tab = open_full_town_on_phone()
   town = full_town()
   for happening in town.happenings {
     place = plot_place(tab, happening)
@@ -78,7 +77,7 @@ test "a double tap on a button that gives way to the chairs presses it once, and
   set_time_limit(240s)
   (width, height) = each((390, 800), (412, 915))
   button = each("Get them talking", "Close", "Try Vera’s wish")
-  tab = open_paused_on_phone(width: width, height: height)
+  tab = open_full_town_on_phone(width: width, height: height)
   for gap in [120ms, 300ms, 450ms] {
     for hold in [50ms, 350ms] {
       if button == "Try Vera’s wish" {
@@ -161,7 +160,7 @@ test "whatever is tapped, a second tap there adds nothing, even if it strays and
 
 test "two quick taps on a dial turn it twice, and two on a hood lift it and lower it" {
   set_time_limit(120s)
-  tab = open_paused_on_phone()
+  tab = open_full_town_on_phone()
   for part in [Part.dial, :hood] {
     place = place_of_part(tab, part, 4)
     tap(tab, place)
